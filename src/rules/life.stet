@@ -1,0 +1,56 @@
+// How much of an item's useful life was left when a tenant moved out, and what that's worth.
+import json { Json }
+import sql { Row }
+import time { Date }
+import ./units { Amount, Day }
+
+pub type LifeMonths = Int where 1 <= it <= 1200
+
+// An item gets a new installation each time it's replaced.
+pub data Installation is Json, Row { installed_on: Day, useful_life_months: LifeMonths }
+
+// The first day on which the item has no life left.
+pub fn Installation.worn_out_on(self) -> Date {
+  @installed_on.plus_months(@useful_life_months) else never
+}
+
+// Returns the installation that the tenant left behind. One made on the day of the move-out or
+// later is the landlord's replacement, and mustn't make the old item count as new.
+pub fn left_behind(installations: [Installation], moved_out_on: Day) -> Installation? {
+  claim (result is not none) == installations.any(each => each.installed_on < moved_out_on)
+  claim if result is some(found) {
+    installations.has(found) and found.installed_on < moved_out_on
+  }
+
+  claim if result is some(found) {
+    every other in installations { not (found.installed_on < other.installed_on < moved_out_on) }
+  }
+
+  installations.filter(each => each.installed_on < moved_out_on).max_by(each => each.installed_on)
+}
+
+pub data Life is Json { installation: Installation, total_days: Int, days_left: Int }
+  where 0 <= days_left <= total_days and total_days > 0
+
+pub fn Installation.life_on(self, day: Day) -> Life {
+  proved require @installed_on < day
+  claim (result.days_left == 0) == (day >= @worn_out_on())
+  claim result.days_left < result.total_days
+
+  worn_out_on = @worn_out_on()
+  Life {
+    installation: self,
+    total_days: time.days_between(@installed_on, worn_out_on),
+    days_left: if day < worn_out_on { time.days_between(day, worn_out_on) } else { 0 },
+  }
+}
+
+// Returns the part of `cost` that pays for the life that was left. A fraction of a cent goes to
+// the tenant.
+pub fn Life.share_of(self, cost: Amount) -> Amount {
+  claim result.units == cost.units * @days_left / @total_days
+  claim result <= cost
+  claim if @days_left == 0 { result == 0 }
+
+  cost.mul_div(@days_left, @total_days, :down) else never
+}
