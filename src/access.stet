@@ -6,8 +6,9 @@ import keys
 import sql { Row }
 import server/auth
 import server/http
-import server/row_ids
+import server/row_ids { Id }
 import server/tables
+import server/verbs
 
 // ## Callers
 
@@ -17,6 +18,18 @@ pub Role is json.Json
 pub Role is Row
 
 pub type Landlord = http.Staff<Text>
+
+// Anyone who is signed in.
+pub check User { id: Id<Accounts>, role: Role }
+
+pub User is verbs.Caller<Text> {
+  checks = []
+
+  fn admit(take by: http.SignedIn<Text>, _given: (), edit _tx: verbs.NoDatabase) -> User {
+    id = by.id.to_int() else panic("sign_in names each caller by their account's id")
+    User { id: Id<Accounts>(id), role: Role.all[by.role] }
+  }
+}
 
 // The first migration adds this account.
 const landlord_id: Str = "1"
@@ -54,3 +67,52 @@ pub Accounts is row_ids.Table {
 }
 
 pub fn all_accounts(_: Landlord) -> sql.Writable<Accounts, sql.Everyone> { Accounts.rows() }
+
+// ## Apartments and their items
+
+pub type Apartments {}
+Apartments is tables.Shared { name = "apartment" }
+
+pub Apartments is row_ids.Table {
+  Key = Int
+  fn column() -> row_ids.Column { Apartments.whole().ids_in("id") }
+}
+
+pub type Items {}
+
+Items is tables.Shared {
+  name = "item"
+  fixed = ["apartment_id"]
+}
+
+pub Items is row_ids.Table {
+  Key = Int
+  fn column() -> row_ids.Column { Items.whole().ids_in("id") }
+}
+
+pub type Installations {}
+Installations is tables.Shared { name = "installation" }
+
+pub fn all_apartments(_: Landlord) -> sql.Writable<Apartments, sql.Everyone> { Apartments.rows() }
+
+pub fn all_items(_: Landlord) -> sql.Writable<Items, sql.Everyone> { Items.rows() }
+
+pub fn all_installations(_: Landlord) -> sql.Writable<Installations, sql.Everyone> {
+  Installations.rows()
+}
+
+// A contractor may work in any apartment, and has to name its items.
+pub fn visible_apartments(user: User) -> sql.Rows<Apartments> {
+  match user.role {
+    :landlord | :contractor => Apartments.rows().read_only()
+    :tenant => Apartments.rows().where("false").read_only()
+  }
+}
+
+pub fn visible_items(user: User) -> sql.Rows<Items> {
+  Items.rows().where("apartment_id in (select id from {visible_apartments(user)})").read_only()
+}
+
+pub fn visible_installations(user: User) -> sql.Rows<Installations> {
+  Installations.rows().where("item_id in (select id from {visible_items(user)})").read_only()
+}

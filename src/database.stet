@@ -21,5 +21,23 @@ pub Migrations is db.Schema {
         insert into account (name, role) values ('Landlord', 'landlord')
         """,
     ),
+    db.step(
+      "create_apartment",
+      """
+        create table apartment (id bigserial primary key, name text not null unique);
+        create table item (
+          id bigserial primary key,
+          apartment_id bigint not null references apartment,
+          room text not null,
+          name text not null,
+          name_key text not null,
+          unique (apartment_id, name_key));
+        create table installation (
+          item_id bigint not null references item,
+          installed_on date not null,
+          useful_life_months integer not null check (useful_life_months > 0),
+          primary key (item_id, installed_on))
+        """,
+    ),
   ]
 }

@@ -31,3 +31,16 @@ pub fn add_person(name: Str, role: Str) -> Person {
   token = landlord().post("/accounts/{id}/token", "").text_at("token")
   Person { id, client: with_token(name, token) }
 }
+
+pub fn add_apartment(name: Str) -> Int {
+  landlord().post("/apartments", json.object().put("name", name).finish()).int_at("id")
+}
+
+pub fn add_item(apartment: Int, name: Str, installed_on: Str, months: Int) -> Reply {
+  body = json.object()
+    .put("room", "Bedroom")
+    .put("name", name)
+    .put("installed_on", installed_on)
+    .put("useful_life_months", months)
+  landlord().post("/apartments/{apartment}/items", body.finish())
+}
