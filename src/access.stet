@@ -105,7 +105,10 @@ pub fn all_installations(_: Landlord) -> sql.Writable<Installations, sql.Everyon
 pub fn visible_apartments(user: User) -> sql.Rows<Apartments> {
   match user.role {
     :landlord | :contractor => Apartments.rows().read_only()
-    :tenant => Apartments.rows().where("false").read_only()
+    :tenant => {
+      leases = visible_leases(user)
+      Apartments.rows().where("id in (select apartment_id from {leases})").read_only()
+    }
   }
 }
 
@@ -115,4 +118,25 @@ pub fn visible_items(user: User) -> sql.Rows<Items> {
 
 pub fn visible_installations(user: User) -> sql.Rows<Installations> {
   Installations.rows().where("item_id in (select id from {visible_items(user)})").read_only()
+}
+
+// ## Leases
+
+pub type Leases {}
+
+Leases is tables.Shared {
+  name = "lease"
+  fixed = ["apartment_id", "tenant_id"]
+}
+
+pub Leases is row_ids.Table {
+  Key = Int
+  fn column() -> row_ids.Column { Leases.whole().ids_in("id") }
+}
+
+pub fn all_leases(_: Landlord) -> sql.Writable<Leases, sql.Everyone> { Leases.rows() }
+
+pub fn visible_leases(user: User) -> sql.Rows<Leases> {
+  if user.role == :landlord { return Leases.rows().read_only() }
+  Leases.rows().where("tenant_id = {user.id}").read_only()
 }

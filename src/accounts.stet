@@ -1,4 +1,5 @@
 // The landlord adds tenants and contractors, and hands out their tokens.
+import error
 import json { Json }
 import sql { Row }
 import server/auth
@@ -42,4 +43,10 @@ fn replace_token(landlord: Landlord, edit tx: Tx, id: Id<Accounts>) -> http.Resp
     where id = {id} and role <> 'landlord'
     """)
   http.json_with_token(201, "token", token)
+}
+
+// Checks an account that a request names.
+pub fn check_role(landlord: Landlord, edit tx: Tx, id: Id<Accounts>, role: Role) {
+  account = tx.find<Account>(access.all_accounts(landlord), id)
+  error.check(account?.role == role, "no {role} has that id")
 }

@@ -39,5 +39,24 @@ pub Migrations is db.Schema {
           primary key (item_id, installed_on))
         """,
     ),
+    // An apartment's id is compared as a range, so that the exclusion needs no extension.
+    db.step(
+      "create_lease",
+      """
+        create table lease (
+          id bigserial primary key,
+          apartment_id bigint not null references apartment,
+          tenant_id bigint not null references account,
+          starts_on date not null,
+          moved_out_on date check (moved_out_on > starts_on),
+          deposit numeric(10, 2) not null check (deposit >= 0),
+          days_to_settle integer not null check (days_to_settle > 0),
+          constraint one_lease_at_a_time exclude using gist (
+            int8range(apartment_id, apartment_id, '[]') with &&,
+            daterange(starts_on, moved_out_on) with &&));
+        create index lease_by_apartment on lease (apartment_id, moved_out_on);
+        create index lease_by_tenant on lease (tenant_id, id)
+        """,
+    ),
   ]
 }

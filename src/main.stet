@@ -12,10 +12,12 @@ import ./access { Role }
 import ./accounts
 import ./apartments
 import ./database
+import ./leases
 
 fn add_routes(edit router: http.Router<Text>) {
   accounts.add_routes(edit router)
   apartments.add_routes(edit router)
+  leases.add_routes(edit router)
   router.health("/healthz", () => true)
 }
 

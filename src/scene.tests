@@ -44,3 +44,18 @@ pub fn add_item(apartment: Int, name: Str, installed_on: Str, months: Int) -> Re
     .put("useful_life_months", months)
   landlord().post("/apartments/{apartment}/items", body.finish())
 }
+
+// The deposit is $1,000, and has to be settled within 21 days.
+pub fn add_lease(apartment: Int, tenant: Person, starts_on: Str) -> Reply {
+  body = json.object()
+    .put("apartment_id", apartment)
+    .put("tenant_id", tenant.id)
+    .put("starts_on", starts_on)
+    .put("deposit", 1000)
+    .put("days_to_settle", 21)
+  landlord().post("/leases", body.finish())
+}
+
+pub fn move_out(lease: Int, on: Str) -> Reply {
+  landlord().patch("/leases/{lease}", json.object().put("moved_out_on", on).finish())
+}
