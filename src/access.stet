@@ -140,3 +140,13 @@ pub fn visible_leases(user: User) -> sql.Rows<Leases> {
   if user.role == :landlord { return Leases.rows().read_only() }
   Leases.rows().where("tenant_id = {user.id}").read_only()
 }
+
+// ## Inspections
+
+pub type Findings {}
+Findings is tables.Shared { name = "finding" }
+
+pub Findings is row_ids.Table {
+  Key = Int
+  fn column() -> row_ids.Column { Findings.whole().ids_in("id") }
+}

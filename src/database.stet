@@ -1,5 +1,6 @@
 // The tables, and the rules that the database enforces whichever route writes to them.
 import server/db
+import server/db_rules
 import server/idempotency_sql
 
 pub type Migrations {}
@@ -58,5 +59,22 @@ pub Migrations is db.Schema {
         create index lease_by_tenant on lease (tenant_id, id)
         """,
     ),
+    db.step(
+      "create_finding",
+      """
+        create table finding (
+          id bigserial primary key,
+          lease_id bigint not null references lease,
+          item_id bigint not null references item,
+          stage text not null check (stage in ('move_in', 'move_out')),
+          party text not null check (party in ('tenant', 'landlord')),
+          condition text not null check (condition in ('good', 'worn', 'damaged', 'destroyed')),
+          note text not null,
+          recorded_at timestamptz not null default now());
+        create index finding_by_lease on finding (lease_id, id)
+        """,
+    ),
+    db_rules.on_update("finding_is_never_changed", "finding", "false"),
+    db_rules.on_delete("finding_is_never_removed", "finding", "false"),
   ]
 }

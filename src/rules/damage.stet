@@ -1,0 +1,88 @@
+// Compares what was recorded about an item at the two ends of a lease.
+import json { Json }
+import sql { Row }
+import server/row_ids { Id }
+import ../access { Findings, Items }
+
+pub table Condition | severity: Int | is_damage: Bool {
+  good              | 0             | false
+  worn              | 1             | false  // Normal wear and tear.
+  damaged           | 2             | true
+  destroyed         | 3             | true  // Beyond repair, or missing.
+}
+
+pub Condition is Json
+pub Condition is Row
+
+pub type Stage = move_in | move_out
+pub Stage is Json
+pub Stage is Row
+
+pub type Party = tenant | landlord
+pub Party is Json
+pub Party is Row
+
+// What one party recorded about one item. Each list of these is in the order they were recorded.
+pub data Finding is Json, Row {
+  id: Id<Findings>,
+  item_id: Id<Items>,
+  stage: Stage,
+  party: Party,
+  condition: Condition,
+  note: Text,
+  recorded_at: Moment,
+}
+
+pub spec fn has_damage(findings: [Finding], item_id: Id<Items>, stage: Stage) -> Bool {
+  any finding in findings {
+    finding.item_id == item_id
+      and finding.stage == stage
+      and finding.condition is :damaged | :destroyed
+  }
+}
+
+// The worst record counts, whoever made it, so that no later one can erase damage.
+pub fn at_move_in(findings: [Finding], item_id: Id<Items>) -> Finding? {
+  claim has_damage(findings, item_id, :move_in)
+    == (result is some(worst) and worst.condition.is_damage)
+  claim if result is some(worst) {
+    findings.has(worst) and worst.item_id == item_id and worst.stage == :move_in
+  }
+
+  findings
+    .filter(finding => finding.item_id == item_id and finding.stage == :move_in)
+    .max_by(finding => finding.condition.severity)
+}
+
+// A party's latest record counts, so that they can correct a mistake.
+pub fn at_move_out(findings: [Finding], item_id: Id<Items>, party: Party) -> Finding? {
+  claim if result is some(latest) and latest.condition.is_damage {
+    has_damage(findings, item_id, :move_out)
+  }
+
+  findings.last_where(finding => {
+    finding.item_id == item_id and finding.stage == :move_out and finding.party == party
+  })
+}
+
+// The records that count for one item.
+pub data Comparison is Json {
+  move_in: Finding?,
+  move_out: Finding?,  // The landlord's, or the tenant's if the landlord made none.
+  dispute: Finding?,   // The tenant's at move-out, if it gives another condition.
+  has_worsened: Bool,
+}
+
+pub fn compare(findings: [Finding], item_id: Id<Items>) -> Comparison {
+  move_in = at_move_in(findings, item_id)
+  by_tenant = at_move_out(findings, item_id, :tenant)
+  move_out = at_move_out(findings, item_id, :landlord) else by_tenant
+  Comparison {
+    move_in,
+    move_out,
+    dispute: if by_tenant?.condition != move_out?.condition { by_tenant } else { none },
+    has_worsened: move_in is some(before)
+      and move_out is some(after)
+      and after.condition.severity > before.condition.severity,
+  }
+}

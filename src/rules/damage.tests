@@ -1,0 +1,29 @@
+import ./samples { carpet, door, found }
+
+test "the worst move-in record counts, whoever made it and whenever" {
+  (first, second) = (each(Party.all), each(Party.all))
+  findings = [found(carpet, :move_in, first, :damaged), found(carpet, :move_in, second, :good)]
+  expect at_move_in(findings, carpet)?.condition == :damaged
+  expect at_move_in(findings.reversed(), carpet)?.condition == :damaged
+  expect at_move_in(findings, door) is none
+}
+
+test "the landlord's latest move-out record counts, and the tenant's is shown if it differs" {
+  var findings: List<Finding> = [
+    found(carpet, :move_in, :landlord, :worn),
+    found(carpet, :move_out, :landlord, :damaged),
+    found(carpet, :move_out, :tenant, :worn),
+  ]
+  disputed = compare(findings, carpet)
+  expect disputed.has_worsened and disputed.dispute?.condition == :worn
+
+  findings.push(found(carpet, :move_out, :landlord, :worn))
+  agreed = compare(findings, carpet)
+  expect not agreed.has_worsened and agreed.dispute is none
+}
+
+test "the tenant's move-out record counts if the landlord made none" {
+  comparison = compare([found(carpet, :move_out, :tenant, :damaged)], carpet)
+  expect comparison.move_out?.party == :tenant
+  expect comparison.dispute is none and not comparison.has_worsened
+}
