@@ -6,7 +6,7 @@
 3. **May money be kept on an estimate alone?** Today, no. Only bills are deducted, and a bill that comes after the deposit is settled is the landlord's cost.
 4. **Does "any balance the tenant owes" include unpaid rent?** Today, no. It's the part of the deductions that the deposit doesn't cover.
 5. **What does missing the deadline cost?** Today, nothing: the statement is marked late. In some places the landlord loses the right to deduct.
-6. **How long has a tenant to record move-in damage?** Today, 14 days from the start of the lease, or from the landlord's first move-in record of that item if that's later. The landlord may enter a move-in record late, as from paper, and settling doesn't wait for those 14 days.
+6. **How long has a tenant to record move-in damage?** Today, 14 days from the start of the lease, or from the first move-in record of that item if that's later. The landlord may enter a move-in record late, as from paper, and settling doesn't wait for those 14 days.
 
 ## Rules that must always hold
 1. I'm never charged for an item that the landlord or I recorded as damaged when I moved in.

@@ -9,6 +9,7 @@ import server/http
 import server/row_ids { Id }
 import server/tables
 import server/verbs
+import ./rules/damage { Party }
 
 // ## Callers
 
@@ -149,4 +150,13 @@ Findings is tables.Shared { name = "finding" }
 pub Findings is row_ids.Table {
   Key = Int
   fn column() -> row_ids.Column { Findings.whole().ids_in("id") }
+}
+
+// The side that a user takes in the leases that they can see.
+pub fn User.party(self) -> Party {
+  if @role == :landlord { :landlord } else { :tenant }
+}
+
+pub fn findings(user: User) -> sql.Writable<Findings, sql.Everyone> {
+  Findings.rows().restrict_to("lease_id in (select id from {visible_leases(user)})")
 }

@@ -4,5 +4,7 @@ import server/owned
 pub type Name = Text
   where not it.is_blank() and it.char_count() <= 100, "must have 1 to 100 characters"
 
+pub type Remark = Text where it.char_count() <= 500, "must have at most 500 characters"
+
 // Reads a list's `after` and `limit` from the query string.
 pub type Paging = owned.Wanted<100>

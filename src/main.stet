@@ -12,12 +12,14 @@ import ./access { Role }
 import ./accounts
 import ./apartments
 import ./database
+import ./inspections
 import ./leases
 
 fn add_routes(edit router: http.Router<Text>) {
   accounts.add_routes(edit router)
   apartments.add_routes(edit router)
   leases.add_routes(edit router)
+  inspections.add_routes(edit router)
   router.health("/healthz", () => true)
 }
 

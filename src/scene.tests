@@ -2,6 +2,7 @@
 // and a clock that starts on 2027-03-01.
 import json
 import keys { FakeKeys }
+import sql
 import server/db { Schema }
 import server/scenarios { Reply, TestClient, as_user }
 import server/test_db
@@ -58,4 +59,42 @@ pub fn add_lease(apartment: Int, tenant: Person, starts_on: Str) -> Reply {
 
 pub fn move_out(lease: Int, on: Str) -> Reply {
   landlord().patch("/leases/{lease}", json.object().put("moved_out_on", on).finish())
+}
+
+pub data Home {
+  tenant: TestClient,
+  apartment: Int,
+  lease: Int,
+  carpet: Int,
+  door: Int,
+  blinds: Int,
+}
+
+// A leased apartment. On 2027-02-20 its carpet and door have exactly half of their life left, and
+// its blinds have none.
+pub fn add_home(tenant_name: Str) -> Home {
+  (tenant, apartment) = (add_person(tenant_name, "tenant"), add_apartment("{tenant_name}'s"))
+  Home {
+    tenant: tenant.client,
+    apartment,
+    lease: add_lease(apartment, tenant, "2025-03-01").int_at("id"),
+    carpet: add_item(apartment, "Carpet", "2023-02-20", 96).int_at("id"),
+    door: add_item(apartment, "Door", "2015-02-20", 288).int_at("id"),
+    blinds: add_item(apartment, "Blinds", "2020-01-01", 36).int_at("id"),
+  }
+}
+
+data Seen is json.Json { item_id: Int, condition: Text }
+
+pub fn inspect(by: TestClient, home: Home, stage: Str, conditions: [(Int, Str)]) -> Reply {
+  findings = conditions.map(((item_id, condition)) => Seen { item_id, condition })
+  body = json.object().put("stage", stage).put("findings", findings)
+  by.post("/leases/{home.lease}/inspections", body.finish())
+}
+
+// Sends a write straight to the database, which has to refuse it by the rule of that name.
+pub fn expect_refused(write: sql.Statement, rule: Str) {
+  with db.Pool = db.new_pool(), db.Db = test_db.of_scene() {
+    expect db.transaction(tx => tx.execute(write)) fails e and e.operator_message().contains(rule)
+  }
 }

@@ -1,6 +1,7 @@
 // Compares what was recorded about an item at the two ends of a lease.
 import json { Json }
 import sql { Row }
+import time { Date }
 import server/row_ids { Id }
 import ../access { Findings, Items }
 
@@ -85,4 +86,21 @@ pub fn compare(findings: [Finding], item_id: Id<Items>) -> Comparison {
       and move_out is some(after)
       and after.condition.severity > before.condition.severity,
   }
+}
+
+const days_to_report = 14
+
+// Whether the tenant may still add to an item's move-in record. Without an end to that, they could
+// pass their own damage off as old. The time doesn't start until there's a record to answer.
+pub fn is_move_in_open(
+  findings: [Finding],
+  item_id: Id<Items>,
+  starts_on: Date,
+  today: Date,
+) -> Bool {
+  first = findings.first_where(finding => finding.item_id == item_id and finding.stage == :move_in)
+    else return true
+  [starts_on, time.date(first.recorded_at)].any(
+    day => time.days_between(day, today) <= days_to_report
+  )
 }

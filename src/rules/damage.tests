@@ -1,4 +1,4 @@
-import ./samples { carpet, door, found }
+import ./samples { carpet, day, door, found }
 
 test "the worst move-in record counts, whoever made it and whenever" {
   (first, second) = (each(Party.all), each(Party.all))
@@ -26,4 +26,11 @@ test "the tenant's move-out record counts if the landlord made none" {
   comparison = compare([found(carpet, :move_out, :tenant, :damaged)], carpet)
   expect comparison.move_out?.party == :tenant
   expect comparison.dispute is none and not comparison.has_worsened
+}
+
+test "a record made before the lease starts doesn't shorten the tenant's time to report" {
+  (findings, starts_on) = ([found(carpet, :move_in, :landlord, :good)], day("2027-03-01"))
+  expect is_move_in_open(findings, carpet, starts_on, day("2027-03-15"))
+  expect not is_move_in_open(findings, carpet, starts_on, day("2027-03-16"))
+  expect is_move_in_open(findings, door, starts_on, day("2027-03-16"))
 }
