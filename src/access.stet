@@ -160,3 +160,42 @@ pub fn User.party(self) -> Party {
 pub fn findings(user: User) -> sql.Writable<Findings, sql.Everyone> {
   Findings.rows().restrict_to("lease_id in (select id from {visible_leases(user)})")
 }
+
+// ## Estimates and bills
+
+pub type Documents {}
+Documents is tables.Shared { name = "document" }
+
+pub Documents is row_ids.Table {
+  Key = Int
+  fn column() -> row_ids.Column { Documents.whole().ids_in("id") }
+}
+
+pub type Lines {}
+
+Lines is tables.Shared {
+  name = "line"
+  fixed = ["document_id", "item_id", "amount", "visited_on"]
+}
+
+pub Lines is row_ids.Table {
+  Key = Int
+  fn column() -> row_ids.Column { Lines.whole().ids_in("id") }
+}
+
+// The contractors in whose name a user may submit a document.
+pub fn contractors_acted_for(user: User) -> sql.Rows<Accounts> {
+  contractors = Accounts.rows().where("role = 'contractor'").read_only()
+  if user.role == :landlord { contractors } else { contractors.where("id = {user.id}") }
+}
+
+pub fn documents(user: User) -> sql.Writable<Documents, sql.Everyone> {
+  if user.role == :landlord { return Documents.rows() }
+  Documents.rows().restrict_to("contractor_id = {user.id}")
+}
+
+pub fn lines(user: User) -> sql.Writable<Lines, sql.Everyone> {
+  Lines.rows().restrict_to("document_id in (select id from {documents(user)})")
+}
+
+pub fn all_lines(_: Landlord) -> sql.Writable<Lines, sql.Everyone> { Lines.rows() }

@@ -76,5 +76,34 @@ pub Migrations is db.Schema {
     ),
     db_rules.on_update("finding_is_never_changed", "finding", "false"),
     db_rules.on_delete("finding_is_never_removed", "finding", "false"),
+    db.step(
+      "create_document",
+      """
+        create table document (
+          id bigserial primary key,
+          contractor_id bigint not null references account,
+          kind text not null check (kind in ('estimate', 'bill')),
+          reference text not null,
+          reference_key text not null,
+          total numeric(10, 2) not null check (total >= 0),
+          unique (contractor_id, kind, reference_key));
+        create table line (
+          id bigserial primary key,
+          document_id bigint not null references document on delete cascade,
+          item_id bigint not null references item,
+          work text not null check (work in ('repair', 'replacement')),
+          description text not null,
+          amount numeric(10, 2) not null check (amount >= 0),
+          visited_on date not null,
+          is_approved boolean not null default false);
+        create index line_by_document on line (document_id);
+        create index line_by_item on line (item_id, visited_on)
+        """,
+    ),
+    db_rules.always(
+      "portions_within_total",
+      "document",
+      "total >= (select coalesce(sum(amount), 0) from line where document_id = document.id)",
+    ),
   ]
 }

@@ -12,6 +12,7 @@ import ./access { Role }
 import ./accounts
 import ./apartments
 import ./database
+import ./documents
 import ./inspections
 import ./leases
 
@@ -20,6 +21,7 @@ fn add_routes(edit router: http.Router<Text>) {
   apartments.add_routes(edit router)
   leases.add_routes(edit router)
   inspections.add_routes(edit router)
+  documents.add_routes(edit router)
   router.health("/healthz", () => true)
 }
 

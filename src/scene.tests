@@ -8,6 +8,7 @@ import server/scenarios { Reply, TestClient, as_user }
 import server/test_db
 import ./database
 import ./main
+import ./rules/units { Usd }
 
 const landlord_token: Str = "the landlord's token for tests"
 
@@ -97,4 +98,25 @@ pub fn expect_refused(write: sql.Statement, rule: Str) {
   with db.Pool = db.new_pool(), db.Db = test_db.of_scene() {
     expect db.transaction(tx => tx.execute(write)) fails e and e.operator_message().contains(rule)
   }
+}
+
+pub data Job is json.Json {
+  item_id: Int,
+  work: Text,
+  description: Text,
+  amount: Usd,
+  visited_on: Text,
+}
+
+pub fn job(item_id: Int, amount: Usd, visited_on: Str = "2027-02-22") -> Job {
+  Job { item_id, work: "replacement", description: "Fit item {item_id}", amount, visited_on }
+}
+
+pub fn submit(by: Person, kind: Str, reference: Str, total: Usd, jobs: [Job]) -> Reply {
+  body = json.object().put("kind", kind).put("reference", reference).put("total", total)
+  by.client.post("/contractors/{by.id}/documents", body.put("lines", jobs).finish())
+}
+
+pub fn approve(document: Int, lines: [Int]) -> Reply {
+  landlord().put("/documents/{document}/approval", json.object().put("line_ids", lines).finish())
 }

@@ -1,0 +1,77 @@
+import keys
+import server/scenarios
+import ./scene { add_home, add_person, approve, job, landlord, submit, with_server }
+
+with scenarios
+with Keys, keys.KeyChecks = scene.fake_keys()
+
+test "a bill's portions may cover several apartments, but never exceed its total" {
+  with_server(() => {
+    cy = add_person("cy", "contractor")
+    jobs = [job(add_home("ann").carpet, 600), job(add_home("bo").carpet, 400)]
+    over = submit(cy, "bill", "B-1", 999.99, jobs)
+    expect over.status() == 400 and over.text_at("code") == "over_total"
+    expect submit(cy, "bill", "B-1", 1000, jobs).json_at("lines.1.amount") == "400.00"
+
+    scene.expect_refused("update line set amount = amount + 0.01", "portions_within_total")
+    scene.expect_refused("update document set total = 999.99", "portions_within_total")
+  })
+}
+
+test "a line needs a real item, a day that has come and an amount that isn't negative" {
+  with_server(() => {
+    (cy, door) = (add_person("cy", "contractor"), add_home("ann").door)
+    for bad in [job(door + 99, 1), job(door, 1, "2027-03-03"), job(door, -1)] {
+      expect submit(cy, "bill", "B-1", 10, [job(door, 1), bad]).status() == 400
+    }
+
+    expect submit(cy, "bill", "B-1", 10, []).status() == 400
+    expect landlord().get("/documents").int_at("items.size") == 0
+  })
+}
+
+test "a bill is taken once, whether the contractor or the landlord enters it" {
+  with_server(() => {
+    (cy, jobs) = (add_person("cy", "contractor"), [job(add_home("ann").door, 80)])
+    on_paper = scene.Person { id: cy.id, client: landlord() }
+    expect submit(cy, "estimate", "B-1", 80, jobs).status() == 201
+    expect submit(on_paper, "bill", "B-1", 80, jobs).status() == 201
+    expect submit(cy, "bill", "b-1 ", 80, jobs).text_at("code") == "duplicate"
+    expect cy.client.get("/documents").int_at("items.size") == 2
+  })
+}
+
+test "nobody else reaches a contractor's documents, or submits in their name" {
+  with_server(() => {
+    (cy, jobs) = (add_person("cy", "contractor"), [job(add_home("ann").door, 80)])
+    id = submit(cy, "bill", "B-1", 80, jobs).int_at("id")
+    (di, bo) = (add_person("di", "contractor"), add_person("bo", "tenant"))
+    for other in [di.client, bo.client] {
+      expect other.get("/documents/{id}").status() == 404
+      expect other.delete("/documents/{id}").status() == 404
+      expect submit(scene.Person { id: cy.id, client: other }, "bill", "B-2", 80, jobs).status()
+        == 404
+    }
+
+    expect submit(bo, "bill", "B-2", 80, jobs).status() == 404
+    expect cy.client.put("/documents/{id}/approval", `{"line_ids":[1]}`).status() == 403
+  })
+}
+
+test "lines are approved one by one, and only an unapproved document can be withdrawn" {
+  with_server(() => {
+    (cy, home) = (add_person("cy", "contractor"), add_home("ann"))
+    bill = submit(cy, "bill", "B-1", 100, [job(home.door, 80), job(home.carpet, 20)])
+    (id, first) = (bill.int_at("id"), bill.int_at("lines.0.id"))
+    expect approve(id, [first + 99]).status() == 400
+    expect approve(id, [first]).status() == 204
+    shown = cy.client.get("/documents/{id}")
+    expect shown.json_at("lines.0.is_approved") == "true"
+    expect shown.json_at("lines.1.is_approved") == "false"
+
+    expect cy.client.delete("/documents/{id}").status() == 409
+    expect approve(id, []).status() == 204
+    expect cy.client.delete("/documents/{id}").status() == 204
+    expect approve(id, []).status() == 404
+  })
+}
