@@ -10,6 +10,7 @@ import server/row_ids { Id }
 import server/verbs { Verbs }
 import ./access { Apartments, Items, Landlord, User }
 import ./fields { Name, Paging }
+import ./rules/charges { Item }
 import ./rules/life { Installation, LifeMonths }
 import ./rules/units { Day }
 
@@ -41,7 +42,6 @@ fn list_apartments(user: User, paging: Paging) -> Page<Apartment> {
 const max_items_per_apartment = 500
 
 data NewItem is Json { room: Name, name: Name, installed_on: Day, useful_life_months: LifeMonths }
-data Item is Json, Row { id: Id<Items>, room: Text, name: Text }
 
 // If one carpet were listed under two spellings, its move-in damage would protect only one of them.
 fn NewItem.name_key(self) -> Text {

@@ -35,7 +35,8 @@ pub data Life is Json { installation: Installation, total_days: Int, days_left: 
 pub fn Installation.life_on(self, day: Day) -> Life {
   proved require @installed_on < day
   claim (result.days_left == 0) == (day >= @worn_out_on())
-  claim result.days_left < result.total_days
+  claim result.days_left == max(time.days_between(day, @worn_out_on()), 0)
+  claim result.total_days == time.days_between(@installed_on, @worn_out_on())
 
   worn_out_on = @worn_out_on()
   Life {

@@ -1,6 +1,9 @@
 // What contractors charge for.
 import json { Json }
 import sql { Row }
+import server/row_ids { Id }
+import ../access { Accounts, Items, Lines }
+import ./units { Amount, Day }
 
 pub type Kind = estimate | bill
 pub Kind is Json
@@ -9,3 +12,17 @@ pub Kind is Row
 pub type Work = repair | replacement
 pub Work is Json
 pub Work is Row
+
+// An approved line, with what a tenant is told about its estimate or bill.
+pub data RepairLine is Json, Row {
+  id: Id<Lines>,
+  item_id: Id<Items>,
+  kind: Kind,
+  contractor_id: Id<Accounts>,
+  contractor: Text,
+  reference: Text,
+  work: Work,
+  description: Text,
+  amount: Amount,
+  visited_on: Day,
+}

@@ -1,10 +1,12 @@
 // Values for the tests of the rules.
 import time { Date }
 import server/row_ids { Id }
-import ../access { Findings, Items }
+import ../access { Accounts, Findings, Items, Lines }
+import ./charges { Evidence, Item, ItemHistory }
 import ./damage { Condition, Finding, Party, Stage }
 import ./life { Installation, LifeMonths }
-import ./units { Day }
+import ./repairs { Kind, RepairLine }
+import ./units { Amount, Day }
 
 pub fn day(text: Str) -> Day { Date.parse(text) else panic("a test's date is valid") }
 
@@ -25,4 +27,36 @@ pub fn found(item_id: Id<Items>, stage: Stage, party: Party, condition: Conditio
     note: "",
     recorded_at: Moment.epoch(),
   }
+}
+
+pub fn line(kind: Kind, item_id: Id<Items>, amount: Amount) -> RepairLine {
+  RepairLine {
+    id: Id<Lines>(1),
+    item_id,
+    kind,
+    contractor_id: Id<Accounts>(1),
+    contractor: "Cy",
+    reference: "1",
+    work: :replacement,
+    description: "",
+    amount,
+    visited_on: day("2022-01-02"),
+  }
+}
+
+// The tenant moved out on 2022-01-01.
+pub fn evidence(findings: [Finding], lines: [RepairLine]) -> Evidence {
+  Evidence { moved_out_on: day("2022-01-01"), findings, lines }
+}
+
+// The item was a year old at the move-out, so by default half of its life was left.
+pub fn history(id: Id<Items>, months: LifeMonths = 24) -> ItemHistory {
+  ItemHistory {
+    item: Item { id, room: "Hall", name: "Item {id.value}" },
+    installations: [installed("2021-01-01", months)],
+  }
+}
+
+pub fn newly_damaged(item_id: Id<Items>) -> List<Finding> {
+  [found(item_id, :move_in, :landlord, :good), found(item_id, :move_out, :landlord, :damaged)]
 }

@@ -1,0 +1,111 @@
+// Decides what a tenant pays for one item, and why.
+import json { Json }
+import sql { Row }
+import server/row_ids { Id }
+import ../access { Items }
+import ./damage { Comparison, Finding, has_damage }
+import ./life { Installation, Life }
+import ./repairs { RepairLine }
+import ./units { Amount, Day, Usd }
+
+pub data Item is Json, Row { id: Id<Items>, room: Text, name: Text }
+pub data ItemHistory { item: Item, installations: List<Installation> }
+
+// What's on record about one lease, for all of its items.
+pub data Evidence { moved_out_on: Day, findings: List<Finding>, lines: List<RepairLine> }
+
+// Only new damage is charged. Each other case is a reason not to charge.
+pub type Verdict =
+  | new_damage
+  | damaged_at_move_in
+  | no_move_out_record
+  | no_damage
+  | normal_wear
+  | no_move_in_record
+  | age_unknown
+  | past_useful_life
+
+fn judge(comparison: Comparison, remaining: Life?) -> Verdict {
+  if comparison.move_in is some(before) and before.condition.is_damage {
+    return :damaged_at_move_in
+  }
+
+  after = comparison.move_out else return :no_move_out_record
+  match after.condition {
+    :good => return :no_damage
+    :worn => return :normal_wear
+    :damaged | :destroyed => {}
+  }
+
+  if comparison.move_in is none { return :no_move_in_record }
+  days_left = remaining?.days_left else return :age_unknown
+  if days_left == 0 { :past_useful_life } else { :new_damage }
+}
+
+pub data Charge is Json { line: RepairLine, tenant_share: Amount }
+
+pub data Assessment is Json {
+  item: Item,
+  comparison: Comparison,
+  life: Life?,
+  verdict: Verdict,
+  bills: List<Charge>,
+  deduction: Usd,
+}
+
+pub fn charge_for(line: RepairLine, verdict: Verdict, remaining: Life?) -> Charge {
+  if verdict == :new_damage and remaining is some(left) {
+    return Charge { line, tenant_share: left.share_of(line.amount) }
+  }
+
+  Charge { line, tenant_share: 0 }
+}
+
+pub fn assess(history: ItemHistory, evidence: Evidence) -> Assessment {
+  claim result.item == history.item
+
+  // Damage recorded at move-in is never charged.
+  claim if has_damage(evidence.findings, history.item.id, :move_in) { result.deduction == 0 }
+
+  // Nor is an item that nobody found damaged at move-out.
+  claim if not has_damage(evidence.findings, history.item.id, :move_out) { result.deduction == 0 }
+
+  // Nor is one that was past its useful life.
+  claim if life.left_behind(history.installations, evidence.moved_out_on) is some(installation)
+      and installation.worn_out_on() <= evidence.moved_out_on {
+    result.deduction == 0
+  }
+
+  // The deduction comes from the item's bills, each taken once and for no more than it cost.
+  claim result.bills.map(charge => charge.line)
+    == evidence.lines.filter(line => line.item_id == history.item.id and line.kind == :bill)
+  claim every charge in result.bills { charge.tenant_share <= charge.line.amount }
+  claim result.deduction == result.bills.sum(charge => charge.tenant_share)
+  claim result.deduction >= 0
+
+  // An item that was recorded as sound, that the landlord found damaged and that had life left is
+  // charged, in proportion to that life.
+  claim if damage.at_move_in(evidence.findings, history.item.id) is some(before)
+      and not before.condition.is_damage
+      and damage.at_move_out(evidence.findings, history.item.id, :landlord) is some(after)
+      and after.condition.is_damage
+      and life.left_behind(history.installations, evidence.moved_out_on) is some(installation)
+      and evidence.moved_out_on < installation.worn_out_on() {
+    result.verdict == :new_damage and result.life == installation.life_on(evidence.moved_out_on)
+  }
+
+  claim if result.verdict == :new_damage {
+    result.life is some(left)
+      and every charge in result.bills { charge.tenant_share == left.share_of(charge.line.amount) }
+  }
+
+  comparison = damage.compare(evidence.findings, history.item.id)
+  remaining = life.left_behind(history.installations, evidence.moved_out_on)
+    .map(installation => installation.life_on(evidence.moved_out_on))
+  verdict = judge(comparison, remaining)
+  bills = evidence.lines
+    .filter(line => line.item_id == history.item.id and line.kind == :bill)
+    .map(line => charge_for(line, verdict, remaining))
+  deduction = bills.sum(charge => charge.tenant_share)
+  Assessment { item: history.item, comparison, life: remaining, verdict, bills, deduction }
+}
