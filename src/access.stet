@@ -10,6 +10,7 @@ import server/row_ids { Id }
 import server/tables
 import server/verbs
 import ./rules/damage { Party }
+import ./rules/repairs { RepairLine }
 
 // ## Callers
 
@@ -68,6 +69,11 @@ pub Accounts is row_ids.Table {
 }
 
 pub fn all_accounts(_: Landlord) -> sql.Writable<Accounts, sql.Everyone> { Accounts.rows() }
+
+pub fn visible_accounts(user: User) -> sql.Rows<Accounts> {
+  if user.role == :landlord { return Accounts.rows().read_only() }
+  Accounts.rows().where("id = {user.id}").read_only()
+}
 
 // ## Apartments and their items
 
@@ -185,8 +191,7 @@ pub Lines is row_ids.Table {
 
 // The contractors in whose name a user may submit a document.
 pub fn contractors_acted_for(user: User) -> sql.Rows<Accounts> {
-  contractors = Accounts.rows().where("role = 'contractor'").read_only()
-  if user.role == :landlord { contractors } else { contractors.where("id = {user.id}") }
+  visible_accounts(user).where("role = 'contractor'")
 }
 
 pub fn documents(user: User) -> sql.Writable<Documents, sql.Everyone> {
@@ -199,3 +204,21 @@ pub fn lines(user: User) -> sql.Writable<Lines, sql.Everyone> {
 }
 
 pub fn all_lines(_: Landlord) -> sql.Writable<Lines, sql.Everyone> { Lines.rows() }
+
+// The approved lines that belong to a lease, which are all that its tenant sees of any document. A
+// line belongs to its apartment's lease that had most recently ended on the day of the visit.
+pub fn matched_lines(user: User, lease_id: Id<Leases>) -> sql.Rows<RepairLine> {
+  """
+    select line.id, line.item_id, document.kind, document.contractor_id, account.name as contractor,
+      document.reference, line.work, line.description, line.amount, line.visited_on
+    from {visible_leases(user)}
+    join {Items.rows()} on item.apartment_id = lease.apartment_id
+    join {Lines.rows()} on line.item_id = item.id
+    join {Documents.rows()} on document.id = line.document_id
+    join {Accounts.rows()} on account.id = document.contractor_id
+    where lease.id = {lease_id} and line.is_approved and line.visited_on >= lease.moved_out_on
+      and not exists (
+        select 1 from {Leases.rows()} later where later.apartment_id = lease.apartment_id
+          and later.moved_out_on > lease.moved_out_on and later.moved_out_on <= line.visited_on)
+    """
+}

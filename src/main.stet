@@ -15,6 +15,7 @@ import ./database
 import ./documents
 import ./inspections
 import ./leases
+import ./settlements
 
 fn add_routes(edit router: http.Router<Text>) {
   accounts.add_routes(edit router)
@@ -22,6 +23,7 @@ fn add_routes(edit router: http.Router<Text>) {
   leases.add_routes(edit router)
   inspections.add_routes(edit router)
   documents.add_routes(edit router)
+  settlements.add_routes(edit router)
   router.health("/healthz", () => true)
 }
 

@@ -120,3 +120,41 @@ pub fn submit(by: Person, kind: Str, reference: Str, total: Usd, jobs: [Job]) ->
 pub fn approve(document: Int, lines: [Int]) -> Reply {
   landlord().put("/documents/{document}/approval", json.object().put("line_ids", lines).finish())
 }
+
+// Submits a document, has the landlord approve all of it, and returns its id.
+pub fn add_approved(by: Person, kind: Str, reference: Str, jobs: [Job]) -> Int {
+  document = submit(by, kind, reference, jobs.sum(each => each.amount), jobs)
+  lines = List.filled_by(jobs.size, at => document.int_at("lines.{at}.id"))
+  expect approve(document.int_at("id"), lines).status() == 204
+  document.int_at("id")
+}
+
+// The landlord finds every item good at move-in, and damaged at move-out.
+fn Home.damage_and_leave(self, on: Str) {
+  for (stage, condition) in [("move_in", "good"), ("move_out", "damaged")] {
+    conditions = [(@carpet, condition), (@door, condition), (@blinds, condition)]
+    expect inspect(landlord(), self, stage, conditions).status() == 201
+  }
+
+  expect move_out(@lease, on).status() == 200
+}
+
+// Its deadline is 2027-03-13.
+pub fn add_damaged_home(tenant_name: Str) -> Home {
+  home = add_home(tenant_name)
+  home.damage_and_leave("2027-02-20")
+  home
+}
+
+// Another tenant has the same apartment from 2027-02-20.
+pub fn Home.relet_and_damage(self, tenant_name: Str, until: Str) -> Home {
+  tenant = add_person(tenant_name, "tenant")
+  lease = add_lease(@apartment, tenant, "2027-02-20").int_at("id")
+  home = Home { ..self, tenant: tenant.client, lease }
+  home.damage_and_leave(until)
+  home
+}
+
+pub fn Home.statement(self) -> Reply { @tenant.get("/leases/{@lease}/statement") }
+
+pub fn Home.deductions(self) -> Text { @statement().json_at("totals.deductions") }

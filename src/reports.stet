@@ -1,0 +1,78 @@
+// Gathers what's on record about a lease, and has the rules make a statement of it.
+import error
+import format { Flat }
+import json { Json }
+import sql { Row }
+import time { Date }
+import server/db { Tx }
+import server/row
+import server/row_ids { Id }
+import ./access { Items, Leases, User }
+import ./leases { Lease }
+import ./rules/charges { Evidence, Item, ItemHistory }
+import ./rules/damage { Finding }
+import ./rules/life { Installation }
+import ./rules/repairs { RepairLine }
+import ./rules/statement { Statement }
+
+pub data Names is Json, Row { apartment: Text, tenant: Text }
+
+// A statement, with whose it is and when it's due.
+pub data Report is Json {
+  lease_id: Id<Leases>,
+  names: Flat<Names>,
+  starts_on: Date,
+  moved_out_on: Date,
+  deadline: Date,
+  is_late: Bool,
+  statement: Flat<Statement>,
+}
+
+// Returns the statement as it would be if the deposit were settled today.
+pub fn draft(user: User, edit tx: Tx, lease: Lease, today: Date) -> Report {
+  terms = lease.terms.value
+  (some(moved_out_on), some(deadline)) = (terms.moved_out_on, terms.deadline())
+    else fail error.conflict("the lease has no move-out date", code: "not_moved_out")
+
+  evidence = Evidence {
+    moved_out_on,
+    findings: tx.all<Finding>(
+      "select * from {access.findings(user)} where lease_id = {lease.id} order by id"
+    ),
+    lines: tx.all<RepairLine>(
+      "select * from {access.matched_lines(user, lease.id)} matched order by id"
+    ),
+  }
+
+  histories = item_histories(user, edit tx, lease)
+  Report {
+    lease_id: lease.id,
+    names: Flat(names(user, edit tx, lease)),
+    starts_on: terms.starts_on,
+    moved_out_on,
+    deadline,
+    is_late: today > deadline,
+    statement: Flat(statement.prepare(terms.deposit, histories, evidence)),
+  }
+}
+
+fn names(user: User, edit tx: Tx, lease: Lease) -> Names {
+  row.required(tx.one<Names>("""
+    select apartment.name as apartment, account.name as tenant
+    from {access.visible_apartments(user)} cross join {access.visible_accounts(user)}
+    where apartment.id = {lease.apartment_id} and account.id = {lease.tenant_id}
+    """))
+}
+
+data Installed is Row { item_id: Id<Items>, installation: Installation }
+
+fn item_histories(user: User, edit tx: Tx, lease: Lease) -> List<ItemHistory> {
+  items = access.visible_items(user).where("apartment_id = {lease.apartment_id}")
+  installed = tx.all<Installed>(
+    "select * from {access.visible_installations(user)} where item_id in (select id from {items})"
+  )
+  tx.all<Item>("select * from {items} order by room, id").map(item => ItemHistory {
+    item,
+    installations: installed.filter(each => each.item_id == item.id).map(each => each.installation),
+  })
+}

@@ -1,0 +1,69 @@
+import keys
+import server/scenarios
+import ./scene { Home, add_approved, add_person, inspect, job, landlord, with_server }
+
+with scenarios
+with Keys, keys.KeyChecks = scene.fake_keys()
+
+test "one bill is shared out among apartments, and each tenant sees only their portion" {
+  with_server(() => {
+    (ann, bo) = (scene.add_damaged_home("ann"), scene.add_damaged_home("bo"))
+    _ = inspect(ann.tenant, ann, "move_in", [(ann.door, "damaged")])
+    jobs = [job(ann.carpet, 900), job(ann.door, 300), job(ann.blinds, 80), job(bo.carpet, 2468.02)]
+    _ = add_approved(add_person("cy", "contractor"), "bill", "B-1", jobs)
+
+    shown = ann.statement()
+    expect shown.json_at("totals")
+      == `{"deposit":1000.00,"deductions":450.00,"refund":550.00,"balance_owed":0.00}`
+    expect [0, 1, 2].map(at => shown.text_at("items.{at}.verdict"))
+      == ["new_damage", "damaged_at_move_in", "past_useful_life"]
+    expect shown.text_at("deadline") == "2027-03-13" and not shown.contains("2468.02")
+    expect bo.statement().json_at("totals")
+      == `{"deposit":1000.00,"deductions":1234.01,"refund":0.00,"balance_owed":234.01}`
+    expect bo.tenant.get("/leases/{ann.lease}/statement").status() == 404
+  })
+}
+
+test "there's no statement until there's a move-out date" {
+  with_server(() => {
+    expect scene.add_home("ann").statement().text_at("code") == "not_moved_out"
+  })
+}
+
+test "a line is charged only while it's approved" {
+  with_server(() => {
+    (ann, cy) = (scene.add_damaged_home("ann"), add_person("cy", "contractor"))
+    bill = scene.submit(cy, "bill", "B-1", 1200, [job(ann.carpet, 900), job(ann.door, 300)])
+    expect ann.deductions() == "0.00"
+    _ = scene.approve(bill.int_at("id"), [bill.int_at("lines.1.id")])
+    expect ann.deductions() == "150.00"
+    _ = scene.approve(bill.int_at("id"), [])
+    expect ann.deductions() == "0.00"
+  })
+}
+
+test "a line belongs to the lease that had most recently ended on the day of the visit" {
+  with_server(() => {
+    ann = scene.add_damaged_home("ann")
+    bo = ann.relet_and_damage("bo", until: "2027-02-26")
+    _ = add_approved(add_person("cy", "contractor"), "bill", "B-1", [
+      job(ann.carpet, 2, "2027-02-19"),
+      job(ann.carpet, 20, "2027-02-20"),
+      job(ann.carpet, 200, "2027-02-25"),
+      job(ann.carpet, 2922, "2027-02-26"),
+    ])
+    expect ann.deductions() == "110.00"
+    expect bo.deductions() == "1455.00"
+  })
+}
+
+test "recording the replacement doesn't make the old item count as new" {
+  with_server(() => {
+    ann = scene.add_damaged_home("ann")
+    _ = add_approved(add_person("cy", "contractor"), "bill", "B-1", [job(ann.blinds, 80)])
+    path = "/items/{ann.blinds}/installations/2027-02-20"
+    expect landlord().put(path, `{"useful_life_months":36}`).status() == 204
+    expect ann.statement().text_at("items.2.verdict") == "past_useful_life"
+    expect ann.deductions() == "0.00"
+  })
+}
