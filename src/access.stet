@@ -34,7 +34,9 @@ pub User is verbs.Caller<Text> {
 }
 
 // The first migration adds this account.
-const landlord_id: Str = "1"
+const landlord_id = 1
+
+pub fn as_user(_: Landlord) -> User { User { id: Id<Accounts>(landlord_id), role: :landlord } }
 
 data TokenOwner is Row { id: Int, role: Role }
 
@@ -45,7 +47,7 @@ pub fn sign_in(request: http.SignInRequest, landlord_token: keys.Key) -> auth.Si
   }
 
   if proof is not none {
-    return auth.by_proof_lookup(proof, _ => :found(copy landlord_id, Int(Role.landlord)))
+    return auth.by_proof_lookup(proof, _ => :found("{landlord_id}", Int(Role.landlord)))
   }
 
   auth.by_hash(request.bearer(), hash => {
@@ -206,7 +208,8 @@ pub fn lines(user: User) -> sql.Writable<Lines, sql.Everyone> {
 pub fn all_lines(_: Landlord) -> sql.Writable<Lines, sql.Everyone> { Lines.rows() }
 
 // The approved lines that belong to a lease, which are all that its tenant sees of any document. A
-// line belongs to its apartment's lease that had most recently ended on the day of the visit.
+// line belongs to its apartment's lease that had most recently ended on the day of the visit,
+// unless another tenant has already paid for it.
 pub fn matched_lines(user: User, lease_id: Id<Leases>) -> sql.Rows<RepairLine> {
   """
     select line.id, line.item_id, document.kind, document.contractor_id, account.name as contractor,
@@ -220,5 +223,24 @@ pub fn matched_lines(user: User, lease_id: Id<Leases>) -> sql.Rows<RepairLine> {
       and not exists (
         select 1 from {Leases.rows()} later where later.apartment_id = lease.apartment_id
           and later.moved_out_on > lease.moved_out_on and later.moved_out_on <= line.visited_on)
+      and not exists (select 1 from {Deductions.rows()} where deduction.line_id = line.id)
     """
+}
+
+// ## Settlements
+
+pub type Settlements {}
+Settlements is tables.Shared { name = "settlement" }
+
+pub type Deductions {}
+Deductions is tables.Shared { name = "deduction" }
+
+pub fn all_settlements(_: Landlord) -> sql.Writable<Settlements, sql.Everyone> {
+  Settlements.rows()
+}
+
+pub fn all_deductions(_: Landlord) -> sql.Writable<Deductions, sql.Everyone> { Deductions.rows() }
+
+pub fn visible_settlements(user: User) -> sql.Rows<Settlements> {
+  Settlements.rows().where("lease_id in (select id from {visible_leases(user)})").read_only()
 }

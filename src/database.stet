@@ -105,5 +105,58 @@ pub Migrations is db.Schema {
       "document",
       "total >= (select coalesce(sum(amount), 0) from line where document_id = document.id)",
     ),
+    db.step(
+      "create_settlement",
+      """
+        create table settlement (
+          lease_id bigint primary key references lease,
+          settled_on date not null,
+          deposit numeric(10, 2) not null,
+          deductions numeric(19, 2) not null,
+          refund numeric(10, 2) not null,
+          balance_owed numeric(19, 2) not null,
+          report text not null,
+          constraint balances check (
+            deductions + refund = deposit + balance_owed and least(refund, balance_owed) = 0));
+        create table deduction (
+          line_id bigint primary key references line,
+          lease_id bigint not null references settlement,
+          amount numeric(10, 2) not null check (amount > 0));
+        create index deduction_by_lease on deduction (lease_id)
+        """,
+    ),
+    db_rules.always(
+      "deductions_add_up",
+      "settlement",
+      """
+        deductions =
+          (select coalesce(sum(amount), 0) from deduction where lease_id = settlement.lease_id)
+        """,
+    ),
+    db_rules.always(
+      "deduction_has_bill",
+      "deduction",
+      """
+        exists (
+          select 1 from line join document on document.id = line.document_id
+          where line.id = deduction.line_id and line.is_approved and document.kind = 'bill'
+            and line.amount >= deduction.amount)
+        """,
+      message: "a line that a settled statement charges has to stay approved",
+    ),
+    db_rules.on_update("settlement_is_never_changed", "settlement", "false"),
+    db_rules.on_delete("settlement_is_never_removed", "settlement", "false"),
+    db_rules.on_update(
+      "settled_lease_is_fixed",
+      "lease",
+      "not exists (select 1 from settlement where lease_id = new.id)",
+      message: "the deposit is already settled",
+    ),
+    db_rules.on_insert(
+      "no_finding_after_settling",
+      "finding",
+      "not exists (select 1 from settlement where lease_id = new.lease_id)",
+      message: "the deposit is already settled",
+    ),
   ]
 }

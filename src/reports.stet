@@ -17,16 +17,20 @@ import ./rules/statement { Statement }
 
 pub data Names is Json, Row { apartment: Text, tenant: Text }
 
-// A statement, with whose it is and when it's due.
-pub data Report is Json {
+// A statement, with whose it is and when it's due. Settling saves one as JSON, so a change to
+// any type in it has to keep reading the old ones.
+pub data Report {
   lease_id: Id<Leases>,
   names: Flat<Names>,
   starts_on: Date,
   moved_out_on: Date,
   deadline: Date,
+  settled_on: Date? = none,
   is_late: Bool,
   statement: Flat<Statement>,
 }
+
+pub Report is Json { is_saved = true }
 
 // Returns the statement as it would be if the deposit were settled today.
 pub fn draft(user: User, edit tx: Tx, lease: Lease, today: Date) -> Report {

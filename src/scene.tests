@@ -93,7 +93,8 @@ pub fn inspect(by: TestClient, home: Home, stage: Str, conditions: [(Int, Str)])
   by.post("/leases/{home.lease}/inspections", body.finish())
 }
 
-// Sends a write straight to the database, which has to refuse it by the rule of that name.
+// Sends a write straight to the database, which has to refuse it by that rule. A rule that has
+// a message is known by that, and any other by its name.
 pub fn expect_refused(write: sql.Statement, rule: Str) {
   with db.Pool = db.new_pool(), db.Db = test_db.of_scene() {
     expect db.transaction(tx => tx.execute(write)) fails e and e.operator_message().contains(rule)
@@ -158,3 +159,8 @@ pub fn Home.relet_and_damage(self, tenant_name: Str, until: Str) -> Home {
 pub fn Home.statement(self) -> Reply { @tenant.get("/leases/{@lease}/statement") }
 
 pub fn Home.deductions(self) -> Text { @statement().json_at("totals.deductions") }
+
+pub fn Home.settle(self, waive_unbilled: Bool = false) -> Reply {
+  body = json.object().put("waive_unbilled", waive_unbilled).finish()
+  landlord().post("/leases/{@lease}/settlement", body)
+}

@@ -1,18 +1,80 @@
-// The routes that show a deposit's statement.
-import time
+// Shows a deposit's statement, and settles it. Until then the statement follows the records, and
+// afterward it's the copy that was saved.
+import error
+import json { AsText, Json }
+import sql { Row }
+import time { Date }
 import server/db { Tx }
-import server/http
+import server/http { Created }
 import server/row_ids { Id }
 import server/verbs { Verbs }
-import ./access { Leases, User }
+import ./access { Landlord, Leases, Lines, User }
 import ./leases
 import ./reports { Report }
+import ./rules/statement { Totals }
+import ./rules/units { Amount }
 
 pub fn add_routes(edit router: http.Router<Text>) {
   router.query("GET /leases/:id/statement", show_statement)
+  router.change("POST /leases/:id/settlement", settle)
 }
 
 fn show_statement(user: User, edit tx: Tx, id: Id<Leases>) -> Report {
   lease = leases.find(user, edit tx, id)
-  reports.draft(user, edit tx, lease, time.date(Clock.now()))
+  saved_report(user, edit tx, id) else reports.draft(user, edit tx, lease, time.date(Clock.now()))
+}
+
+fn saved_report(user: User, edit tx: Tx, id: Id<Leases>) -> Report? {
+  settlements = access.visible_settlements(user)
+  tx.one<AsText<Report>>("select report from {settlements} where lease_id = {id}")?.value
+}
+
+data Decision is Json { waive_unbilled: Bool = false }
+data Settlement is Json, Row { lease_id: Id<Leases>, settled_on: Date, totals: Totals }
+
+fn settle(
+  landlord: Landlord,
+  edit tx: Tx,
+  id: Id<Leases>,
+  decision: Decision,
+) -> Created<Settlement> {
+  (user, today) = (access.as_user(landlord), time.date(Clock.now()))
+  lease = leases.find(user, edit tx, id)
+  if saved_report(user, edit tx, id) is not none {
+    fail error.conflict("the deposit is already settled", code: "settled")
+  }
+
+  draft = reports.draft(user, edit tx, lease, today)
+  if draft.moved_out_on > today {
+    fail error.conflict("the move-out date hasn't come", code: "not_moved_out")
+  }
+
+  if draft.statement.value.awaits_bills() and not decision.waive_unbilled {
+    fail error.conflict(
+      "some damage has no bill yet, so approve one or send waive_unbilled",
+      code: "awaiting_bills",
+    )
+  }
+
+  settlement = Settlement { lease_id: id, settled_on: today, totals: draft.statement.value.totals }
+  save(landlord, edit tx, settlement, Report { ..draft, settled_on: today })
+  Created(settlement)
+}
+
+data SettlementRow is Row { settlement: Settlement, report: AsText<Report> }
+data Deduction is Row { line_id: Id<Lines>, lease_id: Id<Leases>, amount: Amount }
+
+// The totals and deductions are also saved as columns, so that the database can enforce their
+// rules.
+fn save(landlord: Landlord, edit tx: Tx, settlement: Settlement, report: Report) {
+  deductions = report.statement.value.items
+    .flat_map(entry => entry.bills.filter(charge => charge.tenant_share > 0))
+    .map(charge => Deduction {
+      line_id: charge.line.id,
+      lease_id: settlement.lease_id,
+      amount: charge.tenant_share,
+    })
+
+  tx.insert(access.all_settlements(landlord), SettlementRow { settlement, report: AsText(report) })
+  _ = tx.insert_all(access.all_deductions(landlord), deductions)
 }
