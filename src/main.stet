@@ -12,6 +12,7 @@ import ./access { Role }
 import ./accounts
 import ./apartments
 import ./database
+import ./deadlines
 import ./documents
 import ./inspections
 import ./leases
@@ -24,6 +25,7 @@ fn add_routes(edit router: http.Router<Text>) {
   inspections.add_routes(edit router)
   documents.add_routes(edit router)
   settlements.add_routes(edit router)
+  deadlines.add_routes(edit router)
   router.health("/healthz", () => true)
 }
 
