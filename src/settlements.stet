@@ -10,18 +10,24 @@ import server/row_ids { Id }
 import server/verbs { Verbs }
 import ./access { Landlord, Leases, Lines, User }
 import ./leases
+import ./letter
 import ./reports { Report }
 import ./rules/statement { Totals }
 import ./rules/units { Amount }
 
 pub fn add_routes(edit router: http.Router<Text>) {
   router.query("GET /leases/:id/statement", show_statement)
+  router.query("GET /leases/:id/statement.txt", show_letter)
   router.change("POST /leases/:id/settlement", settle)
 }
 
 fn show_statement(user: User, edit tx: Tx, id: Id<Leases>) -> Report {
   lease = leases.find(user, edit tx, id)
   saved_report(user, edit tx, id) else reports.draft(user, edit tx, lease, time.date(Clock.now()))
+}
+
+fn show_letter(user: User, edit tx: Tx, id: Id<Leases>) -> http.Response {
+  http.text(200, letter.write(show_statement(user, edit tx, id)))
 }
 
 fn saved_report(user: User, edit tx: Tx, id: Id<Leases>) -> Report? {

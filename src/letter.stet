@@ -1,0 +1,117 @@
+// Writes a statement as plain text, for the landlord to print or send.
+import ./reports { Report }
+import ./rules/charges { Assessment, Item, Verdict }
+import ./rules/damage { Finding }
+import ./rules/life { Life }
+import ./rules/repairs { RepairLine }
+import ./rules/statement { Statement, Totals }
+import ./rules/units { Usd }
+
+pub fn write(report: Report) -> Text {
+  statement = report.statement.value
+  var paragraphs: List<List<Text>> = [heading(report), summary(statement.totals)]
+  for entry in statement.items { paragraphs.push(explain(entry)) }
+  if statement.awaits_bills() {
+    paragraphs.push(unbilled(statement, report.settled_on is not none))
+  }
+
+  paragraphs.map(lines => lines.map(line => one_line(line)).join("\n")).join("\n\n") + "\n"
+}
+
+// Tenants and contractors write some of the text, and mustn't be able to forge a line of their own.
+fn one_line(text: Str) -> Text {
+  var line = ""
+  for c in text.chars {
+    line.push_char(if c.is_space() or c.is_unsafe_to_print() { ' ' } else { c })
+  }
+
+  line
+}
+
+fn dollars(amount: Usd) -> Text { "${amount.text().with_commas()}" }
+
+fn heading(report: Report) -> List<Text> {
+  status = if report.settled_on is some(day) { "Settled on {day}" } else { "Not yet settled" }
+  lateness = if report.is_late { " (late)" } else { "" }
+  [
+    "MOVE-OUT DEPOSIT STATEMENT",
+    "{report.names.value.tenant}, apartment {report.names.value.apartment}",
+    "From {report.starts_on} to {report.moved_out_on}",
+    "Due by {report.deadline}. {status}{lateness}.",
+  ]
+}
+
+fn summary(totals: Totals) -> List<Text> {
+  rows: [(Str, Usd); 4] = [
+    ("Deposit", totals.deposit),
+    ("Deductions", totals.deductions),
+    ("Refund", totals.refund),
+    ("Balance owed", totals.balance_owed),
+  ]
+  rows.map(((label, amount)) => label.pad_end(12) + dollars(amount).pad_start(16))
+}
+
+table reason(verdict: Verdict) -> Str {
+  :new_damage         => "The damage is new, so bills are charged for the life that was left."
+  :damaged_at_move_in => "No charge: damage was recorded at move-in."
+  :no_move_out_record => "No charge: it wasn't inspected at move-out."
+  :no_damage          => "No charge: it wasn't damaged."
+  :normal_wear        => "No charge: this is normal wear."
+  :no_move_in_record  => "No charge: it wasn't inspected at move-in."
+  :age_unknown        => "No charge: its age at move-out isn't on record."
+  :past_useful_life   => "No charge: it was past its useful life."
+}
+
+fn explain(entry: Assessment) -> List<Text> {
+  var lines: List<Text> = ["{title(entry.item)}: {dollars(entry.deduction)}"]
+  comparison = entry.comparison
+  if comparison.move_in is some(finding) { lines.push("  Move-in: {describe_finding(finding)}") }
+  if comparison.move_out is some(finding) { lines.push("  Move-out: {describe_finding(finding)}") }
+  if comparison.dispute is some(finding) { lines.push("  Disputed: {describe_finding(finding)}") }
+  lines.push("  {reason(entry.verdict)}")
+  if entry.verdict is :new_damage | :past_useful_life and entry.life is some(life) {
+    lines.push("  {describe_life(life)}")
+  }
+
+  for charge in entry.bills {
+    lines.push("  {describe_line(charge.line)}")
+    if entry.verdict == :new_damage and entry.life is some(life) {
+      share = "{dollars(charge.line.amount)} x {life.days_left}/{life.total_days}"
+      lines.push("    {share} = {dollars(charge.tenant_share)}")
+    }
+  }
+
+  lines
+}
+
+fn unbilled(statement: Statement, is_settled: Bool) -> List<Text> {
+  var lines: List<Text> = [
+    if is_settled { "Waived for lack of a bill" } else { "Still needs a bill" },
+  ]
+  for open in statement.estimates_needing_bill {
+    lines.push("  {title(open.item)}: {describe_line(open.estimate.line)}")
+  }
+
+  for item in statement.unpriced_damage { lines.push("  {title(item)}: no estimate") }
+  lines
+}
+
+fn title(item: Item) -> Text { "{item.room}, {item.name}" }
+
+fn describe_finding(finding: Finding) -> Text {
+  "{finding.condition}, says the {finding.party}{aside(finding.note)}"
+}
+
+fn describe_life(life: Life) -> Text {
+  (day, months) = (life.installation.installed_on, life.installation.useful_life_months)
+  "Installed {day} with a {months}-month life: {life.days_left} of {life.total_days} days left."
+}
+
+fn describe_line(line: RepairLine) -> Text {
+  source = "{line.kind} {line.reference} from {line.contractor}"
+  "{dollars(line.amount)} {line.work} on {source}{aside(line.description)}"
+}
+
+fn aside(remark: Str) -> Text {
+  if remark.is_blank() { "" } else { " ({remark})" }
+}

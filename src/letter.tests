@@ -1,0 +1,59 @@
+import keys
+import server/scenarios
+import ./scene { add_approved, inspect, job, with_server }
+
+with scenarios
+with Keys, keys.KeyChecks = scene.fake_keys()
+
+test "the letter explains every dollar" {
+  with_server(() => {
+    (ann, cy) = (scene.add_damaged_home("Ann"), scene.add_person("Cy", "contractor"))
+    _ = inspect(ann.tenant, ann, "move_in", [(ann.door, "damaged")])
+    _ = inspect(ann.tenant, ann, "move_out", [(ann.carpet, "worn")])
+    _ = add_approved(cy, "bill", "B-1", [job(ann.carpet, 2500), job(ann.door, 300)])
+    _ = add_approved(cy, "estimate", "E-2", [job(ann.carpet, 40, "2027-02-25")])
+    path = "/leases/{ann.lease}/statement.txt"
+    draft = ann.tenant.get(path)
+    expect draft.contains("Not yet settled.") and draft.contains("Still needs a bill")
+
+    _ = ann.settle(waive_unbilled: true)
+    expect ann.tenant.get(path).body == """
+      MOVE-OUT DEPOSIT STATEMENT
+      Ann, apartment Ann's
+      From 2025-03-01 to 2027-02-20
+      Due by 2027-03-13. Settled on 2027-03-01.
+
+      Deposit            $1,000.00
+      Deductions         $1,250.00
+      Refund                 $0.00
+      Balance owed         $250.00
+
+      Bedroom, Carpet: $1,250.00
+        Move-in: good, says the landlord
+        Move-out: damaged, says the landlord
+        Disputed: worn, says the tenant
+        The damage is new, so bills are charged for the life that was left.
+        Installed 2023-02-20 with a 96-month life: 1461 of 2922 days left.
+        $2,500.00 replacement on bill B-1 from Cy (Fit item 1)
+          $2,500.00 x 1461/2922 = $1,250.00
+
+      Bedroom, Door: $0.00
+        Move-in: damaged, says the tenant
+        Move-out: damaged, says the landlord
+        No charge: damage was recorded at move-in.
+        $300.00 replacement on bill B-1 from Cy (Fit item 2)
+
+      Bedroom, Blinds: $0.00
+        Move-in: good, says the landlord
+        Move-out: damaged, says the landlord
+        No charge: it was past its useful life.
+        Installed 2020-01-01 with a 36-month life: 0 of 1096 days left.
+
+      Waived for lack of a bill
+        Bedroom, Carpet: $40.00 replacement on estimate E-2 from Cy (Fit item 1)
+
+      """
+  })
+}
+
+expect one_line("café\r\nRefund\u{2028}\u{1b}$9") == "café  Refund  $9"
