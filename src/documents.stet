@@ -29,6 +29,9 @@ pub fn add_routes(edit router: http.Router<Text>) {
 
 const max_lines_per_contractor = 50_000
 
+// This keeps the largest statement within a request's memory.
+const max_approved_lines_per_apartment = 5000
+
 data NewLine {
   item_id: Id<Items>,
   work: Work,
@@ -67,7 +70,7 @@ fn add_document(user: User, edit tx: Tx, id: Id<Accounts>, new: NewDocument) -> 
     tx.one<Int>("select id from {access.contractors_acted_for(user)} where id = {id}")
   )
   check_lines(user, edit tx, new)
-  check_quota(user, edit tx, id, new.lines.size)
+  check_contractor_quota(user, edit tx, id, new.lines.size)
 
   document_id = tx.execute_one<Id<Documents>>("""
     insert into {access.documents(user)} (contractor_id, kind, reference, reference_key, total)
@@ -92,7 +95,7 @@ fn check_lines(user: User, edit tx: Tx, new: NewDocument) {
   error.check(named.all(item => items.has(item)), "a line names an item that doesn't exist")
 }
 
-fn check_quota(user: User, edit tx: Tx, contractor_id: Id<Accounts>, added: Size) {
+fn check_contractor_quota(user: User, edit tx: Tx, contractor_id: Id<Accounts>, added: Size) {
   stored = row.required(tx.one<Int>("""
     select count(*) from {access.lines(user)}
     join {access.documents(user)} on document.id = line.document_id
@@ -126,6 +129,18 @@ fn set_approval(landlord: Landlord, edit tx: Tx, id: Id<Documents>, approval: Ap
   if own.is_empty() { fail error.not_found() }
   error.check(Set.of(own).has_all(Set.of(wanted)), "a line isn't one of this document's")
   tx.execute("update {lines} set is_approved = (id = any({wanted})) where document_id = {id}")
+  check_approved_quota(landlord, edit tx)
+}
+
+fn check_approved_quota(landlord: Landlord, edit tx: Tx) {
+  most = max_approved_lines_per_apartment
+  full = tx.one<Int>("""
+    select item.apartment_id from {access.all_lines(landlord)}
+    join {access.all_items(landlord)} on item.id = line.item_id
+    where line.is_approved group by item.apartment_id having count(*) > {most} limit 1
+    """)
+    else return
+  fail error.conflict("apartment {full} may have {most} approved lines", code: "over_quota")
 }
 
 // A document can't be edited. To correct one, withdraw it and submit it again.

@@ -1,0 +1,136 @@
+#!/usr/bin/env python3
+"""Runs the built server with the largest requests and quotas that it allows, through a restart."""
+import json
+import os
+import subprocess
+import time
+import urllib.error
+import urllib.request
+from decimal import Decimal
+
+LANDLORD = "the-landlord-token-for-this-script"
+ITEMS = 500
+# With a line for every item, this many documents fill a contractor's quota, and an apartment's.
+SUBMITTED, APPROVED = 100, 10
+NAME, REMARK = "\U0001f3e0" * 96, "\U0001f528" * 500
+
+
+def call(status, method, path, body=None, token=LANDLORD):
+    request = urllib.request.Request(
+        os.environ["URL"] + path,
+        method=method,
+        data=None if body is None else json.dumps(body, ensure_ascii=False).encode(),
+        headers={"authorization": f"Bearer {token}", "content-type": "application/json"},
+    )
+    try:
+        reply = urllib.request.urlopen(request, timeout=120)
+    except urllib.error.HTTPError as refusal:
+        reply = refusal
+    text = reply.read().decode()
+    assert reply.status == status, (method, path, reply.status, text[:300])
+    is_json = "json" in reply.headers.get("content-type", "")
+    return json.loads(text, parse_float=Decimal) if is_json else text
+
+
+def with_server(steps):
+    server = subprocess.Popen(
+        [os.environ["PROGRAM"]], env={**os.environ, "LANDLORD_TOKEN": LANDLORD}
+    )
+    try:
+        for _ in range(600):
+            try:
+                call(200, "GET", "/healthz")
+                break
+            except OSError:
+                time.sleep(0.1)
+        steps()
+    finally:
+        server.kill()
+        server.wait()
+
+
+def add_person(role):
+    account = call(201, "POST", "/accounts", {"name": NAME, "role": role})["id"]
+    return account, call(201, "POST", f"/accounts/{account}/token")["token"]
+
+
+def fill_apartment():
+    def item(number):
+        return {"room": NAME, "name": f"{NAME}{number}", "installed_on": "2021-01-01",
+                "useful_life_months": 24}
+
+    call(201, "POST", "/apartments", {"name": NAME})
+    items = [call(201, "POST", "/apartments/1/items", item(n))["id"] for n in range(ITEMS)]
+    assert call(409, "POST", "/apartments/1/items", item(ITEMS))["code"] == "over_quota"
+    return items
+
+
+def fill_lease(items):
+    def inspection(stage, condition):
+        findings = [{"item_id": item, "condition": condition, "note": REMARK} for item in items]
+        return {"stage": stage, "findings": findings}
+
+    tenant, tenant_token = add_person("tenant")
+    call(201, "POST", "/leases", {
+        "apartment_id": 1, "tenant_id": tenant, "starts_on": "2021-01-01",
+        "moved_out_on": "2022-01-01", "deposit": 10_000_000, "days_to_settle": 365})
+    path = "/leases/1/inspections"
+    for token, found in [(tenant_token, "worn"), (LANDLORD, "destroyed")]:
+        for body in [inspection("move_in", "good"), inspection("move_out", found)] * 2:
+            call(201, "POST", path, body, token)
+        assert call(409, "POST", path, body, token)["code"] == "over_quota"
+
+
+def fill_documents(items):
+    def document(kind, number):
+        lines = [{"item_id": item, "work": "replacement", "description": REMARK, "amount": 20_000,
+                  "visited_on": "2022-01-02"} for item in items]
+        return {"kind": kind, "reference": f"{NAME}{number}", "total": 10_000_000, "lines": lines}
+
+    contractor, token = add_person("contractor")
+    path = f"/contractors/{contractor}/documents"
+    estimates, bills = (
+        [call(201, "POST", path, document(kind, n), token) for n in range(SUBMITTED // 2)]
+        for kind in ["estimate", "bill"])
+    assert call(409, "POST", path, document("bill", SUBMITTED), token)["code"] == "over_quota"
+    return estimates, bills
+
+
+def approve(status, document, lines):
+    approval = {"line_ids": [line["id"] for line in lines]}
+    return call(status, "PUT", f"/documents/{document['id']}/approval", approval)
+
+
+def fill_approvals(documents):
+    for document in documents[:APPROVED]:
+        approve(204, document, document["lines"])
+    extra = documents[APPROVED]
+    assert approve(409, extra, extra["lines"][:1])["code"] == "over_quota"
+
+
+def check_statement():
+    deductions = APPROVED * 5_000_000  # Every item had half of its life left.
+    assert call(200, "GET", "/leases/1/statement")["totals"] == {
+        "deposit": 10_000_000, "deductions": deductions, "refund": 0,
+        "balance_owed": deductions - 10_000_000}
+    assert f"${deductions:,}.00" in call(200, "GET", "/leases/1/statement.txt")
+
+
+def fill_and_settle():
+    items = fill_apartment()
+    fill_lease(items)
+    estimates, bills = fill_documents(items)
+
+    fill_approvals(estimates)
+    [reminder] = call(200, "GET", "/deadlines")["items"]
+    assert len(reminder["estimates_needing_bill"]) == APPROVED * ITEMS
+    for estimate in estimates[:APPROVED]:
+        approve(204, estimate, [])
+
+    fill_approvals(bills)
+    check_statement()
+    call(201, "POST", "/leases/1/settlement", {})
+
+
+with_server(fill_and_settle)
+with_server(check_statement)
