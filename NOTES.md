@@ -16,3 +16,17 @@
 5. Every dollar kept has new damage and an approved bill behind it.
 6. Once my deposit is settled, my statement never changes.
 7. Only the landlord and I see my lease, and neither of us can erase what the other recorded.
+
+## Other rules
+- A lease is a whole tenancy, with one tenant account. A renewal keeps its lease, and so its move-in record. The next lease can be entered once this one has a move-out date, which may be in the future.
+- At move-in, the worst record by either party counts. At move-out, the landlord's latest counts, or the tenant's if the landlord made none. If the tenant's differs, it's shown as a dispute and doesn't change the charge.
+- An item with no move-in record isn't charged, and nor is normal wear.
+- An item's age is taken on the move-out day, from its latest installation before that day. With no such installation, it isn't charged.
+- A line belongs to the lease of its apartment that had most recently ended on its `visited_on` day. So an estimate from before the move-out doesn't count, and work after the next tenant arrives still does until the deposit is settled.
+- The part of a bill's total that's on no line, such as work on a hallway, is the landlord's cost. Tax is passed on only if it's in a line's amount.
+- A contractor's reference is taken once for estimates and once for bills, and an item's name once in a room, ignoring case and outer spaces. A `visited_on` can't be later than tomorrow.
+- An approved estimate needs a bill until the same contractor has an approved bill for that item, visited on that day or later. If someone else does the work, take the estimate's approval back. Estimates for items that can't be charged aren't listed.
+- The deadline is `days_to_settle` calendar days after the move-out, and that day itself is on time. Today's date is taken in UTC.
+- A deposit can't be settled before the move-out day, and settling can't be undone. The lease then takes no more changes or findings, and the lines that it charged stay approved. The service moves no money.
+- Names have up to 100 characters, notes and descriptions 500, and amounts go up to $10,000,000. Dates are in the years 1800 to 2999, a life is up to 1,200 months, and `days_to_settle` up to 365.
+- An apartment may have 500 items and 5,000 approved lines, each party to a lease 2,000 findings, a document 500 lines and a contractor 50,000.
