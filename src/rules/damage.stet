@@ -44,6 +44,8 @@ pub spec fn has_damage(findings: [Finding], item_id: Id<Items>, stage: Stage) ->
 
 // The worst record counts, whoever made it, so that no later one can erase damage.
 pub fn at_move_in(findings: [Finding], item_id: Id<Items>) -> Finding? {
+  claim (result is not none)
+    == findings.any(finding => finding.item_id == item_id and finding.stage == :move_in)
   claim has_damage(findings, item_id, :move_in)
     == (result is some(worst) and worst.condition.is_damage)
   claim if result is some(worst) {
@@ -57,6 +59,10 @@ pub fn at_move_in(findings: [Finding], item_id: Id<Items>) -> Finding? {
 
 // A party's latest record counts, so that they can correct a mistake.
 pub fn at_move_out(findings: [Finding], item_id: Id<Items>, party: Party) -> Finding? {
+  claim result
+    == findings
+      .filter(each => each.item_id == item_id and each.stage == :move_out and each.party == party)
+      .last()
   claim if result is some(latest) and latest.condition.is_damage {
     has_damage(findings, item_id, :move_out)
   }

@@ -11,6 +11,10 @@ pub data Installation is Json, Row { installed_on: Day, useful_life_months: Life
 
 // The first day on which the item has no life left.
 pub fn Installation.worn_out_on(self) -> Date {
+  claim (result.year - @installed_on.year) * 12 + result.month - @installed_on.month
+    == @useful_life_months
+  claim result.day == min(@installed_on.day, time.month_length(result.year, result.month))
+
   @installed_on.plus_months(@useful_life_months) else never
 }
 
