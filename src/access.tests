@@ -50,5 +50,5 @@ test "no sequence of requests breaks a rule of the database or gets a 500" (
   seed: request_search.Seed,
 ) {
   set_time_limit(5m)
-  request_search.run(with_server, seed, set_up_everyone)
+  request_search.run(with_server, seed, set_up_everyone, requests: 200)
 }
