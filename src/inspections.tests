@@ -59,3 +59,18 @@ test "a tenant has 14 days to answer a move-in record, and the landlord may stil
     expect inspect(landlord(), home, "move_in", [(home.carpet, "damaged")]).status() == 201
   })
 }
+
+test "the 14 days run from the lease's own first record of the item" {
+  with_server(() => {
+    home = scene.add_damaged_home("ann").rent_again()
+    move_clock(day * 10)
+    _ = inspect(landlord(), home, "move_in", [(home.door, "good")])
+    move_clock(day * 14)
+
+    // The last lease's records didn't start the time, and her own report doesn't start it again.
+    expect inspect(home.tenant, home, "move_in", [(home.door, "worn")]).status() == 201
+    move_clock(day)
+    expect inspect(home.tenant, home, "move_in", [(home.door, "damaged")]).text_at("code")
+      == "move_in_closed"
+  })
+}

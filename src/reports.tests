@@ -1,9 +1,17 @@
 import keys
 import server/scenarios
+import ./rules/damage { Party }
 import ./scene { Home, add_approved, add_person, inspect, job, landlord, with_server }
 
 with scenarios
 with Keys, keys.KeyChecks = scene.fake_keys()
+
+// The verdicts on the carpet, the door and the blinds, in the statement that one party is shown.
+fn Home.verdicts(self, by: Party) -> List<Text> {
+  client = if by == :landlord { landlord() } else { @tenant }
+  shown = client.get("/leases/{@lease}/statement")
+  List.filled_by(shown.int_at("items.size"), at => shown.text_at("items.{at}.verdict"))
+}
 
 test "one bill is shared out among apartments, and each tenant sees only their portion" {
   with_server(() => {
@@ -54,6 +62,53 @@ test "a line belongs to the lease that had most recently ended on the day of the
     ])
     expect ann.deductions() == "110.00"
     expect bo.deductions() == "1455.00"
+  })
+}
+
+test "a move-out next door doesn't take a line off the statement" {
+  with_server(() => {
+    (ann, bo) = (scene.add_damaged_home("ann"), scene.add_home("bo"))
+    bo.damage_and_leave("2027-02-21")
+    _ = add_approved(add_person("cy", "contractor"), "bill", "B-1", [
+      job(ann.carpet, 900, "2027-02-22"),
+    ])
+    expect (ann.deductions(), bo.deductions()) == ("450.00", "0.00")
+  })
+}
+
+test "one tenant's records don't decide another's charge in the same apartment" {
+  with_server(() => {
+    ann = scene.add_damaged_home("ann")
+    bo = ann.relet_and_damage("bo", until: "2027-02-26")
+    _ = inspect(ann.tenant, ann, "move_in", [(ann.carpet, "damaged")])
+    _ = inspect(landlord(), bo, "move_out", [(bo.door, "good")])
+
+    // The landlord may read both leases' records, so theirs is the statement that could mix them.
+    by = each(Party.all)
+    expect ann.verdicts(by) == ["damaged_at_move_in", "new_damage", "past_useful_life"]
+    expect bo.verdicts(by) == ["new_damage", "no_damage", "past_useful_life"]
+  })
+}
+
+test "a tenant who rents the same apartment again starts with no records" {
+  with_server(() => {
+    second = scene.add_damaged_home("ann").rent_again()
+    _ = scene.move_out(second.lease, "2027-02-26")
+    expect second.verdicts(each(Party.all)) == List.filled(3, "no_move_out_record")
+    expect second.tenant.get("/leases/{second.lease}/findings").int_at("items.size") == 0
+  })
+}
+
+test "the landlord's correction at move-out counts, in either direction" {
+  with_server(() => {
+    ann = scene.add_damaged_home("ann")
+    _ = add_approved(add_person("cy", "contractor"), "bill", "B-1", [job(ann.carpet, 900)])
+    for (condition, deductions) in [("worn", "0.00"), ("destroyed", "450.00"), ("good", "0.00")] {
+      expect inspect(landlord(), ann, "move_out", [(ann.carpet, condition)]).status() == 201
+      expect ann.deductions() == deductions
+    }
+
+    expect ann.settle(waive_unbilled: true).json_at("totals.refund") == "1000.00"
   })
 }
 

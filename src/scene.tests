@@ -131,7 +131,7 @@ pub fn add_approved(by: Person, kind: Str, reference: Str, jobs: [Job]) -> Int {
 }
 
 // The landlord finds every item good at move-in, and damaged at move-out.
-fn Home.damage_and_leave(self, on: Str) {
+pub fn Home.damage_and_leave(self, on: Str) {
   for (stage, condition) in [("move_in", "good"), ("move_out", "damaged")] {
     conditions = [(@carpet, condition), (@door, condition), (@blinds, condition)]
     expect inspect(landlord(), self, stage, conditions).status() == 201
@@ -154,6 +154,12 @@ pub fn Home.relet_and_damage(self, tenant_name: Str, until: Str) -> Home {
   home = Home { ..self, tenant: tenant.client, lease }
   home.damage_and_leave(until)
   home
+}
+
+// The same tenant has a second lease of the apartment from 2027-02-20.
+pub fn Home.rent_again(self) -> Home {
+  tenant = Person { id: @tenant.get("/leases/{@lease}").int_at("tenant_id"), client: @tenant }
+  Home { ..self, lease: add_lease(@apartment, tenant, "2027-02-20").int_at("id") }
 }
 
 pub fn Home.statement(self) -> Reply { @tenant.get("/leases/{@lease}/statement") }
