@@ -42,7 +42,11 @@ fn list_deadlines(landlord: Landlord, edit tx: Tx, paging: Paging) -> Page<Remin
   var items = List<Reminder>()
   for entry in page.items {
     lease = leases.find(user, edit tx, entry.id)
-    items.push(reminder(reports.draft(user, edit tx, lease, today), today))
+    report = reports.draft(user, edit tx, lease, today)
+
+    // Paging needs the deadline in SQL, where no claim reaches it.
+    if entry.deadline != some(report.deadline) { panic("the list is sorted by another deadline") }
+    items.push(reminder(report, today))
   }
 
   Page { items, next: page.next }

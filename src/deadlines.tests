@@ -1,3 +1,4 @@
+import json
 import keys
 import server/scenarios
 import ./scene { add_approved, job, landlord, with_server }
@@ -37,5 +38,34 @@ test "the soonest deadline comes first, and a settled or running lease has none"
 
     _ = bo.settle()
     expect landlord().get("/deadlines").body == rest.body
+  })
+}
+
+test "the order is by each lease's own deadline, and a tie is neither lost nor repeated" {
+  with_server(() => {
+    for (name, moved_out_on, days_to_settle) in [
+      ("ann", "2027-01-01", 365),
+      ("bo", "2027-02-10", 30),
+      ("di", "2027-02-26", 14),
+      ("ed", "2027-02-28", 1),
+      ("flo", "2027-02-11", 21),
+    ] {
+      terms = json.object().put("moved_out_on", moved_out_on).put("days_to_settle", days_to_settle)
+      _ = landlord().patch("/leases/{scene.add_home(name).lease}", terms.finish())
+    }
+
+    var after = ""
+    for due in [
+      ("ed", "2027-03-01", 0),
+      ("flo", "2027-03-04", 3),
+      ("bo", "2027-03-12", 11),
+      ("di", "2027-03-12", 11),
+      ("ann", "2028-01-01", 306),
+    ] {
+      page = landlord().get("/deadlines?limit=1&after={after}")
+      expect page.text_at("items.0.tenant") == due.0
+      expect page.text_at("items.0.deadline") == due.1 and page.int_at("items.0.days_left") == due.2
+      if due.0 != "ann" { after = page.text_at("next") }
+    }
   })
 }

@@ -34,6 +34,20 @@ pub Report is Json { is_saved = true }
 
 // Returns the statement as it would be if the deposit were settled today.
 pub fn draft(user: User, edit tx: Tx, lease: Lease, today: Date) -> Report {
+  spec agreed = lease.terms.value
+
+  // It has this lease's deposit and dates, and is late only after the last of its days to settle.
+  claim if succeeds {
+    result.lease_id == lease.id
+      and result.statement.value.totals.deposit == agreed.deposit
+      and agreed.moved_out_on == some(result.moved_out_on)
+      and time.days_between(result.moved_out_on, result.deadline) == agreed.days_to_settle
+      and result.is_late == (time.days_between(result.moved_out_on, today) > agreed.days_to_settle)
+  }
+
+  // Items' ages are taken on its move-out day.
+  claim before statement.prepare(_, _, given) { agreed.moved_out_on == some(given.moved_out_on) }
+
   terms = lease.terms.value
   (some(moved_out_on), some(deadline)) = (terms.moved_out_on, terms.deadline())
     else fail error.conflict("the lease has no move-out date", code: "not_moved_out")

@@ -17,6 +17,9 @@ pub data Terms is Json, Row {
 // The last day on which settling is on time, or none until there's a move-out date.
 pub fn Terms.deadline(self) -> Date? {
   claim (result is none) == (@moved_out_on is none)
+  claim if @moved_out_on is some(left) and result is some(last) {
+    time.days_between(left, last) == @days_to_settle
+  }
 
   (try @moved_out_on).plus_days(@days_to_settle)
 }
