@@ -3,7 +3,7 @@ import json { Json }
 import sql { Row }
 import server/row_ids { Id }
 import ../access { Items }
-import ./damage { Comparison, Finding, has_damage }
+import ./damage { Comparison, Finding, has_damage, has_record, left_as }
 import ./life { Installation, Life }
 import ./repairs { RepairLine }
 import ./units { Amount, Day, Usd }
@@ -61,14 +61,58 @@ pub fn charge_for(line: RepairLine, verdict: Verdict, remaining: Life?) -> Charg
   Charge { line, tenant_share: 0 }
 }
 
+// The whole rule for when a tenant pays for an item.
+pub spec fn is_chargeable(history: ItemHistory, evidence: Evidence) -> Bool {
+  has_record(evidence.findings, history.item.id, :move_in)
+    and not has_damage(evidence.findings, history.item.id, :move_in)
+    and left_as(evidence.findings, history.item.id) is some(:damaged | :destroyed)
+    and life.had_life_left(history.installations, evidence.moved_out_on)
+}
+
+// Whether the records bear out the reason that a tenant is given.
+spec fn is_borne_out(verdict: Verdict, history: ItemHistory, evidence: Evidence) -> Bool {
+  (findings, id, day) = (evidence.findings, history.item.id, evidence.moved_out_on)
+  match verdict {
+    :new_damage => is_chargeable(history, evidence)
+    :damaged_at_move_in => has_damage(findings, id, :move_in)
+    :no_move_out_record => not has_record(findings, id, :move_out)
+    :no_damage => left_as(findings, id) is some(:good)
+    :normal_wear => left_as(findings, id) is some(:worn)
+    :no_move_in_record => not has_record(findings, id, :move_in)
+    :age_unknown => every each in history.installations { each.installed_on >= day }
+    :past_useful_life => life.left_behind(history.installations, day) is some(installation)
+      and installation.worn_out_on() <= day
+  }
+}
+
 pub fn assess(history: ItemHistory, evidence: Evidence) -> Assessment {
   claim result.item == history.item
+  claim result.comparison == damage.compare(evidence.findings, history.item.id)
+
+  // An item is charged just when the rule says so, and the reason that's given is true.
+  claim (result.verdict == :new_damage) == is_chargeable(history, evidence)
+  claim if not is_chargeable(history, evidence) { result.deduction == 0 }
+  claim is_borne_out(result.verdict, history, evidence)
 
   // Damage recorded at move-in is never charged.
   claim if has_damage(evidence.findings, history.item.id, :move_in) { result.deduction == 0 }
 
   // Nor is an item that nobody found damaged at move-out.
   claim if not has_damage(evidence.findings, history.item.id, :move_out) { result.deduction == 0 }
+
+  // Nor is one that nobody inspected at move-in.
+  claim if not has_record(evidence.findings, history.item.id, :move_in) { result.deduction == 0 }
+
+  // Nor is one that the landlord last called good or worn, whatever any other record says.
+  claim if damage.last_word(evidence.findings, history.item.id, :landlord)?.condition
+      is some(:good | :worn) {
+    result.deduction == 0
+  }
+
+  // Nor is one whose age is unknown.
+  claim if history.installations.all(each => each.installed_on >= evidence.moved_out_on) {
+    result.deduction == 0
+  }
 
   // Nor is one that was past its useful life.
   claim if life.left_behind(history.installations, evidence.moved_out_on) is some(installation)
@@ -94,6 +138,9 @@ pub fn assess(history: ItemHistory, evidence: Evidence) -> Assessment {
     result.verdict == :new_damage and result.life == installation.life_on(evidence.moved_out_on)
   }
 
+  // Whoever reported the damage, the share is by the life of the installation that was left behind.
+  claim result.life == life.left_behind(history.installations, evidence.moved_out_on)
+    .map(installation => installation.life_on(evidence.moved_out_on))
   claim if result.verdict == :new_damage {
     result.life is some(left)
       and every charge in result.bills { charge.tenant_share == left.share_of(charge.line.amount) }

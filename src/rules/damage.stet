@@ -42,14 +42,34 @@ pub spec fn has_damage(findings: [Finding], item_id: Id<Items>, stage: Stage) ->
   }
 }
 
+pub spec fn has_record(findings: [Finding], item_id: Id<Items>, stage: Stage) -> Bool {
+  any finding in findings { finding.item_id == item_id and finding.stage == stage }
+}
+
+pub spec fn last_word(findings: [Finding], item_id: Id<Items>, party: Party) -> Finding? {
+  findings
+    .filter(each => each.item_id == item_id and each.stage == :move_out and each.party == party)
+    .last()
+}
+
+// The state that the item was left in. It's the landlord's last word, or else the tenant's.
+pub spec fn left_as(findings: [Finding], item_id: Id<Items>) -> Condition? {
+  (last_word(findings, item_id, :landlord) else last_word(findings, item_id, :tenant))?.condition
+}
+
 // The worst record counts, whoever made it, so that no later one can erase damage.
 pub fn at_move_in(findings: [Finding], item_id: Id<Items>) -> Finding? {
-  claim (result is not none)
-    == findings.any(finding => finding.item_id == item_id and finding.stage == :move_in)
+  claim (result is not none) == has_record(findings, item_id, :move_in)
   claim has_damage(findings, item_id, :move_in)
     == (result is some(worst) and worst.condition.is_damage)
   claim if result is some(worst) {
     findings.has(worst) and worst.item_id == item_id and worst.stage == :move_in
+  }
+
+  claim every other in findings {
+    if result is some(worst) and other.item_id == item_id and other.stage == :move_in {
+      other.condition.severity <= worst.condition.severity
+    }
   }
 
   findings
@@ -59,10 +79,7 @@ pub fn at_move_in(findings: [Finding], item_id: Id<Items>) -> Finding? {
 
 // A party's latest record counts, so that they can correct a mistake.
 pub fn at_move_out(findings: [Finding], item_id: Id<Items>, party: Party) -> Finding? {
-  claim result
-    == findings
-      .filter(each => each.item_id == item_id and each.stage == :move_out and each.party == party)
-      .last()
+  claim result == last_word(findings, item_id, party)
   claim if result is some(latest) and latest.condition.is_damage {
     has_damage(findings, item_id, :move_out)
   }
@@ -81,6 +98,22 @@ pub data Comparison is Json {
 }
 
 pub fn compare(findings: [Finding], item_id: Id<Items>) -> Comparison {
+  claim result.move_in == at_move_in(findings, item_id)
+  claim result.move_out?.condition == left_as(findings, item_id)
+  claim result.has_worsened
+    == (at_move_in(findings, item_id) is some(before)
+      and left_as(findings, item_id) is some(after)
+      and before.condition.severity < after.severity)
+
+  // The tenant's last word is never dropped. It agrees with the record that counts, or it's shown.
+  claim result.dispute
+    == if last_word(findings, item_id, :tenant) is some(said)
+        and left_as(findings, item_id) != some(said.condition) {
+          some(said)
+        } else {
+          none
+        }
+
   move_in = at_move_in(findings, item_id)
   by_tenant = at_move_out(findings, item_id, :tenant)
   move_out = at_move_out(findings, item_id, :landlord) else by_tenant

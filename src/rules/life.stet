@@ -33,11 +33,17 @@ pub fn left_behind(installations: [Installation], moved_out_on: Day) -> Installa
   installations.filter(each => each.installed_on < moved_out_on).max_by(each => each.installed_on)
 }
 
+pub spec fn had_life_left(installations: [Installation], moved_out_on: Day) -> Bool {
+  left_behind(installations, moved_out_on) is some(installation)
+    and moved_out_on < installation.worn_out_on()
+}
+
 pub data Life is Json { installation: Installation, total_days: Int, days_left: Int }
   where 0 <= days_left <= total_days and total_days > 0
 
 pub fn Installation.life_on(self, day: Day) -> Life {
   proved require @installed_on < day
+  claim result.installation == self
   claim (result.days_left == 0) == (day >= @worn_out_on())
   claim result.days_left == max(time.days_between(day, @worn_out_on()), 0)
   claim result.total_days == time.days_between(@installed_on, @worn_out_on())
