@@ -54,6 +54,12 @@ pub data Assessment is Json {
 }
 
 pub fn charge_for(line: RepairLine, verdict: Verdict, remaining: Life?) -> Charge {
+  claim result.line == line
+  claim if verdict != :new_damage { result.tenant_share == 0 }
+  claim if verdict == :new_damage and remaining is some(left) {
+    result.tenant_share == left.share_of(line.amount)
+  }
+
   if verdict == :new_damage and remaining is some(left) {
     return Charge { line, tenant_share: left.share_of(line.amount) }
   }

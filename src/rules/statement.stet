@@ -17,6 +17,33 @@ pub data Statement is Json {
   unpriced_damage: List<Item>,  // New damage that has neither an estimate nor a bill.
 }
 
+// Whether a line is an estimate for the item, and its contractor has no bill for that item from
+// that day or later.
+spec fn needs_bill(estimate: RepairLine, item: Item, lines: [RepairLine]) -> Bool {
+  estimate.kind == :estimate and estimate.item_id == item.id and not any bill in lines {
+    bill.kind == :bill
+      and bill.item_id == item.id
+      and bill.contractor_id == estimate.contractor_id
+      and bill.visited_on >= estimate.visited_on
+  }
+}
+
+spec fn to_chase(entry: Assessment, lines: [RepairLine]) -> List<UnbilledEstimate> {
+  lines.filter(line => needs_bill(line, entry.item, lines)).map(line => UnbilledEstimate {
+    item: entry.item,
+    estimate: charges.charge_for(line, entry.verdict, entry.life),
+  })
+}
+
+spec fn has_no_price(item: Item, lines: [RepairLine]) -> Bool {
+  every line in lines { line.item_id != item.id }
+}
+
+spec fn has_own_bills(entry: Assessment, lines: [RepairLine]) -> Bool {
+  entry.bills.map(charge => charge.line)
+    == lines.filter(line => line.item_id == entry.item.id and line.kind == :bill)
+}
+
 pub fn prepare(deposit: Amount, histories: [ItemHistory], evidence: Evidence) -> Statement {
   // Deductions and the refund equal the deposit plus any balance that the tenant owes.
   claim result.totals.deposit == deposit
@@ -33,9 +60,30 @@ pub fn prepare(deposit: Amount, histories: [ItemHistory], evidence: Evidence) ->
     if has_damage(evidence.findings, entry.item.id, :move_in) { entry.deduction == 0 }
   }
 
+  // These are just the estimates that need a bill, and just the damage that has no price. `assess`
+  // says which items have new damage.
+  spec damaged = result.items.filter(entry => entry.verdict == :new_damage)
+  claim result.estimates_needing_bill == damaged.flat_map(entry => to_chase(entry, evidence.lines))
+  claim result.unpriced_damage
+    == damaged.filter(entry => has_no_price(entry.item, evidence.lines)).map(entry => entry.item)
+
+  // Settling never gives up a charge unasked, and never waits on an item that can't be charged.
+  claim if not result.awaits_bills() {
+    every entry in result.items {
+      if entry.verdict == :new_damage { not entry.bills.is_empty() }
+    }
+  }
+
+  claim if damaged.is_empty() { not result.awaits_bills() }
+
   items = histories.map(history => charges.assess(history, evidence))
   deductions = items.sum(entry => entry.deduction)
   chargeable = items.filter(entry => entry.verdict == :new_damage)
+  prove every entry in items {
+    if entry.verdict == :new_damage { chargeable.has(entry) }
+  }
+
+  proof each_is_billed_or_listed(chargeable, evidence.lines)
   Statement {
     totals: Totals {
       deposit,
@@ -52,13 +100,27 @@ pub fn prepare(deposit: Amount, histories: [ItemHistory], evidence: Evidence) ->
 }
 
 fn unbilled_estimates(entry: Assessment, lines: [RepairLine]) -> List<UnbilledEstimate> {
-  lines
-    .filter(line => line.item_id == entry.item.id and line.kind == :estimate)
-    .filter(estimate => not entry.bills.any(bill => answers(bill.line, estimate)))
-    .map(estimate => UnbilledEstimate {
-      item: entry.item,
-      estimate: charges.charge_for(estimate, entry.verdict, entry.life),
-    })
+  claim if has_own_bills(entry, lines) { result == to_chase(entry, lines) }
+
+  unbilled = lines.filter(line => is_unbilled(line, entry))
+  prove if has_own_bills(entry, lines) {
+    unbilled == lines.filter(line => needs_bill(line, entry.item, lines))
+  } by {
+    prove every line in lines {
+      is_unbilled(line, entry) == needs_bill(line, entry.item, lines)
+    }
+  }
+
+  unbilled.map(estimate => UnbilledEstimate {
+    item: entry.item,
+    estimate: charges.charge_for(estimate, entry.verdict, entry.life),
+  })
+}
+
+fn is_unbilled(line: RepairLine, entry: Assessment) -> Bool {
+  line.item_id == entry.item.id
+    and line.kind == :estimate
+    and not entry.bills.any(bill => answers(bill.line, line))
 }
 
 // Given two lines for one item. Work that was done before the estimate was made is another job.
@@ -68,5 +130,24 @@ fn answers(bill: RepairLine, estimate: RepairLine) -> Bool {
 
 // Whether settling now would give up money that a bill could still justify.
 pub fn Statement.awaits_bills(self) -> Bool {
+  claim result == (@estimates_needing_bill.size + @unpriced_damage.size > 0)
+
   not (@estimates_needing_bill.is_empty() and @unpriced_damage.is_empty())
+}
+
+// An item with no bill has either no line at all, or an estimate that nothing answers.
+proof fn each_is_billed_or_listed(entries: [Assessment], lines: [RepairLine]) {
+  require every entry in entries { has_own_bills(entry, lines) }
+
+  spec listed = entries.flat_map(entry => to_chase(entry, lines)).size
+    + entries.filter(entry => has_no_price(entry.item, lines)).size
+  claim every entry in entries {
+    if entry.bills.is_empty() { listed > 0 }
+  }
+
+  prove every entry in entries {
+    if entry.bills.is_empty() {
+      has_no_price(entry.item, lines) or to_chase(entry, lines).size > 0
+    }
+  }
 }
