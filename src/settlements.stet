@@ -44,6 +44,24 @@ fn settle(
   id: Id<Leases>,
   decision: Decision,
 ) -> Created<Settlement> {
+  // What's saved is the statement that was just worked out, with only the day of settling added.
+  claim before save(_, _, saved, report) {
+    last reports.draft(_, _, _, _) returned worked_out
+      and report == Report { ..worked_out, settled_on: saved.settled_on }
+      and saved.totals == report.statement.value.totals
+      and saved.lease_id == id
+  }
+
+  // It isn't saved before the move-out, or while bills are outstanding unless they're waived.
+  claim before save(_, _, saved, report) {
+    report.moved_out_on <= saved.settled_on
+      and (decision.waive_unbilled or not report.statement.value.awaits_bills())
+  }
+
+  claim if succeeds {
+    last save(_, _, saved, _) returned _ and result.value == saved
+  }
+
   (user, today) = (access.as_user(landlord), time.date(Clock.now()))
   lease = leases.find(user, edit tx, id)
   if saved_report(user, edit tx, id) is not none {

@@ -137,6 +137,12 @@ pub fn is_move_in_open(
   starts_on: Date,
   today: Date,
 ) -> Bool {
+  spec records = findings.filter(each => each.item_id == item_id and each.stage == :move_in)
+  claim result
+    == (records.size == 0
+      or time.days_between(starts_on, today) <= 14
+      or time.days_between(time.date(records[0].recorded_at), today) <= 14)
+
   first = findings.first_where(finding => finding.item_id == item_id and finding.stage == :move_in)
     else return true
   [starts_on, time.date(first.recorded_at)].any(
