@@ -158,5 +158,28 @@ pub Migrations is db.Schema {
       "not exists (select 1 from settlement where lease_id = new.lease_id)",
       message: "the deposit is already settled",
     ),
+    db_rules.always(
+      "settlement_fits_lease",
+      "settlement",
+      """
+        exists (
+          select 1 from lease where lease.id = settlement.lease_id
+            and lease.deposit = settlement.deposit and lease.moved_out_on <= settlement.settled_on)
+        """,
+    ),
+    db_rules.always(
+      "deduction_fits_lease",
+      "deduction",
+      """
+        exists (
+          select 1 from line
+          join item on item.id = line.item_id
+          join lease on lease.id = deduction.lease_id
+          where line.id = deduction.line_id and item.apartment_id = lease.apartment_id
+            and line.visited_on >= lease.moved_out_on)
+        """,
+    ),
+    db_rules.on_update("deduction_is_never_changed", "deduction", "false"),
+    db_rules.on_delete("deduction_is_never_removed", "deduction", "false"),
   ]
 }

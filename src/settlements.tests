@@ -25,6 +25,9 @@ test "a settled statement never changes" {
     expect ann.settle().text_at("code") == "settled"
     expect scene.approve(bill, []).status() == 409
     expect scene.move_out(ann.lease, "2027-02-21").status() == 409
+    expect landlord().patch("/leases/{ann.lease}", `{"deposit":900}`).status() == 409
+    expect scene.move_out(ann.lease, "2027-02-25").status() == 409
+    expect inspect(ann.tenant, ann, "move_in", [(ann.door, "damaged")]).status() == 409
     expect landlord().delete("/leases/{ann.lease}").status() == 409
     expect inspect(landlord(), ann, "move_out", [(ann.door, "good")]).status() == 409
 
