@@ -181,5 +181,49 @@ pub Migrations is db.Schema {
     ),
     db_rules.on_update("deduction_is_never_changed", "deduction", "false"),
     db_rules.on_delete("deduction_is_never_removed", "deduction", "false"),
+    db.step(
+      "index_finding_by_item",
+      "create index concurrently if not exists finding_by_item on finding (lease_id, item_id)",
+    ),
+    // The claims in src/rules/ hold of whichever records are loaded. The next three rules look at
+    // the stored ones, so a statement that was made from the wrong records can't be settled.
+    db_rules.on_insert(
+      "deduction_was_sound_at_move_in",
+      "deduction",
+      """
+        (select bool_and(finding.condition in ('good', 'worn'))
+          from line join finding on finding.item_id = line.item_id
+          where line.id = new.line_id and finding.lease_id = new.lease_id
+            and finding.stage = 'move_in')
+        """,
+    ),
+    db_rules.on_insert(
+      "deduction_was_left_damaged",
+      "deduction",
+      """
+        (select finding.condition in ('damaged', 'destroyed')
+          from line join finding on finding.item_id = line.item_id
+          where line.id = new.line_id and finding.lease_id = new.lease_id
+            and finding.stage = 'move_out'
+          order by finding.party = 'landlord' desc, finding.id desc limit 1)
+        """,
+    ),
+    db_rules.on_insert(
+      "deduction_is_for_life_left",
+      "deduction",
+      """
+        (select new.amount * (life.ends_on - life.installed_on)
+            <= life.cost * (life.ends_on - life.moved_out_on)
+          from (
+            select line.amount as cost, lease.moved_out_on, installation.installed_on,
+              (installation.installed_on
+                + interval '1 month' * installation.useful_life_months)::date as ends_on
+            from line
+            join installation on installation.item_id = line.item_id
+            join lease on lease.id = new.lease_id
+            where line.id = new.line_id and installation.installed_on < lease.moved_out_on
+            order by installation.installed_on desc limit 1) life)
+        """,
+    ),
   ]
 }

@@ -1,10 +1,11 @@
 // No route should be able to break these rules, so the writes go straight to the database.
+import json
 import keys
 import sql
 import server/scenarios
 import server/test_db
 import ./rules/units { Usd }
-import ./scene { Home, Job, expect_refused, job, with_server }
+import ./scene { Home, Job, expect_refused, inspect, job, landlord, with_server }
 
 with scenarios
 with Keys, keys.KeyChecks = scene.fake_keys()
@@ -80,5 +81,75 @@ test "a deduction can't be swapped for another, which would free its line to be 
         """,
       "deduction_is_never_removed",
     )
+  })
+}
+
+test "a deduction needs a move-in record on its own lease, and none that shows damage" {
+  with_server(() => {
+    ann = scene.add_damaged_home("ann")
+    _ = inspect(ann.tenant, ann, "move_in", [(ann.door, each("damaged", "destroyed"))])
+    _ = inspect(landlord(), ann, "move_in", [(ann.door, "good")])
+    expect_refused(ann.charge(add_line(job(ann.door, 300)), 1), "deduction_was_sound_at_move_in")
+
+    again = ann.rent_again()
+    _ = scene.move_out(again.lease, "2027-02-21")
+    _ = inspect(landlord(), again, "move_out", [(ann.carpet, "damaged"), (ann.door, "damaged")])
+    _ = inspect(landlord(), again, "move_in", [(ann.door, "worn")])
+    expect_refused(
+      again.charge(add_line(job(ann.carpet, 900)), 1),
+      "deduction_was_sound_at_move_in",
+    )
+    expect_accepted(again.charge(add_line(job(ann.door, 300)), 1))
+  })
+}
+
+test "a deduction needs damage in the landlord's last word at move-out, or else the tenant's" {
+  with_server(() => {
+    ann = scene.add_home("ann")
+    _ = scene.move_out(ann.lease, "2027-02-20")
+    _ = inspect(landlord(), ann, "move_in", [(ann.carpet, "good"), (ann.door, "good")])
+    carpet = ann.charge(add_line(job(ann.carpet, 900)), 450)
+    expect_refused(carpet, "deduction_was_left_damaged")
+
+    _ = inspect(landlord(), ann, "move_out", [(ann.carpet, "damaged")])
+    _ = inspect(landlord(), ann, "move_out", [(ann.carpet, each("good", "worn"))])
+    _ = inspect(ann.tenant, ann, "move_out", [(ann.carpet, "damaged"), (ann.door, "destroyed")])
+    expect_refused(carpet, "deduction_was_left_damaged")
+    expect_accepted(ann.charge(add_line(job(ann.door, 300)), 150))
+  })
+}
+
+test "a deduction is for no more than the life that was left" {
+  with_server(() => {
+    ann = scene.add_damaged_home("ann")
+    for item in [ann.carpet, ann.blinds] {
+      _ = landlord().put("/items/{item}/installations/2027-02-20", `{"useful_life_months":36}`)
+    }
+
+    _ = landlord().put("/items/{ann.carpet}/installations/2020-01-01", `{"useful_life_months":999}`)
+    _ = landlord().delete("/items/{ann.door}/installations/2015-02-20")
+    too_much: [(Int, Usd); 3] = [(ann.carpet, 450.01), (ann.blinds, 0.01), (ann.door, 0.01)]
+    for (item, amount) in too_much {
+      expect_refused(ann.charge(add_line(job(item, 900)), amount), "deduction_is_for_life_left")
+    }
+
+    expect_accepted(ann.charge(add_line(job(ann.carpet, 900)), 450))
+  })
+}
+
+// If the database counted days another way, it could refuse an honest settlement.
+test "the database and the statement agree on a life that ends in a shorter month" {
+  with_server(() => {
+    ann = scene.add_damaged_home("ann")
+    (day, months) =
+      each(("2027-01-31", 1), ("2024-02-29", 36), ("2026-08-31", 18), ("2027-02-19", 1200))
+    _ = landlord().put(
+      "/items/{ann.carpet}/installations/{day}",
+      json.object().put("useful_life_months", months).finish(),
+    )
+    line = add_line(job(ann.carpet, 999.99))
+    share = json.decode<Usd>(ann.deductions())
+    expect_refused(ann.charge(line, share + 0.01), "deduction_is_for_life_left")
+    expect ann.settle(waive_unbilled: true).status() == 201
   })
 }
