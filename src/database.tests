@@ -153,3 +153,36 @@ test "the database and the statement agree on a life that ends in a shorter mont
     expect ann.settle(waive_unbilled: true).status() == 201
   })
 }
+
+test "a deduction needs an approved line of a bill" {
+  with_server(() => {
+    (ann, cy) = (scene.add_damaged_home("ann"), scene.add_person("cy", "contractor"))
+    estimate = scene.add_approved(cy, "estimate", "E-1", [job(ann.carpet, 900)])
+    unapproved = scene.submit(cy, "bill", "B-1", 900, [job(ann.carpet, 900)])
+    for document in [landlord().get("/documents/{estimate}"), unapproved] {
+      expect_refused(ann.charge(document.int_at("lines.0.id"), 450), "a line that a settled")
+    }
+  })
+}
+
+test "a settlement is never removed, and never both refunds and bills" {
+  with_server(() => {
+    ann = scene.add_damaged_home("ann")
+    expect_refused(
+      "insert into settlement values ({ann.lease}, now(), 1000, 0, 1001, 1, '')",
+      "balances",
+    )
+    _ = ann.settle(waive_unbilled: true)
+    expect_refused("delete from settlement", "settlement_is_never_removed")
+  })
+}
+
+test "an apartment's leases don't overlap" {
+  with_server(() => {
+    ann = scene.add_damaged_home("ann")
+    expect_refused(
+      "update lease set starts_on = '2027-02-19' where id = {ann.rent_again().lease}",
+      "one_lease_at_a_time",
+    )
+  })
+}
