@@ -3,7 +3,8 @@ import keys
 import server/access_test { Customer }
 import server/request_search
 import server/scenarios
-import ./scene { add_approved, inspect, job, landlord, with_server }
+import server/test_db
+import ./scene { Job, add_approved, inspect, job, landlord, with_server }
 
 with scenarios
 with Keys, keys.KeyChecks = scene.fake_keys()
@@ -25,16 +26,55 @@ fn set_up_tenant(name: Str) -> Customer {
   _ = add_approved(scene.add_person("{name}'s fitter", "contractor"), "bill", name, [
     job(home.carpet, 900),
   ])
-  Customer { people: [home.tenant], staff: [landlord()], staff_only: landlord_routes }
+  Customer {
+    people: [home.tenant],
+    staff: [landlord()],
+    staff_only: landlord_routes,
+    never_changes: [
+      ([home.tenant], "select * from finding where party = 'landlord' order by id"),
+      ([home.tenant], "select * from lease order by id"),
+      ([home.tenant], "select * from installation order by item_id, installed_on"),
+      ([home.tenant], "select * from line order by id"),
+    ],
+  }
 }
 
 test "each route keeps tenants apart" {
   set_time_limit(5m)
-  access_test.run(with_server, set_up_tenant, [
-    // No tenant can use these. documents.tests keeps contractors apart on them.
+  access_test.run(with_server, set_up_tenant, read_rows: test_db.rows, except: [
+    // No tenant can use these. The next test has them.
     :untested("/contractors/*"),
     :untested("GET /documents"),
     :untested("GET DELETE /documents/:id"),
+  ])
+}
+
+// Every contractor may see the apartments and items, so those aren't named after anyone.
+fn set_up_contractor(name: Str) -> Customer {
+  fitter = scene.add_person(name, "contractor")
+  home = scene.add_home_in("Flat {fitter.id}", "Tenant {fitter.id}")
+  home.damage_and_leave("2027-02-20")
+  work = Job { ..job(home.carpet, 900), description: "{name}'s work" }
+  _ = add_approved(fitter, "estimate", "{name} 1", [work])
+  _ = scene.submit(fitter, "bill", "{name} 2", 950, [work])
+  Customer {
+    people: [fitter.client],
+    staff: [landlord()],
+    staff_only: landlord_routes + ["/leases/:id/*"],
+    never_changes: [
+      ([fitter.client], "select * from line where is_approved order by id"),
+      ([fitter.client], "select * from finding order by id"),
+    ],
+    never_sees: [([fitter.client], "select name from account where role = 'tenant'")],
+  }
+}
+
+test "each route keeps contractors apart" {
+  set_time_limit(5m)
+  access_test.run(with_server, set_up_contractor, read_rows: test_db.rows, except: [
+    :shared("GET /apartments/*"),
+    :shared("GET /items/*"),
+    :shared_input("POST /contractors/:id/documents", "item_id"),
   ])
 }
 

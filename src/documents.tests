@@ -1,9 +1,14 @@
 import keys
-import server/scenarios
+import server/scenarios { TestClient }
 import ./scene { add_home, add_person, approve, job, landlord, submit, with_server }
 
 with scenarios
 with Keys, keys.KeyChecks = scene.fake_keys()
+
+fn references(client: TestClient) -> List<Text> {
+  listed = client.get("/documents")
+  List.filled_by(listed.int_at("items.size"), at => listed.text_at("items.{at}.reference"))
+}
 
 test "a bill's portions may cover several apartments, but never exceed its total" {
   with_server(() => {
@@ -55,6 +60,20 @@ test "nobody else reaches a contractor's documents, or submits in their name" {
 
     expect submit(bo, "bill", "B-2", 80, jobs).status() == 404
     expect cy.client.put("/documents/{id}/approval", `{"line_ids":[1]}`).status() == 403
+  })
+}
+
+test "each contractor lists their own documents, a tenant none, and the landlord all" {
+  with_server(() => {
+    (cy, di, ann) =
+      (add_person("cy", "contractor"), add_person("di", "contractor"), add_home("ann"))
+    for (by, reference) in [(cy, "C-1"), (di, "D-1"), (cy, "C-2")] {
+      _ = scene.add_approved(by, "bill", reference, [job(ann.door, 80)])
+    }
+
+    expect references(cy.client) == ["C-2", "C-1"] and references(di.client) == ["D-1"]
+    expect references(ann.tenant).is_empty()
+    expect references(landlord()) == ["C-2", "D-1", "C-1"]
   })
 }
 

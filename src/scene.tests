@@ -73,8 +73,10 @@ pub data Home {
 
 // A leased apartment. On 2027-02-20 its carpet and door have exactly half of their life left, and
 // its blinds have none.
-pub fn add_home(tenant_name: Str) -> Home {
-  (tenant, apartment) = (add_person(tenant_name, "tenant"), add_apartment("{tenant_name}'s"))
+pub fn add_home(tenant_name: Str) -> Home { add_home_in("{tenant_name}'s", tenant_name) }
+
+pub fn add_home_in(apartment_name: Str, tenant_name: Str) -> Home {
+  (tenant, apartment) = (add_person(tenant_name, "tenant"), add_apartment(apartment_name))
   Home {
     tenant: tenant.client,
     apartment,
