@@ -1,0 +1,80 @@
+// Each scene is played twice, with a different secret. Whoever shouldn't know it then calls every
+// route, and has to be sent the same bytes both times.
+import keys
+import server/scenarios { Reply, anonymous }
+import server/two_worlds
+import ./rules/units { Usd }
+import ./scene { Job, Person, add_person, inspect, job, landlord, with_server }
+
+with scenarios
+with Keys, keys.KeyChecks = scene.fake_keys()
+
+fn add_shared(by: Person, kind: Str, total: Usd, jobs: [Job]) -> Reply {
+  document = scene.submit(by, kind, "Shared", total, jobs)
+  lines = List.filled_by(jobs.size, at => document.int_at("lines.{at}.id"))
+  scene.approve(document.int_at("id"), lines)
+}
+
+test "a tenant learns nothing of a shared bill's total, or of what its other portions are" {
+  set_time_limit(5m)
+  is_settled = each(false, true)
+  two_worlds.run(with_server, worlds => {
+    (ann, bo) = (scene.add_damaged_home("ann"), scene.add_damaged_home("bo"))
+    (cy, di) = (add_person("cy", "contractor"), add_person("di", "contractor"))
+    anns = job(ann.carpet, 900)
+    _ = worlds.secretly_either(
+      owner: bo.tenant,
+      outsiders: [ann.tenant, di.client, anonymous()],
+      () => add_shared(cy, "bill", 3400, [job(bo.carpet, 2468.02), anns]),
+      () => add_shared(cy, "bill", 975, [
+        Job { ..job(bo.door, 75, "2027-02-27"), work: "repair" },
+        anns,
+      ]),
+    )
+    if is_settled { expect ann.settle(waive_unbilled: true).status() == 201 }
+    expect ann.deductions() == "450.00"
+  })
+}
+
+// Ids count up, so Ann's line comes first here. Otherwise its id would count the lines before it.
+test "a tenant isn't shown whether an estimate has other portions" {
+  set_time_limit(5m)
+  two_worlds.run(with_server, worlds => {
+    (ann, bo) = (scene.add_damaged_home("ann"), scene.add_damaged_home("bo"))
+    (cy, anns) = (add_person("cy", "contractor"), job(ann.carpet, 900))
+    _ = worlds.secretly_either(
+      owner: bo.tenant,
+      outsiders: [ann.tenant],
+      () => add_shared(cy, "estimate", 1200, [anns, job(bo.door, 300)]),
+      () => add_shared(cy, "estimate", 900, [anns]),
+    )
+    expect ann.statement().int_at("estimates_needing_bill.size") == 1
+  })
+}
+
+test "nobody else learns a lease's deposit, records or settlement, even in the same apartment" {
+  set_time_limit(5m)
+  is_earlier_lease = each(false, true)
+  two_worlds.run(with_server, worlds => {
+    ann = scene.add_damaged_home("ann")
+    bo = ann.relet_and_damage("bo", until: "2027-02-26")
+    cy = add_person("cy", "contractor")
+    _ = scene.add_approved(cy, "bill", "B-1", [
+      job(ann.carpet, 900),
+      job(ann.carpet, 700, "2027-02-27"),
+    ])
+    (own, other) = if is_earlier_lease { (ann, bo) } else { (bo, ann) }
+    _ = worlds.secretly_either(
+      owner: own.tenant,
+      outsiders: [other.tenant, cy.client, anonymous()],
+      () => {
+        _ = landlord().patch("/leases/{own.lease}", `{"deposit":2500,"days_to_settle":60}`)
+        inspect(own.tenant, own, "move_in", [(own.carpet, "damaged")])
+      },
+      () => {
+        _ = inspect(landlord(), own, "move_out", [(own.door, "good")])
+        own.settle()
+      },
+    )
+  })
+}
