@@ -1,4 +1,6 @@
 // Puts the items' charges together, and sets them against the deposit.
+part other_portions
+
 import json { Json }
 import sql { Row }
 import ./charges { Assessment, Charge, Evidence, Item, ItemHistory }
