@@ -1,0 +1,269 @@
+// Compares the server with a plain model of NOTES.md, over generated histories. The proofs stop at
+// the SQL that loads a lease's records and matches its lines, and this covers that. The model
+// mustn't call anything in src/rules/.
+import json { Json }
+import keys
+import time { Date }
+import server/scenarios
+import ./rules/damage { Condition, Party, Stage }
+import ./rules/repairs { Kind }
+import ./rules/units { Usd }
+import ./scene { Home, Person, landlord, with_server }
+
+with scenarios
+with Keys, keys.KeyChecks = scene.fake_keys()
+
+// Bo follows Ann in one apartment, from February 20, and Di lives next door.
+type Tenant = ann | bo | di
+type Thing = carpet | door
+type Fitter = cy | ed
+type February = Int where 18 <= it <= 23  // So few days that they often tie.
+type Cents = Int where 0 <= it <= 300_000
+type Months = Int where 1 <= it <= 96
+type Days = Int where 1 <= it <= 6
+
+type Action =
+  | inspect(Tenant, Thing, Stage, Party, Condition)
+  | move_out(Tenant, February, Days)
+  | install(Tenant, Thing, February, Months)
+  | submit(Tenant, Thing, Fitter, Kind, February, Cents)
+  | toggle_approval(u8)
+  | settle(Tenant, Bool)
+
+type Actions = List<Action> where it.size <= 12
+
+fn date(year: Int, day: Int) -> Date {
+  Date.parse("{year}-02-{day}") else panic("it's in February")
+}
+
+fn dollars(cents: Int) -> Usd { Usd(cents).div(100, :down) }
+
+// ## What's compared: the parts of a statement's JSON that say who pays what
+
+data WithId { id: Int }
+data Share { line: WithId, tenant_share: Usd }
+data Entry { item: WithId, bills: List<Share> }
+data Unbilled { estimate: Share }
+data Sums { deductions: Usd, refund: Usd, balance_owed: Usd }
+
+data Summary is Json {
+  totals: Sums,
+  items: List<Entry>,
+  estimates_needing_bill: List<Unbilled>,
+  unpriced_damage: List<WithId>,
+}
+
+// ## The model
+
+data Record { item: Int, stage: Stage, party: Party, condition: Condition }
+
+data Lease {
+  home: Home,
+  left: Int = 0,
+  days: Int = 0,
+  records: List<Record> = [],
+  settled: Summary? = none,
+}
+
+data Fitted { item: Int, on: Date, months: Int }
+
+// Each line is on a document of its own, so they have the same id.
+data Line { id: Int, item: Int, by: Fitter, kind: Kind, day: Int, cents: Int, is_approved: Bool }
+
+data World {
+  fitters: List<Person>,
+  leases: List<Lease>,
+  fitted: List<Fitted>,
+  lines: List<Line> = [],
+}
+
+fn Lease.item(self, thing: Thing) -> Int {
+  if thing == :carpet { @home.carpet } else { @home.door }
+}
+
+fn Lease.has_new_damage(self, item: Int) -> Bool {
+  before = @records.filter(each => each.item == item and each.stage == :move_in)
+  after = @records.filter(each => each.item == item and each.stage == :move_out)
+  counted = after.last_where(each => each.party == :landlord) else after.last() else return false
+  not before.is_empty()
+    and before.all(each => each.condition is :good | :worn)
+    and counted.condition is :damaged | :destroyed
+}
+
+// The fraction of a cost that the tenant pays for an item.
+fn World.fraction(self, lease: Lease, item: Int) -> (Int, Int) {
+  left = date(2027, lease.left)
+  fitted = @fitted.filter(each => each.item == item and each.on < left).max_by(each => each.on)
+    else return (0, 1)
+  end = fitted.on.plus_months(fitted.months) else panic("it's within the calendar")
+  if end <= left or not lease.has_new_damage(item) { return (0, 1) }
+  (time.days_between(left, end), time.days_between(fitted.on, end))
+}
+
+fn World.is_paid(self, line: Line) -> Bool {
+  @leases
+    .filter_map(lease => lease.settled)
+    .any(
+      settled => settled.items.any(
+        entry => entry.bills.any(bill => bill.line.id == line.id and bill.tenant_share > 0)
+      )
+    )
+}
+
+fn World.belongs_to(self, line: Line, lease: Lease) -> Bool {
+  ended =
+    @leases.filter(each => each.home.apartment == lease.home.apartment and each.left <= line.day)
+  line.is_approved
+    and not @is_paid(line)
+    and ended.max_by(each => each.left)?.home.lease == lease.home.lease
+}
+
+fn World.summary(self, lease: Lease) -> Summary {
+  if lease.settled is some(settled) { return settled }
+
+  var items = List<Entry>(), unbilled = List<Unbilled>(), unpriced = List<WithId>()
+  for item in [lease.home.carpet, lease.home.door, lease.home.blinds] {
+    (part, whole) = @fraction(lease, item)
+    lines = @lines.filter(line => line.item == item and @belongs_to(line, lease))
+    bills = lines.filter(line => line.kind == :bill)
+    var shares = List<Share>()
+    for line in lines {
+      share = Share {
+        line: WithId { id: line.id },
+        tenant_share: dollars(line.cents * part / whole),
+      }
+
+      if line.kind == :bill {
+        shares.push(share)
+      } else if part > 0 and not bills.any(bill => bill.by == line.by and bill.day >= line.day) {
+        unbilled.push(Unbilled { estimate: share })
+      }
+    }
+
+    items.push(Entry { item: WithId { id: item }, bills: shares })
+    if part > 0 and lines.is_empty() { unpriced.push(WithId { id: item }) }
+  }
+
+  deductions = items.sum(entry => entry.bills.sum(bill => bill.tenant_share))
+  Summary {
+    totals: Sums {
+      deductions,
+      refund: max(1000 - deductions, 0),
+      balance_owed: max(deductions - 1000, 0),
+    },
+    items,
+    estimates_needing_bill: unbilled,
+    unpriced_damage: unpriced,
+  }
+}
+
+// ## Taking each action on both
+
+fn World.act(edit self, action: Action) {
+  match action {
+    :inspect(tenant, thing, stage, party, condition) => {
+      edit lease = @leases[Int(tenant)]
+      (by, item) =
+        (if party == :landlord { landlord() } else { lease.home.tenant }, lease.item(thing))
+      reply = scene.inspect(by, lease.home, stage.name, [(item, condition.name)])
+      expect reply.status() == if lease.settled is none { 201 } else { 409 }
+      if lease.settled is none { lease.records.push(Record { item, stage, party, condition }) }
+    }
+    :move_out(tenant, day, days) => {
+      edit lease = @leases[Int(tenant)]
+      is_change = (day, days) != (lease.left, lease.days)
+      status = if tenant == :bo and day <= 20 {
+        400
+      } else if (tenant == :ann and day > 20) or (is_change and lease.settled is not none) {
+        409
+      } else {
+        200
+      }
+
+      terms = json.object().put("moved_out_on", date(2027, day)).put("days_to_settle", days)
+      expect landlord().patch("/leases/{lease.home.lease}", terms.finish()).status() == status
+      if status == 200 { (lease.left, lease.days) = (day, days) }
+    }
+    :install(tenant, thing, day, months) => {
+      // A short life began a year ago, so it may just have ended. A long one is a replacement.
+      (item, on) =
+        (@leases[Int(tenant)].item(thing), date(if months <= 24 { 2026 } else { 2027 }, day))
+      life = json.object().put("useful_life_months", months).finish()
+      expect landlord().put("/items/{item}/installations/{on}", life).status() == 204
+      @fitted.retain(each => each.item != item or each.on != on)
+      @fitted.push(Fitted { item, on, months })
+    }
+    :submit(tenant, thing, by, kind, day, cents) => {
+      item = @leases[Int(tenant)].item(thing)
+      work = scene.job(item, dollars(cents), "{date(2027, day)}")
+      id = scene.add_approved(@fitters[Int(by)], kind.name, "No. {@lines.size}", [work])
+      @lines.push(Line { id, item, by, kind, day, cents, is_approved: true })
+    }
+    :toggle_approval(pick) => {
+      at = Int(pick) % @lines.size
+      (id, is_paid) = (@lines[at].id, @is_paid(@lines[at]))
+      reply = scene.approve(id, if @lines[at].is_approved { [] } else { [id] })
+      expect reply.status() == if is_paid { 409 } else { 204 }
+      if not is_paid { @lines[at].is_approved = not @lines[at].is_approved }
+    }
+    :settle(tenant, is_waived) => {
+      summary = @summary(@leases[Int(tenant)])
+      edit lease = @leases[Int(tenant)]
+      is_complete = summary.estimates_needing_bill.is_empty() and summary.unpriced_damage.is_empty()
+      is_accepted = lease.settled is none and (is_complete or is_waived)
+      expect lease.home.settle(is_waived).status() == if is_accepted { 201 } else { 409 }
+      if is_accepted { lease.settled = summary }
+    }
+  }
+}
+
+// Everyone starts with a damaged carpet and a bill for it, so that most actions move some money.
+fn new_world() -> World {
+  (ann, di) = (scene.add_home("ann"), scene.add_home("di"))
+  _ = scene.move_out(ann.lease, "2027-02-20")
+  tenant = scene.add_person("bo", "tenant")
+  lease = scene.add_lease(ann.apartment, tenant, "2027-02-20").int_at("id")
+  var world = World {
+    fitters: Fitter.all.map(fitter => scene.add_person(fitter.name, "contractor")),
+    leases: [
+      Lease { home: ann },
+      Lease { home: Home { ..ann, tenant: tenant.client, lease } },
+      Lease { home: di },
+    ],
+    fitted: [ann, di].flat_map(home => [
+      Fitted { item: home.carpet, on: date(2023, 20), months: 96 },
+      Fitted { item: home.door, on: date(2015, 20), months: 288 },
+    ]),
+  }
+
+  for (who, day) in [(Tenant.ann, 19), (Tenant.bo, 22), (Tenant.di, 20)] {
+    world.act(:move_out(who, day, 3))
+    world.act(:inspect(who, :carpet, :move_in, :landlord, :good))
+    world.act(:inspect(who, :door, :move_in, :tenant, :worn))
+    world.act(:inspect(who, :carpet, :move_out, :landlord, :damaged))
+    world.act(:submit(who, :carpet, :cy, :bill, day + 1, 90_001))
+  }
+
+  world
+}
+
+test "statements, settlements and deadlines agree with a plain model" (actions: Actions) {
+  set_time_limit(5m)
+  with_server(() => {
+    var world = new_world()
+    for action in actions { world.act(action) }
+
+    for lease in world.leases {
+      shown = lease.home.statement().body
+      expect json.decode<Summary>(shown) == world.summary(lease)
+      expect landlord().get("/leases/{lease.home.lease}/statement").body == shown
+    }
+
+    due = landlord().get("/deadlines")
+    expect List.filled_by(due.int_at("items.size"), at => due.int_at("items.{at}.lease_id"))
+      == world.leases
+        .filter(lease => lease.settled is none)
+        .sorted_by(lease => (lease.left + lease.days, lease.home.lease))
+        .map(lease => lease.home.lease)
+  })
+}
