@@ -40,3 +40,16 @@ test "an installation can be added, corrected and removed" {
       == `[{"installed_on":"2027-02-01","useful_life_months":60}]`
   })
 }
+
+test "items that were installed on the same day keep their own installations" {
+  with_server(() => {
+    apartment = scene.add_apartment("1A")
+    paths = ["Carpet", "Door", "Blinds"].map(name => {
+      id = scene.add_item(apartment, name, "2021-01-01", 120).int_at("id")
+      "/items/{id}/installations"
+    })
+
+    expect landlord().delete("{paths[1]}/2021-01-01").status() == 204
+    expect paths.map(path => landlord().get(path).int_at("items.size")) == [1, 0, 1]
+  })
+}

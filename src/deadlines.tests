@@ -1,6 +1,6 @@
 import json
 import keys
-import server/scenarios
+import server/scenarios { day, move_clock }
 import ./scene { add_approved, job, landlord, with_server }
 
 with scenarios
@@ -67,5 +67,15 @@ test "the order is by each lease's own deadline, and a tie is neither lost nor r
       expect page.text_at("items.0.deadline") == due.1 and page.int_at("items.0.days_left") == due.2
       if due.0 != "ann" { after = page.text_at("next") }
     }
+  })
+}
+
+test "a deposit is listed once its move-out has a date, and can be settled on that day" {
+  with_server(() => {
+    ann = scene.add_home("ann")
+    _ = scene.move_out(ann.lease, "2027-03-02")
+    expect landlord().get("/deadlines").int_at("items.0.days_left") == 22
+    move_clock(day)
+    expect ann.settle().json_at("totals.refund") == "1000.00"
   })
 }

@@ -94,3 +94,14 @@ test "lines are approved one by one, and only an unapproved document can be with
     expect approve(id, []).status() == 404
   })
 }
+
+test "a visit may be dated tomorrow, and approving one document leaves the others alone" {
+  with_server(() => {
+    (cy, ann) = (add_person("cy", "contractor"), scene.add_damaged_home("ann"))
+    bills = ["B-1", "B-2", "B-3"].map(reference => scene.add_approved(cy, "bill", reference, [
+      job(ann.door, 80, "2027-03-02"),
+    ]))
+    expect approve(bills[1], []).status() == 204
+    expect ann.deductions() == "80.00"
+  })
+}

@@ -74,3 +74,26 @@ test "the 14 days run from the lease's own first record of the item" {
       == "move_in_closed"
   })
 }
+
+test "a late report can't ride along with one that's in time" {
+  with_server(() => {
+    home = scene.add_home("ann")
+    _ = inspect(landlord(), home, "move_in", [(home.door, "good")])
+    move_clock(day * 15)
+    late = inspect(home.tenant, home, "move_in", [(home.carpet, "damaged"), (home.door, "damaged")])
+    expect late.text_at("code") == "move_in_closed"
+    expect home.tenant.get("/leases/{home.lease}/findings").int_at("items.size") == 1
+  })
+}
+
+test "an inspection before the lease starts leaves the tenant 14 days from the start" {
+  with_server(() => {
+    home = scene.add_home("ann")
+    _ = landlord().patch("/leases/{home.lease}", `{"starts_on":"2027-03-11"}`)
+    _ = inspect(landlord(), home, "move_in", [(home.door, "good")])
+    move_clock(day * 24)
+    expect inspect(home.tenant, home, "move_in", [(home.door, "worn")]).status() == 201
+    move_clock(day)
+    expect inspect(home.tenant, home, "move_in", [(home.door, "damaged")]).status() == 409
+  })
+}
