@@ -1,4 +1,5 @@
 import keys
+import tasks
 import server/scenarios { TestClient }
 import ./scene { add_home, add_person, approve, job, landlord, submit, with_server }
 
@@ -103,5 +104,21 @@ test "a visit may be dated tomorrow, and approving one document leaves the other
     ]))
     expect approve(bills[1], []).status() == 204
     expect ann.deductions() == "80.00"
+  })
+}
+
+test "a document that's withdrawn as it's approved is either gone or approved" {
+  with_server(() => {
+    (cy, ann) = (add_person("cy", "contractor"), scene.add_damaged_home("ann"))
+    bill = submit(cy, "bill", "B-1", 80, [job(ann.door, 80)])
+    (id, line) = (bill.int_at("id"), bill.int_at("lines.0.id"))
+    (approved, withdrawn) = simulate(
+      only: [],
+      () => tasks.all(
+        () => approve(id, [line]).status(),
+        () => cy.client.delete("/documents/{id}").status(),
+      ),
+    )
+    expect (approved, withdrawn, ann.deductions()) is (204, 409, "40.00") | (404, 204, "0.00")
   })
 }

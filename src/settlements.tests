@@ -129,6 +129,64 @@ test "an approval that's taken back during settling is either honored or refused
   })
 }
 
+test "a deposit that's corrected during settling is either honored or refused" {
+  with_server(() => {
+    (ann, _) = add_billed_home()
+    (settled, corrected) = simulate(
+      only: [],
+      () => tasks.all(
+        () => ann.settle().status(),
+        () => landlord().patch("/leases/{ann.lease}", `{"deposit":1200}`).status(),
+      ),
+    )
+    expect settled == 201
+    expect (corrected, ann.statement().json_at("totals.refund")) is (200, "600.00")
+      | (409, "400.00")
+  })
+}
+
+test "an age that's corrected during settling doesn't make it fail" {
+  with_server(() => {
+    (ann, _) = add_billed_home()
+    path = "/items/{ann.carpet}/installations/2023-02-20"
+    (settled, corrected) = simulate(
+      only: [],
+      () => tasks.all(
+        () => ann.settle().status(),
+        () => landlord().put(path, `{"useful_life_months":12}`).status(),
+      ),
+    )
+    expect (settled, corrected) == (201, 204) and ann.deductions() is "150.00" | "600.00"
+  })
+}
+
+test "of three requests to settle at once, one does" {
+  with_server(() => {
+    (ann, _) = add_billed_home()
+    statuses = simulate(only: [], () => tasks.map_index(3, _ => ann.settle().status()))
+    expect statuses.sorted() == [201, 409, 409] and ann.deductions() == "600.00"
+  })
+}
+
+test "a line that passes to the next tenant while both are settled is charged once" {
+  with_server(() => {
+    (ann, _) = add_billed_home()
+    bo = ann.relet_and_damage("bo", until: "2027-02-26")
+    statuses = simulate(
+      only: [],
+      () => tasks.all(
+        () => ann.settle(waive_unbilled: true).status(),
+        () => {
+          expect scene.move_out(bo.lease, "2027-02-21").status() == 200
+          bo.settle(waive_unbilled: true).status()
+        },
+      ),
+    )
+    expect statuses == (201, 201)
+    expect (ann.deductions(), bo.deductions()) is ("600.00", "0.00") | ("0.00", "599.65")
+  })
+}
+
 test "a retry settles once, even if the database's reply is lost" {
   with_server(() => {
     (ann, _) = add_billed_home()
