@@ -7,6 +7,7 @@
 4. **Does "any balance the tenant owes" include unpaid rent?** Today, no. It's the part of the deductions that the deposit doesn't cover.
 5. **What does missing the deadline cost?** Today, nothing: the statement is marked late. In some places the landlord loses the right to deduct.
 6. **How long has a tenant to record move-in damage?** Today, 14 days from the start of the lease, or from the first move-in record of that item if that's later. The landlord may enter a move-in record late, as from paper, and settling doesn't wait for those 14 days.
+7. **May a tenant infer anything about other tenants?** Today, two things. Ids count up across the service, so a gap shows how many leases, findings or lines came between their own, though nothing of what those say. And until a deposit is settled, its statement shows work in the apartment up to the next tenant's move-out, which can hint at that day.
 
 ## Rules that must always hold
 1. I'm never charged for an item that the landlord or I recorded as damaged when I moved in.
@@ -25,7 +26,7 @@
 - A line belongs to the lease of its apartment that had most recently ended on its `visited_on` day. So an estimate from before the move-out doesn't count, and work after the next tenant arrives still does until the deposit is settled.
 - The part of a bill's total that's on no line, such as work on a hallway, is the landlord's cost. Tax is passed on only if it's in a line's amount.
 - A contractor's reference is taken once for estimates and once for bills, and an item's name once in a room, ignoring case and outer spaces. A `visited_on` can't be later than tomorrow.
-- An approved estimate needs a bill until the same contractor has an approved bill for that item, visited on that day or later. If someone else does the work, take the estimate's approval back. Estimates for items that can't be charged aren't listed.
+- An approved estimate needs a bill until the same contractor has an approved bill for that item, visited on that day or later and belonging to the same lease. If someone else does the work, take the estimate's approval back. Estimates for items that can't be charged aren't listed.
 - The deadline is `days_to_settle` calendar days after the move-out, and that day itself is on time. Today's date is taken in UTC.
 - A deposit can't be settled before the move-out day, and settling can't be undone. The lease then takes no more changes or findings, and the lines that it charged stay approved. The service moves no money.
 - Names have up to 100 characters, notes and descriptions 500, and amounts go up to $10,000,000. Dates are in the years 1800 to 2999, a life is up to 1,200 months, and `days_to_settle` up to 365.

@@ -62,12 +62,37 @@ Each caller sends their own bearer token. The landlord may call every route.
 Money is in dollars, with up to two places. Lists take `limit` and `after`, and reply with `items` and `next`. A write that's sent again with the same `Idempotency-Key` header is done once, apart from issuing a token. NOTES.md has the finer rules, and the open questions.
 
 ## What's proved, and what isn't
-**Proved,** of the calculation in src/rules/, for any records that it's given:
-- An item that either party recorded as damaged at move-in is never charged. Nor is one that nobody recorded as damaged at move-out, or one that was past its useful life.
-- An item that was recorded as sound, that the landlord found damaged and that had life left is charged each bill's cost times the share of its days that were left, rounded down to the cent.
+### Proved
+Of the calculation in src/rules/, for any records that it's given:
+- An item is charged just when it has a move-in record, no move-in record shows damage, the move-out record that counts shows damage, and it's known to have had life left. The record that counts is the landlord's latest, or the tenant's if the landlord made none.
+- Such an item is charged each bill's cost times the share of its days that were left, rounded down to the cent. Any other is charged nothing, and the records bear out the `verdict` that says why.
 - An item's deduction comes only from its own bills, each taken once and for no more than it cost, and the total is the sum of the items' deductions.
 - Deductions and the refund equal the deposit plus the balance owed, and nobody is both refunded and billed.
+- An estimate is listed as needing a bill just when its item can be charged, and its contractor has no bill for that item from that day or later. Such an item is listed as having no price just when it has no line. If neither list has anything, every such item has a bill.
+- If the tenant's latest move-out record differs from the one that counts, it's given as a dispute.
+- A line for another apartment's item makes no difference to a statement.
+- The time to report an item's move-in damage ends 14 days after the lease's start or the item's first move-in record, whichever is later.
 
-**Checked by the database on every write** (src/database.stet): a bill's portions don't exceed its total; a settlement adds up; a line is charged in one settlement at most, and is on an approved bill; findings and settlements are never changed or removed; and an apartment's leases don't overlap.
+Of src/reports.stet and src/settlements.stet:
+- A statement uses its lease's deposit and move-out day. Its deadline is `days_to_settle` days after that, and it's late only after the deadline.
+- Settling hands on the statement that it just worked out to be saved, and replies with its totals. It doesn't if the day of settling is before the move-out, or if bills are outstanding and weren't waived.
 
-**Only tested:** loading the records, matching a line to its lease, finding the estimates that need a bill, deadlines, the time to report move-in damage, the JSON and the letter, who may see and do what (src/access.stet), races and retries, and the largest inputs (test/largest.py).
+**The proofs stop at the SQL.** They don't say that the right lease, findings, installations and lines are loaded, that findings come oldest first, or what a write saves. They say nothing of a call that panics, or of how a statement is written as JSON or as a letter.
+
+### Checked at run time
+The database refuses a write, from any route, unless these hold (src/database.stet):
+- A bill's portions don't exceed its total, and an apartment's leases don't overlap.
+- A settlement adds up, has its lease's deposit, and isn't dated before the move-out.
+- A line is charged in one settlement at most. It's on an approved bill, for work in that lease's apartment on or after the move-out day.
+- When a deduction is saved, the lease's own records show that the item was sound at move-in and damaged at move-out, and the amount is for no more than the life that was left.
+- Findings, settlements and deductions are never changed or removed, and a settled lease takes no changes or findings.
+
+Those rules stop an overcharge from being settled, except for a line that belongs to a later lease of the same apartment. They don't notice a charge that's left out, and don't read an unsettled statement or the saved copy of a settled one.
+
+`/deadlines` is sorted by a deadline that's worked out in SQL. Each entry is checked against the proved one, and the request fails if they differ.
+
+### Only tested
+- Loading a lease's records, matching a line to its lease, and the order of `/deadlines`. src/model.tests compares these with a plain model, over generated histories.
+- Who may see and do what (src/access.stet). src/access.tests tries to cross from one tenant to another, and from one contractor to another, on every route that they can use.
+- That no reply to a tenant depends on a shared document's total or its other portions, or on another lease's deposit, findings or settlement (src/privacy.tests). Ids and the next tenant's move-out day are exceptions, which NOTES.md asks about.
+- That valid requests are accepted, that a late move-in report is refused, the JSON and the letter, races and retries, and the largest inputs (test/largest.py).
