@@ -1,5 +1,5 @@
 import keys
-import server/scenarios
+import server/scenarios { day, move_clock }
 import ./rules/damage { Party }
 import ./scene { Home, add_approved, add_person, inspect, job, landlord, with_server }
 
@@ -62,6 +62,20 @@ test "a line belongs to the lease that had most recently ended on the day of the
     ])
     expect ann.deductions() == "110.00"
     expect bo.deductions() == "1455.00"
+  })
+}
+
+test "a tenant doesn't pay for a door that was replaced, and that the next tenant then broke" {
+  with_server(() => {
+    (ann, cy) = (scene.add_damaged_home("ann"), add_person("cy", "contractor"))
+    _ = add_approved(cy, "bill", "B-1", [job(ann.door, 300, "2027-02-22")])
+    bo = ann.relet("bo", "2027-03-01")
+    _ = inspect(landlord(), bo, "move_in", [(bo.door, "good")])
+    move_clock(day * 7)
+    _ = add_approved(cy, "bill", "B-2", [job(bo.door, 900, "2027-03-08")])
+
+    expect ann.deductions() == "150.00" and not ann.statement().contains("B-2")
+    expect ann.settle(waive_unbilled: true).json_at("totals.refund") == "850.00"
   })
 }
 

@@ -149,11 +149,14 @@ pub fn add_damaged_home(tenant_name: Str) -> Home {
   home
 }
 
-// Another tenant has the same apartment from 2027-02-20.
-pub fn Home.relet_and_damage(self, tenant_name: Str, until: Str) -> Home {
+// Another tenant has the same apartment from that day.
+pub fn Home.relet(self, tenant_name: Str, starts_on: Str = "2027-02-20") -> Home {
   tenant = add_person(tenant_name, "tenant")
-  lease = add_lease(@apartment, tenant, "2027-02-20").int_at("id")
-  home = Home { ..self, tenant: tenant.client, lease }
+  Home { ..self, tenant: tenant.client, lease: add_lease(@apartment, tenant, starts_on).int_at("id") }
+}
+
+pub fn Home.relet_and_damage(self, tenant_name: Str, until: Str) -> Home {
+  home = @relet(tenant_name)
   home.damage_and_leave(until)
   home
 }
