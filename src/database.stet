@@ -225,5 +225,28 @@ pub Migrations is db.Schema {
             order by installation.installed_on desc limit 1) life)
         """,
     ),
+    // No work is charged once a later tenant has moved out, or has been seen to get the item sound.
+    // This is on the settlement so that it reads an item's findings once, and not for each line.
+    db_rules.on_insert(
+      "settlement_is_for_own_damage",
+      "settlement",
+      """
+        not exists (
+          select 1 from (
+            select line.item_id, max(line.visited_on) as visited_on
+            from deduction join line on line.id = deduction.line_id
+            where deduction.lease_id = new.lease_id group by line.item_id) latest
+          join lease on lease.id = new.lease_id
+          join lease later on later.apartment_id = lease.apartment_id
+            and later.starts_on >= lease.moved_out_on
+          where later.moved_out_on <= latest.visited_on or (
+            select not bool_or(party = 'landlord' and condition in ('damaged', 'destroyed'))
+              and bool_or(condition in ('good', 'worn')
+                and (recorded_at at time zone 'UTC')::date
+                  between lease.moved_out_on and latest.visited_on - 1)
+            from finding
+            where lease_id = later.id and item_id = latest.item_id and stage = 'move_in'))
+        """,
+    ),
   ]
 }

@@ -68,6 +68,24 @@ test "a deduction is for work in the lease's apartment, after its move-out" {
   })
 }
 
+test "a deduction isn't for work after a later tenant left, or was seen to get the item sound" {
+  with_server(() => {
+    ann = scene.add_damaged_home("ann")
+    bo = ann.relet("bo")
+    _ = inspect(each(landlord(), bo.tenant), bo, "move_in", [(bo.door, each("good", "worn"))])
+    _ = inspect(bo.tenant, bo, "move_in", [(bo.door, "damaged")])
+    (on_the_day, after) = (job(ann.door, 300, "2027-03-01"), job(ann.door, 300, "2027-03-02"))
+    expect_refused(ann.charge(add_line(after), 150), "settlement_is_for_own_damage")
+
+    _ = scene.move_out(bo.lease, "2027-03-02")
+    expect_refused(
+      ann.charge(add_line(job(ann.carpet, 900, "2027-03-02")), 450),
+      "settlement_is_for_own_damage",
+    )
+    expect_accepted(ann.charge(add_line(on_the_day), 150))
+  })
+}
+
 test "a deduction can't be swapped for another, which would free its line to be charged again" {
   with_server(() => {
     ann = scene.add_damaged_home("ann")
