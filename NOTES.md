@@ -7,14 +7,15 @@
 4. **Does "any balance the tenant owes" include unpaid rent?** Today, no. It's the part of the deductions that the deposit doesn't cover.
 5. **What does missing the deadline cost?** Today, nothing: the statement is marked late. In some places the landlord loses the right to deduct.
 6. **How long has a tenant to record move-in damage?** Today, 14 days from the start of the lease, or from the first move-in record of that item if that's later. The landlord may enter a move-in record late, as from paper, and settling doesn't wait for those 14 days.
-7. **May a tenant infer anything about other tenants?** Today, two things. Ids count up across the service, so a gap shows how many leases, findings or lines came between their own, though nothing of what those say. And until a deposit is settled, its statement shows work in the apartment up to the next tenant's move-out, which can hint at that day.
+7. **May a tenant infer anything about other tenants?** Today, two things. Ids count up across the service, so a gap shows how many leases, findings or lines came between their own, though nothing of what those say. And until a deposit is settled, its statement shows work in the apartment up to the next tenant's move-out, which can hint at that day, and at whether the next tenant's move-in record shows an item as sound.
+8. **Is work after the next tenant arrives charged to the last one?** Today, yes, until the deposit is settled or the next lease's move-in record shows the item as sound. So if an item is handed on damaged or uninspected, is mended and then breaks again, both bills are charged unless the landlord leaves the second unapproved. The alternatives are to stop at the next tenant's arrival, or to have the landlord name the lease when approving a line.
 
 ## Rules that must always hold
 1. I'm never charged for an item that the landlord or I recorded as damaged when I moved in.
 2. I pay only for the life that an item had left, and nothing once it's past its useful life.
 3. A bill's portions never add up to more than its total, and no portion is charged twice or for more than it cost.
 4. My deductions and my refund equal my deposit plus any balance that I owe.
-5. Every dollar kept has new damage and an approved bill behind it.
+5. Every dollar kept has new damage and an approved bill behind it, and none is for work after the next tenant was seen to get the item sound.
 6. Once my deposit is settled, my statement never changes.
 7. Only the landlord and I see my lease, and neither of us can erase what the other recorded.
 
@@ -23,7 +24,8 @@
 - At move-in, the worst record by either party counts. At move-out, the landlord's latest counts, or the tenant's if the landlord made none. If the tenant's differs, it's shown as a dispute and doesn't change the charge.
 - An item with no move-in record isn't charged, and nor is normal wear.
 - An item's age is taken on the move-out day, from its latest installation before that day. With no such installation, it isn't charged.
-- A line belongs to the lease of its apartment that had most recently ended on its `visited_on` day. So an estimate from before the move-out doesn't count, and work after the next tenant arrives still does until the deposit is settled.
+- A line belongs to the lease of its apartment that had most recently ended on its `visited_on` day. So an estimate from before the move-out doesn't count.
+- Nor does a line dated after the day on which a later lease's move-in record, made on or after the move-out day, showed the item as good or worn. If that record was wrong, the landlord records the damage on the later lease, and the line counts again.
 - The part of a bill's total that's on no line, such as work on a hallway, is the landlord's cost. Tax is passed on only if it's in a line's amount.
 - A contractor's reference is taken once for estimates and once for bills, and an item's name once in a room, ignoring case and outer spaces. A `visited_on` can't be later than tomorrow.
 - An approved estimate needs a bill until the same contractor has an approved bill for that item, visited on that day or later and belonging to the same lease. If someone else does the work, take the estimate's approval back. Estimates for items that can't be charged aren't listed.

@@ -83,16 +83,16 @@ Of src/reports.stet and src/settlements.stet:
 The database refuses a write, from any route, unless these hold (src/database.stet):
 - A bill's portions don't exceed its total, and an apartment's leases don't overlap.
 - A settlement adds up, has its lease's deposit, and isn't dated before the move-out.
-- A line is charged in one settlement at most. It's on an approved bill, for work in that lease's apartment on or after the move-out day.
+- A line is charged in one settlement at most. It's on an approved bill, for work in that lease's apartment on or after the move-out day. That work came before a later tenant moved out, and not after one was seen to get the item sound.
 - When a deduction is saved, the lease's own records show that the item was sound at move-in and damaged at move-out, and the amount is for no more than the life that was left.
 - Findings, settlements and deductions are never changed or removed, and a settled lease takes no changes or findings.
 
-Those rules stop an overcharge from being settled, except for a line that belongs to a later lease of the same apartment. They don't notice a charge that's left out, and don't read an unsettled statement or the saved copy of a settled one.
+Those rules stop a charge that the records don't support from being settled. They don't notice a charge that's left out, and don't read an unsettled statement or the saved copy of a settled one.
 
 `/deadlines` is sorted by a deadline that's worked out in SQL. Each entry is checked against the proved one, and the request fails if they differ.
 
 ### Only tested
-- Loading a lease's records, matching a line to its lease, and the order of `/deadlines`. src/model.tests compares these with a plain model, over generated histories.
+- Loading a lease's records, matching a line to its lease, and the order of `/deadlines`. src/model.tests compares these with a plain model, over generated histories. src/blame.tests checks that each repair is charged to the tenant who did the damage, apart from the case in NOTES.md's question 8.
 - Who may see and do what (src/access.stet). src/access.tests tries to cross from one tenant to another, and from one contractor to another, on every route that they can use.
-- That no reply to a tenant depends on a shared document's total or its other portions, or on another lease's deposit, findings or settlement (src/privacy.tests). Ids and the next tenant's move-out day are exceptions, which NOTES.md asks about.
+- That no reply to a tenant depends on a shared document's total or its other portions, or on another lease's deposit, findings or settlement (src/privacy.tests). Ids, the next tenant's move-out day and whether they got an item sound are exceptions, which NOTES.md asks about.
 - That valid requests are accepted, that a late move-in report is refused, the JSON and the letter, races and retries, and the largest inputs (test/largest.py).

@@ -4,6 +4,7 @@
 import json
 import keys
 import sql { Row }
+import time { Date }
 import server/auth
 import server/http
 import server/row_ids { Id }
@@ -209,7 +210,7 @@ pub fn all_lines(_: Landlord) -> sql.Writable<Lines, sql.Everyone> { Lines.rows(
 
 // The approved lines that belong to a lease, which are all that its tenant sees of any document. A
 // line belongs to its apartment's lease that had most recently ended on the day of the visit,
-// unless another tenant has already paid for it.
+// unless the item had been mended by then, or another tenant has already paid for the line.
 pub fn matched_lines(user: User, lease_id: Id<Leases>) -> sql.Rows<RepairLine> {
   """
     select line.id, line.item_id, document.kind, document.contractor_id, account.name as contractor,
@@ -223,7 +224,30 @@ pub fn matched_lines(user: User, lease_id: Id<Leases>) -> sql.Rows<RepairLine> {
       and not exists (
         select 1 from {Leases.rows()} later where later.apartment_id = lease.apartment_id
           and later.moved_out_on > lease.moved_out_on and later.moved_out_on <= line.visited_on)
+      and line.id not in (
+        select work.id from {found_sound(lease_id)} sound
+        join {Lines.rows()} work on work.item_id = sound.item_id and work.visited_on > sound.day)
       and not exists (select 1 from {Deductions.rows()} where deduction.line_id = line.id)
+    """
+}
+
+data FoundSound is Row { item_id: Id<Items>, day: Date? }
+
+// For each later lease, the first day since this one's move-out on which a move-in record showed an
+// item to be sound. What this tenant did to it was mended by then, unless the landlord's own record
+// says otherwise.
+fn found_sound(lease_id: Id<Leases>) -> sql.Rows<FoundSound> {
+  """
+    select finding.item_id, min((recorded_at at time zone 'UTC')::date) filter (
+        where condition in ('good', 'worn')
+          and (recorded_at at time zone 'UTC')::date >= ended.moved_out_on) as day
+    from {Leases.rows()} ended
+    join {Leases.rows()} later on later.apartment_id = ended.apartment_id
+      and later.starts_on >= ended.moved_out_on
+    join {Findings.rows()} on finding.lease_id = later.id and finding.stage = 'move_in'
+    where ended.id = {lease_id}
+    group by later.id, finding.item_id
+    having not bool_or(party = 'landlord' and condition in ('damaged', 'destroyed'))
     """
 }
 

@@ -4,7 +4,7 @@
 import json { Json }
 import keys
 import time { Date }
-import server/scenarios
+import server/scenarios { move_clock }
 import ./rules/damage { Condition, Party, Stage }
 import ./rules/repairs { Kind }
 import ./rules/units { Usd }
@@ -23,7 +23,7 @@ type Months = Int where 1 <= it <= 96
 type Days = Int where 1 <= it <= 6
 
 type Action =
-  | inspect(Tenant, Thing, Stage, Party, Condition)
+  | inspect(Tenant, Thing, Stage, Party, Condition, February)
   | move_out(Tenant, February, Days)
   | install(Tenant, Thing, February, Months)
   | submit(Tenant, Thing, Fitter, Kind, February, Cents)
@@ -55,7 +55,7 @@ data Summary is Json {
 
 // ## The model
 
-data Record { item: Int, stage: Stage, party: Party, condition: Condition }
+data Record { item: Int, stage: Stage, party: Party, condition: Condition, day: Int }
 
 data Lease {
   home: Home,
@@ -110,11 +110,21 @@ fn World.is_paid(self, line: Line) -> Bool {
     )
 }
 
+// Whether a later tenant was seen to get the item sound, between the move-out and the work.
+fn World.was_mended(self, line: Line, lease: Lease) -> Bool {
+  @leases.filter(each => each.left > lease.left).any(later => {
+    records = later.records.filter(each => each.item == line.item and each.stage == :move_in)
+    records.any(each => each.condition is :good | :worn and lease.left <= each.day < line.day)
+      and records.all(each => each.party == :tenant or each.condition is :good | :worn)
+  })
+}
+
 fn World.belongs_to(self, line: Line, lease: Lease) -> Bool {
   ended =
     @leases.filter(each => each.home.apartment == lease.home.apartment and each.left <= line.day)
   line.is_approved
     and not @is_paid(line)
+    and not @was_mended(line, lease)
     and ended.max_by(each => each.left)?.home.lease == lease.home.lease
 }
 
@@ -161,13 +171,18 @@ fn World.summary(self, lease: Lease) -> Summary {
 
 fn World.act(edit self, action: Action) {
   match action {
-    :inspect(tenant, thing, stage, party, condition) => {
+    :inspect(tenant, thing, stage, party, condition, day) => {
       edit lease = @leases[Int(tenant)]
       (by, item) =
         (if party == :landlord { landlord() } else { lease.home.tenant }, lease.item(thing))
+      days_ago = 29 - day
+      move_clock(24h * -days_ago)
       reply = scene.inspect(by, lease.home, stage.name, [(item, condition.name)])
+      move_clock(24h * days_ago)
       expect reply.status() == if lease.settled is none { 201 } else { 409 }
-      if lease.settled is none { lease.records.push(Record { item, stage, party, condition }) }
+      if lease.settled is none {
+        lease.records.push(Record { item, stage, party, condition, day })
+      }
     }
     :move_out(tenant, day, days) => {
       edit lease = @leases[Int(tenant)]
@@ -238,9 +253,9 @@ fn new_world() -> World {
 
   for (who, day) in [(Tenant.ann, 19), (Tenant.bo, 22), (Tenant.di, 20)] {
     world.act(:move_out(who, day, 3))
-    world.act(:inspect(who, :carpet, :move_in, :landlord, :good))
-    world.act(:inspect(who, :door, :move_in, :tenant, :worn))
-    world.act(:inspect(who, :carpet, :move_out, :landlord, :damaged))
+    world.act(:inspect(who, :carpet, :move_in, :landlord, :good, 20))
+    world.act(:inspect(who, :door, :move_in, :tenant, :worn, 20))
+    world.act(:inspect(who, :carpet, :move_out, :landlord, :damaged, day))
     world.act(:submit(who, :carpet, :cy, :bill, day + 1, 90_001))
   }
 

@@ -79,6 +79,43 @@ test "a tenant doesn't pay for a door that was replaced, and that the next tenan
   })
 }
 
+test "work stops counting the day after the next tenant's move-in record shows the item sound" {
+  with_server(() => {
+    (ann, cy) = (scene.add_damaged_home("ann"), add_person("cy", "contractor"))
+    bo = ann.relet("bo")
+    _ = add_approved(cy, "bill", "B-1", [
+      job(ann.door, 2, "2027-03-01"),
+      job(ann.door, 20, "2027-03-02"),
+      job(ann.carpet, 200, "2027-03-02"),
+    ])
+    _ = inspect(bo.tenant, bo, "move_out", [(bo.door, "good")])
+    _ = inspect(bo.tenant, bo, "move_in", [(bo.door, "damaged")])
+    expect ann.deductions() == "111.00"
+
+    // The next tenant can't pass their own damage back, but the landlord can correct the record.
+    _ = inspect(each(landlord(), bo.tenant), bo, "move_in", [(bo.door, each("good", "worn"))])
+    _ = inspect(bo.tenant, bo, "move_in", [(bo.door, "damaged")])
+    expect ann.deductions() == "101.00"
+    _ = inspect(landlord(), bo, "move_in", [(bo.door, "damaged")])
+    expect ann.settle().json_at("totals.deductions") == "111.00"
+  })
+}
+
+test "the next tenant's move-in record only shows a mend if it's made once the last has left" {
+  with_server(() => {
+    ann = scene.add_home("ann")
+    (moved_out_on, deductions) = each(("2027-03-01", "0.00"), ("2027-03-02", "149.65"))
+    ann.damage_and_leave(moved_out_on)
+    bo = ann.relet("bo", "2027-03-05")
+    _ = inspect(landlord(), bo, "move_in", [(bo.door, "good")])
+    move_clock(day * 2)
+    _ = add_approved(add_person("cy", "contractor"), "bill", "B-1", [
+      job(ann.door, 300, "2027-03-03"),
+    ])
+    expect ann.settle(waive_unbilled: true).json_at("totals.deductions") == deductions
+  })
+}
+
 test "a move-out next door doesn't take a line off the statement" {
   with_server(() => {
     (ann, bo) = (scene.add_damaged_home("ann"), scene.add_home("bo"))

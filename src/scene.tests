@@ -152,7 +152,11 @@ pub fn add_damaged_home(tenant_name: Str) -> Home {
 // Another tenant has the same apartment from that day.
 pub fn Home.relet(self, tenant_name: Str, starts_on: Str = "2027-02-20") -> Home {
   tenant = add_person(tenant_name, "tenant")
-  Home { ..self, tenant: tenant.client, lease: add_lease(@apartment, tenant, starts_on).int_at("id") }
+  Home {
+    ..self,
+    tenant: tenant.client,
+    lease: add_lease(@apartment, tenant, starts_on).int_at("id"),
+  }
 }
 
 pub fn Home.relet_and_damage(self, tenant_name: Str, until: Str) -> Home {
