@@ -1,7 +1,8 @@
 import keys
 import tasks
 import server/scenarios { TestClient }
-import ./scene { add_home, add_person, approve, job, landlord, submit, with_server }
+import server/test_db
+import ./scene { Person, add_home, add_person, approve, job, landlord, submit, with_server }
 
 with scenarios
 with Keys, keys.KeyChecks = scene.fake_keys()
@@ -39,7 +40,7 @@ test "a line needs a real item, a day that has come and an amount that isn't neg
 test "a bill is taken once, whether the contractor or the landlord enters it" {
   with_server(() => {
     (cy, jobs) = (add_person("cy", "contractor"), [job(add_home("ann").door, 80)])
-    on_paper = scene.Person { id: cy.id, client: landlord() }
+    on_paper = Person { id: cy.id, client: landlord() }
     expect submit(cy, "estimate", "B-1", 80, jobs).status() == 201
     expect submit(on_paper, "bill", "B-1", 80, jobs).status() == 201
     expect submit(cy, "bill", "b-1 ", 80, jobs).text_at("code") == "duplicate"
@@ -55,8 +56,7 @@ test "nobody else reaches a contractor's documents, or submits in their name" {
     for other in [di.client, bo.client] {
       expect other.get("/documents/{id}").status() == 404
       expect other.delete("/documents/{id}").status() == 404
-      expect submit(scene.Person { id: cy.id, client: other }, "bill", "B-2", 80, jobs).status()
-        == 404
+      expect submit(Person { id: cy.id, client: other }, "bill", "B-2", 80, jobs).status() == 404
     }
 
     expect submit(bo, "bill", "B-2", 80, jobs).status() == 404
@@ -120,5 +120,23 @@ test "a document that's withdrawn as it's approved is either gone or approved" {
       ),
     )
     expect (approved, withdrawn, ann.deductions()) is (204, 409, "40.00") | (404, 204, "0.00")
+  })
+}
+
+// Submits a bill and withdraws it, each under a new idempotency key. Returns the second status.
+fn submit_and_withdraw(by: Person, item: Int, round: Int) -> Int {
+  keyed = Person { ..by, client: by.client.with_header("idempotency-key", "submit {round}") }
+  id = submit(keyed, "bill", "B-{round}", 80, [job(item, 80)]).int_at("id")
+  by.client.with_header("idempotency-key", "withdraw {round}").delete("/documents/{id}").status()
+}
+
+test "a contractor can't fill the database with the kept replies to documents that they withdraw" {
+  with_server(() => {
+    (cy, door) = (add_person("cy", "contractor"), add_home("ann").door)
+    for round in 0..150 { _ = submit_and_withdraw(cy, door, round) }
+
+    // A document that's still there counts toward their quota.
+    (kept, counted) = (test_db.rows("select 1 from acted_once"), test_db.rows("select 1 from line"))
+    expect kept.size - counted.size <= 200
   })
 }
