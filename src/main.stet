@@ -18,7 +18,17 @@ import ./inspections
 import ./leases
 import ./settlements
 
+// Each write leaves its reply in the database for a day, even one that removes rows. So if a tenant
+// or a contractor may make it, it needs a quota or a rate, and then goes in this list.
+spec fn has_limit(route: Str) -> Bool {
+  route is "POST /leases/:id/inspections" | "POST /contractors/:id/documents"
+}
+
 fn add_routes(edit router: http.Router<Text>) {
+  claim before http.Router.adds(_, route, _) {
+    not route.writes or route.entry is :staff or has_limit(route.text)
+  }
+
   accounts.add_routes(edit router)
   apartments.add_routes(edit router)
   leases.add_routes(edit router)
