@@ -77,6 +77,9 @@ Of src/reports.stet and src/settlements.stet:
 - A statement uses its lease's deposit and move-out day. Its deadline is `days_to_settle` days after that, and it's late only after the deadline.
 - Settling hands on the statement that it just worked out to be saved, and replies with its totals. It doesn't if the day of settling is before the move-out, or if bills are outstanding and weren't waived.
 
+Of src/main.stet:
+- Every route that writes is declared as the landlord's, apart from recording an inspection and submitting or withdrawing a document. Signing in, and the limits on those three, are only tested.
+
 **The proofs stop at the SQL.** They don't say that the right lease, findings, installations and lines are loaded, that findings come oldest first, or what a write saves. They say nothing of a call that panics, or of how a statement is written as JSON or as a letter.
 
 ### Checked at run time

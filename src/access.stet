@@ -7,6 +7,7 @@ import sql { Row }
 import time { Date }
 import server/auth
 import server/http
+import server/rate
 import server/row_ids { Id }
 import server/tables
 import server/verbs
@@ -25,8 +26,18 @@ pub type Landlord = http.Staff<Text>
 // Anyone who is signed in.
 pub check User { id: Id<Accounts>, role: Role }
 
+// Deleting a document frees its quota, but the reply to its submission is still kept for a day.
+// This many is enough to withdraw a whole quota of the largest documents.
+const deletions = rate.Rate { name: "deletions", n: 100, per: 24h }
+
 pub User is verbs.Caller<Text> {
   checks = []
+
+  fn enter(by: http.SignedIn<Text>, request: http.Request) {
+    if request.method == "DELETE" and by.role != Int(Role.landlord) {
+      rate.enforce(deletions, by.id)
+    }
+  }
 
   fn admit(take by: http.SignedIn<Text>, _given: (), edit _tx: verbs.NoDatabase) -> User {
     id = by.id.to_int() else panic("sign_in names each caller by their account's id")

@@ -1,6 +1,6 @@
 import keys
 import tasks
-import server/scenarios { TestClient }
+import server/scenarios { TestClient, wait }
 import server/test_db
 import ./scene { Person, add_home, add_person, approve, job, landlord, submit, with_server }
 
@@ -138,5 +138,23 @@ test "a contractor can't fill the database with the kept replies to documents th
     // A document that's still there counts toward their quota.
     (kept, counted) = (test_db.rows("select 1 from acted_once"), test_db.rows("select 1 from line"))
     expect kept.size - counted.size <= 200
+  })
+}
+
+test "a contractor may withdraw 100 documents a day, and that holds nobody else up" {
+  with_server(() => {
+    (cy, di) = (add_person("cy", "contractor"), add_person("di", "contractor"))
+    door = add_home("ann").door
+    for round in 0..100 { expect submit_and_withdraw(cy, door, round) == 204 }
+    expect submit_and_withdraw(cy, door, 100) == 429
+    expect references(cy.client) == ["B-100"]
+
+    expect submit_and_withdraw(di, door, 0) == 204
+    for round in 0..=100 {
+      expect submit_and_withdraw(Person { ..di, client: landlord() }, door, round) == 204
+    }
+
+    wait(25h)
+    expect submit_and_withdraw(cy, door, 101) == 204
   })
 }

@@ -22,6 +22,7 @@ import ./settlements
 // or a contractor may make it, it needs a quota or a rate, and then goes in this list.
 spec fn has_limit(route: Str) -> Bool {
   route is "POST /leases/:id/inspections" | "POST /contractors/:id/documents"
+    | "DELETE /documents/:id"
 }
 
 fn add_routes(edit router: http.Router<Text>) {
