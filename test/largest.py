@@ -6,6 +6,7 @@ import subprocess
 import time
 import urllib.error
 import urllib.request
+from concurrent.futures import ThreadPoolExecutor
 from decimal import Decimal
 
 LANDLORD = "the-landlord-token-for-this-script"
@@ -30,6 +31,12 @@ def call(status, method, path, body=None, token=LANDLORD):
     assert reply.status == status, (method, path, reply.status, text[:300])
     is_json = "json" in reply.headers.get("content-type", "")
     return json.loads(text, parse_float=Decimal) if is_json else text
+
+
+def read_together(path):
+    """A request takes more CPU time when the other cores are busy too."""
+    with ThreadPoolExecutor(8) as pool:
+        return list(pool.map(lambda _: call(200, "GET", path), range(8)))
 
 
 def with_server(steps):
@@ -113,7 +120,8 @@ def check_statement():
     assert call(200, "GET", "/leases/1/statement")["totals"] == {
         "deposit": 10_000_000, "deductions": deductions, "refund": 0,
         "balance_owed": deductions - 10_000_000}
-    assert f"${deductions:,}.00" in call(200, "GET", "/leases/1/statement.txt")
+    for letter in read_together("/leases/1/statement.txt"):
+        assert f"${deductions:,}.00" in letter
 
 
 def fill_and_settle():
