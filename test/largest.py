@@ -115,11 +115,12 @@ def fill_approvals(documents):
     assert approve(409, extra, extra["lines"][:1])["code"] == "over_quota"
 
 
-def check_statement():
-    deductions = APPROVED * 5_000_000  # Every item had half of its life left.
-    assert call(200, "GET", "/leases/1/statement")["totals"] == {
-        "deposit": 10_000_000, "deductions": deductions, "refund": 0,
-        "balance_owed": deductions - 10_000_000}
+def check_statement(deductions=APPROVED * 5_000_000):  # Every item had half of its life left.
+    deposit = 10_000_000
+    for statement in read_together("/leases/1/statement"):
+        assert statement["totals"] == {
+            "deposit": deposit, "deductions": deductions, "refund": max(deposit - deductions, 0),
+            "balance_owed": max(deductions - deposit, 0)}
     for letter in read_together("/leases/1/statement.txt"):
         assert f"${deductions:,}.00" in letter
 
@@ -130,8 +131,10 @@ def fill_and_settle():
     estimates, bills = fill_documents(items)
 
     fill_approvals(estimates)
-    [reminder] = call(200, "GET", "/deadlines")["items"]
-    assert len(reminder["estimates_needing_bill"]) == APPROVED * ITEMS
+    check_statement(deductions=0)
+    for page in read_together("/deadlines"):
+        [reminder] = page["items"]
+        assert len(reminder["estimates_needing_bill"]) == APPROVED * ITEMS
     for estimate in estimates[:APPROVED]:
         approve(204, estimate, [])
 
