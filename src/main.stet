@@ -35,8 +35,13 @@ fn add_routes(edit router: http.Router<Text>) {
   leases.add_routes(edit router)
   inspections.add_routes(edit router)
   documents.add_routes(edit router)
-  settlements.add_routes(edit router)
-  deadlines.add_routes(edit router)
+
+  // The largest statement takes about 300 ms, which is over the usual limit.
+  router.with(http.Options { cpu: 3s }, group => {
+    settlements.add_routes(edit group)
+    deadlines.add_routes(edit group)
+  })
+
   router.health("/healthz", () => true)
 }
 
