@@ -10,7 +10,7 @@ from concurrent.futures import ThreadPoolExecutor
 from decimal import Decimal
 
 LANDLORD = "the-landlord-token-for-this-script"
-ITEMS = 500
+APARTMENTS, ITEMS = 6, 500
 # With a line for every item, this many documents fill a contractor's quota, and an apartment's.
 SUBMITTED, APPROVED = 100, 10
 NAME, REMARK = "\U0001f3e0" * 96, "\U0001f528" * 500
@@ -143,5 +143,39 @@ def fill_and_settle():
     call(201, "POST", "/leases/1/settlement", {})
 
 
+def fill_with_estimates(number):
+    """Returns an ended lease whose apartment has all the estimates that it may."""
+    name, remark = "\x01" * 96, "\x01" * 500  # JSON takes six bytes for each of these.
+    apartment = call(201, "POST", "/apartments", {"name": f"{name}{number}"})["id"]
+    item = call(201, "POST", f"/apartments/{apartment}/items", {
+        "room": name, "name": name, "installed_on": "2021-01-01", "useful_life_months": 24})["id"]
+    lease = call(201, "POST", "/leases", {
+        "apartment_id": apartment, "tenant_id": add_person("tenant")[0], "starts_on": "2021-01-01",
+        "moved_out_on": "2022-01-01", "deposit": 1000, "days_to_settle": 21})["id"]
+    for stage, condition in [("move_in", "good"), ("move_out", "damaged")]:
+        call(201, "POST", f"/leases/{lease}/inspections", {
+            "stage": stage, "findings": [{"item_id": item, "condition": condition}]})
+
+    path = f"/contractors/{add_person('contractor')[0]}/documents"
+    line = {"item_id": item, "work": "repair", "description": remark, "amount": 1,
+            "visited_on": "2022-01-02"}
+    for n in range(APPROVED):
+        estimate = call(201, "POST", path, {
+            "kind": "estimate", "reference": f"{name}{n}", "total": ITEMS, "lines": [line] * ITEMS})
+        approve(204, estimate, estimate["lines"])
+    return lease
+
+
+def check_full_deadlines():
+    leases = [fill_with_estimates(number) for number in range(APARTMENTS)]
+    listed, after = [], ""
+    while after is not None:
+        page = call(200, "GET", f"/deadlines?after={after}")
+        listed += [(due["lease_id"], len(due["estimates_needing_bill"])) for due in page["items"]]
+        after = page.get("next")
+    assert listed == [(lease, APPROVED * ITEMS) for lease in leases]
+
+
 with_server(fill_and_settle)
 with_server(check_statement)
+with_server(check_full_deadlines)
