@@ -1,8 +1,9 @@
+import json
 import keys
 import tasks
 import server/scenarios { TestClient, wait }
 import server/test_db
-import ./scene { Person, add_home, add_person, approve, job, landlord, submit, with_server }
+import ./scene { Job, Person, add_home, add_person, approve, job, landlord, submit, with_server }
 
 with scenarios
 with Keys, keys.KeyChecks = scene.fake_keys()
@@ -156,5 +157,15 @@ test "a contractor may withdraw 100 documents a day, and that holds nobody else 
 
     wait(25h)
     expect submit_and_withdraw(cy, door, 101) == 204
+  })
+}
+
+test "the longest bill is accepted from a client that escapes its text" {
+  with_server(() => {
+    (cy, door) = (add_person("cy", "contractor"), add_home("ann").door)
+    jobs = List.filled(500, Job { ..job(door, 1), description: "🔨".repeat(500) })
+    bill = json.object().put("kind", "bill").put("reference", "B-1").put("total", 500)
+    escaped = bill.put("lines", jobs).finish().replace("🔨", `\ud83d\udd28`)
+    expect cy.client.post("/contractors/{cy.id}/documents", escaped).status() == 201
   })
 }
