@@ -20,7 +20,7 @@ def call(status, method, path, body=None, token=LANDLORD):
     request = urllib.request.Request(
         os.environ["URL"] + path,
         method=method,
-        data=None if body is None else json.dumps(body, ensure_ascii=False).encode(),
+        data=None if body is None else json.dumps(body).encode(),  # An emoji takes 12 bytes.
         headers={"authorization": f"Bearer {token}", "content-type": "application/json"},
     )
     try:
