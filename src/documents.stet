@@ -17,7 +17,7 @@ import ./rules/repairs { Kind, Work }
 import ./rules/units { Amount, Day }
 
 pub fn add_routes(edit router: http.Router<Text>) {
-  router.with(http.Options { max_body: 2 << 20 }, group => {
+  router.with(http.Options { max_body: fields.max_list_body }, group => {
     group.change("POST /contractors/:id/documents", add_document)
   })
 

@@ -14,7 +14,7 @@ import ./rules/damage { Condition, Finding, Party, Stage }
 
 pub fn add_routes(edit router: http.Router<Text>) {
   // An inspection may have a note on each of an apartment's items.
-  router.with(http.Options { max_body: 2 << 20 }, group => {
+  router.with(http.Options { max_body: fields.max_list_body }, group => {
     group.change("POST /leases/:id/inspections", add_inspection)
   })
 
