@@ -74,8 +74,8 @@ Of the calculation in src/rules/, for any records that it's given:
 - The time to report an item's move-in damage ends 14 days after the lease's start or the item's first move-in record, whichever is later.
 
 Of src/reports.stet and src/settlements.stet:
-- A statement uses its lease's deposit and move-out day. Its deadline is `days_to_settle` days after that, and it's late only after the deadline.
-- Settling hands on the statement that it just worked out to be saved, and replies with its totals. It doesn't if the day of settling is before the move-out, or if bills are outstanding and weren't waived.
+- A statement is the one that those rules made, with its lease's deposit and move-out day. Its deadline is `days_to_settle` days after that, and it's late only after the deadline.
+- Settling works out the statement of the lease that it looked up, as of today. It hands that on to be saved with today's date, and replies with its totals. It doesn't if the day of settling is before the move-out, or if bills are outstanding and weren't waived.
 
 Of src/main.stet:
 - Every route that writes is declared as the landlord's, apart from recording an inspection and submitting or withdrawing a document. Signing in, and the limits on those three, are only tested.

@@ -45,6 +45,11 @@ pub fn draft(user: User, edit tx: Tx, lease: Lease, today: Date) -> Report {
       and result.is_late == (time.days_between(result.moved_out_on, today) > agreed.days_to_settle)
   }
 
+  // The statement is the one that the rules made, so their claims hold of it.
+  claim if succeeds {
+    last statement.prepare(_, _, _) returned prepared and result.statement.value == prepared
+  }
+
   // Items' ages are taken on its move-out day.
   claim before statement.prepare(_, _, given) { agreed.moved_out_on == some(given.moved_out_on) }
 

@@ -52,6 +52,14 @@ fn settle(
       and saved.lease_id == id
   }
 
+  // It was worked out for the lease that was asked for, on the day that it's dated, which is today.
+  claim before save(_, _, saved, _) {
+    last leases.find(_, _, id) returned found
+      and last reports.draft(_, _, found, saved.settled_on) returned _
+      and last Clock.now returned now
+      and saved.settled_on == time.date(now)
+  }
+
   // It isn't saved before the move-out, or while bills are outstanding unless they're waived.
   claim before save(_, _, saved, report) {
     report.moved_out_on <= saved.settled_on

@@ -69,7 +69,7 @@ pub fn prepare(deposit: Amount, histories: [ItemHistory], evidence: Evidence) ->
   claim result.unpriced_damage
     == damaged.filter(entry => has_no_price(entry.item, evidence.lines)).map(entry => entry.item)
 
-  // Settling never gives up a charge unasked, and never waits on an item that can't be charged.
+  // It awaits bills until each chargeable item has at least one, and never for any other item.
   claim if not result.awaits_bills() {
     every entry in result.items {
       if entry.verdict == :new_damage { not entry.bills.is_empty() }
