@@ -34,3 +34,14 @@ test "a record made before the lease starts doesn't shorten the tenant's time to
   expect not is_move_in_open(findings, carpet, starts_on, day("2027-03-16"))
   expect is_move_in_open(findings, door, starts_on, day("2027-03-16"))
 }
+
+// The claims take the order of conditions from the same table as the code.
+test "an item has worsened just when its condition is further down this list" {
+  best_first: List<Condition> = [:good, :worn, :damaged, :destroyed]
+  (before, after) = (each(0..4), each(0..4))
+  findings = [
+    found(carpet, :move_in, :landlord, best_first[before]),
+    found(carpet, :move_out, :landlord, best_first[after]),
+  ]
+  expect compare(findings, carpet).has_worsened == (after > before)
+}
