@@ -6,9 +6,12 @@
 3. **May money be kept on an estimate alone?** Today, no. Only bills are deducted, and a bill that comes after the deposit is settled is the landlord's cost.
 4. **Does "any balance the tenant owes" include unpaid rent?** Today, no. It's the part of the deductions that the deposit doesn't cover.
 5. **What does missing the deadline cost?** Today, nothing: the statement is marked late. In some places the landlord loses the right to deduct.
-6. **How long has a tenant to record move-in damage?** Today, 14 days from the start of the lease, or from the first move-in record of that item if that's later. The landlord may enter a move-in record late, as from paper, and settling doesn't wait for those 14 days.
-7. **May a tenant infer anything about other tenants?** Today, two things. Ids count up across the service, so a gap shows how many leases, findings or lines came between their own, though nothing of what those say. And until a deposit is settled, its statement shows work in the apartment up to the next tenant's move-out, which can hint at that day, and at whether the next tenant's move-in record shows an item as sound.
+6. **How long has a tenant to record move-in damage?** Today, 14 days from the start of the lease, or from the first move-in record of that item if that's later. The landlord may enter a move-in record late, as from paper, and settling doesn't wait for those 14 days. So the landlord can record an item as good after the move-out and settle at once, and the tenant can't answer. The JSON shows when a record was made, but the letter doesn't. The alternative is to charge on such a record only once the 14 days are up, which could miss the deadline.
+7. **May a tenant infer anything about other tenants?** Today, three things. Ids count up across the service, so a gap shows how many leases, findings or lines came between their own, though nothing of what those say. A former tenant can still list the apartment's items and the days on which they're replaced. And until a deposit is settled, its statement shows work in the apartment up to the next tenant's move-out, which can hint at that day, and at whether the next tenant's move-in record shows an item as sound.
 8. **Is work after the next tenant arrives charged to the last one?** Today, yes, until the deposit is settled or the next lease's move-in record shows the item as sound. So if an item is handed on damaged or uninspected, is mended and then breaks again, both bills are charged unless the landlord leaves the second unapproved. The alternatives are to stop at the next tenant's arrival, or to have the landlord name the lease when approving a line.
+9. **Should an estimate from a walk-through before the move-out be listed as needing a bill?** Today, no. The item is listed as having no price, and the letter says "no estimate". The alternative is to count estimates from the lease's last days.
+10. **Should settling warn of anything besides missing bills?** Today, no. It goes ahead if an item with an approved bill has no move-out record or no known age, or if a further bill awaits approval, and that money is given up for good. The alternative is to ask for `waive_unbilled` then too.
+11. **Which time zone ends a day?** Today, UTC. So in America, settling on the deadline's evening is marked late, and a tenant's 14th day ends early. The alternative is a setting for the landlord's zone.
 
 ## Rules that must always hold
 1. I'm never charged for an item that the landlord or I recorded as damaged when I moved in.

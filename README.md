@@ -57,7 +57,7 @@ Each caller sends their own bearer token. The landlord may call every route.
 | `GET /leases/:id/statement`, `/leases/:id/statement.txt` | Its tenant | The statement as JSON or as a letter, with a reason for each item |
 | `GET /deadlines` | | Unsettled deposits, soonest first, with the estimates that still need a bill and the damage that has no price |
 | `POST /leases/:id/settlement` | | Makes the statement final. If bills are outstanding, it needs `"waive_unbilled": true` |
-| `GET /healthz` | Anyone | A readiness check |
+| `GET /healthz` | Anyone | Says that the server is up. It doesn't ask the database |
 
 Money is in dollars, with up to two places. Lists take `limit` and `after`, and reply with `items` and `next`. A write that's sent again with the same `Idempotency-Key` header is done once, apart from issuing a token. NOTES.md has the finer rules, and the open questions.
 
