@@ -59,7 +59,10 @@ Each caller sends their own bearer token. The landlord may call every route.
 | `POST /leases/:id/settlement` | | Makes the statement final. If bills are outstanding, it needs `"waive_unbilled": true` |
 | `GET /healthz` | Anyone | Says that the server is up. It doesn't ask the database |
 
-Money is in dollars, with up to two places. Lists take `limit` and `after`, and reply with `items` and `next`. A write that's sent again with the same `Idempotency-Key` header is done once, apart from issuing a token. NOTES.md has the finer rules, and the open questions.
+Money is in dollars, with up to two places. Lists take `limit` and `after`, and reply with `items` and `next`. A write that's sent again with the same `Idempotency-Key` header is done once, apart from issuing a token. NOTES.md has the finer rules.
+
+## What it can't tell
+- **Whose damage a second repair is for.** If an item is handed on to the next tenant damaged or uninspected, is mended and then breaks again before the last tenant's deposit is settled, the last tenant is charged both bills. Leave the second one unapproved.
 
 ## What's proved, and what isn't
 ### Proved
@@ -95,7 +98,7 @@ Those rules stop a charge that the records don't support from being settled. The
 `/deadlines` is sorted by a deadline that's worked out in SQL. Each entry is checked against the proved one, and the request fails if they differ.
 
 ### Only tested
-- Loading a lease's records, matching a line to its lease, and the order of `/deadlines`. src/model.tests compares these with a plain model, over generated histories. src/blame.tests checks that each repair is charged to the tenant who did the damage, apart from the case in NOTES.md's question 8.
+- Loading a lease's records, matching a line to its lease, and the order of `/deadlines`. src/model.tests compares these with a plain model, over generated histories. src/blame.tests checks that each repair is charged to the tenant who did the damage, apart from the second repair that's described above.
 - Who may see and do what (src/access.stet). src/access.tests tries to cross from one tenant to another, and from one contractor to another, on every route that they can use.
-- That no reply to a tenant depends on a shared document's total or its other portions, or on another lease's deposit, findings or settlement (src/privacy.tests). Ids, the next tenant's move-out day and whether they got an item sound are exceptions, which NOTES.md asks about.
+- That no reply to a tenant depends on a shared document's total or its other portions, or on another lease's deposit, findings or settlement (src/privacy.tests). Ids, the next tenant's move-out day and whether they got an item sound are exceptions, which NOTES.md allows.
 - That valid requests are accepted, that a late move-in report is refused, the JSON and the letter, races and retries, and the largest inputs (test/largest.py).

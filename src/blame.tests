@@ -62,7 +62,7 @@ fn Apartment.break_or_mend(edit self, at: Int) {
   } else if @is_occupied {
     fixture.damaged_by = @home.lease
 
-    // No record tells this from the damage that it came with. NOTES.md asks the owner about that.
+    // No record tells this from the damage that it came with. README.md gives that limit.
     fixture.is_unclear = fixture.came_damaged
   }
 }
