@@ -149,6 +149,25 @@ pub fn add_damaged_home(tenant_name: Str) -> Home {
   home
 }
 
+// Ann left on 2027-02-20. Her door and blinds were good at both ends, so only her carpet matters.
+// The landlord made these records of it.
+pub fn add_carpet_home(move_in: Str? = "good", move_out: Str? = "destroyed") -> Home {
+  home = add_home("Ann")
+  for (stage, carpet) in [("move_in", move_in), ("move_out", move_out)] {
+    var conditions: List<(Int, Str)> = [(home.door, "good"), (home.blinds, "good")]
+    if carpet is some(condition) { conditions.push((home.carpet, condition)) }
+    expect inspect(landlord(), home, stage, conditions).status() == 201
+  }
+
+  expect landlord().patch("/leases/{home.lease}", `{"moved_out_on":"2027-02-20"}`).status() == 200
+  home
+}
+
+// Approves a new contractor's $900 bill for the carpet.
+pub fn Home.bill_carpet(self, visited_on: Str = "2027-02-24") {
+  _ = add_approved(add_person("Cy", "contractor"), "bill", "B-1", [job(@carpet, 900, visited_on)])
+}
+
 // Another tenant has the same apartment from that day.
 pub fn Home.relet(self, tenant_name: Str, starts_on: Str = "2027-02-20") -> Home {
   tenant = add_person(tenant_name, "tenant")
@@ -173,9 +192,14 @@ pub fn Home.rent_again(self) -> Home {
 
 pub fn Home.statement(self) -> Reply { @tenant.get("/leases/{@lease}/statement") }
 
+pub fn Home.letter(self) -> Text { @tenant.get("/leases/{@lease}/statement.txt").body }
+
 pub fn Home.deductions(self) -> Text { @statement().json_at("totals.deductions") }
 
-pub fn Home.settle(self, waive_unbilled: Bool = false) -> Reply {
-  body = json.object().put("waive_unbilled", waive_unbilled).finish()
+data Waivers is json.Json { waive_unbilled: Bool?, waive_loose_ends: Bool? }
+
+// A waiver that isn't given is left out of the request.
+pub fn Home.settle(self, waive_unbilled: Bool? = none, waive_loose_ends: Bool? = none) -> Reply {
+  body = json.encode(Waivers { waive_unbilled, waive_loose_ends })
   landlord().post("/leases/{@lease}/settlement", body)
 }

@@ -1,0 +1,93 @@
+import keys
+import server/scenarios
+import ./scene { Home, add_carpet_home, add_person, inspect, job, landlord, with_server }
+
+with scenarios
+with Keys, keys.KeyChecks = scene.fake_keys()
+
+// The name and the reason of each loose end in the first entry of /deadlines.
+fn listed() -> List<Text> {
+  due = landlord().get("/deadlines")
+  List.filled_by(due.int_at("items.0.loose_ends.size"), at => {
+    end = "items.0.loose_ends.{at}"
+    "{due.text_at("{end}.item.name")}: {due.text_at("{end}.reason")}"
+  })
+}
+
+fn Home.leave_unapproved(self, kind: Str, visited_on: Str = "2027-02-24") {
+  work = job(@carpet, 900, visited_on)
+  expect scene.submit(add_person("Ed", "contractor"), kind, "U-1", 900, [work]).status() == 201
+}
+
+test "a billed carpet that nobody recorded at move-out holds up settling until someone does" {
+  with_server(() => {
+    ann = add_carpet_home(move_out: none)
+    ann.bill_carpet()
+    for refused in [ann.settle(), ann.settle(waive_unbilled: true)] {
+      expect refused.status() == 409 and refused.text_at("code") == "loose_ends"
+    }
+
+    expect listed() == ["Carpet: no_move_out_record"]
+    _ = inspect(landlord(), ann, "move_out", [(ann.carpet, "destroyed")])
+    expect listed().is_empty()
+    expect ann.settle().json_at("totals")
+      == `{"deposit":1000.00,"deductions":450.00,"refund":550.00,"balance_owed":0.00}`
+  })
+}
+
+test "an unknown age is a loose end, and waiving it gives the money up" {
+  with_server(() => {
+    ann = add_carpet_home()
+    ann.bill_carpet()
+    _ = landlord().delete("/items/{ann.carpet}/installations/2023-02-20")
+    expect ann.settle().status() == 409 and listed() == ["Carpet: age_unknown"]
+    expect ann.settle(waive_loose_ends: true).json_at("totals.refund") == "1000.00"
+  })
+}
+
+test "a missing move-in record is a loose end, with or without a bill" {
+  with_server(() => {
+    ann = add_carpet_home(move_in: none)
+    if each(false, true) { ann.bill_carpet() }
+    expect ann.settle().status() == 409 and listed() == ["Carpet: no_move_in_record"]
+  })
+}
+
+test "a second bill that awaits approval holds up settling" {
+  with_server(() => {
+    ann = add_carpet_home()
+    ann.bill_carpet()
+    ann.leave_unapproved("bill")
+    expect ann.settle().status() == 409 and listed() == ["Carpet: unapproved_bill"]
+  })
+}
+
+test "an unapproved bill needs both waivers, and the tenant isn't shown it" {
+  with_server(() => {
+    ann = add_carpet_home()
+    with_no_bill = (ann.statement().body, ann.letter())
+    ann.leave_unapproved("bill")
+    expect landlord().get("/deadlines").text_at("items.0.unpriced_damage.0.name") == "Carpet"
+    expect listed() == ["Carpet: unapproved_bill"]
+    expect (ann.statement().body, ann.letter()) == with_no_bill
+
+    expect ann.settle().text_at("code") == "awaiting_bills"
+    expect ann.settle(waive_loose_ends: true).text_at("code") == "awaiting_bills"
+    expect ann.settle(waive_unbilled: true).text_at("code") == "loose_ends"
+    expect ann.settle(waive_unbilled: true, waive_loose_ends: true).json_at("totals.refund")
+      == "1000.00"
+  })
+}
+
+test "an unapproved line that couldn't be charged is no loose end" {
+  with_server(() => {
+    (move_in, kind, visited_on) = each(
+      ("good", "estimate", "2027-02-24"),
+      ("good", "bill", "2027-02-19"),
+      ("damaged", "bill", "2027-02-24"),
+    )
+    ann = add_carpet_home(move_in)
+    ann.leave_unapproved(kind, visited_on)
+    expect listed().is_empty() and ann.settle(waive_unbilled: true).status() == 201
+  })
+}
