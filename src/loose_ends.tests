@@ -1,4 +1,5 @@
 import keys
+import tasks
 import server/scenarios
 import ./scene { Home, add_carpet_home, add_person, inspect, job, landlord, with_server }
 
@@ -89,5 +90,43 @@ test "an unapproved line that couldn't be charged is no loose end" {
     ann = add_carpet_home(move_in)
     ann.leave_unapproved(kind, visited_on)
     expect listed().is_empty() and ann.settle(waive_unbilled: true).status() == 201
+  })
+}
+
+test "settling with no waiver keeps as much as it would have with nothing missing" {
+  with_server(() => {
+    (has_move_in, has_move_out, has_age) = (each(false, true), each(false, true), each(false, true))
+    is_approved = each(false, true)
+    ann = add_carpet_home(
+      if has_move_in { "good" } else { none },
+      if has_move_out { "destroyed" } else { none },
+    )
+    if not has_age {
+      _ = landlord().delete("/items/{ann.carpet}/installations/2023-02-20")
+    }
+
+    ann.bill_carpet()
+    if is_approved { ann.bill_carpet() } else { ann.leave_unapproved("bill") }
+
+    settled = ann.settle()
+    if has_move_in and has_move_out and has_age and is_approved {
+      expect settled.json_at("totals.deductions") == "900.00"
+    } else {
+      expect settled.text_at("code") == "loose_ends"
+    }
+  })
+}
+
+test "a bill whose approval is taken back during settling is either charged or holds it up" {
+  with_server(() => {
+    ann = add_carpet_home()
+    ann.bill_carpet()
+    second =
+      scene.add_approved(add_person("Ed", "contractor"), "bill", "B-2", [job(ann.carpet, 90)])
+    (settled, taken_back) = simulate(
+      only: [],
+      () => tasks.all(() => ann.settle().status(), () => scene.approve(second, []).status()),
+    )
+    expect (settled, taken_back, ann.deductions()) is (201, 409, "495.00") | (409, 204, "450.00")
   })
 }

@@ -26,9 +26,10 @@ type Action =
   | inspect(Tenant, Thing, Stage, Party, Condition, February)
   | move_out(Tenant, February, Days)
   | install(Tenant, Thing, February, Months)
+  | forget_age(Tenant, Thing)
   | submit(Tenant, Thing, Fitter, Kind, February, Cents)
   | toggle_approval(u8)
-  | settle(Tenant, Bool)
+  | settle(Tenant, Bool, Bool)
 
 type Actions = List<Action> where it.size <= 12
 
@@ -52,6 +53,11 @@ data Summary is Json {
   estimates_needing_bill: List<Unbilled>,
   unpriced_damage: List<WithId>,
 }
+
+// And what the landlord alone is told, in /deadlines.
+data LooseEnd { item: WithId, reason: Text }
+data Due { lease_id: Int, loose_ends: List<LooseEnd> }
+data Deadlines is Json { items: List<Due> }
 
 // ## The model
 
@@ -122,8 +128,7 @@ fn World.was_mended(self, line: Line, lease: Lease) -> Bool {
 fn World.belongs_to(self, line: Line, lease: Lease) -> Bool {
   ended =
     @leases.filter(each => each.home.apartment == lease.home.apartment and each.left <= line.day)
-  line.is_approved
-    and not @is_paid(line)
+  not @is_paid(line)
     and not @was_mended(line, lease)
     and ended.max_by(each => each.left)?.home.lease == lease.home.lease
 }
@@ -134,7 +139,8 @@ fn World.summary(self, lease: Lease) -> Summary {
   var items = List<Entry>(), unbilled = List<Unbilled>(), unpriced = List<WithId>()
   for item in [lease.home.carpet, lease.home.door, lease.home.blinds] {
     (part, whole) = @fraction(lease, item)
-    lines = @lines.filter(line => line.item == item and @belongs_to(line, lease))
+    lines =
+      @lines.filter(line => line.item == item and line.is_approved and @belongs_to(line, lease))
     bills = lines.filter(line => line.kind == :bill)
     var shares = List<Share>()
     for line in lines {
@@ -165,6 +171,35 @@ fn World.summary(self, lease: Lease) -> Summary {
     estimates_needing_bill: unbilled,
     unpriced_damage: unpriced,
   }
+}
+
+// What the landlord could still supply that might make an item's charge larger.
+fn World.loose_end(self, lease: Lease, item: Int) -> Text? {
+  before = lease.records.filter(each => each.item == item and each.stage == :move_in)
+  after = lease.records.filter(each => each.item == item and each.stage == :move_out)
+  if before.any(each => each.condition is :damaged | :destroyed) { return none }
+  counted = after.last_where(each => each.party == :landlord)
+    else after.last()
+    else return "no_move_out_record"
+  if counted.condition is :good | :worn { return none }
+  if before.is_empty() { return "no_move_in_record" }
+  if not @fitted.any(each => each.item == item and each.on < date(2027, lease.left)) {
+    return "age_unknown"
+  }
+
+  waiting = @lines.filter(line => line.item == item and line.kind == :bill and not line.is_approved)
+  if @fraction(lease, item).0 > 0 and waiting.any(line => @belongs_to(line, lease)) {
+    return "unapproved_bill"
+  }
+
+  none
+}
+
+fn World.loose_ends(self, lease: Lease) -> List<LooseEnd> {
+  [lease.home.carpet, lease.home.door, lease.home.blinds].filter_map(item => LooseEnd {
+    item: WithId { id: item },
+    reason: try @loose_end(lease, item),
+  })
 }
 
 // ## Taking each action on both
@@ -208,6 +243,14 @@ fn World.act(edit self, action: Action) {
       @fitted.retain(each => each.item != item or each.on != on)
       @fitted.push(Fitted { item, on, months })
     }
+    :forget_age(tenant, thing) => {
+      item = @leases[Int(tenant)].item(thing)
+      for fitted in @fitted.filter(each => each.item == item) {
+        expect landlord().delete("/items/{item}/installations/{fitted.on}").status() == 204
+      }
+
+      @fitted.retain(each => each.item != item)
+    }
     :submit(tenant, thing, by, kind, day, cents) => {
       item = @leases[Int(tenant)].item(thing)
       work = scene.job(item, dollars(cents), "{date(2027, day)}")
@@ -221,28 +264,38 @@ fn World.act(edit self, action: Action) {
       expect reply.status() == if is_paid { 409 } else { 204 }
       if not is_paid { @lines[at].is_approved = not @lines[at].is_approved }
     }
-    :settle(tenant, is_waived) => {
-      summary = @summary(@leases[Int(tenant)])
+    :settle(tenant, waives_unbilled, waives_loose_ends) => {
+      (summary, loose_ends) = (@summary(@leases[Int(tenant)]), @loose_ends(@leases[Int(tenant)]))
       edit lease = @leases[Int(tenant)]
       is_complete = summary.estimates_needing_bill.is_empty() and summary.unpriced_damage.is_empty()
-      is_accepted = lease.settled is none and (is_complete or is_waived)
-      expect lease.home.settle(is_waived).status() == if is_accepted { 201 } else { 409 }
-      if is_accepted { lease.settled = summary }
+      reply = lease.home.settle(waives_unbilled, waives_loose_ends)
+      refusal: Text? = if reply.status() == 409 { reply.text_at("code") } else { none }
+      if lease.settled is not none {
+        expect refusal == "settled"
+      } else if not is_complete and not waives_unbilled {
+        expect refusal == "awaiting_bills"
+      } else if not loose_ends.is_empty() and not waives_loose_ends {
+        expect refusal == "loose_ends"
+      } else {
+        expect reply.status() == 201
+        lease.settled = summary
+      }
     }
   }
 }
 
 // Everyone starts with a damaged carpet and a bill for it, so that most actions move some money.
+// Only Di starts with a loose end, since nobody has looked at her door since she left.
 fn new_world() -> World {
   (ann, di) = (scene.add_home("ann"), scene.add_home("di"))
   _ = scene.move_out(ann.lease, "2027-02-20")
   tenant = scene.add_person("bo", "tenant")
-  lease = scene.add_lease(ann.apartment, tenant, "2027-02-20").int_at("id")
+  bos = scene.add_lease(ann.apartment, tenant, "2027-02-20").int_at("id")
   var world = World {
     fitters: Fitter.all.map(fitter => scene.add_person(fitter.name, "contractor")),
     leases: [
       Lease { home: ann },
-      Lease { home: Home { ..ann, tenant: tenant.client, lease } },
+      Lease { home: Home { ..ann, tenant: tenant.client, lease: bos } },
       Lease { home: di },
     ],
     fitted: [ann, di].flat_map(home => [
@@ -257,6 +310,14 @@ fn new_world() -> World {
     world.act(:inspect(who, :door, :move_in, :tenant, :worn, 20))
     world.act(:inspect(who, :carpet, :move_out, :landlord, :damaged, day))
     world.act(:submit(who, :carpet, :cy, :bill, day + 1, 90_001))
+    if who != :di {
+      world.act(:inspect(who, :door, :move_out, :tenant, :worn, day))
+    }
+
+    edit lease = world.leases[Int(who)]
+    item = lease.home.blinds
+    expect scene.inspect(landlord(), lease.home, "move_out", [(item, "good")]).status() == 201
+    lease.records.push(Record { item, stage: :move_out, party: :landlord, condition: :good, day })
   }
 
   world
@@ -274,11 +335,10 @@ test "statements, settlements and deadlines agree with a plain model" (actions: 
       expect landlord().get("/leases/{lease.home.lease}/statement").body == shown
     }
 
-    due = landlord().get("/deadlines")
-    expect List.filled_by(due.int_at("items.size"), at => due.int_at("items.{at}.lease_id"))
+    expect json.decode<Deadlines>(landlord().get("/deadlines").body).items
       == world.leases
         .filter(lease => lease.settled is none)
         .sorted_by(lease => (lease.left + lease.days, lease.home.lease))
-        .map(lease => lease.home.lease)
+        .map(lease => Due { lease_id: lease.home.lease, loose_ends: world.loose_ends(lease) })
   })
 }

@@ -78,3 +78,18 @@ test "nobody else learns a lease's deposit, records or settlement, even in the s
     )
   })
 }
+
+test "a tenant isn't shown an unapproved line, or that the landlord was warned of one" {
+  set_time_limit(5m)
+  is_settled = each(false, true)
+  two_worlds.run(with_server, worlds => {
+    (ann, cy) = (scene.add_carpet_home(), add_person("cy", "contractor"))
+    ann.bill_carpet()
+    _ = worlds.secretly(
+      owner: cy.client,
+      outsiders: [ann.tenant],
+      () => scene.submit(cy, "bill", "B-2", 700, [job(ann.carpet, 700)]),
+    )
+    if is_settled { expect ann.settle(waive_loose_ends: true).status() == 201 }
+  })
+}
