@@ -11,6 +11,7 @@ None.
 5. Every dollar kept has new damage and an approved bill behind it, and none is for work after the next tenant was seen to get the item sound.
 6. Once my deposit is settled, my statement never changes.
 7. Only the landlord and I see my lease, and neither of us can erase what the other recorded.
+8. A deposit with a loose end is never settled unless the landlord waived loose ends, and no tenant is shown an unapproved line.
 
 ## Other rules
 - A lease is a whole tenancy, with one tenant account. A renewal keeps its lease, and so its move-in record. The next lease can be entered once this one has a move-out date, which may be in the future.
@@ -26,6 +27,8 @@ None.
 - The part of a bill's total that's on no line, such as work on a hallway, is the landlord's cost. Tax is passed on only if it's in a line's amount.
 - A contractor's reference is taken once for estimates and once for bills, and an item's name once in a room, ignoring case and outer spaces. A `visited_on` can't be later than tomorrow.
 - An approved estimate needs a bill until the same contractor has an approved bill for that item, visited on that day or later and belonging to the same lease. If someone else does the work, take the estimate's approval back. Estimates for items that can't be charged aren't listed.
+- An item is a loose end if its verdict is `no_move_out_record`, `no_move_in_record` or `age_unknown`, with or without a bill, and that's the reason. It's one for `unapproved_bill` if it has new damage, and an unapproved bill line that would be on the statement if it were approved. They're listed in the statement's order, change no amount, and appear in no statement or letter.
+- Settling is refused for loose ends only if nothing else refuses it, and neither waiver stands in for the other.
 - The deadline is `days_to_settle` calendar days after the move-out, and that day itself is on time. Missing it marks the statement as late, and changes no amount. Today's date is taken in UTC.
 - A deposit can't be settled before the move-out day, and settling can't be undone. The lease then takes no more changes or findings, and the lines that it charged stay approved. The service moves no money.
 - A tenant can infer three things about other tenants. Ids count up across the service, so a gap shows how many leases, findings or lines came between their own. A former tenant can still list the apartment's items and the days on which they're replaced. And which work is on an unsettled statement can hint at the next tenant's move-out day, and at whether they got an item sound.

@@ -55,8 +55,8 @@ Each caller sends their own bearer token. The landlord may call every route.
 | `GET /documents`; `GET`, `DELETE /documents/:id` | Its contractor | Shows documents, or withdraws an unapproved one |
 | `PUT /documents/:id/approval` | | Sets which of its lines are approved. Only those count |
 | `GET /leases/:id/statement`, `/leases/:id/statement.txt` | Its tenant | The statement as JSON or as a letter, with a reason for each item |
-| `GET /deadlines` | | Unsettled deposits, soonest first, with the estimates that still need a bill and the damage that has no price |
-| `POST /leases/:id/settlement` | | Makes the statement final. If bills are outstanding, it needs `"waive_unbilled": true` |
+| `GET /deadlines` | | Unsettled deposits, soonest first, with the estimates that still need a bill, the damage that has no price, and `loose_ends`: items that lack a record or an age, or whose bill awaits approval |
+| `POST /leases/:id/settlement` | | Makes the statement final. If bills are outstanding, it needs `"waive_unbilled": true`, and if there are loose ends, `"waive_loose_ends": true` |
 | `GET /healthz` | Anyone | Says that the server is up. It doesn't ask the database |
 
 Money is in dollars, with up to two places. Lists take `limit` and `after`, and reply with `items` and `next`. A write that's sent again with the same `Idempotency-Key` header is done once, apart from issuing a token. NOTES.md has the finer rules.
@@ -72,13 +72,14 @@ Of the calculation in src/rules/, for any records that it's given:
 - An item's deduction comes only from its own bills, each taken once and for no more than it cost, and the total is the sum of the items' deductions.
 - Deductions and the refund equal the deposit plus the balance owed, and nobody is both refunded and billed.
 - An estimate is listed as needing a bill just when its item can be charged, and its contractor has no bill for that item from that day or later. Such an item is listed as having no price just when it has no line. If neither list has anything, every such item has a bill.
+- An item is listed as a loose end, once and in the statement's order, just when its verdict is a missing record or an unknown age, or it can be charged and has a bill that awaits approval. The reason says which. Finding those bills is only tested.
 - If the tenant's latest move-out record differs from the one that counts, it's given as a dispute.
 - A line for another apartment's item makes no difference to a statement.
 - The time to report an item's move-in damage ends 14 days after the lease's start or the item's first move-in record, whichever is later.
 
 Of src/reports.stet and src/settlements.stet:
 - A statement is the one that those rules made, with its lease's deposit and move-out day. Its deadline is `days_to_settle` days after that, and it's late only after the deadline.
-- Settling works out the statement of the lease that it looked up, as of today. It hands that on to be saved with today's date, and replies with its totals. It doesn't if the day of settling is before the move-out, or if bills are outstanding and weren't waived.
+- Settling works out the statement of the lease that it looked up, as of today. It hands that on to be saved with today's date, and replies with its totals. It doesn't if the day of settling is before the move-out, if bills are outstanding and weren't waived, or if that statement has loose ends and those weren't waived.
 
 Of src/main.stet:
 - Every route that writes is declared as the landlord's, apart from recording an inspection and submitting or withdrawing a document. Signing in, and the limits on those three, are only tested.
@@ -98,7 +99,7 @@ Those rules stop a charge that the records don't support from being settled. The
 `/deadlines` is sorted by a deadline that's worked out in SQL. Each entry is checked against the proved one, and the request fails if they differ.
 
 ### Only tested
-- Loading a lease's records, matching a line to its lease, and the order of `/deadlines`. src/model.tests compares these with a plain model, over generated histories. src/blame.tests checks that each repair is charged to the tenant who did the damage, apart from the second repair that's described above.
+- Loading a lease's records, matching a line to its lease, finding the bills that await approval, and the order of `/deadlines`. src/model.tests compares these with a plain model, over generated histories. src/blame.tests checks that each repair is charged to the tenant who did the damage, apart from the second repair that's described above.
 - Who may see and do what (src/access.stet). src/access.tests tries to cross from one tenant to another, and from one contractor to another, on every route that they can use.
-- That no reply to a tenant depends on a shared document's total or its other portions, or on another lease's deposit, findings or settlement (src/privacy.tests). Ids, the next tenant's move-out day and whether they got an item sound are exceptions, which NOTES.md allows.
+- That no reply to a tenant depends on an unapproved line, on a shared document's total or its other portions, or on another lease's deposit, findings or settlement (src/privacy.tests). Ids, the next tenant's move-out day and whether they got an item sound are exceptions, which NOTES.md allows.
 - That valid requests are accepted, that a late move-in report is refused, the JSON and the letter, races and retries, and the largest inputs (test/largest.py).

@@ -219,19 +219,30 @@ pub fn lines(user: User) -> sql.Writable<Lines, sql.Everyone> {
 
 pub fn all_lines(_: Landlord) -> sql.Writable<Lines, sql.Everyone> { Lines.rows() }
 
-// The approved lines that belong to a lease, which are all that its tenant sees of any document. A
-// line belongs to its apartment's lease that had most recently ended on the day of the visit,
+pub data MatchedLine is Row { line: RepairLine, is_approved: Bool }
+
+// These are all that a lease's tenant sees of any document.
+pub fn approved_lines(user: User, lease_id: Id<Leases>) -> sql.Rows<MatchedLine> {
+  matched_lines(user, lease_id).where("is_approved")
+}
+
+pub fn unapproved_lines(landlord: Landlord, lease_id: Id<Leases>) -> sql.Rows<MatchedLine> {
+  matched_lines(as_user(landlord), lease_id).where("not is_approved")
+}
+
+// A line belongs to its apartment's lease that had most recently ended on the day of the visit,
 // unless the item had been mended by then, or another tenant has already paid for the line.
-pub fn matched_lines(user: User, lease_id: Id<Leases>) -> sql.Rows<RepairLine> {
+fn matched_lines(user: User, lease_id: Id<Leases>) -> sql.Rows<MatchedLine> {
   """
     select line.id, line.item_id, document.kind, document.contractor_id, account.name as contractor,
-      document.reference, line.work, line.description, line.amount, line.visited_on
+      document.reference, line.work, line.description, line.amount, line.visited_on,
+      line.is_approved
     from {visible_leases(user)}
     join {Items.rows()} on item.apartment_id = lease.apartment_id
     join {Lines.rows()} on line.item_id = item.id
     join {Documents.rows()} on document.id = line.document_id
     join {Accounts.rows()} on account.id = document.contractor_id
-    where lease.id = {lease_id} and line.is_approved and line.visited_on >= lease.moved_out_on
+    where lease.id = {lease_id} and line.visited_on >= lease.moved_out_on
       and not exists (
         select 1 from {Leases.rows()} later where later.apartment_id = lease.apartment_id
           and later.moved_out_on > lease.moved_out_on and later.moved_out_on <= line.visited_on)

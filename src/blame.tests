@@ -100,7 +100,8 @@ test "a repair is charged to the tenant who left that damage, and to nobody else
     }
 
     for lease in apartment.ended {
-      expect Home { ..home, lease }.settle(waive_unbilled: true).status() == 201
+      settled = Home { ..home, lease }.settle(waive_unbilled: true, waive_loose_ends: true)
+      expect settled.status() == 201
       statement = json.decode<Shown>(landlord().get("/leases/{lease}/statement").body)
       for repair in apartment.repairs {
         expect is_charged(statement, repair.line) == (repair.owed_by == lease)

@@ -1,4 +1,4 @@
-// The landlord's to-do list: each unsettled deposit, and the bills to chase before its deadline.
+// The landlord's to-do list: each unsettled deposit, and what to chase before its deadline.
 import format { Flat }
 import json { Json }
 import sql { Row }
@@ -12,6 +12,7 @@ import ./access { Landlord, Leases }
 import ./leases
 import ./reports { Names, Report }
 import ./rules/charges { Item }
+import ./rules/loose_ends { LooseEnd }
 import ./rules/statement { UnbilledEstimate }
 
 pub fn add_routes(edit router: http.Router<Text>) { router.query("GET /deadlines", list_deadlines) }
@@ -28,6 +29,7 @@ data Reminder is Json {
   days_left: Int,  // Negative once the deadline has passed.
   estimates_needing_bill: List<UnbilledEstimate>,
   unpriced_damage: List<Item>,
+  loose_ends: List<LooseEnd>,
 }
 
 fn list_deadlines(landlord: Landlord, edit tx: Tx, paging: Paging) -> Page<Reminder> {
@@ -46,13 +48,13 @@ fn list_deadlines(landlord: Landlord, edit tx: Tx, paging: Paging) -> Page<Remin
 
     // Paging needs the deadline in SQL, where no claim reaches it.
     if entry.deadline != some(report.deadline) { panic("the list is sorted by another deadline") }
-    items.push(reminder(report, today))
+    items.push(reminder(report, reports.find_loose_ends(landlord, edit tx, report), today))
   }
 
   Page { items, next: page.next }
 }
 
-fn reminder(report: Report, today: Date) -> Reminder {
+fn reminder(report: Report, take loose_ends: List<LooseEnd>, today: Date) -> Reminder {
   Reminder {
     lease_id: report.lease_id,
     names: report.names,
@@ -60,5 +62,6 @@ fn reminder(report: Report, today: Date) -> Reminder {
     days_left: time.days_between(today, report.deadline),
     estimates_needing_bill: report.statement.value.estimates_needing_bill,
     unpriced_damage: report.statement.value.unpriced_damage,
+    loose_ends,
   }
 }

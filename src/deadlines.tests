@@ -36,7 +36,7 @@ test "the soonest deadline comes first, and a settled or running lease has none"
     rest = landlord().get("/deadlines?after={first.text_at("next")}")
     expect rest.int_at("items.size") == 1 and rest.text_at("items.0.tenant") == "ann"
 
-    _ = bo.settle()
+    _ = bo.settle(waive_loose_ends: true)
     expect landlord().get("/deadlines").body == rest.body
   })
 }
@@ -76,6 +76,6 @@ test "a deposit is listed once its move-out has a date, and can be settled on th
     _ = scene.move_out(ann.lease, "2027-03-02")
     expect landlord().get("/deadlines").int_at("items.0.days_left") == 22
     move_clock(day)
-    expect ann.settle().json_at("totals.refund") == "1000.00"
+    expect ann.settle(waive_loose_ends: true).json_at("totals.refund") == "1000.00"
   })
 }

@@ -7,11 +7,12 @@ import time { Date }
 import server/db { Tx }
 import server/row
 import server/row_ids { Id }
-import ./access { Items, Leases, User }
+import ./access { Items, Landlord, Leases, User }
 import ./leases { Lease }
 import ./rules/charges { Evidence, Item, ItemHistory }
 import ./rules/damage { Finding }
 import ./rules/life { Installation }
+import ./rules/loose_ends { LooseEnd }
 import ./rules/repairs { RepairLine }
 import ./rules/statement { Statement }
 
@@ -63,7 +64,7 @@ pub fn draft(user: User, edit tx: Tx, lease: Lease, today: Date) -> Report {
       "select * from {access.findings(user)} where lease_id = {lease.id} order by id"
     ),
     lines: tx.all<RepairLine>(
-      "select * from {access.matched_lines(user, lease.id)} matched order by id"
+      "select * from {access.approved_lines(user, lease.id)} matched order by id"
     ),
   }
 
@@ -77,6 +78,18 @@ pub fn draft(user: User, edit tx: Tx, lease: Lease, today: Date) -> Report {
     is_late: today > deadline,
     statement: Flat(statement.prepare(terms.deposit, histories, evidence)),
   }
+}
+
+pub fn find_loose_ends(landlord: Landlord, edit tx: Tx, report: Report) -> List<LooseEnd> {
+  // They're the ones that the rules find in this statement.
+  claim if succeeds {
+    last loose_ends.find(report.statement.value.items, _) returned found and result == found
+  }
+
+  unapproved = access.unapproved_lines(landlord, report.lease_id)
+  awaiting_approval =
+    tx.all<Id<Items>>("select distinct item_id from {unapproved} matched where kind = 'bill'")
+  loose_ends.find(report.statement.value.items, awaiting_approval)
 }
 
 fn names(user: User, edit tx: Tx, lease: Lease) -> Names {

@@ -35,7 +35,7 @@ fn saved_report(user: User, edit tx: Tx, id: Id<Leases>) -> Report? {
   tx.one<AsText<Report>>("select report from {settlements} where lease_id = {id}")?.value
 }
 
-data Decision is Json { waive_unbilled: Bool = false }
+data Decision is Json { waive_unbilled: Bool = false, waive_loose_ends: Bool = false }
 data Settlement is Json, Row { lease_id: Id<Leases>, settled_on: Date, totals: Totals }
 
 fn settle(
@@ -66,6 +66,14 @@ fn settle(
       and (decision.waive_unbilled or not report.statement.value.awaits_bills())
   }
 
+  // Nor is it saved while that statement has a loose end, unless those are waived.
+  claim before save(_, _, _, _) {
+    decision.waive_loose_ends
+      or (last reports.draft(_, _, _, _) returned worked_out
+        and last reports.find_loose_ends(_, _, worked_out) returned found
+        and found.is_empty())
+  }
+
   claim if succeeds {
     last save(_, _, saved, _) returned _ and result.value == saved
   }
@@ -85,6 +93,14 @@ fn settle(
     fail error.conflict(
       "some damage has no bill yet, so approve one or send waive_unbilled",
       code: "awaiting_bills",
+    )
+  }
+
+  loose_ends = reports.find_loose_ends(landlord, edit tx, draft)
+  if not loose_ends.is_empty() and not decision.waive_loose_ends {
+    fail error.conflict(
+      "/deadlines lists loose ends, so tie them up or send waive_loose_ends",
+      code: "loose_ends",
     )
   }
 

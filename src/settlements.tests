@@ -59,8 +59,9 @@ test "a deposit can't be settled before the move-out, and is late after the dead
 
     _ = scene.move_out(ann.lease, "2027-02-08")
     _ = scene.move_out(bo.lease, "2027-02-07")
-    expect ann.settle().status() == 201 and ann.statement().json_at("is_late") == "false"
-    expect bo.settle().status() == 201 and bo.statement().json_at("is_late") == "true"
+    for home in [ann, bo] { expect home.settle(waive_loose_ends: true).status() == 201 }
+    expect ann.statement().json_at("is_late") == "false"
+    expect bo.statement().json_at("is_late") == "true"
   })
 }
 
@@ -120,7 +121,7 @@ test "an approval that's taken back during settling is either honored or refused
     (settled, taken_back) = simulate(
       only: [],
       () => tasks.all(
-        () => ann.settle(waive_unbilled: true).status(),
+        () => ann.settle(waive_unbilled: true, waive_loose_ends: true).status(),
         () => scene.approve(bill, []).status(),
       ),
     )
