@@ -1,6 +1,8 @@
 import keys
-import server/scenarios { checkpoint, run_command, start }
-import ./scene { add_carpet_home, inspect, landlord, set_clock, with_server }
+import time { Date }
+import server/scenarios { day, move_clock, start }
+import ./rules/samples
+import ./scene { add_carpet_home, add_person, inspect, job, landlord, set_clock, with_server }
 
 with scenarios
 with Keys, keys.KeyChecks = scene.fake_keys()
@@ -58,5 +60,94 @@ test "the zone says on which day the next tenant was seen to get an item sound" 
     ann.bill_carpet("2027-03-02")
     expect ann.statement().contains("B-1") == (name != "")
     expect ann.settle(waive_unbilled: name == "").json_at("totals.deductions") == deductions
+  })
+}
+
+// ## Each rule that uses a day, on both sides of many midnights
+
+// A zone, a day, and when that day begins there.
+const midnights: List<(Text, Text, Text)> = [
+  ("", "2027-03-10", "2027-03-10T00:00:00Z"),
+  ("America/Los_Angeles", "2027-03-14", "2027-03-14T08:00:00Z"),  // It has 23 hours.
+  ("America/Los_Angeles", "2027-03-15", "2027-03-15T07:00:00Z"),
+  ("America/Los_Angeles", "2027-11-07", "2027-11-07T07:00:00Z"),  // It has 25.
+  ("America/Santiago", "2027-09-05", "2027-09-05T04:00:00Z"),     // The clocks skip midnight.
+  ("America/Vancouver", "2028-01-01", "2028-01-01T07:00:00Z"),    // Its rules changed in 2026.
+  ("Asia/Kolkata", "2027-06-01", "2027-05-31T18:30:00Z"),
+  ("CET", "2027-07-01", "2027-06-30T22:00:00Z"),  // Postgres would take this for winter time.
+  ("Pacific/Kiritimati", "2028-03-01", "2028-02-29T10:00:00Z"),
+  ("Pacific/Pago_Pago", "2027-05-01", "2027-05-01T11:00:00Z"),
+]
+
+fn plus(date: Date, days: Int) -> Text {
+  "{date.plus_days(days) else panic("it's in the calendar")}"
+}
+
+// Runs the scene in the last minute of a day, and in the first of the next. It's given the zone's
+// date, and the time until about noon on that date.
+fn near_midnight(play: fn(Date, Duration)) {
+  (name, date, begins_at) = midnights[each(0..midnights.size)]
+  is_before = each(false, true)
+  with_server(() => {
+    start(["TIME_ZONE={name}"])
+    set_clock(begins_at)
+    if is_before {
+      move_clock(-1m)
+      play(samples.day(plus(samples.day(date), -1)), -12h)
+    } else {
+      play(samples.day(date), 12h)
+    }
+  })
+}
+
+test "settling on the deadline's day is never late, and on the next day it always is" {
+  near_midnight((today, _) => {
+    for days_left in [0, -1] {
+      ann = scene.add_home("Ann {days_left}")
+      _ = scene.move_out(ann.lease, plus(today, days_left - 21))
+      expect landlord().get("/deadlines").int_at("items.0.days_left") == days_left
+      expect ann.statement().json_at("is_late") == "{days_left < 0}"
+      expect ann.settle(waive_loose_ends: true).text_at("settled_on") == "{today}"
+      expect ann.letter().contains("(late)") == (days_left < 0)
+    }
+  })
+}
+
+test "a deposit can be settled from the move-out day, and a visit dated up to tomorrow" {
+  near_midnight((today, _) => {
+    (ann, cy) = (scene.add_home("Ann"), add_person("Cy", "contractor"))
+    for (days, status) in [(2, 400), (1, 201)] {
+      expect scene.submit(cy, "bill", "B-1", 9, [job(ann.door, 9, plus(today, days))]).status()
+        == status
+    }
+
+    for (days, status) in [(1, 409), (0, 201)] {
+      _ = scene.move_out(ann.lease, plus(today, days))
+      expect ann.settle(waive_loose_ends: true).status() == status
+    }
+  })
+}
+
+test "a tenant's 14 days run from the zone's day of the first record" {
+  near_midnight((_, until_noon) => {
+    ann = add_carpet_home()
+    move_clock(until_noon + day * 14)
+    expect inspect(ann.tenant, ann, "move_in", [(ann.carpet, "worn")]).status() == 201
+    move_clock(day)
+    expect inspect(ann.tenant, ann, "move_in", [(ann.carpet, "worn")]).status() == 409
+  })
+}
+
+test "a record of the next tenant's ends the work that's charged, if it's made from the move-out day" {
+  near_midnight((today, _) => {
+    ann = add_carpet_home()
+    (days_to_move_out, bills) = each((0, 1), (1, 2))
+    _ = scene.move_out(ann.lease, plus(today, days_to_move_out))
+    bo = ann.relet("Bo", plus(today, 1))
+    _ = inspect(landlord(), bo, "move_in", [(bo.carpet, "good")])
+
+    move_clock(day * 3)
+    for days in [0, 1] { ann.bill_carpet(plus(today, days_to_move_out + days)) }
+    expect ann.settle().status() == 201 and ann.statement().int_at("items.0.bills.size") == bills
   })
 }
