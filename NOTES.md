@@ -9,9 +9,10 @@ None.
 3. A bill's portions never add up to more than its total, and no portion is charged twice or for more than it cost.
 4. My deductions and my refund equal my deposit plus any balance that I owe.
 5. Every dollar kept has new damage and an approved bill behind it, and none is for work after the next tenant was seen to get the item sound.
-6. Once my deposit is settled, my statement never changes.
+6. Once my deposit is settled, my statement never changes. It and its letter keep their amounts, dates and words, whatever zone is set later.
 7. Only the landlord and I see my lease, and neither of us can erase what the other recorded.
 8. A deposit with a loose end is never settled unless the landlord waived loose ends, and no tenant is shown an unapproved line.
+9. Settling on the deadline's day, in the landlord's zone, is never late.
 
 ## Other rules
 - A lease is a whole tenancy, with one tenant account. A renewal keeps its lease, and so its move-in record. The next lease can be entered once this one has a move-out date, which may be in the future.
@@ -29,7 +30,8 @@ None.
 - An approved estimate needs a bill until the same contractor has an approved bill for that item, visited on that day or later and belonging to the same lease. If someone else does the work, take the estimate's approval back. Estimates for items that can't be charged aren't listed.
 - An item is a loose end if its verdict is `no_move_out_record`, `no_move_in_record` or `age_unknown`, with or without a bill, and that's the reason. It's one for `unapproved_bill` if it has new damage, and an unapproved bill line that would be on the statement if it were approved. They're listed in the statement's order, change no amount, and appear in no statement or letter.
 - Settling is refused for loose ends only if nothing else refuses it, and neither waiver stands in for the other.
-- The deadline is `days_to_settle` calendar days after the move-out, and that day itself is on time. Missing it marks the statement as late, and changes no amount. Today's date is taken in UTC.
+- The deadline is `days_to_settle` calendar days after the move-out, and that day itself is on time. Missing it marks the statement as late, and changes no amount.
+- `TIME_ZONE` decides today's date and the day on which a record was made, for every rule that uses either. That includes records from before it was set. The JSON's `recorded_at` is in UTC.
 - A deposit can't be settled before the move-out day, and settling can't be undone. The lease then takes no more changes or findings, and the lines that it charged stay approved. The service moves no money.
 - A tenant can infer three things about other tenants. Ids count up across the service, so a gap shows how many leases, findings or lines came between their own. A former tenant can still list the apartment's items and the days on which they're replaced. And which work is on an unsettled statement can hint at the next tenant's move-out day, and at whether they got an item sound.
 - Names have up to 100 characters, notes and descriptions 500, and amounts go up to $10,000,000. Dates are in the years 1800 to 2999, a life is up to 1,200 months, and `days_to_settle` up to 365.

@@ -10,6 +10,8 @@ Build it with `stet build`. It needs Postgres 14 or later, and creates its table
 
 It listens on 127.0.0.1:8080, unless you set `HOST` or `PORT`. To serve it under a domain name, list that in `HOSTS`.
 
+Days end in UTC, unless you set `TIME_ZONE` to a name such as `America/Los_Angeles`. With an unknown name, the server doesn't start. The zones' rules are built in, so if the law changes your clocks, build it again with a newer Stet.
+
 ## From move-in to refund
 On an empty database, in a shell that has the same `LANDLORD_TOKEN`:
 
@@ -75,11 +77,11 @@ Of the calculation in src/rules/, for any records that it's given:
 - An item is listed as a loose end, once and in the statement's order, just when its verdict is a missing record or an unknown age, or it can be charged and has a bill that awaits approval. The reason says which. Finding those bills is only tested.
 - If the tenant's latest move-out record differs from the one that counts, it's given as a dispute.
 - A line for another apartment's item makes no difference to a statement.
-- The time to report an item's move-in damage ends 14 days after the lease's start or the item's first move-in record, whichever is later.
+- The time to report an item's move-in damage ends 14 days after the lease's start or the item's first move-in record, whichever is later. That record's day is taken in the zone that's given.
 
 Of src/reports.stet and src/settlements.stet:
 - A statement is the one that those rules made, with its lease's deposit and move-out day. Its deadline is `days_to_settle` days after that, and it's late only after the deadline.
-- Settling works out the statement of the lease that it looked up, as of today. It hands that on to be saved with today's date, and replies with its totals. It doesn't if the day of settling is before the move-out, if bills are outstanding and weren't waived, or if that statement has loose ends and those weren't waived.
+- Settling works out the statement of the lease that it looked up, as of today in the server's zone. It hands that on to be saved with today's date, and replies with its totals. It doesn't if the day of settling is before the move-out, if bills are outstanding and weren't waived, or if that statement has loose ends and those weren't waived.
 
 Of src/main.stet:
 - Every route that writes is declared as the landlord's, apart from recording an inspection and submitting or withdrawing a document. Signing in, and the limits on those three, are only tested.
@@ -90,7 +92,7 @@ Of src/main.stet:
 The database refuses a write, from any route, unless these hold (src/database.stet):
 - A bill's portions don't exceed its total, and an apartment's leases don't overlap.
 - A settlement adds up, has its lease's deposit, and isn't dated before the move-out.
-- A line is charged in one settlement at most. It's on an approved bill, for work in that lease's apartment on or after the move-out day. That work came before a later tenant moved out, and not after one was seen to get the item sound.
+- A line is charged in one settlement at most. It's on an approved bill, for work in that lease's apartment on or after the move-out day. That work came before a later tenant moved out, and not after the day on which one was seen to get the item sound. The database takes the server's word for when a day begins.
 - When a deduction is saved, the lease's own records show that the item was sound at move-in and damaged at move-out, and the amount is for no more than the life that was left.
 - Findings, settlements and deductions are never changed or removed, and a settled lease takes no changes or findings.
 
@@ -100,6 +102,7 @@ Those rules stop a charge that the records don't support from being settled. The
 
 ### Only tested
 - Loading a lease's records, matching a line to its lease, finding the bills that await approval, and the order of `/deadlines`. src/model.tests compares these with a plain model, over generated histories. src/blame.tests checks that each repair is charged to the tenant who did the damage, apart from the second repair that's described above.
+- Reading `TIME_ZONE`, and that each rule is given that zone. src/time_zone.tests tries each on both sides of midnight, in eight zones.
 - Who may see and do what (src/access.stet). src/access.tests tries to cross from one tenant to another, and from one contractor to another, on every route that they can use.
 - That no reply to a tenant depends on an unapproved line, on a shared document's total or its other portions, or on another lease's deposit, findings or settlement (src/privacy.tests). Ids, the next tenant's move-out day and whether they got an item sound are exceptions, which NOTES.md allows.
 - That valid requests are accepted, that a late move-in report is refused, the JSON and the letter, races and retries, and the largest inputs (test/largest.py).

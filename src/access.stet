@@ -6,11 +6,13 @@ import keys
 import sql { Row }
 import time { Date }
 import server/auth
+import server/db { Tx }
 import server/http
 import server/rate
 import server/row_ids { Id }
 import server/tables
 import server/verbs
+import ./calendar
 import ./rules/damage { Party }
 import ./rules/repairs { RepairLine }
 
@@ -219,20 +221,28 @@ pub fn lines(user: User) -> sql.Writable<Lines, sql.Everyone> {
 
 pub fn all_lines(_: Landlord) -> sql.Writable<Lines, sql.Everyone> { Lines.rows() }
 
+pub data EndedLease { id: Id<Leases>, moved_out_on: Date }
 pub data MatchedLine is Row { line: RepairLine, is_approved: Bool }
 
 // These are all that a lease's tenant sees of any document.
-pub fn approved_lines(user: User, lease_id: Id<Leases>) -> sql.Rows<MatchedLine> {
-  matched_lines(user, lease_id).where("is_approved")
+pub fn approved_lines(user: User, edit tx: Tx, lease: EndedLease) -> sql.Rows<MatchedLine> {
+  matched_lines(user, edit tx, lease).where("is_approved")
 }
 
-pub fn unapproved_lines(landlord: Landlord, lease_id: Id<Leases>) -> sql.Rows<MatchedLine> {
-  matched_lines(as_user(landlord), lease_id).where("not is_approved")
+pub fn unapproved_lines(
+  landlord: Landlord,
+  edit tx: Tx,
+  lease: EndedLease,
+) -> sql.Rows<MatchedLine> {
+  matched_lines(as_user(landlord), edit tx, lease).where("not is_approved")
 }
 
 // A line belongs to its apartment's lease that had most recently ended on the day of the visit,
 // unless the item had been mended by then, or another tenant has already paid for the line.
-fn matched_lines(user: User, lease_id: Id<Leases>) -> sql.Rows<MatchedLine> {
+fn matched_lines(user: User, edit tx: Tx, lease: EndedLease) -> sql.Rows<MatchedLine> {
+  sound = found_sound(edit tx, lease)
+  sound_items = sound.map(found => found.item_id)
+  sound_days = sound.map(found => calendar.time_zone().to_local(found.recorded_at).date)
   """
     select line.id, line.item_id, document.kind, document.contractor_id, account.name as contractor,
       document.reference, line.work, line.description, line.amount, line.visited_on,
@@ -242,35 +252,37 @@ fn matched_lines(user: User, lease_id: Id<Leases>) -> sql.Rows<MatchedLine> {
     join {Lines.rows()} on line.item_id = item.id
     join {Documents.rows()} on document.id = line.document_id
     join {Accounts.rows()} on account.id = document.contractor_id
-    where lease.id = {lease_id} and line.visited_on >= lease.moved_out_on
+    where lease.id = {lease.id} and line.visited_on >= lease.moved_out_on
       and not exists (
         select 1 from {Leases.rows()} later where later.apartment_id = lease.apartment_id
           and later.moved_out_on > lease.moved_out_on and later.moved_out_on <= line.visited_on)
-      and line.id not in (
-        select work.id from {found_sound(lease_id)} sound
-        join {Lines.rows()} work on work.item_id = sound.item_id and work.visited_on > sound.day)
+      and not exists (
+        select 1 from unnest({sound_items}::bigint[], {sound_days}::date[]) sound (item_id, day)
+        where sound.item_id = line.item_id and sound.day < line.visited_on)
       and not exists (select 1 from {Deductions.rows()} where deduction.line_id = line.id)
     """
 }
 
-data FoundSound is Row { item_id: Id<Items>, day: Date? }
+data SeenSound is Row { item_id: Id<Items>, recorded_at: Moment }
 
-// For each later lease, the first day since this one's move-out on which a move-in record showed an
-// item to be sound. What this tenant did to it was mended by then, unless the landlord's own record
-// says otherwise.
-fn found_sound(lease_id: Id<Leases>) -> sql.Rows<FoundSound> {
-  """
-    select finding.item_id, min((recorded_at at time zone 'UTC')::date) filter (
-        where condition in ('good', 'worn')
-          and (recorded_at at time zone 'UTC')::date >= ended.moved_out_on) as day
-    from {Leases.rows()} ended
-    join {Leases.rows()} later on later.apartment_id = ended.apartment_id
-      and later.starts_on >= ended.moved_out_on
-    join {Findings.rows()} on finding.lease_id = later.id and finding.stage = 'move_in'
-    where ended.id = {lease_id}
-    group by later.id, finding.item_id
-    having not bool_or(party = 'landlord' and condition in ('damaged', 'destroyed'))
-    """
+// For each item, the first move-in record of a later lease since this one's move-out day that
+// showed it to be sound. What this tenant did to it was mended by then, unless the landlord's own
+// record on that lease says otherwise.
+fn found_sound(edit tx: Tx, lease: EndedLease) -> List<SeenSound> {
+  since = calendar.time_zone().start_of_day(lease.moved_out_on)
+  tx.all<SeenSound>("""
+    select item_id, min(recorded_at) as recorded_at from (
+      select finding.item_id, min(recorded_at) filter (
+          where condition in ('good', 'worn') and recorded_at >= {since}) as recorded_at
+      from {Leases.rows()} ended
+      join {Leases.rows()} later on later.apartment_id = ended.apartment_id
+        and later.starts_on >= ended.moved_out_on
+      join {Findings.rows()} on finding.lease_id = later.id and finding.stage = 'move_in'
+      where ended.id = {lease.id}
+      group by later.id, finding.item_id
+      having not bool_or(party = 'landlord' and condition in ('damaged', 'destroyed'))) by_lease
+    where recorded_at is not null group by item_id
+    """)
 }
 
 // ## Settlements

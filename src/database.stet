@@ -248,5 +248,39 @@ pub Migrations is db.Schema {
             where lease_id = later.id and item_id = latest.item_id and stage = 'move_in'))
         """,
     ),
+    // How long before the same day in UTC the move-out day and the visit's day began, in the zone
+    // that was set when the deposit was settled.
+    db.step(
+      "add_move_out_utc_offset",
+      "alter table settlement add column move_out_utc_offset interval not null default '0'",
+    ),
+    db.step(
+      "add_visit_utc_offset",
+      "alter table deduction add column visit_utc_offset interval not null default '0'",
+    ),
+    // This is the rule above, with its days in that zone.
+    db_rules.on_insert(
+      "settlement_is_for_own_damage_in_zone",
+      "settlement",
+      """
+        not exists (
+          select 1 from (
+            select line.item_id, max(line.visited_on) as visited_on,
+              max(line.visited_on - deduction.visit_utc_offset) as day_began
+            from deduction join line on line.id = deduction.line_id
+            where deduction.lease_id = new.lease_id group by line.item_id) latest
+          join lease on lease.id = new.lease_id
+          join lease later on later.apartment_id = lease.apartment_id
+            and later.starts_on >= lease.moved_out_on
+          where later.moved_out_on <= latest.visited_on or (
+            select not bool_or(party = 'landlord' and condition in ('damaged', 'destroyed'))
+              and bool_or(condition in ('good', 'worn')
+                and recorded_at at time zone 'UTC' >= lease.moved_out_on - new.move_out_utc_offset
+                and recorded_at at time zone 'UTC' < latest.day_began)
+            from finding
+            where lease_id = later.id and item_id = latest.item_id and stage = 'move_in'))
+        """,
+    ),
+    db_rules.drop("settlement_is_for_own_damage"),
   ]
 }

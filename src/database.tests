@@ -86,6 +86,27 @@ test "a deduction isn't for work after a later tenant left, or was seen to get t
   })
 }
 
+test "the days of that rule begin where the settlement says that they do" {
+  with_server(() => {
+    ann = scene.add_carpet_home()
+    _ = scene.move_out(ann.lease, "2027-03-02")
+    bo = ann.relet("bo", "2027-03-02")
+    scene.set_clock("2027-03-01T20:00:00Z")
+    _ = inspect(landlord(), bo, "move_in", [(bo.carpet, "good")])
+    scene.set_clock("2027-03-03T20:00:00Z")
+    line = add_line(job(ann.carpet, 900, "2027-03-03"))
+
+    // In UTC, that record came before the move-out day. In Auckland, it came on it.
+    offset = each(0h, 13h)
+    write: sql.Statement = """
+      with settled as (
+        insert into settlement values ({ann.lease}, now(), 1000, 1, 999, 0, '', {offset}))
+      insert into deduction values ({line}, {ann.lease}, 1, {offset})
+      """
+    if offset == 0h { expect_accepted(write) } else { expect_refused(write, "own_damage_in_zone") }
+  })
+}
+
 test "a deduction can't be swapped for another, which would free its line to be charged again" {
   with_server(() => {
     ann = scene.add_damaged_home("ann")

@@ -9,6 +9,7 @@ import server/owned
 import server/row_ids { Id }
 import server/verbs { Verbs }
 import ./access { Landlord, Leases }
+import ./calendar
 import ./leases
 import ./reports { Names, Report }
 import ./rules/charges { Item }
@@ -33,7 +34,7 @@ data Reminder is Json {
 }
 
 fn list_deadlines(landlord: Landlord, edit tx: Tx, paging: Paging) -> Page<Reminder> {
-  (user, today) = (access.as_user(landlord), time.date(Clock.now()))
+  (user, today) = (access.as_user(landlord), calendar.today())
   unsettled: sql.Rows<Unsettled> = """
     select id, moved_out_on + days_to_settle as deadline from {access.all_leases(landlord)}
     where moved_out_on is not null

@@ -12,6 +12,7 @@ import server/row
 import server/row_ids { Id }
 import server/verbs { Verbs }
 import ./access { Accounts, Documents, Items, Landlord, Lines, User }
+import ./calendar
 import ./fields { Name, Paging, Remark }
 import ./rules/repairs { Kind, Work }
 import ./rules/units { Amount, Day }
@@ -86,9 +87,12 @@ fn check_lines(user: User, edit tx: Tx, new: NewDocument) {
   portions = new.lines.sum(line => line.amount)
   error.check(portions <= new.total, "the lines add up to more than the total", code: "over_total")
 
-  // A mistyped future date could match a later tenant. It may be tomorrow already east of UTC.
-  tomorrow = time.date(Clock.now() + 24h)
-  error.check(new.lines.all(line => line.visited_on <= tomorrow), "a visited_on is in the future")
+  // A mistyped future date could match a later tenant. It may be tomorrow already further east.
+  today = calendar.today()
+  error.check(
+    new.lines.all(line => time.days_between(today, line.visited_on) <= 1),
+    "a visited_on is in the future",
+  )
 
   named = new.lines.map(line => line.item_id)
   items = tx.all<Id<Items>>("select id from {access.visible_items(user)} where id = any({named})")

@@ -1,13 +1,13 @@
 // The landlord and the tenant record the condition of items. Records are only ever added.
 import error
 import json { Json }
-import time
 import server/db { Page, Tx }
 import server/http { Created }
 import server/row
 import server/row_ids { Id }
 import server/verbs { Verbs }
 import ./access { Items, Leases, User }
+import ./calendar
 import ./fields { Paging, Remark }
 import ./leases { Lease }
 import ./rules/damage { Condition, Finding, Party, Stage }
@@ -70,9 +70,15 @@ fn check_items(user: User, edit tx: Tx, lease: Lease, findings: [NewFinding]) {
 }
 
 fn check_in_time(lease: Lease, earlier: [Finding], findings: [NewFinding]) {
-  today = time.date(Clock.now())
+  (starts_on, today) = (lease.terms.value.starts_on, calendar.today())
   for finding in findings {
-    if not damage.is_move_in_open(earlier, finding.item_id, lease.terms.value.starts_on, today) {
+    if not damage.is_move_in_open(
+      earlier,
+      finding.item_id,
+      starts_on,
+      today,
+      calendar.time_zone(),
+    ) {
       fail error.conflict(
         "it's too late to add to item {finding.item_id.value}'s move-in record",
         code: "move_in_closed",

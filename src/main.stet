@@ -11,6 +11,7 @@ import server/http
 import ./access { Role }
 import ./accounts
 import ./apartments
+import ./calendar
 import ./database
 import ./deadlines
 import ./documents
@@ -45,11 +46,13 @@ fn add_routes(edit router: http.Router<Text>) {
   router.health("/healthz", () => true)
 }
 
-// HOSTS lists the names that the server answers to, and DATABASE_URL names the database.
+// HOSTS lists the names that the server answers to, DATABASE_URL names the database, and TIME_ZONE
+// says where a day ends.
 fn main() {
   system.private_file_modes()  // so that this machine's other users can't read what it saves
   host = settings.host("HOST") else "127.0.0.1"
   port = settings.port("PORT") else 8080
+  time_zone = calendar.read_setting()
   landlord_token =
     Keys.get("LANDLORD_TOKEN") else fail config.invalid("LANDLORD_TOKEN", "it isn't set")
   if not keys.has_min_size(landlord_token, 16) {
@@ -69,7 +72,7 @@ fn main() {
   // Up to four cores serve requests. They share what's created above, and the database's
   // connections. Each has its own copy of anything that's created inside this call.
   cores.each(config.core_count(port), _ => {
-    with Db = opened {
+    with Db = opened, settings.Given = settings.give(time_zone) {
       http.serve(
         host,
         port,

@@ -7,7 +7,7 @@ import time { Date }
 import server/db { Tx }
 import server/row
 import server/row_ids { Id }
-import ./access { Items, Landlord, Leases, User }
+import ./access { EndedLease, Items, Landlord, Leases, User }
 import ./leases { Lease }
 import ./rules/charges { Evidence, Item, ItemHistory }
 import ./rules/damage { Finding }
@@ -58,14 +58,13 @@ pub fn draft(user: User, edit tx: Tx, lease: Lease, today: Date) -> Report {
   (some(moved_out_on), some(deadline)) = (terms.moved_out_on, terms.deadline())
     else fail error.conflict("the lease has no move-out date", code: "not_moved_out")
 
+  approved = access.approved_lines(user, edit tx, EndedLease { id: lease.id, moved_out_on })
   evidence = Evidence {
     moved_out_on,
     findings: tx.all<Finding>(
       "select * from {access.findings(user)} where lease_id = {lease.id} order by id"
     ),
-    lines: tx.all<RepairLine>(
-      "select * from {access.approved_lines(user, lease.id)} matched order by id"
-    ),
+    lines: tx.all<RepairLine>("select * from {approved} matched order by id"),
   }
 
   histories = item_histories(user, edit tx, lease)
@@ -86,7 +85,8 @@ pub fn find_loose_ends(landlord: Landlord, edit tx: Tx, report: Report) -> List<
     last loose_ends.find(report.statement.value.items, _) returned found and result == found
   }
 
-  unapproved = access.unapproved_lines(landlord, report.lease_id)
+  lease = EndedLease { id: report.lease_id, moved_out_on: report.moved_out_on }
+  unapproved = access.unapproved_lines(landlord, edit tx, lease)
   awaiting_approval =
     tx.all<Id<Items>>("select distinct item_id from {unapproved} matched where kind = 'bill'")
   loose_ends.find(report.statement.value.items, awaiting_approval)

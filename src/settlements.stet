@@ -9,6 +9,7 @@ import server/http { Created }
 import server/row_ids { Id }
 import server/verbs { Verbs }
 import ./access { Landlord, Leases, Lines, User }
+import ./calendar
 import ./leases
 import ./letter
 import ./reports { Report }
@@ -23,7 +24,7 @@ pub fn add_routes(edit router: http.Router<Text>) {
 
 fn show_statement(user: User, edit tx: Tx, id: Id<Leases>) -> Report {
   lease = leases.find(user, edit tx, id)
-  saved_report(user, edit tx, id) else reports.draft(user, edit tx, lease, time.date(Clock.now()))
+  saved_report(user, edit tx, id) else reports.draft(user, edit tx, lease, calendar.today())
 }
 
 fn show_letter(user: User, edit tx: Tx, id: Id<Leases>) -> http.Response {
@@ -56,8 +57,8 @@ fn settle(
   claim before save(_, _, saved, _) {
     last leases.find(_, _, id) returned found
       and last reports.draft(_, _, found, saved.settled_on) returned _
-      and last Clock.now returned now
-      and saved.settled_on == time.date(now)
+      and last calendar.today() returned now
+      and saved.settled_on == now
   }
 
   // It isn't saved before the move-out, or while bills are outstanding unless they're waived.
@@ -78,7 +79,7 @@ fn settle(
     last save(_, _, saved, _) returned _ and result.value == saved
   }
 
-  (user, today) = (access.as_user(landlord), time.date(Clock.now()))
+  (user, today) = (access.as_user(landlord), calendar.today())
   lease = leases.find(user, edit tx, id)
   if saved_report(user, edit tx, id) is not none {
     fail error.conflict("the deposit is already settled", code: "settled")
@@ -109,11 +110,21 @@ fn settle(
   Created(settlement)
 }
 
-data SettlementRow is Row { settlement: Settlement, report: AsText<Report> }
-data Deduction is Row { line_id: Id<Lines>, lease_id: Id<Leases>, amount: Amount }
+data SettlementRow is Row {
+  settlement: Settlement,
+  report: AsText<Report>,
+  move_out_utc_offset: Duration,
+}
+
+data Deduction is Row {
+  line_id: Id<Lines>,
+  lease_id: Id<Leases>,
+  amount: Amount,
+  visit_utc_offset: Duration,
+}
 
 // The totals and deductions are also saved as columns, so that the database can enforce their
-// rules.
+// rules. The offsets tell it when the days that those rules compare began.
 fn save(landlord: Landlord, edit tx: Tx, settlement: Settlement, report: Report) {
   deductions = report.statement.value.items
     .flat_map(entry => entry.bills.filter(charge => charge.tenant_share > 0))
@@ -121,8 +132,14 @@ fn save(landlord: Landlord, edit tx: Tx, settlement: Settlement, report: Report)
       line_id: charge.line.id,
       lease_id: settlement.lease_id,
       amount: charge.tenant_share,
+      visit_utc_offset: calendar.utc_offset(charge.line.visited_on),
     })
 
-  tx.insert(access.all_settlements(landlord), SettlementRow { settlement, report: AsText(report) })
+  tx.insert(access.all_settlements(landlord), SettlementRow {
+    settlement,
+    report: AsText(report),
+    move_out_utc_offset: calendar.utc_offset(report.moved_out_on),
+  })
+
   _ = tx.insert_all(access.all_deductions(landlord), deductions)
 }

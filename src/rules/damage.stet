@@ -2,6 +2,7 @@
 import json { Json }
 import sql { Row }
 import time { Date }
+import zone { Zone }
 import server/row_ids { Id }
 import ../access { Findings, Items }
 
@@ -136,16 +137,17 @@ pub fn is_move_in_open(
   item_id: Id<Items>,
   starts_on: Date,
   today: Date,
+  local: Zone,
 ) -> Bool {
   spec records = findings.filter(each => each.item_id == item_id and each.stage == :move_in)
   claim result
     == (records.size == 0
       or time.days_between(starts_on, today) <= 14
-      or time.days_between(time.date(records[0].recorded_at), today) <= 14)
+      or time.days_between(local.to_local(records[0].recorded_at).date, today) <= 14)
 
   first = findings.first_where(finding => finding.item_id == item_id and finding.stage == :move_in)
     else return true
-  [starts_on, time.date(first.recorded_at)].any(
+  [starts_on, local.to_local(first.recorded_at).date].any(
     day => time.days_between(day, today) <= days_to_report
   )
 }

@@ -30,9 +30,9 @@ test "the tenant's move-out record counts if the landlord made none" {
 
 test "a record made before the lease starts doesn't shorten the tenant's time to report" {
   (findings, starts_on) = ([found(carpet, :move_in, :landlord, :good)], day("2027-03-01"))
-  expect is_move_in_open(findings, carpet, starts_on, day("2027-03-15"))
-  expect not is_move_in_open(findings, carpet, starts_on, day("2027-03-16"))
-  expect is_move_in_open(findings, door, starts_on, day("2027-03-16"))
+  expect is_move_in_open(findings, carpet, starts_on, day("2027-03-15"), Zone.new_utc())
+  expect not is_move_in_open(findings, carpet, starts_on, day("2027-03-16"), Zone.new_utc())
+  expect is_move_in_open(findings, door, starts_on, day("2027-03-16"), Zone.new_utc())
 }
 
 // The claims take the order of conditions from the same table as the code.
