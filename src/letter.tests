@@ -1,6 +1,7 @@
+import json
 import keys
-import server/scenarios
-import ./scene { add_approved, inspect, job, with_server }
+import server/scenarios { TestClient }
+import ./scene { Home, add_approved, inspect, job, landlord, with_server }
 
 with scenarios
 with Keys, keys.KeyChecks = scene.fake_keys()
@@ -53,6 +54,32 @@ test "the letter explains every dollar" {
         Bedroom, Carpet: $40.00 replacement on estimate E-2 from Cy (Fit item 1)
 
       """
+  })
+}
+
+fn Home.record_carpet(self, by: TestClient, stage: Str, condition: Str, note: Str) {
+  finding = json.object().put("item_id", @carpet).put("condition", condition).put("note", note)
+  body = `{"stage":"` + stage + `","findings":[` + finding.finish() + "]}"
+  expect by.post("/leases/{@lease}/inspections", body).status() == 201
+}
+
+fn Home.start_on(self, day: Str) {
+  terms = json.object().put("starts_on", day).finish()
+  expect landlord().patch("/leases/{@lease}", terms).status() == 200
+}
+
+test "a move-in record that was entered late says when, before its note" {
+  with_server(() => {
+    (starts_on, line) = each(
+      ("2027-02-14", "  Move-in: good, says the landlord, entered 2027-03-01 (New)"),
+      ("2027-02-15", "  Move-in: good, says the landlord (New)"),
+    )
+    ann = scene.add_carpet_home(move_in: none)
+    ann.start_on(starts_on)
+    ann.record_carpet(landlord(), "move_in", "good", "New")
+    ann.bill_carpet()
+    expect ann.letter().lines().has(line)
+    expect ann.settle().json_at("totals.deductions") == "450.00" and ann.letter().lines().has(line)
   })
 }
 
