@@ -5,7 +5,7 @@ import sql
 import server/scenarios
 import server/test_db
 import ./rules/units { Usd }
-import ./scene { Home, Job, expect_refused, inspect, job, landlord, with_server }
+import ./scene { Home, Job, expect_accepted, expect_refused, inspect, job, landlord, with_server }
 
 with scenarios
 with Keys, keys.KeyChecks = scene.fake_keys()
@@ -24,12 +24,6 @@ fn Home.charge(self, line: Int, amount: Usd) -> sql.Statement {
       insert into settlement values ({@lease}, now(), 1000, {amount}, {1000 - amount}, 0, ''))
     insert into deduction values ({line}, {@lease}, {amount})
     """
-}
-
-fn expect_accepted(write: sql.Statement) {
-  with db.Pool = db.new_pool(), db.Db = test_db.of_scene() {
-    expect db.transaction(tx => tx.execute(write)) succeeds
-  }
 }
 
 test "a settlement has its lease's deposit, and doesn't come before the move-out" {

@@ -83,4 +83,29 @@ test "a move-in record that was entered late says when, before its note" {
   })
 }
 
+test "the day that's given is that of the record which the letter shows" {
+  with_server(() => {
+    ann = scene.add_carpet_home()
+    ann.start_on("2027-02-19")
+    scene.set_clock("2027-03-09T12:00:00Z")
+    ann.record_carpet(ann.tenant, "move_in", "good", "")
+    expect not ann.letter().contains("entered")
+    ann.record_carpet(ann.tenant, "move_in", "damaged", "")
+    expect ann.letter().contains("  Move-in: damaged, says the tenant, entered 2027-03-09\n")
+    expect ann.letter().count("entered") == 1
+  })
+}
+
+test "a letter that an earlier build settled doesn't gain the day" {
+  with_server(() => {
+    ann = scene.add_carpet_home(move_out: "good")
+    report = ann.statement().body.replace(`"is_late"`, `"settled_on":"2027-03-01","is_late"`)
+    scene.expect_accepted(
+      "insert into settlement values ({ann.lease}, '2027-03-01', 1000, 0, 1000, 0, {report})"
+    )
+    expect ann.letter().contains("Settled on 2027-03-01") and not ann.letter().contains("entered")
+    expect ann.statement().body == report
+  })
+}
+
 expect one_line("café\r\nRefund\u{2028}\u{1b}$9") == "café  Refund  $9"

@@ -108,6 +108,12 @@ pub fn expect_refused(write: sql.Statement, rule: Str) {
   }
 }
 
+pub fn expect_accepted(write: sql.Statement) {
+  with db.Pool = db.new_pool(), db.Db = test_db.of_scene() {
+    expect db.transaction(tx => tx.execute(write)) succeeds
+  }
+}
+
 pub data Job is json.Json {
   item_id: Int,
   work: Text,

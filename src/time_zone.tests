@@ -1,6 +1,8 @@
+import json
 import keys
 import time { Date }
 import server/scenarios { day, move_clock, start }
+import ./rules/damage { Party }
 import ./rules/samples
 import ./scene { add_carpet_home, add_person, inspect, job, landlord, set_clock, with_server }
 
@@ -149,5 +151,29 @@ test "a record of the next tenant's ends the work that's charged, if it's made f
     move_clock(day * 3)
     for days in [0, 1] { ann.bill_carpet(plus(today, days_to_move_out + days)) }
     expect ann.settle().status() == 201 and ann.statement().int_at("items.0.bills.size") == bills
+  })
+}
+
+test "a letter gives the zone's day of a late move-in record, and keeps it once it's settled" {
+  near_midnight((today, _) => {
+    (party, days_since_start) = (each(Party.all), each(14, 15))
+    ann = scene.add_home("Ann")
+    terms =
+      json.object().put("starts_on", plus(today, -days_since_start)).put("moved_out_on", today)
+    _ = landlord().patch("/leases/{ann.lease}", terms.finish())
+    by = if party == :landlord { landlord() } else { ann.tenant }
+    for stage in ["move_in", "move_out"] { _ = inspect(by, ann, stage, [(ann.door, "worn")]) }
+
+    entered = if days_since_start > 14 { ", entered {today}" } else { "" }
+    lines = "\n  Move-in: worn, says the {party}{entered}\n  Move-out: worn, says the {party}\n"
+    expect ann.letter().contains(lines)
+    expect ann.settle(waive_loose_ends: true).status() == 201 and ann.letter().contains(lines)
+
+    // These are 25 hours apart, so one of them is on another day.
+    settled = (ann.statement().body, ann.letter())
+    for name in ["Pacific/Kiritimati", "Pacific/Pago_Pago"] {
+      start(["TIME_ZONE={name}"])
+      expect (ann.statement().body, ann.letter()) == settled
+    }
   })
 }
