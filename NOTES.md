@@ -18,6 +18,7 @@ None.
 - A lease is a whole tenancy, with one tenant account. A renewal keeps its lease, and so its move-in record. The next lease can be entered once this one has a move-out date, which may be in the future.
 - At move-in, the worst record by either party counts. At move-out, the landlord's latest counts, or the tenant's if the landlord made none. If the tenant's differs, it's shown as a dispute and doesn't change the charge.
 - A tenant may add to an item's move-in record for 14 days from the lease's start, or from that item's first move-in record if that's later. The landlord may enter one at any time, and settling doesn't wait for the tenant's answer.
+- If the move-in record that a letter shows was entered more than 14 days after the lease's start, by either party, the letter gives that day before any note. The record still counts. A letter that was settled without the day doesn't gain it.
 - An item with no move-in record isn't charged, and nor is normal wear. One that was damaged at move-in and is worse at move-out is shown as worsened, and none of it is charged.
 - Age reduces repairs as well as replacements, so an item past its useful life carries no charge at all.
 - Only bills are deducted, never estimates. A bill that comes after the deposit is settled is the landlord's cost.

@@ -64,6 +64,7 @@ Each caller sends their own bearer token. The landlord may call every route.
 Money is in dollars, with up to two places. Lists take `limit` and `after`, and reply with `items` and `next`. A write that's sent again with the same `Idempotency-Key` header is done once, apart from issuing a token. NOTES.md has the finer rules.
 
 ## What it can't tell
+- **Whether a late record is true.** A move-in record counts whenever it's entered, even after the move-out, and settling doesn't wait for the tenant to answer it. If it was entered more than 14 days after the lease's start, the letter gives the day.
 - **Whose damage a second repair is for.** If an item is handed on to the next tenant damaged or uninspected, is mended and then breaks again before the last tenant's deposit is settled, the last tenant is charged both bills. Leave the second one unapproved.
 
 ## What's proved, and what isn't
@@ -78,6 +79,7 @@ Of the calculation in src/rules/, for any records that it's given:
 - If the tenant's latest move-out record differs from the one that counts, it's given as a dispute.
 - A line for another apartment's item makes no difference to a statement.
 - The time to report an item's move-in damage ends 14 days after the lease's start or the item's first move-in record, whichever is later. That record's day is taken in the zone that's given.
+- A move-in record is called late just when its day in that zone is more than 14 days after the lease's start, and that's the day that's given. Putting it in the letter, and keeping it once that's settled, are only tested.
 
 Of src/reports.stet and src/settlements.stet:
 - A statement is the one that those rules made, with its lease's deposit and move-out day. Its deadline is `days_to_settle` days after that, and it's late only after the deadline.

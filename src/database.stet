@@ -282,5 +282,9 @@ pub Migrations is db.Schema {
         """,
     ),
     db_rules.drop("settlement_is_for_own_damage"),
+    db.step(
+      "add_late_records",
+      "alter table settlement add column late_records text not null default '[]'",
+    ),
   ]
 }

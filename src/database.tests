@@ -3,7 +3,6 @@ import json
 import keys
 import sql
 import server/scenarios
-import server/test_db
 import ./rules/units { Usd }
 import ./scene { Home, Job, expect_accepted, expect_refused, inspect, job, landlord, with_server }
 

@@ -1,16 +1,17 @@
 // Writes a statement as plain text, for the landlord to print or send.
+import time { Date }
 import ./reports { Report }
 import ./rules/charges { Assessment, Item, Verdict }
-import ./rules/damage { Finding }
+import ./rules/damage { Finding, LateRecord }
 import ./rules/life { Life }
 import ./rules/repairs { RepairLine }
 import ./rules/statement { Statement, Totals }
 import ./rules/units { Usd }
 
-pub fn write(report: Report) -> Text {
+pub fn write(report: Report, late_records: [LateRecord]) -> Text {
   statement = report.statement.value
   var paragraphs: List<List<Text>> = [heading(report), summary(statement.totals)]
-  for entry in statement.items { paragraphs.push(explain(entry)) }
+  for entry in statement.items { paragraphs.push(explain(entry, late_records)) }
   if statement.awaits_bills() {
     paragraphs.push(unbilled(statement, report.settled_on is not none))
   }
@@ -62,10 +63,14 @@ table reason(verdict: Verdict) -> Str {
   :past_useful_life   => "No charge: it was past its useful life."
 }
 
-fn explain(entry: Assessment) -> List<Text> {
+fn explain(entry: Assessment, late_records: [LateRecord]) -> List<Text> {
   var lines: List<Text> = ["{title(entry.item)}: {dollars(entry.deduction)}"]
   comparison = entry.comparison
-  if comparison.move_in is some(finding) { lines.push("  Move-in: {describe_finding(finding)}") }
+  if comparison.move_in is some(finding) {
+    late = late_records.first_where(record => record.finding_id == finding.id)
+    lines.push("  Move-in: {describe_finding(finding, late?.entered_on)}")
+  }
+
   if comparison.move_out is some(finding) { lines.push("  Move-out: {describe_finding(finding)}") }
   if comparison.dispute is some(finding) { lines.push("  Disputed: {describe_finding(finding)}") }
   lines.push("  {reason(entry.verdict)}")
@@ -98,8 +103,9 @@ fn unbilled(statement: Statement, is_settled: Bool) -> List<Text> {
 
 fn title(item: Item) -> Text { "{item.room}, {item.name}" }
 
-fn describe_finding(finding: Finding) -> Text {
-  "{finding.condition}, says the {finding.party}{aside(finding.note)}"
+fn describe_finding(finding: Finding, entered_on: Date? = none) -> Text {
+  entered = if entered_on is some(day) { ", entered {day}" } else { "" }
+  "{finding.condition}, says the {finding.party}{entered}{aside(finding.note)}"
 }
 
 fn describe_life(life: Life) -> Text {

@@ -30,7 +30,7 @@ test "the letter explains every dollar" {
       Balance owed         $250.00
 
       Bedroom, Carpet: $1,250.00
-        Move-in: good, says the landlord
+        Move-in: good, says the landlord, entered 2027-03-01
         Move-out: damaged, says the landlord
         Disputed: worn, says the tenant
         The damage is new, so bills are charged for the life that was left.
@@ -39,13 +39,13 @@ test "the letter explains every dollar" {
           $2,500.00 x 1461/2922 = $1,250.00
 
       Bedroom, Door: $0.00
-        Move-in: damaged, says the tenant
+        Move-in: damaged, says the tenant, entered 2027-03-01
         Move-out: damaged, says the landlord
         No charge: damage was recorded at move-in.
         $300.00 replacement on bill B-1 from Cy (Fit item 2)
 
       Bedroom, Blinds: $0.00
-        Move-in: good, says the landlord
+        Move-in: good, says the landlord, entered 2027-03-01
         Move-out: damaged, says the landlord
         No charge: it was past its useful life.
         Installed 2020-01-01 with a 36-month life: 0 of 1096 days left.

@@ -8,9 +8,10 @@ import server/db { Tx }
 import server/row
 import server/row_ids { Id }
 import ./access { EndedLease, Items, Landlord, Leases, User }
+import ./calendar
 import ./leases { Lease }
 import ./rules/charges { Evidence, Item, ItemHistory }
-import ./rules/damage { Finding }
+import ./rules/damage { Finding, LateRecord }
 import ./rules/life { Installation }
 import ./rules/loose_ends { LooseEnd }
 import ./rules/repairs { RepairLine }
@@ -77,6 +78,12 @@ pub fn draft(user: User, edit tx: Tx, lease: Lease, today: Date) -> Report {
     is_late: today > deadline,
     statement: Flat(statement.prepare(terms.deposit, histories, evidence)),
   }
+}
+
+pub fn Report.late_records(self) -> List<LateRecord> {
+  @statement.value.items.filter_map(
+    entry => damage.late_record(try entry.comparison.move_in, @starts_on, calendar.time_zone())
+  )
 }
 
 pub fn find_loose_ends(landlord: Landlord, edit tx: Tx, report: Report) -> List<LooseEnd> {

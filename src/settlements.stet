@@ -13,6 +13,7 @@ import ./calendar
 import ./leases
 import ./letter
 import ./reports { Report }
+import ./rules/damage { LateRecord }
 import ./rules/statement { Totals }
 import ./rules/units { Amount }
 
@@ -28,12 +29,23 @@ fn show_statement(user: User, edit tx: Tx, id: Id<Leases>) -> Report {
 }
 
 fn show_letter(user: User, edit tx: Tx, id: Id<Leases>) -> http.Response {
-  http.text(200, letter.write(show_statement(user, edit tx, id)))
+  report = show_statement(user, edit tx, id)
+  late_records = saved_late_records(user, edit tx, id) else report.late_records()
+  http.text(200, letter.write(report, late_records))
 }
 
 fn saved_report(user: User, edit tx: Tx, id: Id<Leases>) -> Report? {
   settlements = access.visible_settlements(user)
   tx.one<AsText<Report>>("select report from {settlements} where lease_id = {id}")?.value
+}
+
+// These are saved beside the report, since only the letter shows them, and their days depend on the
+// time zone.
+fn saved_late_records(user: User, edit tx: Tx, id: Id<Leases>) -> List<LateRecord>? {
+  settlements = access.visible_settlements(user)
+  tx.one<AsText<List<LateRecord>>>(
+    "select late_records from {settlements} where lease_id = {id}"
+  )?.value
 }
 
 data Decision is Json { waive_unbilled: Bool = false, waive_loose_ends: Bool = false }
@@ -113,6 +125,7 @@ fn settle(
 data SettlementRow is Row {
   settlement: Settlement,
   report: AsText<Report>,
+  late_records: AsText<List<LateRecord>>,
   move_out_utc_offset: Duration,
 }
 
@@ -138,6 +151,7 @@ fn save(landlord: Landlord, edit tx: Tx, settlement: Settlement, report: Report)
   tx.insert(access.all_settlements(landlord), SettlementRow {
     settlement,
     report: AsText(report),
+    late_records: AsText(report.late_records()),
     move_out_utc_offset: calendar.utc_offset(report.moved_out_on),
   })
 

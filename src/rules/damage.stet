@@ -151,3 +151,16 @@ pub fn is_move_in_open(
     day => time.days_between(day, today) <= days_to_report
   )
 }
+
+// A move-in record that was entered too long after the lease's start to pass as made at move-in.
+pub data LateRecord is Json { finding_id: Id<Findings>, entered_on: Date }
+
+pub fn late_record(move_in: Finding, starts_on: Date, local: Zone) -> LateRecord? {
+  spec day = local.to_local(move_in.recorded_at).date
+  claim (result is not none) == (time.days_between(starts_on, day) > 14)
+  claim if result is some(late) { late.finding_id == move_in.id and late.entered_on == day }
+
+  entered_on = local.to_local(move_in.recorded_at).date
+  if time.days_between(starts_on, entered_on) <= days_to_report { return none }
+  LateRecord { finding_id: move_in.id, entered_on }
+}
