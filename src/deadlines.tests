@@ -79,3 +79,25 @@ test "a deposit is listed once its move-out has a date, and can be settled on th
     expect ann.settle(waive_loose_ends: true).json_at("totals.refund") == "1000.00"
   })
 }
+
+test "an estimate from the 30 days before the move-out is listed until its bill is approved" {
+  with_server(() => {
+    (ann, cy) = (scene.add_carpet_home(), scene.add_person("Cy", "contractor"))
+    _ = add_approved(cy, "estimate", "E-0", [job(ann.carpet, 900, "2027-01-20")])
+    _ = add_approved(cy, "bill", "B-0", [job(ann.carpet, 900, "2027-02-19")])
+    too_early = landlord().get("/deadlines")
+    expect too_early.int_at("items.0.estimates_needing_bill.size") == 0
+    expect too_early.int_at("items.0.unpriced_damage.size") == 1 and ann.deductions() == "0.00"
+
+    _ = add_approved(cy, "estimate", "E-1", [job(ann.carpet, 900, "2027-01-21")])
+    due = landlord().get("/deadlines")
+    expect due.int_at("items.0.estimates_needing_bill.size") == 1
+    expect due.json_at("items.0.estimates_needing_bill.0.estimate.tenant_share") == "450.00"
+    expect due.int_at("items.0.unpriced_damage.size") == 0
+    expect ann.letter().contains("estimate E-1 from Cy")
+      and not ann.letter().contains("no estimate")
+
+    _ = add_approved(cy, "bill", "B-1", [job(ann.carpet, 900, "2027-02-24")])
+    expect landlord().get("/deadlines").int_at("items.0.estimates_needing_bill.size") == 0
+  })
+}
