@@ -28,13 +28,15 @@ type Action =
   | install(Tenant, Thing, February, Months)
   | forget_age(Tenant, Thing)
   | submit(Tenant, Thing, Fitter, Kind, February, Cents)
+  | submit_month_early(Tenant, Thing, Fitter, Kind, February)
   | toggle_approval(u8)
   | settle(Tenant, Bool, Bool)
 
 type Actions = List<Action> where it.size <= 12
 
+// Days count from the start of February, so 0 is January 31.
 fn date(year: Int, day: Int) -> Date {
-  Date.parse("{year}-02-{day}") else panic("it's in February")
+  Date.parse("{year}-01-31")?.plus_days(day) else panic("it's within the calendar")
 }
 
 fn dollars(cents: Int) -> Usd { Usd(cents).div(100, :down) }
@@ -65,6 +67,7 @@ data Record { item: Int, stage: Stage, party: Party, condition: Condition, day: 
 
 data Lease {
   home: Home,
+  starts_on: Date = date(2025, 29),
   left: Int = 0,
   days: Int = 0,
   records: List<Record> = [],
@@ -125,7 +128,16 @@ fn World.was_mended(self, line: Line, lease: Lease) -> Bool {
   })
 }
 
+// Whether a line is an estimate from a lease's last days.
+fn Lease.is_priced_by(self, line: Line) -> Bool {
+  line.kind == :estimate and 0 <= @left - line.day <= 30 and @starts_on <= date(2027, line.day)
+}
+
 fn World.belongs_to(self, line: Line, lease: Lease) -> Bool {
+  ending =
+    @leases.filter(each => each.home.apartment == lease.home.apartment and each.is_priced_by(line))
+  if ending.min_by(each => each.left) is some(first) { return first.home.lease == lease.home.lease }
+
   ended =
     @leases.filter(each => each.home.apartment == lease.home.apartment and each.left <= line.day)
   not @is_paid(line)
@@ -204,6 +216,21 @@ fn World.loose_ends(self, lease: Lease) -> List<LooseEnd> {
 
 // ## Taking each action on both
 
+fn World.submit(
+  edit self,
+  tenant: Tenant,
+  thing: Thing,
+  by: Fitter,
+  kind: Kind,
+  day: Int,
+  cents: Int,
+) {
+  item = @leases[Int(tenant)].item(thing)
+  work = scene.job(item, dollars(cents), "{date(2027, day)}")
+  id = scene.add_approved(@fitters[Int(by)], kind.name, "No. {@lines.size}", [work])
+  @lines.push(Line { id, item, by, kind, day, cents, is_approved: true })
+}
+
 fn World.act(edit self, action: Action) {
   match action {
     :inspect(tenant, thing, stage, party, condition, day) => {
@@ -251,12 +278,9 @@ fn World.act(edit self, action: Action) {
 
       @fitted.retain(each => each.item != item)
     }
-    :submit(tenant, thing, by, kind, day, cents) => {
-      item = @leases[Int(tenant)].item(thing)
-      work = scene.job(item, dollars(cents), "{date(2027, day)}")
-      id = scene.add_approved(@fitters[Int(by)], kind.name, "No. {@lines.size}", [work])
-      @lines.push(Line { id, item, by, kind, day, cents, is_approved: true })
-    }
+    :submit(tenant, thing, by, kind, day, cents) => @submit(tenant, thing, by, kind, day, cents)
+    :submit_month_early(tenant, thing, by, kind, day) =>
+      @submit(tenant, thing, by, kind, day - 30, 90_000)
     :toggle_approval(pick) => {
       at = Int(pick) % @lines.size
       (id, is_paid) = (@lines[at].id, @is_paid(@lines[at]))
@@ -295,7 +319,7 @@ fn new_world() -> World {
     fitters: Fitter.all.map(fitter => scene.add_person(fitter.name, "contractor")),
     leases: [
       Lease { home: ann },
-      Lease { home: Home { ..ann, tenant: tenant.client, lease: bos } },
+      Lease { home: Home { ..ann, tenant: tenant.client, lease: bos }, starts_on: date(2027, 20) },
       Lease { home: di },
     ],
     fitted: [ann, di].flat_map(home => [

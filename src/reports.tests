@@ -1,6 +1,7 @@
 import keys
 import server/scenarios { day, move_clock }
 import ./rules/damage { Party }
+import ./rules/samples
 import ./scene { Home, add_approved, add_person, inspect, job, landlord, with_server }
 
 with scenarios
@@ -62,6 +63,42 @@ test "a line belongs to the lease that had most recently ended on the day of the
     ])
     expect ann.deductions() == "110.00"
     expect bo.deductions() == "1455.00"
+  })
+}
+
+// The days of the estimates that the statement lists as needing a bill.
+fn Home.estimate_days(self) -> List<Text> {
+  shown = @statement()
+  List.filled_by(
+    shown.int_at("estimates_needing_bill.size"),
+    at => shown.text_at("estimates_needing_bill.{at}.estimate.line.visited_on"),
+  )
+}
+
+test "each day's estimate is on one statement at most, from its lease's last 30 days on" {
+  with_server(() => {
+    days = List.filled_by(150, at => "{samples.day("2026-10-01").plus_days(at) else never}")
+    ann = scene.add_home("ann")
+    ann.damage_and_leave("2026-11-15")
+
+    // Bo's short lease follows at once, Di's after a gap, and Ed's long one at once.
+    var homes: List<Home> = [ann]
+    for (name, starts_on, until) in [
+      ("bo", "2026-11-15", "2026-11-25"),
+      ("di", "2026-12-01", "2026-12-10"),
+      ("ed", "2026-12-10", "2027-02-20"),
+    ] {
+      home = ann.relet(name, starts_on)
+      home.damage_and_leave(until)
+      homes.push(home)
+    }
+
+    jobs = days.map(on => job(ann.carpet, 1, on))
+    _ = add_approved(add_person("cy", "contractor"), "estimate", "E-1", jobs)
+    firsts = ["2026-10-16", "2026-11-16", "2026-12-01", "2027-01-21", "2028-01-01"]
+    for at, home in homes {
+      expect home.estimate_days() == days.filter(on => firsts[at] <= on < firsts[at + 1])
+    }
   })
 }
 
