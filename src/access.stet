@@ -237,8 +237,9 @@ pub fn unapproved_lines(
   matched_lines(as_user(landlord), edit tx, lease).where("not is_approved")
 }
 
-// A line belongs to its apartment's lease that had most recently ended on the day of the visit,
-// unless the item had been mended by then, or another tenant has already paid for the line.
+// An estimate from a lease's last days belongs to that lease. Any other line belongs to its
+// apartment's lease that had most recently ended on the day of the visit, unless the item had been
+// mended by then, or another tenant has already paid for the line.
 fn matched_lines(user: User, edit tx: Tx, lease: EndedLease) -> sql.Rows<MatchedLine> {
   sound = found_sound(edit tx, lease)
   sound_items = sound.map(found => found.item_id)
@@ -252,10 +253,14 @@ fn matched_lines(user: User, edit tx: Tx, lease: EndedLease) -> sql.Rows<Matched
     join {Lines.rows()} on line.item_id = item.id
     join {Documents.rows()} on document.id = line.document_id
     join {Accounts.rows()} on account.id = document.contractor_id
-    where lease.id = {lease.id} and line.visited_on >= lease.moved_out_on
-      and not exists (
-        select 1 from {Leases.rows()} later where later.apartment_id = lease.apartment_id
-          and later.moved_out_on > lease.moved_out_on and later.moved_out_on <= line.visited_on)
+    where lease.id = {lease.id} and line.visited_on >= lease.moved_out_on - 30
+      and lease.moved_out_on = coalesce(
+        (select min(ending.moved_out_on) from {Leases.rows()} ending
+          where document.kind = 'estimate' and ending.apartment_id = lease.apartment_id
+            and ending.moved_out_on between line.visited_on and line.visited_on + 30
+            and ending.starts_on <= line.visited_on),
+        (select max(ended.moved_out_on) from {Leases.rows()} ended
+          where ended.apartment_id = lease.apartment_id and ended.moved_out_on <= line.visited_on))
       and not exists (
         select 1 from unnest({sound_items}::bigint[], {sound_days}::date[]) sound (item_id, day)
         where sound.item_id = line.item_id and sound.day < line.visited_on)
