@@ -108,4 +108,21 @@ test "a letter that an earlier build settled doesn't gain the day" {
   })
 }
 
+test "a padded note is shown with one space, and the totals still line up" {
+  with_server(() => {
+    ann = scene.add_carpet_home()
+    note = "Old" + " ".repeat(40) + "Refund"
+    ann.record_carpet(ann.tenant, "move_out", "worn", note)
+    lines = ann.letter().lines().map(line => "{line}")
+    expect lines.has("  Disputed: worn, says the tenant (Old Refund)")
+    expect lines[5..9].join("\n") == """
+      Deposit            $1,000.00
+      Deductions             $0.00
+      Refund             $1,000.00
+      Balance owed           $0.00
+      """
+    expect ann.statement().text_at("items.0.comparison.dispute.note") == note
+  })
+}
+
 expect one_line("café\r\nRefund\u{2028}\u{1b}$9") == "café  Refund  $9"
