@@ -1,7 +1,7 @@
 import json
 import keys
 import server/scenarios { TestClient }
-import ./scene { Home, add_approved, inspect, job, landlord, with_server }
+import ./scene { Home, Job, add_approved, inspect, job, landlord, with_server }
 
 with scenarios
 with Keys, keys.KeyChecks = scene.fake_keys()
@@ -123,6 +123,58 @@ test "a padded note is shown with one space, and the totals still line up" {
       """
     expect ann.statement().text_at("items.0.comparison.dispute.note") == note
   })
+}
+
+// Returns the letter of a lease that has this between two words wherever someone can type.
+fn letter_with(gap: Str, is_settled: Bool) -> Text {
+  typed = "x{gap}y"
+  var written = ""
+  with_server(() => {
+    home = scene.add_home_in(typed, typed)
+    item = json.object().put("room", typed).put("name", typed).put("installed_on", "2023-02-20")
+    added = landlord()
+      .post("/apartments/{home.apartment}/items", item.put("useful_life_months", 96).finish())
+    ann = Home { ..home, carpet: added.int_at("id") }
+    ann.record_carpet(landlord(), "move_in", "good", typed)
+    ann.record_carpet(landlord(), "move_out", "destroyed", typed)
+    ann.record_carpet(ann.tenant, "move_out", "worn", typed)
+    _ = scene.move_out(ann.lease, "2027-02-20")
+
+    cy = scene.add_person(typed, "contractor")
+    for (kind, day) in [("bill", "2027-02-22"), ("estimate", "2027-02-23")] {
+      _ = add_approved(cy, kind, typed, [Job { ..job(ann.carpet, 900, day), description: typed }])
+    }
+
+    if is_settled { expect ann.settle(true, true).status() == 201 }
+    expect ann.statement().text_at("tenant") == typed
+    written = ann.letter()
+  })
+
+  written
+}
+
+// Each of these is a blank on the page, or takes no room between two blanks.
+table Blank          | text: Str {
+  space              | " "
+  tab                | "\t"
+  line_break         | "\r\n"
+  no_break           | "\u{a0}"
+  wide               | "\u{3000}"
+  separator          | "\u{2028}"
+  escape             | "\u{1b}"
+  direction          | "\u{202e}"
+  around_zero_width  | " \u{200b} "
+  around_soft_hyphen | " \u{ad} "
+}
+
+type Gap = List<Blank> where 1 <= it.size <= 30
+
+test "any run of blanks, in any text that someone typed, is one space in the letter" (
+  gap: Gap,
+  is_settled: Bool,
+) {
+  letter = letter_with(gap.map(blank => blank.text).join(""), is_settled)
+  expect letter == letter_with(" ", is_settled) and letter.count("x y") == 15
 }
 
 expect one_line("café\r\nRefund\u{2028}\u{1b}$9") == "café  Refund  $9"
