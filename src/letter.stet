@@ -1,5 +1,6 @@
 // Writes a statement as plain text, for the landlord to print or send.
 import time { Date }
+import unicode
 import ./reports { Report }
 import ./rules/charges { Assessment, Item, Verdict }
 import ./rules/damage { Finding, LateRecord }
@@ -16,17 +17,24 @@ pub fn write(report: Report, late_records: [LateRecord]) -> Text {
     paragraphs.push(unbilled(statement, report.settled_on is not none))
   }
 
-  paragraphs.map(lines => lines.map(line => one_line(line)).join("\n")).join("\n\n") + "\n"
+  paragraphs.map(lines => lines.join("\n")).join("\n\n") + "\n"
 }
 
-// Tenants and contractors write some of the text, and mustn't be able to forge a line of their own.
-fn one_line(text: Str) -> Text {
-  var line = ""
+// All text that someone typed goes through this, so that they can't forge a line of their own, by a
+// line break or by padding that wraps. An invisible character doesn't end a run of blanks.
+fn typed(text: Str) -> Text {
+  var shown = "", is_in_gap = false
   for c in text.chars {
-    line.push_char(if c.is_space() or c.is_unsafe_to_print() { ' ' } else { c })
+    if c.is_space() or c.is_unsafe_to_print() {
+      if not is_in_gap { shown.push(' ') }
+      is_in_gap = true
+    } else if not (is_in_gap and unicode.is_default_ignorable(c)) {
+      shown.push_char(c)
+      is_in_gap = false
+    }
   }
 
-  line
+  shown
 }
 
 fn dollars(amount: Usd) -> Text { "${amount.text().with_commas()}" }
@@ -36,7 +44,7 @@ fn heading(report: Report) -> List<Text> {
   lateness = if report.is_late { " (late)" } else { "" }
   [
     "MOVE-OUT DEPOSIT STATEMENT",
-    "{report.names.value.tenant}, apartment {report.names.value.apartment}",
+    "{typed(report.names.value.tenant)}, apartment {typed(report.names.value.apartment)}",
     "From {report.starts_on} to {report.moved_out_on}",
     "Due by {report.deadline}. {status}{lateness}.",
   ]
@@ -101,7 +109,7 @@ fn unbilled(statement: Statement, is_settled: Bool) -> List<Text> {
   lines
 }
 
-fn title(item: Item) -> Text { "{item.room}, {item.name}" }
+fn title(item: Item) -> Text { "{typed(item.room)}, {typed(item.name)}" }
 
 fn describe_finding(finding: Finding, entered_on: Date? = none) -> Text {
   entered = if entered_on is some(day) { ", entered {day}" } else { "" }
@@ -114,10 +122,10 @@ fn describe_life(life: Life) -> Text {
 }
 
 fn describe_line(line: RepairLine) -> Text {
-  source = "{line.kind} {line.reference} from {line.contractor}"
+  source = "{line.kind} {typed(line.reference)} from {typed(line.contractor)}"
   "{dollars(line.amount)} {line.work} on {source}{aside(line.description)}"
 }
 
 fn aside(remark: Str) -> Text {
-  if remark.is_blank() { "" } else { " ({remark})" }
+  if remark.is_blank() { "" } else { " ({typed(remark)})" }
 }

@@ -177,4 +177,5 @@ test "any run of blanks, in any text that someone typed, is one space in the let
   expect letter == letter_with(" ", is_settled) and letter.count("x y") == 15
 }
 
-expect one_line("café\r\nRefund\u{2028}\u{1b}$9") == "café  Refund  $9"
+expect typed("café\r\nRefund\u{2028}\u{1b}$9") == "café Refund $9"
+expect typed("  👩\u{200d}🔧  ") == " 👩\u{200d}🔧 "
