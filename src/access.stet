@@ -261,9 +261,10 @@ fn matched_lines(user: User, edit tx: Tx, lease: EndedLease) -> sql.Rows<Matched
             and ending.starts_on <= line.visited_on),
         (select max(ended.moved_out_on) from {Leases.rows()} ended
           where ended.apartment_id = lease.apartment_id and ended.moved_out_on <= line.visited_on))
-      and not exists (
-        select 1 from unnest({sound_items}::bigint[], {sound_days}::date[]) sound (item_id, day)
-        where sound.item_id = line.item_id and sound.day < line.visited_on)
+      and line.id not in (
+        select work.id
+        from unnest({sound_items}::bigint[], {sound_days}::date[]) sound (item_id, day)
+        join {Lines.rows()} work on work.item_id = sound.item_id and work.visited_on > sound.day)
       and not exists (select 1 from {Deductions.rows()} where deduction.line_id = line.id)
     """
 }

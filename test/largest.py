@@ -41,7 +41,8 @@ def read_together(path):
 
 def with_server(steps):
     server = subprocess.Popen(
-        [os.environ["PROGRAM"]], env={**os.environ, "LANDLORD_TOKEN": LANDLORD}
+        [os.environ["PROGRAM"]],
+        env={**os.environ, "LANDLORD_TOKEN": LANDLORD, "TIME_ZONE": "America/Los_Angeles"},
     )
     try:
         for _ in range(600):
@@ -88,6 +89,15 @@ def fill_lease(items):
         assert call(409, "POST", path, body, token)["code"] == "over_quota"
 
 
+def add_next_tenant(items):
+    """Every line is compared with the day on which they got its item sound."""
+    lease = call(201, "POST", "/leases", {
+        "apartment_id": 1, "tenant_id": add_person("tenant")[0], "starts_on": "2022-01-01",
+        "deposit": 1000, "days_to_settle": 21})["id"]
+    findings = [{"item_id": item, "condition": "good"} for item in items]
+    call(201, "POST", f"/leases/{lease}/inspections", {"stage": "move_in", "findings": findings})
+
+
 def fill_documents(items):
     def document(kind, number):
         lines = [{"item_id": item, "work": "replacement", "description": REMARK, "amount": 20_000,
@@ -122,12 +132,13 @@ def check_statement(deductions=APPROVED * 5_000_000):  # Every item had half of 
             "deposit": deposit, "deductions": deductions, "refund": max(deposit - deductions, 0),
             "balance_owed": max(deductions - deposit, 0)}
     for letter in read_together("/leases/1/statement.txt"):
-        assert f"${deductions:,}.00" in letter
+        assert f"${deductions:,}.00" in letter and letter.count(", entered ") == ITEMS
 
 
 def fill_and_settle():
     items = fill_apartment()
     fill_lease(items)
+    add_next_tenant(items)
     estimates, bills = fill_documents(items)
 
     fill_approvals(estimates)
@@ -135,12 +146,14 @@ def fill_and_settle():
     for page in read_together("/deadlines"):
         [reminder] = page["items"]
         assert len(reminder["estimates_needing_bill"]) == APPROVED * ITEMS
+        assert [end["reason"] for end in reminder["loose_ends"]] == ["unapproved_bill"] * ITEMS
     for estimate in estimates[:APPROVED]:
         approve(204, estimate, [])
 
     fill_approvals(bills)
     check_statement()
-    call(201, "POST", "/leases/1/settlement", {})
+    assert call(409, "POST", "/leases/1/settlement", {})["code"] == "loose_ends"
+    call(201, "POST", "/leases/1/settlement", {"waive_loose_ends": True})
 
 
 def fill_with_estimates(number):
