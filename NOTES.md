@@ -5,14 +5,16 @@ None.
 
 ## Rules that must always hold
 1. I'm never charged for an item that the landlord or I recorded as damaged when I moved in.
-2. I pay only for the life that an item had left, and nothing once it's past its useful life.
+2. I pay only for the life that an item had left, and nothing once it's past its useful life. On a final statement, that's the life that my first one showed, whatever was corrected since.
 3. A bill's portions never add up to more than its total, and no portion is charged twice or for more than it cost.
-4. My deductions and my refund equal my deposit plus any balance that I owe.
+4. My deductions and my refund equal my deposit plus any balance that I owe. On a final statement, they equal what was held plus the final balance.
 5. Every dollar kept has new damage and an approved bill behind it, and none is for work after the next tenant was seen to get the item sound.
-6. Once my deposit is settled, my statement never changes. It and its letter keep their amounts, dates and words, whatever zone is set later.
+6. Once my first or final statement is settled, it never changes. It and its letter keep their amounts, dates and words, whatever zone is set later.
 7. Only the landlord and I see my lease, and neither of us can erase what the other recorded.
-8. A deposit with a loose end is never settled unless the landlord waived loose ends, and no tenant is shown an unapproved line.
-9. Settling on the deadline's day, in the landlord's zone, is never late.
+8. A statement with a loose end is never settled unless the landlord waived loose ends. No tenant is shown an unapproved line, unless it was approved when a statement of theirs was settled with it.
+9. Settling either statement on its deadline's day, in the landlord's zone, is never late.
+10. Every dollar held ends up refunded, or charged once against an approved bill for new damage.
+11. My final charge for an item is never more than the limit that my first statement set.
 
 ## Other rules
 - A lease is a whole tenancy, with one tenant account. A renewal keeps its lease, and so its move-in record. The next lease can be entered once this one has a move-out date, which may be in the future.
@@ -21,7 +23,7 @@ None.
 - If the move-in record that a letter shows was entered more than 14 days after the lease's start, by either party, the letter gives that day before any note. The record still counts. A letter that was settled without the day doesn't gain it.
 - An item with no move-in record isn't charged, and nor is normal wear. One that was damaged at move-in and is worse at move-out is shown as worsened, and none of it is charged.
 - Age reduces repairs as well as replacements, so an item past its useful life carries no charge at all.
-- Only bills are deducted, never estimates. A bill that comes after the deposit is settled is the landlord's cost.
+- Only bills are deducted, never estimates. A bill that comes after the deposit is settled is the landlord's cost, unless it goes on a final statement.
 - The balance owed is the part of the deductions that the deposit doesn't cover. It doesn't include unpaid rent.
 - An item's age is taken on the move-out day, from its latest installation before that day. With no such installation, it isn't charged.
 - An estimate's line belongs to a lease, and to no earlier one, if it's visited on the move-out day or in the 30 days before, and not before the lease's start. On a day when one lease ends and the next starts, both may fit, and it's the one that ends.
@@ -29,10 +31,17 @@ None.
 - Work after the next tenant arrives is still charged to the last one. But a line doesn't count if it's dated after the day on which a later lease's move-in record, made on or after the move-out day, showed the item as good or worn. If that record was wrong, the landlord records the damage on the later lease, and the line counts again.
 - The part of a bill's total that's on no line, such as work on a hallway, is the landlord's cost. Tax is passed on only if it's in a line's amount.
 - A contractor's reference is taken once for estimates and once for bills, and an item's name once in a room, ignoring case and outer spaces. A `visited_on` can't be later than tomorrow.
-- An approved estimate needs a bill until the same contractor has an approved bill for that item, visited on that day or later and belonging to the same lease. If someone else does the work, take the estimate's approval back. Estimates for items that can't be charged aren't listed.
+- An approved estimate needs a bill until the same contractor has an approved bill for that item, visited on that day or later and belonging to the same lease. If someone else does the work, take the estimate's approval back before settling. Estimates for items that can't be charged aren't listed.
 - An item is a loose end if its verdict is `no_move_out_record`, `no_move_in_record` or `age_unknown`, with or without a bill, and that's the reason. It's one for `unapproved_bill` if it has new damage, and an unapproved bill line that would be on the statement if it were approved. They're listed in the statement's order, change no amount, and appear in no statement or letter.
 - Settling is refused for loose ends only if nothing else refuses it, and neither waiver stands in for the other.
 - The deadline is `days_to_settle` calendar days after the move-out, and that day itself is on time. Missing it marks the statement as late, and changes no amount.
+- Settling with `hold` holds every estimate that still needs a bill, even if `waive_unbilled` is sent too. Unpriced damage and loose ends still need their waivers. With no such estimate, there's no hold.
+- An item's limit is the sum of the tenant's shares of its held estimates, even if they're rival prices for one job. What's held is the sum of the limits, or the whole refund if that's less, even $0. It's a part of the refund in `totals`, and the rest is paid now.
+- A final statement covers only the items with a held estimate. Their new bills are the approved bill lines, from any contractor, that belong to the lease and weren't on the first statement, even for $0.
+- An item's new bills are charged in order of line id until its limit is used up, and the rest is the landlord's cost. One item's limit never pays for another's bill. What the hold doesn't cover is owed, on top of any balance on the first statement.
+- A held estimate needs a bill until its contractor has a new bill for that item from that day or later, even if the estimate has since been unapproved or withdrawn, or the limit is used up.
+- A final statement's only loose ends are items with an unapproved line that would be a new bill. Its waivers work as the first one's do, and the lines that it charges for more than $0 stay approved.
+- A final statement is due 30 days after the day of settling. Until it's settled, the lease stays in `/deadlines` by that day. Missing it marks the final statement as late, and changes no amount.
 - `TIME_ZONE` decides today's date and the day on which a record was made, for every rule that uses either. That includes records from before it was set. The JSON's `recorded_at` is in UTC.
 - A deposit can't be settled before the move-out day, and settling can't be undone. The lease then takes no more changes or findings, and the lines that it charged stay approved. The service moves no money.
 - A tenant can infer three things about other tenants. Ids count up across the service, so a gap shows how many leases, findings or lines came between their own. A former tenant can still list the apartment's items and the days on which they're replaced. And which work is on an unsettled statement can hint at the next tenant's move-out day, and at whether they got an item sound.
