@@ -308,3 +308,15 @@ pub fn all_deductions(_: Landlord) -> sql.Writable<Deductions, sql.Everyone> { D
 pub fn visible_settlements(user: User) -> sql.Rows<Settlements> {
   Settlements.rows().where("lease_id in (select id from {visible_leases(user)})").read_only()
 }
+
+// ## Holds
+
+pub type Holds {}
+Holds is tables.Shared { name = "hold" }
+
+pub type HeldItems {}
+HeldItems is tables.Shared { name = "held_item" }
+
+pub fn all_holds(_: Landlord) -> sql.Writable<Holds, sql.Everyone> { Holds.rows() }
+
+pub fn all_held_items(_: Landlord) -> sql.Writable<HeldItems, sql.Everyone> { HeldItems.rows() }

@@ -286,5 +286,56 @@ pub Migrations is db.Schema {
       "add_late_records",
       "alter table settlement add column late_records text not null default '[]'",
     ),
+    // An older build would tell a tenant that their held estimates were waived, so it mustn't
+    // start.
+    db.step(
+      "create_hold",
+      """
+        create table hold (
+          lease_id bigint primary key references settlement,
+          held numeric(10, 2) not null,
+          paid_now numeric(10, 2) not null,
+          final_due_by date not null);
+        create table held_item (
+          lease_id bigint not null references hold,
+          item_id bigint not null references item,
+          charge_limit numeric(19, 2) not null check (charge_limit >= 0),
+          days_left integer not null check (days_left > 0),
+          total_days integer not null,
+          primary key (lease_id, item_id))
+        """,
+    ).block_rollback(),
+    db_rules.always(
+      "hold_fits_settlement",
+      "hold",
+      """
+        exists (
+          select 1 from settlement where settlement.lease_id = hold.lease_id
+            and hold.final_due_by = settlement.settled_on + 30
+            and hold.held + hold.paid_now = settlement.refund
+            and hold.held = least(settlement.refund,
+              (select coalesce(sum(charge_limit), 0) from held_item where lease_id = hold.lease_id)))
+        """,
+    ),
+    db_rules.on_insert(
+      "held_item_has_its_life",
+      "held_item",
+      """
+        (select new.days_left = life.ends_on - life.moved_out_on
+            and new.total_days = life.ends_on - life.installed_on
+          from (
+            select lease.moved_out_on, installation.installed_on,
+              (installation.installed_on
+                + interval '1 month' * installation.useful_life_months)::date as ends_on
+            from installation join lease on lease.id = new.lease_id
+            where installation.item_id = new.item_id
+              and installation.installed_on < lease.moved_out_on
+            order by installation.installed_on desc limit 1) life)
+        """,
+    ),
+    db_rules.on_update("hold_is_never_changed", "hold", "false"),
+    db_rules.on_delete("hold_is_never_removed", "hold", "false"),
+    db_rules.on_update("held_item_is_never_changed", "held_item", "false"),
+    db_rules.on_delete("held_item_is_never_removed", "held_item", "false"),
   ]
 }

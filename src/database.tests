@@ -218,3 +218,42 @@ test "an apartment's leases don't overlap" {
     )
   })
 }
+
+// A settlement that refunds all $1,000, with a hold for the carpet.
+fn Home.hold_carpet(
+  self,
+  held: Usd = 450,
+  paid_now: Usd = 550,
+  due: Str = "2027-03-31",
+  limit: Usd = 450,
+  days_left: Int = 1461,
+  total_days: Int = 2922,
+) -> sql.Statement {
+  """
+    with settled as (insert into settlement values ({@lease}, '2027-03-01', 1000, 0, 1000, 0, '')),
+      kept as (insert into hold values ({@lease}, {held}, {paid_now}, {due}::text::date))
+    insert into held_item values ({@lease}, {@carpet}, {limit}, {days_left}, {total_days})
+    """
+}
+
+test "a hold is the part of the refund that its limits call for, and is never changed" {
+  with_server(() => {
+    ann = scene.add_carpet_home()
+    for wrong in [
+      ann.hold_carpet(held: 451, paid_now: 549),
+      ann.hold_carpet(held: 449, paid_now: 551),
+      ann.hold_carpet(paid_now: 549),
+      ann.hold_carpet(held: 1500, paid_now: -500, limit: 1500),
+      ann.hold_carpet(due: "2027-04-01"),
+    ] {
+      expect_refused(wrong, "hold_fits_settlement")
+    }
+
+    expect_refused(ann.hold_carpet(days_left: 1462), "held_item_has_its_life")
+    expect_refused(ann.hold_carpet(total_days: 2921), "held_item_has_its_life")
+    expect_accepted(ann.hold_carpet(held: 1000, paid_now: 0, limit: 1500))
+    expect_refused("update held_item set charge_limit = 1501", "held_item_is_never_changed")
+    expect_refused("update hold set final_due_by = '2028-01-01'", "hold_")
+    expect_refused("with items as (delete from held_item) delete from hold", "is_never_removed")
+  })
+}

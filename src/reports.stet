@@ -12,6 +12,7 @@ import ./calendar
 import ./leases { Lease }
 import ./rules/charges { Evidence, Item, ItemHistory }
 import ./rules/damage { Finding, LateRecord }
+import ./rules/holds { Hold }
 import ./rules/life { Installation }
 import ./rules/loose_ends { LooseEnd }
 import ./rules/repairs { RepairLine }
@@ -30,6 +31,7 @@ pub data Report {
   settled_on: Date? = none,
   is_late: Bool,
   statement: Flat<Statement>,
+  hold: Hold? = none,
 }
 
 pub Report is Json { is_saved = true }

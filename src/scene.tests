@@ -174,6 +174,16 @@ pub fn add_carpet_home(move_in: Str? = "good", move_out: Str? = "destroyed") -> 
   home
 }
 
+// As above, and Cy has an approved estimate for the carpet. Returns Cy and that document too.
+pub fn add_estimated_home(amount: Usd = 900) -> (Home, Person, Int) {
+  (home, cy) = (add_carpet_home(), add_person("Cy", "contractor"))
+  (home, cy, add_approved(cy, "estimate", "E-1", [job(home.carpet, amount)]))
+}
+
+pub fn Home.damage_door(self) {
+  expect inspect(landlord(), self, "move_out", [(@door, "destroyed")]).status() == 201
+}
+
 // Approves a new contractor's $900 bill for the carpet.
 pub fn Home.bill_carpet(self, visited_on: Str = "2027-02-24") {
   _ = add_approved(add_person("Cy", "contractor"), "bill", "B-1", [job(@carpet, 900, visited_on)])
@@ -207,10 +217,15 @@ pub fn Home.letter(self) -> Text { @tenant.get("/leases/{@lease}/statement.txt")
 
 pub fn Home.deductions(self) -> Text { @statement().json_at("totals.deductions") }
 
-data Waivers is json.Json { waive_unbilled: Bool?, waive_loose_ends: Bool? }
+data Waivers is json.Json { waive_unbilled: Bool?, waive_loose_ends: Bool?, hold: Bool? = none }
 
 // A waiver that isn't given is left out of the request.
 pub fn Home.settle(self, waive_unbilled: Bool? = none, waive_loose_ends: Bool? = none) -> Reply {
   body = json.encode(Waivers { waive_unbilled, waive_loose_ends })
+  landlord().post("/leases/{@lease}/settlement", body)
+}
+
+pub fn Home.hold(self, waive_unbilled: Bool? = none, waive_loose_ends: Bool? = none) -> Reply {
+  body = json.encode(Waivers { waive_unbilled, waive_loose_ends, hold: true })
   landlord().post("/leases/{@lease}/settlement", body)
 }

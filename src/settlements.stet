@@ -1,6 +1,7 @@
 // Shows a deposit's statement, and settles it. Until then the statement follows the records, and
 // afterward it's the copy that was saved.
 import error
+import format { Flat }
 import json { AsText, Json }
 import sql { Row }
 import time { Date }
@@ -8,14 +9,15 @@ import server/db { Tx }
 import server/http { Created }
 import server/row_ids { Id }
 import server/verbs { Verbs }
-import ./access { Landlord, Leases, Lines, User }
+import ./access { Items, Landlord, Leases, Lines, User }
 import ./calendar
 import ./leases
 import ./letter
 import ./reports { Report }
 import ./rules/damage { LateRecord }
-import ./rules/statement { Totals }
-import ./rules/units { Amount }
+import ./rules/holds { Hold }
+import ./rules/statement { Statement, Totals }
+import ./rules/units { Amount, Usd }
 
 pub fn add_routes(edit router: http.Router<Text>) {
   router.query("GET /leases/:id/statement", show_statement)
@@ -48,19 +50,20 @@ fn saved_late_records(user: User, edit tx: Tx, id: Id<Leases>) -> List<LateRecor
   )?.value
 }
 
-data Decision is Json { waive_unbilled: Bool = false, waive_loose_ends: Bool = false }
-data Settlement is Json, Row { lease_id: Id<Leases>, settled_on: Date, totals: Totals }
+data Decision is Json {
+  waive_unbilled: Bool = false,
+  waive_loose_ends: Bool = false,
+  hold: Bool = false,
+}
 
-fn settle(
-  landlord: Landlord,
-  edit tx: Tx,
-  id: Id<Leases>,
-  decision: Decision,
-) -> Created<Settlement> {
-  // What's saved is the statement that was just worked out, with only the day of settling added.
+data Settlement is Json, Row { lease_id: Id<Leases>, settled_on: Date, totals: Totals }
+data Receipt is Json { settlement: Flat<Settlement>, hold: Hold? }
+
+fn settle(landlord: Landlord, edit tx: Tx, id: Id<Leases>, decision: Decision) -> Created<Receipt> {
+  // What's saved is the statement that was just worked out, with only the day and any hold added.
   claim before save(_, _, saved, report) {
     last reports.draft(_, _, _, _) returned worked_out
-      and report == Report { ..worked_out, settled_on: saved.settled_on }
+      and report == Report { ..worked_out, settled_on: saved.settled_on, hold: report.hold }
       and saved.totals == report.statement.value.totals
       and saved.lease_id == id
   }
@@ -73,10 +76,19 @@ fn settle(
       and saved.settled_on == now
   }
 
-  // It isn't saved before the move-out, or while bills are outstanding unless they're waived.
+  // Money is held only if the landlord asked, and then as the rules say.
+  claim before save(_, _, saved, report) {
+    report.hold
+      == if decision.hold { holds.place(report.statement.value, saved.settled_on) } else { none }
+  }
+
+  // It isn't saved before the move-out, or while bills are outstanding unless they're waived. A
+  // hold stands in for that waiver only if all of the damage has a price.
   claim before save(_, _, saved, report) {
     report.moved_out_on <= saved.settled_on
-      and (decision.waive_unbilled or not report.statement.value.awaits_bills())
+      and (decision.waive_unbilled
+        or not report.statement.value.awaits_bills()
+        or (report.hold is not none and report.statement.value.unpriced_damage.is_empty()))
   }
 
   // Nor is it saved while that statement has a loose end, unless those are waived.
@@ -88,7 +100,9 @@ fn settle(
   }
 
   claim if succeeds {
-    last save(_, _, saved, _) returned _ and result.value == saved
+    last save(_, _, saved, report) returned _
+      and result.value.settlement.value == saved
+      and result.value.hold == report.hold
   }
 
   (user, today) = (access.as_user(landlord), calendar.today())
@@ -102,7 +116,15 @@ fn settle(
     fail error.conflict("the move-out date hasn't come", code: "not_moved_out")
   }
 
-  if draft.statement.value.awaits_bills() and not decision.waive_unbilled {
+  statement = draft.statement.value
+  hold = if decision.hold { holds.place(statement, today) } else { none }
+  gives_up_bills = if hold is none {
+    statement.awaits_bills()
+  } else {
+    not statement.unpriced_damage.is_empty()
+  }
+
+  if gives_up_bills and not decision.waive_unbilled {
     fail error.conflict(
       "some damage has no bill yet, so approve one or send waive_unbilled",
       code: "awaiting_bills",
@@ -117,9 +139,9 @@ fn settle(
     )
   }
 
-  settlement = Settlement { lease_id: id, settled_on: today, totals: draft.statement.value.totals }
-  save(landlord, edit tx, settlement, Report { ..draft, settled_on: today })
-  Created(settlement)
+  settlement = Settlement { lease_id: id, settled_on: today, totals: statement.totals }
+  save(landlord, edit tx, settlement, Report { ..draft, settled_on: today, hold })
+  Created(Receipt { settlement: Flat(settlement), hold })
 }
 
 data SettlementRow is Row {
@@ -156,4 +178,39 @@ fn save(landlord: Landlord, edit tx: Tx, settlement: Settlement, report: Report)
   })
 
   _ = tx.insert_all(access.all_deductions(landlord), deductions)
+  if report.hold is some(hold) {
+    save_hold(
+      landlord,
+      edit tx,
+      HoldRow { lease_id: settlement.lease_id, hold },
+      report.statement.value,
+    )
+  }
+}
+
+data HoldRow is Row { lease_id: Id<Leases>, hold: Hold }
+
+data HeldItem is Row {
+  lease_id: Id<Leases>,
+  item_id: Id<Items>,
+  charge_limit: Usd,
+  days_left: Int,
+  total_days: Int,
+}
+
+// The database holds a final statement to these, since an item's installations can change.
+fn save_hold(landlord: Landlord, edit tx: Tx, row: HoldRow, first: Statement) {
+  items = holds.held_items(first).map(entry => {
+    life = entry.life else panic("only an item with life left has an estimate that needs a bill")
+    HeldItem {
+      lease_id: row.lease_id,
+      item_id: entry.item.id,
+      charge_limit: holds.limit_for(first, entry.item),
+      days_left: life.days_left,
+      total_days: life.total_days,
+    }
+  })
+
+  tx.insert(access.all_holds(landlord), row)
+  _ = tx.insert_all(access.all_held_items(landlord), items)
 }

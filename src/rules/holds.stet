@@ -1,0 +1,64 @@
+// Decides how much of a refund is held until the bills for its estimates come.
+import json { Json }
+import sql { Row }
+import time { Date }
+import ./charges { Assessment, Item }
+import ./statement { Statement }
+import ./units { Usd }
+
+const days_to_final = 30
+
+pub data Hold is Json, Row { held: Usd, paid_now: Usd, final_due_by: Date }
+
+// A hold is for all of the estimates that its statement lists as needing a bill.
+pub fn held_items(first: Statement) -> List<Assessment> {
+  claim result == first.items.filter(entry => has_estimate(first, entry.item))
+
+  first.items.filter(
+    entry => first.estimates_needing_bill.any(open => open.item.id == entry.item.id)
+  )
+}
+
+pub spec fn has_estimate(first: Statement, item: Item) -> Bool {
+  any open in first.estimates_needing_bill { open.item.id == item.id }
+}
+
+// The most that a final statement may charge for an item.
+pub fn limit_for(first: Statement, item: Item) -> Usd {
+  claim result == first.estimates_needing_bill.sum(open => if open.item.id == item.id {
+    open.estimate.tenant_share
+  } else {
+    0
+  })
+
+  claim result >= 0
+
+  first.estimates_needing_bill
+    .filter(open => open.item.id == item.id)
+    .sum(open => open.estimate.tenant_share)
+}
+
+pub fn place(first: Statement, settled_on: Date) -> Hold? {
+  claim (result is none) == first.estimates_needing_bill.is_empty()
+  claim if result is some(hold) {
+    hold.held
+        == min(held_items(first).sum(entry => limit_for(first, entry.item)), first.totals.refund)
+      and time.days_between(settled_on, hold.final_due_by) == 30
+  }
+
+  // Holding loses none of the refund, and never takes money that the tenant would have to send.
+  claim if result is some(hold) {
+    hold.held + hold.paid_now == first.totals.refund and hold.paid_now >= 0
+  }
+
+  claim if result is some(hold) and first.totals.refund >= 0 { hold.held >= 0 }
+
+  if first.estimates_needing_bill.is_empty() { return none }
+  limits = held_items(first).sum(entry => limit_for(first, entry.item))
+  held = min(limits, first.totals.refund)
+  Hold {
+    held,
+    paid_now: first.totals.refund - held,
+    final_due_by: settled_on.plus_days(days_to_final) else panic("today is far from the year 9999"),
+  }
+}
