@@ -4,17 +4,24 @@ import unicode
 import ./reports { Report }
 import ./rules/charges { Assessment, Item, Verdict }
 import ./rules/damage { Finding, LateRecord }
+import ./rules/holds { Hold }
 import ./rules/life { Life }
 import ./rules/repairs { RepairLine }
-import ./rules/statement { Statement, Totals }
+import ./rules/statement { Totals, UnbilledEstimate }
 import ./rules/units { Usd }
 
 pub fn write(report: Report, late_records: [LateRecord]) -> Text {
   statement = report.statement.value
-  var paragraphs: List<List<Text>> = [heading(report), summary(statement.totals)]
+  var paragraphs: List<List<Text>> = [heading(report), summary(statement.totals, report.hold)]
   for entry in statement.items { paragraphs.push(explain(entry, late_records)) }
-  if statement.awaits_bills() {
-    paragraphs.push(unbilled(statement, report.settled_on is not none))
+  (estimates, is_settled) = (statement.estimates_needing_bill, report.settled_on is not none)
+  if report.hold is not none {
+    paragraphs.push(held(estimates))
+    if not statement.unpriced_damage.is_empty() {
+      paragraphs.push(unbilled([], statement.unpriced_damage, is_settled))
+    }
+  } else if statement.awaits_bills() {
+    paragraphs.push(unbilled(estimates, statement.unpriced_damage, is_settled))
   }
 
   paragraphs.map(lines => lines.join("\n")).join("\n\n") + "\n"
@@ -50,14 +57,24 @@ fn heading(report: Report) -> List<Text> {
   ]
 }
 
-fn summary(totals: Totals) -> List<Text> {
-  rows: [(Str, Usd); 4] = [
-    ("Deposit", totals.deposit),
-    ("Deductions", totals.deductions),
-    ("Refund", totals.refund),
-    ("Balance owed", totals.balance_owed),
+fn total(label: Str, amount: Usd) -> Text { label.pad_end(12) + dollars(amount).pad_start(16) }
+
+fn summary(totals: Totals, hold: Hold?) -> List<Text> {
+  var lines: List<Text> = [
+    total("Deposit", totals.deposit),
+    total("Deductions", totals.deductions),
+    total("Refund", totals.refund),
   ]
-  rows.map(((label, amount)) => label.pad_end(12) + dollars(amount).pad_start(16))
+  if hold is some(split) {
+    lines.append([total("  Held", split.held), total("  Paid now", split.paid_now)])
+  }
+
+  lines.push(total("Balance owed", totals.balance_owed))
+  if hold is some(split) {
+    lines.push("A final statement is due by {split.final_due_by}.")
+  }
+
+  lines
 }
 
 table reason(verdict: Verdict) -> Str {
@@ -97,15 +114,27 @@ fn explain(entry: Assessment, late_records: [LateRecord]) -> List<Text> {
   lines
 }
 
-fn unbilled(statement: Statement, is_settled: Bool) -> List<Text> {
+fn held(estimates: [UnbilledEstimate]) -> List<Text> {
+  var lines: List<Text> = ["Held until the bill comes"]
+  for open in estimates {
+    lines.push("  {title(open.item)}: {describe_line(open.estimate.line)}")
+    lines.push("    Tenant's share: {dollars(open.estimate.tenant_share)}")
+  }
+
+  lines.push("  An item's bills are charged up to the sum of its shares, out of what's held.")
+  lines.push("  Anything left is then refunded, and any shortfall is owed.")
+  lines
+}
+
+fn unbilled(estimates: [UnbilledEstimate], unpriced: [Item], is_settled: Bool) -> List<Text> {
   var lines: List<Text> = [
     if is_settled { "Waived for lack of a bill" } else { "Still needs a bill" },
   ]
-  for open in statement.estimates_needing_bill {
+  for open in estimates {
     lines.push("  {title(open.item)}: {describe_line(open.estimate.line)}")
   }
 
-  for item in statement.unpriced_damage { lines.push("  {title(item)}: no estimate") }
+  for item in unpriced { lines.push("  {title(item)}: no estimate") }
   lines
 }
 

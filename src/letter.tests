@@ -57,6 +57,38 @@ test "the letter explains every dollar" {
   })
 }
 
+test "the letter says how much of the refund is held, for what and until when" {
+  with_server(() => {
+    (ann, _, _) = scene.add_estimated_home()
+    is_door_unpriced = each(false, true)
+    if is_door_unpriced { ann.damage_door() }
+    expect ann.hold(waive_unbilled: is_door_unpriced).status() == 201
+    paragraphs = ann.letter().trim_end().split_text("\n\n").map(each => "{each}")
+    expect paragraphs[1] == """
+      Deposit            $1,000.00
+      Deductions             $0.00
+      Refund             $1,000.00
+        Held               $450.00
+        Paid now           $550.00
+      Balance owed           $0.00
+      A final statement is due by 2027-03-31.
+      """
+    expect paragraphs[5] == """
+      Held until the bill comes
+        Bedroom, Carpet: $900.00 replacement on estimate E-1 from Cy (Fit item 1)
+          Tenant's share: $450.00
+        An item's bills are charged up to the sum of its shares, out of what's held.
+        Anything left is then refunded, and any shortfall is owed.
+      """
+    expect paragraphs[6..].join("")
+      == if is_door_unpriced {
+        "Waived for lack of a bill\n  Bedroom, Door: no estimate"
+      } else {
+        ""
+      }
+  })
+}
+
 fn Home.record_carpet(self, by: TestClient, stage: Str, condition: Str, note: Str) {
   finding = json.object().put("item_id", @carpet).put("condition", condition).put("note", note)
   body = `{"stage":"` + stage + `","findings":[` + finding.finish() + "]}"
