@@ -4,7 +4,7 @@ import server/access_test { Customer }
 import server/request_search
 import server/scenarios
 import server/test_db
-import ./scene { Job, add_approved, inspect, job, landlord, with_server }
+import ./scene { Home, Job, Person, add_approved, inspect, job, landlord, with_server }
 
 with scenarios
 with Keys, keys.KeyChecks = scene.fake_keys()
@@ -20,12 +20,23 @@ const landlord_routes: List<Text> = [
   "/deadlines",
 ]
 
+// Gives the tenant a second lease that's settled with a hold, so that there's a final statement.
+fn Home.hold_another(self, fitter: Person, name: Str) {
+  // With that lease there, the test doesn't find one to remove by itself.
+  expect landlord().delete("/leases/{@rent_again().lease}").status() == 204
+
+  again = @rent_again()
+  again.damage_and_leave("2027-02-26")
+  _ = add_approved(fitter, "estimate", "{name} held", [job(@door, 300, "2027-02-27")])
+  expect again.hold(waive_unbilled: true).status() == 201
+}
+
 fn set_up_tenant(name: Str) -> Customer {
   home = scene.add_damaged_home(name)
   _ = inspect(home.tenant, home, "move_out", [(home.carpet, "worn")])
-  _ = add_approved(scene.add_person("{name}'s fitter", "contractor"), "bill", name, [
-    job(home.carpet, 900),
-  ])
+  fitter = scene.add_person("{name}'s fitter", "contractor")
+  _ = add_approved(fitter, "bill", name, [job(home.carpet, 900)])
+  home.hold_another(fitter, name)
   Customer {
     people: [home.tenant],
     staff: [landlord()],
@@ -57,6 +68,7 @@ fn set_up_contractor(name: Str) -> Customer {
   work = Job { ..job(home.carpet, 900), description: "{name}'s work" }
   _ = add_approved(fitter, "estimate", "{name} 1", [work])
   _ = scene.submit(fitter, "bill", "{name} 2", 950, [work])
+  home.hold_another(fitter, name)
   Customer {
     people: [fitter.client],
     staff: [landlord()],

@@ -15,6 +15,7 @@ import ./calendar
 import ./database
 import ./deadlines
 import ./documents
+import ./final_settlements
 import ./inspections
 import ./leases
 import ./settlements
@@ -40,6 +41,7 @@ fn add_routes(edit router: http.Router<Text>) {
   // The largest statement takes about 300 ms, which is over the usual limit.
   router.with(http.Options { cpu: 3s }, group => {
     settlements.add_routes(edit group)
+    final_settlements.add_routes(edit group)
     deadlines.add_routes(edit group)
   })
 

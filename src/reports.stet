@@ -12,6 +12,7 @@ import ./calendar
 import ./leases { Lease }
 import ./rules/charges { Evidence, Item, ItemHistory }
 import ./rules/damage { Finding, LateRecord }
+import ./rules/final_statement { FinalStatement }
 import ./rules/holds { Hold }
 import ./rules/life { Installation }
 import ./rules/loose_ends { LooseEnd }
@@ -99,6 +100,46 @@ pub fn find_loose_ends(landlord: Landlord, edit tx: Tx, report: Report) -> List<
   awaiting_approval =
     tx.all<Id<Items>>("select distinct item_id from {unapproved} matched where kind = 'bill'")
   loose_ends.find(report.statement.value.items, awaiting_approval)
+}
+
+// A settled first statement, and the hold that it has.
+pub data HeldReport { report: Report, hold: Hold }
+
+// This is saved too. Its letter takes the names, records and ages from the first one's.
+pub data FinalReport {
+  lease_id: Id<Leases>,
+  deadline: Date,
+  settled_on: Date? = none,
+  is_late: Bool,
+  statement: Flat<FinalStatement>,
+}
+
+pub FinalReport is Json { is_saved = true }
+
+// Returns the final statement as it would be if it were settled today.
+pub fn draft_final(user: User, edit tx: Tx, first: HeldReport, today: Date) -> FinalReport {
+  // It's due on the day that the first statement gave, and is late only after that.
+  claim if succeeds {
+    result.lease_id == first.report.lease_id
+      and result.deadline == first.hold.final_due_by
+      and result.is_late == (time.days_between(first.hold.final_due_by, today) > 0)
+  }
+
+  // The rules made it, from the first statement and what that held.
+  claim if succeeds {
+    last final_statement.prepare(first.report.statement.value, first.hold.held, _) returned prepared
+      and result.statement.value == prepared
+  }
+
+  lease = EndedLease { id: first.report.lease_id, moved_out_on: first.report.moved_out_on }
+  approved = access.approved_lines(user, edit tx, lease)
+  bills = tx.all<RepairLine>("select * from {approved} matched where kind = 'bill' order by id")
+  FinalReport {
+    lease_id: lease.id,
+    deadline: first.hold.final_due_by,
+    is_late: today > first.hold.final_due_by,
+    statement: Flat(final_statement.prepare(first.report.statement.value, first.hold.held, bills)),
+  }
 }
 
 fn names(user: User, edit tx: Tx, lease: Lease) -> Names {

@@ -229,3 +229,17 @@ pub fn Home.hold(self, waive_unbilled: Bool? = none, waive_loose_ends: Bool? = n
   body = json.encode(Waivers { waive_unbilled, waive_loose_ends, hold: true })
   landlord().post("/leases/{@lease}/settlement", body)
 }
+
+// Ann's deposit was settled with $450 held for Cy's $900 estimate. Returns Cy too.
+pub fn add_held_home() -> (Home, Person) {
+  (home, cy, _) = add_estimated_home()
+  expect home.hold().status() == 201
+  (home, cy)
+}
+
+// Approves a bill with one line, and returns the document's id.
+pub fn Person.bill(self, item: Int, amount: Usd, visited_on: Str = "2027-02-26") -> Int {
+  add_approved(self, "bill", "B-{amount}", [job(item, amount, visited_on)])
+}
+
+pub fn Home.final(self) -> Reply { @tenant.get("/leases/{@lease}/final") }

@@ -36,7 +36,7 @@ fn show_letter(user: User, edit tx: Tx, id: Id<Leases>) -> http.Response {
   http.text(200, letter.write(report, late_records))
 }
 
-fn saved_report(user: User, edit tx: Tx, id: Id<Leases>) -> Report? {
+pub fn saved_report(user: User, edit tx: Tx, id: Id<Leases>) -> Report? {
   settlements = access.visible_settlements(user)
   tx.one<AsText<Report>>("select report from {settlements} where lease_id = {id}")?.value
 }

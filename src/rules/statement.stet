@@ -126,7 +126,7 @@ fn is_unbilled(line: RepairLine, entry: Assessment) -> Bool {
 }
 
 // Given two lines for one item. Work that was done before the estimate was made is another job.
-fn answers(bill: RepairLine, estimate: RepairLine) -> Bool {
+pub fn answers(bill: RepairLine, estimate: RepairLine) -> Bool {
   bill.contractor_id == estimate.contractor_id and bill.visited_on >= estimate.visited_on
 }
 
