@@ -7,11 +7,13 @@ import server/verbs { Verbs }
 import ./access { Leases, User }
 import ./calendar
 import ./leases
+import ./letter
 import ./reports { FinalReport, HeldReport }
 import ./settlements
 
 pub fn add_routes(edit router: http.Router<Text>) {
   router.query("GET /leases/:id/final", show_final)
+  router.query("GET /leases/:id/final.txt", show_letter)
 }
 
 pub fn find_held(user: User, edit tx: Tx, id: Id<Leases>) -> HeldReport {
@@ -25,4 +27,12 @@ pub fn find_held(user: User, edit tx: Tx, id: Id<Leases>) -> HeldReport {
 
 fn show_final(user: User, edit tx: Tx, id: Id<Leases>) -> FinalReport {
   reports.draft_final(user, edit tx, find_held(user, edit tx, id), calendar.today())
+}
+
+fn show_letter(user: User, edit tx: Tx, id: Id<Leases>) -> http.Response {
+  first = find_held(user, edit tx, id)
+  final = reports.draft_final(user, edit tx, first, calendar.today())
+  late_records =
+    settlements.saved_late_records(user, edit tx, id) else panic("a deposit with a hold is settled")
+  http.text(200, letter.write_final(final, first.report, late_records))
 }

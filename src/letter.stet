@@ -1,9 +1,10 @@
 // Writes a statement as plain text, for the landlord to print or send.
 import time { Date }
 import unicode
-import ./reports { Report }
-import ./rules/charges { Assessment, Item, Verdict }
+import ./reports { FinalReport, Report }
+import ./rules/charges { Assessment, Charge, Item, Verdict }
 import ./rules/damage { Finding, LateRecord }
+import ./rules/final_statement { FinalItem, FinalTotals }
 import ./rules/holds { Hold }
 import ./rules/life { Life }
 import ./rules/repairs { RepairLine }
@@ -12,7 +13,14 @@ import ./rules/units { Usd }
 
 pub fn write(report: Report, late_records: [LateRecord]) -> Text {
   statement = report.statement.value
-  var paragraphs: List<List<Text>> = [heading(report), summary(statement.totals, report.hold)]
+  var paragraphs: List<List<Text>> = [
+    heading(
+      "MOVE-OUT DEPOSIT STATEMENT",
+      report,
+      status(report.deadline, report.settled_on, report.is_late),
+    ),
+    summary(statement.totals, report.hold),
+  ]
   for entry in statement.items { paragraphs.push(explain(entry, late_records)) }
   (estimates, is_settled) = (statement.estimates_needing_bill, report.settled_on is not none)
   if report.hold is not none {
@@ -24,6 +32,34 @@ pub fn write(report: Report, late_records: [LateRecord]) -> Text {
     paragraphs.push(unbilled(estimates, statement.unpriced_damage, is_settled))
   }
 
+  page(paragraphs)
+}
+
+// `late_records` are those of the first statement.
+pub fn write_final(final: FinalReport, first: Report, late_records: [LateRecord]) -> Text {
+  statement = final.statement.value
+  var paragraphs: List<List<Text>> = [
+    heading(
+      "FINAL DEPOSIT STATEMENT",
+      first,
+      status(final.deadline, final.settled_on, final.is_late),
+    ),
+    final_summary(statement.totals, first.statement.value.totals.balance_owed),
+  ]
+  for entry in statement.items {
+    assessed = first.statement.value.items.first_where(each => each.item.id == entry.item.id)
+      else panic("a held item is on the first statement")
+    paragraphs.push(explain_final(entry, assessed, late_records))
+  }
+
+  if not statement.estimates_needing_bill.is_empty() {
+    paragraphs.push(unbilled(statement.estimates_needing_bill, [], final.settled_on is not none))
+  }
+
+  page(paragraphs)
+}
+
+fn page(paragraphs: [List<Text>]) -> Text {
   paragraphs.map(lines => lines.join("\n")).join("\n\n") + "\n"
 }
 
@@ -46,15 +82,19 @@ fn typed(text: Str) -> Text {
 
 fn dollars(amount: Usd) -> Text { "${amount.text().with_commas()}" }
 
-fn heading(report: Report) -> List<Text> {
-  status = if report.settled_on is some(day) { "Settled on {day}" } else { "Not yet settled" }
-  lateness = if report.is_late { " (late)" } else { "" }
+fn heading(name: Str, report: Report, due: Str) -> List<Text> {
   [
-    "MOVE-OUT DEPOSIT STATEMENT",
+    name,
     "{typed(report.names.value.tenant)}, apartment {typed(report.names.value.apartment)}",
     "From {report.starts_on} to {report.moved_out_on}",
-    "Due by {report.deadline}. {status}{lateness}.",
+    due,
   ]
+}
+
+fn status(deadline: Date, settled_on: Date?, is_late: Bool) -> Text {
+  settled = if settled_on is some(day) { "Settled on {day}" } else { "Not yet settled" }
+  lateness = if is_late { " (late)" } else { "" }
+  "Due by {deadline}. {settled}{lateness}."
 }
 
 fn total(label: Str, amount: Usd) -> Text { label.pad_end(12) + dollars(amount).pad_start(16) }
@@ -77,6 +117,20 @@ fn summary(totals: Totals, hold: Hold?) -> List<Text> {
   lines
 }
 
+fn final_summary(totals: FinalTotals, earlier_balance: Usd) -> List<Text> {
+  var lines: List<Text> = [
+    total("Held", totals.held),
+    total("Deductions", totals.deductions),
+    total("Refund", totals.refund),
+    total("Balance owed", totals.balance_owed),
+  ]
+  if earlier_balance > 0 {
+    lines.push("That's on top of the {dollars(earlier_balance)} owed on the first statement.")
+  }
+
+  lines
+}
+
 table reason(verdict: Verdict) -> Str {
   :new_damage         => "The damage is new, so bills are charged for the life that was left."
   :damaged_at_move_in => "No charge: damage was recorded at move-in."
@@ -89,7 +143,39 @@ table reason(verdict: Verdict) -> Str {
 }
 
 fn explain(entry: Assessment, late_records: [LateRecord]) -> List<Text> {
-  var lines: List<Text> = ["{title(entry.item)}: {dollars(entry.deduction)}"]
+  var lines = grounds(entry, entry.deduction, late_records)
+  for charge in entry.bills {
+    lines.push("  {describe_line(charge.line)}")
+    if entry.verdict == :new_damage and entry.life is some(life) {
+      lines.push("    {describe_share(charge, life)} = {dollars(charge.tenant_share)}")
+    }
+  }
+
+  lines
+}
+
+fn explain_final(entry: FinalItem, assessed: Assessment, late_records: [LateRecord]) -> List<Text> {
+  life = assessed.life else panic("a held item had life left")
+  var lines = grounds(assessed, entry.deduction, late_records)
+  lines.push("  The first statement set a limit of {dollars(entry.limit)}.")
+  for charge in entry.bills {
+    uncut = life.share_of(charge.line.amount)
+    cut = if charge.tenant_share < uncut {
+      ", cut to {dollars(charge.tenant_share)} by the {dollars(entry.limit)} limit"
+    } else {
+      ""
+    }
+
+    lines.push("  {describe_line(charge.line)}")
+    lines.push("    {describe_share(charge, life)} = {dollars(uncut)}{cut}")
+  }
+
+  lines
+}
+
+// What's deducted for an item, and the records and the age that decide whether it's charged.
+fn grounds(entry: Assessment, deduction: Usd, late_records: [LateRecord]) -> List<Text> {
+  var lines: List<Text> = ["{title(entry.item)}: {dollars(deduction)}"]
   comparison = entry.comparison
   if comparison.move_in is some(finding) {
     late = late_records.first_where(record => record.finding_id == finding.id)
@@ -101,14 +187,6 @@ fn explain(entry: Assessment, late_records: [LateRecord]) -> List<Text> {
   lines.push("  {reason(entry.verdict)}")
   if entry.verdict is :new_damage | :past_useful_life and entry.life is some(life) {
     lines.push("  {describe_life(life)}")
-  }
-
-  for charge in entry.bills {
-    lines.push("  {describe_line(charge.line)}")
-    if entry.verdict == :new_damage and entry.life is some(life) {
-      share = "{dollars(charge.line.amount)} x {life.days_left}/{life.total_days}"
-      lines.push("    {share} = {dollars(charge.tenant_share)}")
-    }
   }
 
   lines
@@ -148,6 +226,10 @@ fn describe_finding(finding: Finding, entered_on: Date? = none) -> Text {
 fn describe_life(life: Life) -> Text {
   (day, months) = (life.installation.installed_on, life.installation.useful_life_months)
   "Installed {day} with a {months}-month life: {life.days_left} of {life.total_days} days left."
+}
+
+fn describe_share(charge: Charge, life: Life) -> Text {
+  "{dollars(charge.line.amount)} x {life.days_left}/{life.total_days}"
 }
 
 fn describe_line(line: RepairLine) -> Text {

@@ -89,6 +89,65 @@ test "the letter says how much of the refund is held, for what and until when" {
   })
 }
 
+test "the final letter explains every dollar, and says where the limit cut a charge" {
+  with_server(() => {
+    (ann, cy) = scene.add_held_home()
+    expect ann.final_letter().ends_with(
+      "\n\nStill needs a bill\n  Bedroom, Carpet: $900.00 replacement on estimate E-1 from Cy (Fit item 1)\n"
+    )
+    _ = (cy.bill(ann.carpet, 700), cy.bill(ann.carpet, 400), cy.bill(ann.carpet, 100))
+    expect ann.final_letter() == """
+      FINAL DEPOSIT STATEMENT
+      Ann, apartment Ann's
+      From 2025-03-01 to 2027-02-20
+      Due by 2027-03-31. Not yet settled.
+
+      Held                 $450.00
+      Deductions           $450.00
+      Refund                 $0.00
+      Balance owed           $0.00
+
+      Bedroom, Carpet: $450.00
+        Move-in: good, says the landlord, entered 2027-03-01
+        Move-out: destroyed, says the landlord
+        The damage is new, so bills are charged for the life that was left.
+        Installed 2023-02-20 with a 96-month life: 1461 of 2922 days left.
+        The first statement set a limit of $450.00.
+        $700.00 replacement on bill B-700.00 from Cy (Fit item 1)
+          $700.00 x 1461/2922 = $350.00
+        $400.00 replacement on bill B-400.00 from Cy (Fit item 1)
+          $400.00 x 1461/2922 = $200.00, cut to $100.00 by the $450.00 limit
+        $100.00 replacement on bill B-100.00 from Cy (Fit item 1)
+          $100.00 x 1461/2922 = $50.00, cut to $0.00 by the $450.00 limit
+
+      """
+  })
+}
+
+test "a bill that just reaches the limit isn't said to be cut" {
+  with_server(() => {
+    (ann, cy) = scene.add_held_home()
+    _ = cy.bill(ann.carpet, 900.01)
+    expect ann.final_letter().ends_with("$900.01 x 1461/2922 = $450.00\n")
+  })
+}
+
+test "the final letter also gives the first statement's balance" {
+  with_server(() => {
+    (ann, cy, _) = scene.add_estimated_home()
+    ann.damage_door()
+    _ = cy.bill(ann.door, 2400)
+    _ = ann.hold()
+    _ = cy.bill(ann.carpet, 800)
+    expect ann.final().json_at("totals")
+      == `{"held":0.00,"deductions":400.00,"refund":0.00,"balance_owed":400.00}`
+    expect ann.final_letter().contains("""
+      Balance owed         $400.00
+      That's on top of the $200.00 owed on the first statement.
+      """)
+  })
+}
+
 fn Home.record_carpet(self, by: TestClient, stage: Str, condition: Str, note: Str) {
   finding = json.object().put("item_id", @carpet).put("condition", condition).put("note", note)
   body = `{"stage":"` + stage + `","findings":[` + finding.finish() + "]}"

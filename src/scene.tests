@@ -243,3 +243,5 @@ pub fn Person.bill(self, item: Int, amount: Usd, visited_on: Str = "2027-02-26")
 }
 
 pub fn Home.final(self) -> Reply { @tenant.get("/leases/{@lease}/final") }
+
+pub fn Home.final_letter(self) -> Text { @tenant.get("/leases/{@lease}/final.txt").body }

@@ -43,7 +43,7 @@ pub fn saved_report(user: User, edit tx: Tx, id: Id<Leases>) -> Report? {
 
 // These are saved beside the report, since only the letter shows them, and their days depend on the
 // time zone.
-fn saved_late_records(user: User, edit tx: Tx, id: Id<Leases>) -> List<LateRecord>? {
+pub fn saved_late_records(user: User, edit tx: Tx, id: Id<Leases>) -> List<LateRecord>? {
   settlements = access.visible_settlements(user)
   tx.one<AsText<List<LateRecord>>>(
     "select late_records from {settlements} where lease_id = {id}"
