@@ -239,7 +239,7 @@ pub fn unapproved_lines(
 
 // An estimate from a lease's last days belongs to that lease. Any other line belongs to its
 // apartment's lease that had most recently ended on the day of the visit, unless the item had been
-// mended by then, or another tenant has already paid for the line.
+// mended by then, or a settled statement has already charged the line.
 fn matched_lines(user: User, edit tx: Tx, lease: EndedLease) -> sql.Rows<MatchedLine> {
   sound = found_sound(edit tx, lease)
   sound_items = sound.map(found => found.item_id)
@@ -309,7 +309,7 @@ pub fn visible_settlements(user: User) -> sql.Rows<Settlements> {
   Settlements.rows().where("lease_id in (select id from {visible_leases(user)})").read_only()
 }
 
-// ## Holds
+// ## Holds and final statements
 
 pub type Holds {}
 Holds is tables.Shared { name = "hold" }
@@ -317,6 +317,17 @@ Holds is tables.Shared { name = "hold" }
 pub type HeldItems {}
 HeldItems is tables.Shared { name = "held_item" }
 
+pub type FinalSettlements {}
+FinalSettlements is tables.Shared { name = "final_settlement" }
+
 pub fn all_holds(_: Landlord) -> sql.Writable<Holds, sql.Everyone> { Holds.rows() }
 
 pub fn all_held_items(_: Landlord) -> sql.Writable<HeldItems, sql.Everyone> { HeldItems.rows() }
+
+pub fn all_final_settlements(_: Landlord) -> sql.Writable<FinalSettlements, sql.Everyone> {
+  FinalSettlements.rows()
+}
+
+pub fn visible_final_settlements(user: User) -> sql.Rows<FinalSettlements> {
+  FinalSettlements.rows().where("lease_id in (select id from {visible_leases(user)})").read_only()
+}

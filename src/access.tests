@@ -16,12 +16,13 @@ const landlord_routes: List<Text> = [
   "POST /leases",
   "PATCH DELETE /leases/:id",
   "/leases/:id/settlement",
+  "POST /leases/:id/final",
   "/documents/:id/approval",
   "/deadlines",
 ]
 
 // Gives the tenant a second lease that's settled with a hold, so that there's a final statement.
-fn Home.hold_another(self, fitter: Person, name: Str) {
+fn Home.hold_another(self, fitter: Person, name: Str) -> Home {
   // With that lease there, the test doesn't find one to remove by itself.
   expect landlord().delete("/leases/{@rent_again().lease}").status() == 204
 
@@ -29,6 +30,8 @@ fn Home.hold_another(self, fitter: Person, name: Str) {
   again.damage_and_leave("2027-02-26")
   _ = add_approved(fitter, "estimate", "{name} held", [job(@door, 300, "2027-02-27")])
   expect again.hold(waive_unbilled: true).status() == 201
+  _ = add_approved(fitter, "bill", "{name} held", [job(@door, 280, "2027-02-28")])
+  again
 }
 
 fn set_up_tenant(name: Str) -> Customer {
@@ -36,7 +39,7 @@ fn set_up_tenant(name: Str) -> Customer {
   _ = inspect(home.tenant, home, "move_out", [(home.carpet, "worn")])
   fitter = scene.add_person("{name}'s fitter", "contractor")
   _ = add_approved(fitter, "bill", name, [job(home.carpet, 900)])
-  home.hold_another(fitter, name)
+  _ = home.hold_another(fitter, name)
   Customer {
     people: [home.tenant],
     staff: [landlord()],
@@ -68,7 +71,9 @@ fn set_up_contractor(name: Str) -> Customer {
   work = Job { ..job(home.carpet, 900), description: "{name}'s work" }
   _ = add_approved(fitter, "estimate", "{name} 1", [work])
   _ = scene.submit(fitter, "bill", "{name} 2", 950, [work])
-  home.hold_another(fitter, name)
+
+  // The carpet's estimate is from that lease's last days, so it's held too, and has no bill.
+  expect home.hold_another(fitter, name).settle_final(waive_unbilled: true).status() == 201
   Customer {
     people: [fitter.client],
     staff: [landlord()],

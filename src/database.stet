@@ -337,5 +337,113 @@ pub Migrations is db.Schema {
     db_rules.on_delete("hold_is_never_removed", "hold", "false"),
     db_rules.on_update("held_item_is_never_changed", "held_item", "false"),
     db_rules.on_delete("held_item_is_never_removed", "held_item", "false"),
+    db.step(
+      "create_final_settlement",
+      """
+        create table final_settlement (
+          lease_id bigint primary key references hold,
+          settled_on date not null,
+          held numeric(10, 2) not null,
+          deductions numeric(19, 2) not null,
+          refund numeric(10, 2) not null,
+          balance_owed numeric(19, 2) not null,
+          report text not null,
+          move_out_utc_offset interval not null,
+          constraint final_balances check (
+            deductions + refund = held + balance_owed and least(refund, balance_owed) = 0))
+        """,
+    ),
+    db_rules.on_update("final_settlement_is_never_changed", "final_settlement", "false"),
+    db_rules.on_delete("final_settlement_is_never_removed", "final_settlement", "false"),
+    db.step(
+      "add_deduction_is_final",
+      "alter table deduction add column is_final boolean not null default false",
+    ),
+    // Each statement's deductions add up to its own total.
+    db_rules.always(
+      "first_deductions_add_up",
+      "settlement",
+      """
+        deductions = (select coalesce(sum(amount), 0) from deduction
+          where lease_id = settlement.lease_id and not is_final)
+        """,
+    ),
+    db_rules.drop("deductions_add_up"),
+    db_rules.always(
+      "final_deductions_add_up",
+      "hold",
+      """
+        (select coalesce(sum(deductions), 0) from final_settlement where lease_id = hold.lease_id) =
+          (select coalesce(sum(amount), 0) from deduction
+            where lease_id = hold.lease_id and is_final)
+        """,
+    ),
+    // A first statement goes by the item's installations, and a final one by the life that was
+    // held.
+    db_rules.on_insert(
+      "first_deduction_is_for_life_left",
+      "deduction",
+      """
+        new.is_final or (select new.amount * (life.ends_on - life.installed_on)
+            <= life.cost * (life.ends_on - life.moved_out_on)
+          from (
+            select line.amount as cost, lease.moved_out_on, installation.installed_on,
+              (installation.installed_on
+                + interval '1 month' * installation.useful_life_months)::date as ends_on
+            from line
+            join installation on installation.item_id = line.item_id
+            join lease on lease.id = new.lease_id
+            where line.id = new.line_id and installation.installed_on < lease.moved_out_on
+            order by installation.installed_on desc limit 1) life)
+        """,
+    ),
+    db_rules.on_insert(
+      "final_deduction_is_for_life_held",
+      "deduction",
+      """
+        not new.is_final or (
+          select new.amount * held_item.total_days <= line.amount * held_item.days_left
+          from line join held_item on held_item.item_id = line.item_id
+          where line.id = new.line_id and held_item.lease_id = new.lease_id)
+        """,
+    ),
+    db_rules.drop("deduction_is_for_life_left"),
+    db_rules.on_insert(
+      "final_settlement_fits_hold",
+      "final_settlement",
+      """
+        new.held = (select held from hold where lease_id = new.lease_id) and not exists (
+          select 1 from deduction
+          join line on line.id = deduction.line_id
+          join held_item on held_item.item_id = line.item_id and held_item.lease_id = new.lease_id
+          where deduction.lease_id = new.lease_id and deduction.is_final
+          group by held_item.item_id, held_item.charge_limit
+          having sum(deduction.amount) > held_item.charge_limit)
+        """,
+    ),
+    // This is settlement_is_for_own_damage_in_zone, for the final statement's deductions.
+    db_rules.on_insert(
+      "final_settlement_is_for_own_damage",
+      "final_settlement",
+      """
+        not exists (
+          select 1 from (
+            select line.item_id, max(line.visited_on) as visited_on,
+              max(line.visited_on - deduction.visit_utc_offset) as day_began
+            from deduction join line on line.id = deduction.line_id
+            where deduction.lease_id = new.lease_id and deduction.is_final
+            group by line.item_id) latest
+          join lease on lease.id = new.lease_id
+          join lease later on later.apartment_id = lease.apartment_id
+            and later.starts_on >= lease.moved_out_on
+          where later.moved_out_on <= latest.visited_on or (
+            select not bool_or(party = 'landlord' and condition in ('damaged', 'destroyed'))
+              and bool_or(condition in ('good', 'worn')
+                and recorded_at at time zone 'UTC' >= lease.moved_out_on - new.move_out_utc_offset
+                and recorded_at at time zone 'UTC' < latest.day_began)
+            from finding
+            where lease_id = later.id and item_id = latest.item_id and stage = 'move_in'))
+        """,
+    ),
   ]
 }

@@ -142,6 +142,23 @@ pub fn draft_final(user: User, edit tx: Tx, first: HeldReport, today: Date) -> F
   }
 }
 
+pub fn find_final_loose_ends(landlord: Landlord, edit tx: Tx, first: HeldReport) -> List<LooseEnd> {
+  // They're the ones that the rules find among the held items.
+  claim if succeeds {
+    last loose_ends.find(holds.held_items(first.report.statement.value), _) returned found
+      and result == found
+  }
+
+  lease = EndedLease { id: first.report.lease_id, moved_out_on: first.report.moved_out_on }
+  unapproved = access.unapproved_lines(landlord, edit tx, lease)
+  earlier = final_statement.earlier_bills(first.report.statement.value)
+  awaiting_approval = tx.all<Id<Items>>("""
+    select distinct item_id from {unapproved} matched
+    where kind = 'bill' and id not in (select unnest({earlier}::bigint[]))
+    """)
+  loose_ends.find(holds.held_items(first.report.statement.value), awaiting_approval)
+}
+
 fn names(user: User, edit tx: Tx, lease: Lease) -> Names {
   row.required(tx.one<Names>("""
     select apartment.name as apartment, account.name as tenant

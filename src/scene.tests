@@ -245,3 +245,12 @@ pub fn Person.bill(self, item: Int, amount: Usd, visited_on: Str = "2027-02-26")
 pub fn Home.final(self) -> Reply { @tenant.get("/leases/{@lease}/final") }
 
 pub fn Home.final_letter(self) -> Text { @tenant.get("/leases/{@lease}/final.txt").body }
+
+pub fn Home.settle_final(
+  self,
+  waive_unbilled: Bool? = none,
+  waive_loose_ends: Bool? = none,
+) -> Reply {
+  landlord()
+    .post("/leases/{@lease}/final", json.encode(Waivers { waive_unbilled, waive_loose_ends }))
+}

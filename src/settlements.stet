@@ -14,6 +14,7 @@ import ./calendar
 import ./leases
 import ./letter
 import ./reports { Report }
+import ./rules/charges { Charge }
 import ./rules/damage { LateRecord }
 import ./rules/holds { Hold }
 import ./rules/statement { Statement, Totals }
@@ -156,20 +157,12 @@ data Deduction is Row {
   lease_id: Id<Leases>,
   amount: Amount,
   visit_utc_offset: Duration,
+  is_final: Bool = false,
 }
 
 // The totals and deductions are also saved as columns, so that the database can enforce their
 // rules. The offsets tell it when the days that those rules compare began.
 fn save(landlord: Landlord, edit tx: Tx, settlement: Settlement, report: Report) {
-  deductions = report.statement.value.items
-    .flat_map(entry => entry.bills.filter(charge => charge.tenant_share > 0))
-    .map(charge => Deduction {
-      line_id: charge.line.id,
-      lease_id: settlement.lease_id,
-      amount: charge.tenant_share,
-      visit_utc_offset: calendar.utc_offset(charge.line.visited_on),
-    })
-
   tx.insert(access.all_settlements(landlord), SettlementRow {
     settlement,
     report: AsText(report),
@@ -177,7 +170,8 @@ fn save(landlord: Landlord, edit tx: Tx, settlement: Settlement, report: Report)
     move_out_utc_offset: calendar.utc_offset(report.moved_out_on),
   })
 
-  _ = tx.insert_all(access.all_deductions(landlord), deductions)
+  bills = report.statement.value.items.flat_map(entry => entry.bills)
+  save_deductions(landlord, edit tx, settlement.lease_id, bills, is_final: false)
   if report.hold is some(hold) {
     save_hold(
       landlord,
@@ -186,6 +180,25 @@ fn save(landlord: Landlord, edit tx: Tx, settlement: Settlement, report: Report)
       report.statement.value,
     )
   }
+}
+
+// Both statements' deductions are in one table, whose key keeps a line from being charged twice.
+pub fn save_deductions(
+  landlord: Landlord,
+  edit tx: Tx,
+  lease_id: Id<Leases>,
+  bills: [Charge],
+  is_final: Bool,
+) {
+  deductions = bills.filter(charge => charge.tenant_share > 0).map(charge => Deduction {
+    line_id: charge.line.id,
+    lease_id,
+    amount: charge.tenant_share,
+    visit_utc_offset: calendar.utc_offset(charge.line.visited_on),
+    is_final,
+  })
+
+  _ = tx.insert_all(access.all_deductions(landlord), deductions)
 }
 
 data HoldRow is Row { lease_id: Id<Leases>, hold: Hold }

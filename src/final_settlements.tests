@@ -1,0 +1,137 @@
+import keys
+import server/scenarios { kill, start }
+import ./scene {
+  Home, add_estimated_home, add_held_home, add_person, job, landlord, set_clock, with_server,
+}
+
+with scenarios
+with Keys, keys.KeyChecks = scene.fake_keys()
+
+fn Home.first_papers(self) -> (Text, Text) { (@statement().body, @letter()) }
+
+fn Home.final_papers(self) -> (Text, Text) { (@final().body, @final_letter()) }
+
+test "the final statement is settled when the bill comes, and then neither statement changes" {
+  with_server(() => {
+    (ann, cy) = add_held_home()
+    first = ann.first_papers()
+    expect ann.settle_final().text_at("code") == "awaiting_bills"
+
+    set_clock("2027-03-20T12:00:00Z")
+    bill = cy.bill(ann.carpet, 800)
+    settled = ann.settle_final()
+    expect settled.status() == 201
+    expect settled.body
+      == `{"lease_id":1,"settled_on":"2027-03-20","totals":{"held":450.00,"deductions":400.00,"refund":50.00,"balance_owed":0.00}}`
+    expect ann.final().text_at("settled_on") == "2027-03-20"
+    expect ann.final().json_at("totals") == settled.json_at("totals")
+    expect ann.final_letter().contains("Due by 2027-03-31. Settled on 2027-03-20.\n")
+    expect landlord().get("/deadlines").int_at("items.size") == 0
+
+    final = ann.final_papers()
+    again = ann.settle_final()
+    expect again.status() == 409 and again.text_at("code") == "settled"
+    expect scene.approve(bill, []).status() == 409
+    _ = cy.bill(ann.carpet, 60)
+    expect landlord().delete("/items/{ann.carpet}/installations/2023-02-20").status() == 204
+    kill()
+    set_clock("2027-05-01T12:00:00Z")
+    start(["TIME_ZONE=Pacific/Kiritimati"])
+    expect ann.first_papers() == first and ann.final_papers() == final
+  })
+}
+
+test "a held item keeps its life and its estimate, whatever is corrected or withdrawn" {
+  with_server(() => {
+    (ann, cy, estimate) = add_estimated_home()
+    _ = scene.add_approved(cy, "bill", "B-1", [
+      scene.Job { ..job(ann.carpet, 100, "2027-02-21"), work: "repair" },
+    ])
+    held = ann.hold()
+    expect held.json_at("totals.deductions") == "50.00"
+    expect held.json_at("hold") == `{"held":450.00,"paid_now":500.00,"final_due_by":"2027-03-31"}`
+
+    installation = "/items/{ann.carpet}/installations/2023-02-20"
+    corrected = match each(0, 12, 1200) {
+      0 => landlord().delete(installation)
+      months => landlord().put(installation, "\{\"useful_life_months\":{months}}")
+    }
+
+    expect corrected.status() == 204 and scene.approve(estimate, []).status() == 204
+    expect cy.client.delete("/documents/{estimate}").status() == 204
+    _ = add_person("Di", "contractor").bill(ann.carpet, 800)
+    final = ann.final()
+    expect final.int_at("items.0.bills.size") == 1
+    expect final.json_at("items.0.bills.0.tenant_share") == "400.00"
+    expect final.text_at("estimates_needing_bill.0.estimate.line.contractor") == "Cy"
+
+    expect ann.settle_final().text_at("code") == "awaiting_bills"
+    expect ann.settle_final(waive_unbilled: true).json_at("totals.refund") == "50.00"
+    expect ann.final_letter().contains("\nWaived for lack of a bill\n  Bedroom, Carpet: $900.00")
+  })
+}
+
+test "an unapproved bill needs both waivers, and missing the deadline changes no amount" {
+  with_server(() => {
+    (ann, cy) = add_held_home()
+    unbilled = ann.final_papers()
+    _ = scene.submit(cy, "bill", "B-1", 800, [job(ann.carpet, 800, "2027-02-26")])
+    expect ann.final_papers() == unbilled
+    expect ann.settle_final().text_at("code") == "awaiting_bills"
+    expect ann.settle_final(waive_loose_ends: true).text_at("code") == "awaiting_bills"
+    expect ann.settle_final(waive_unbilled: true).text_at("code") == "loose_ends"
+
+    (day, is_late) = each(("2027-03-31", false), ("2027-04-01", true))
+    set_clock("{day}T12:00:00Z")
+    expect ann.settle_final(true, true).json_at("totals")
+      == `{"held":450.00,"deductions":0.00,"refund":450.00,"balance_owed":0.00}`
+    expect ann.final().json_at("is_late") == "{is_late}"
+    expect ann.final_letter().contains("(late)") == is_late
+    expect ann.statement().json_at("is_late") == "false"
+  })
+}
+
+test "an unapproved line that wouldn't be a new bill isn't a loose end" {
+  with_server(() => {
+    (ann, cy, _) = add_estimated_home()
+    ann.damage_door()
+    free = cy.bill(ann.carpet, 0, "2027-02-21")
+    expect ann.hold(waive_unbilled: true).status() == 201
+    expect scene.approve(free, []).status() == 204
+    _ = scene.submit(cy, "estimate", "E-2", 9, [job(ann.carpet, 9)])
+    _ = scene.submit(cy, "bill", "B-2", 18, [job(ann.door, 9), job(ann.carpet, 9, "2027-02-19")])
+    _ = cy.bill(ann.carpet, 800)
+    expect ann.settle_final().status() == 201
+  })
+}
+
+test "only the landlord and its tenant see a final statement, and only the landlord settles it" {
+  with_server(() => {
+    (ann, cy) = add_held_home()
+    bo = ann.relet("Bo", "2027-03-01")
+    if each(false, true) {
+      expect ann.settle_final(waive_unbilled: true).status() == 201
+    }
+
+    path = "/leases/{ann.lease}/final"
+    for (client, status) in [(ann.tenant, 200), (bo.tenant, 404), (cy.client, 404)] {
+      expect client.get(path).status() == status and client.get("{path}.txt").status() == status
+      expect client.post(path, `{"waive_unbilled":true}`).status() == 403
+    }
+
+    expect landlord().post("/leases/99/final", `{}`).status() == 404
+  })
+}
+
+test "there's no final statement without a hold" {
+  with_server(() => {
+    (ann, _, _) = add_estimated_home()
+    if each(false, true) { expect ann.settle(waive_unbilled: true).status() == 201 }
+    for home in [ann, scene.add_home("Bo")] {
+      path = "/leases/{home.lease}/final"
+      for reply in [home.final(), home.tenant.get("{path}.txt"), home.settle_final(true, true)] {
+        expect reply.status() == 409 and reply.text_at("code") == "no_hold"
+      }
+    }
+  })
+}
