@@ -101,3 +101,51 @@ test "an estimate from the 30 days before the move-out is listed until its bill 
     expect landlord().get("/deadlines").int_at("items.0.estimates_needing_bill.size") == 0
   })
 }
+
+test "a lease with a hold is listed by its final deadline, until that statement is settled" {
+  with_server(() => {
+    (ann, cy, _) = scene.add_estimated_home()
+    ann.damage_door()
+    _ = ann.hold(waive_unbilled: true)
+    _ = scene.move_out(scene.add_home("Bo").lease, "2027-02-27")
+    due = landlord().get("/deadlines")
+    expect due.text_at("items.0.deadline") == "2027-03-20"
+      and due.text_at("items.0.stage") == "first"
+    expect due.text_at("items.1.tenant") == "Ann" and due.text_at("items.1.stage") == "final"
+    expect due.text_at("items.1.deadline") == "2027-03-31" and due.int_at("items.1.days_left") == 30
+    expect due.json_at("items.1.estimates_needing_bill")
+      == ann.statement().json_at("estimates_needing_bill")
+    expect due.json_at("items.1.unpriced_damage") == "[]"
+      and due.json_at("items.1.loose_ends") == "[]"
+
+    bill = scene.submit(cy, "bill", "B-1", 800, [job(ann.carpet, 800, "2027-02-26")])
+    waiting = landlord().get("/deadlines")
+    expect waiting.text_at("items.1.loose_ends.0.item.name") == "Carpet"
+    expect waiting.text_at("items.1.loose_ends.0.reason") == "unapproved_bill"
+
+    _ = scene.approve(bill.int_at("id"), [bill.int_at("lines.0.id")])
+    move_clock(day * 31)
+    billed = landlord().get("/deadlines")
+    expect billed.int_at("items.1.days_left") == -1 and billed.json_at("items.1.loose_ends") == "[]"
+    expect billed.json_at("items.1.estimates_needing_bill") == "[]"
+    expect ann.settle_final().status() == 201
+    expect landlord().get("/deadlines").int_at("items.size") == 1
+  })
+}
+
+test "pages mix first and final deadlines in one order" {
+  with_server(() => {
+    (bo, _, di, ed) =
+      (scene.add_home("Bo"), scene.add_held_home(), scene.add_home("Di"), scene.add_home("Ed"))
+    for (home, left) in [(bo, "2027-03-10"), (di, "2027-03-10"), (ed, "2027-03-11")] {
+      _ = scene.move_out(home.lease, left)
+    }
+
+    var after = ""
+    for tenant in ["Bo", "Ann", "Di", "Ed"] {
+      page = landlord().get("/deadlines?limit=1&after={after}")
+      expect page.text_at("items.0.tenant") == tenant
+      if tenant != "Ed" { after = page.text_at("next") }
+    }
+  })
+}
