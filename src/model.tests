@@ -31,6 +31,8 @@ type Action =
   | submit_month_early(Tenant, Thing, Fitter, Kind, February)
   | toggle_approval(u8)
   | settle(Tenant, Bool, Bool)
+  | hold(Tenant, Bool, Bool)
+  | settle_final(Tenant, Bool, Bool)
 
 type Actions = List<Action> where it.size <= 12
 
@@ -48,22 +50,37 @@ data Share { line: WithId, tenant_share: Usd }
 data Entry { item: WithId, bills: List<Share> }
 data Unbilled { estimate: Share }
 data Sums { deductions: Usd, refund: Usd, balance_owed: Usd }
+data Split { held: Usd, paid_now: Usd }
 
 data Summary is Json {
   totals: Sums,
   items: List<Entry>,
   estimates_needing_bill: List<Unbilled>,
   unpriced_damage: List<WithId>,
+  hold: Split? = none,
 }
+
+data FinalEntry { item: WithId, limit: Usd, bills: List<Share> }
+data Final is Json { totals: Sums, items: List<FinalEntry>, estimates_needing_bill: List<Unbilled> }
 
 // And what the landlord alone is told, in /deadlines.
 data LooseEnd { item: WithId, reason: Text }
-data Due { lease_id: Int, loose_ends: List<LooseEnd> }
+
+data Due {
+  lease_id: Int,
+  stage: Text,
+  estimates_needing_bill: List<Unbilled>,
+  loose_ends: List<LooseEnd>,
+}
+
 data Deadlines is Json { items: List<Due> }
 
 // ## The model
 
 data Record { item: Int, stage: Stage, party: Party, condition: Condition, day: Int }
+
+// An item with a held estimate, and the fraction of its cost that the first statement showed.
+data Held { item: Int, part: Int, whole: Int, estimates: List<Line> }
 
 data Lease {
   home: Home,
@@ -72,6 +89,8 @@ data Lease {
   days: Int = 0,
   records: List<Record> = [],
   settled: Summary? = none,
+  held: List<Held> = [],
+  final: Final? = none,
 }
 
 data Fitted { item: Int, on: Date, months: Int }
@@ -110,13 +129,11 @@ fn World.fraction(self, lease: Lease, item: Int) -> (Int, Int) {
 }
 
 fn World.is_paid(self, line: Line) -> Bool {
-  @leases
-    .filter_map(lease => lease.settled)
-    .any(
-      settled => settled.items.any(
-        entry => entry.bills.any(bill => bill.line.id == line.id and bill.tenant_share > 0)
-      )
-    )
+  first = @leases.filter_map(lease => lease.settled).flat_map(each => each.items)
+  final = @leases.filter_map(lease => lease.final).flat_map(each => each.items)
+  (first.flat_map(entry => entry.bills) + final.flat_map(entry => entry.bills)).any(
+    bill => bill.line.id == line.id and bill.tenant_share > 0
+  )
 }
 
 // Whether a later tenant was seen to get the item sound, between the move-out and the work.
@@ -214,6 +231,94 @@ fn World.loose_ends(self, lease: Lease) -> List<LooseEnd> {
   })
 }
 
+fn Held.share(self, line: Line) -> Share {
+  Share { line: WithId { id: line.id }, tenant_share: dollars(line.cents * @part / @whole) }
+}
+
+fn Held.limit(self) -> Usd { @estimates.sum(line => @share(line).tenant_share) }
+
+fn World.to_hold(self, lease: Lease) -> List<Held> {
+  unbilled = @summary(lease).estimates_needing_bill.map(open => open.estimate.line.id)
+  [lease.home.carpet, lease.home.door]
+    .map(item => {
+      (part, whole) = @fraction(lease, item)
+      estimates = @lines.filter(line => line.item == item and unbilled.has(line.id))
+      Held { item, part, whole, estimates }
+    })
+    .filter(held => not held.estimates.is_empty())
+}
+
+// An item's bills that belong to the lease and weren't on its first statement, approved or not.
+fn World.later_bills(self, lease: Lease, item: Int) -> List<Line> {
+  shown = @summary(lease).items.flat_map(entry => entry.bills.map(bill => bill.line.id))
+  @lines.filter(
+    line => line.item == item
+      and line.kind == :bill
+      and not shown.has(line.id)
+      and @belongs_to(line, lease)
+  )
+}
+
+fn World.final(self, lease: Lease) -> Final? {
+  if lease.final is some(final) { return final }
+
+  kept = (try @summary(lease).hold).held
+  var items = List<FinalEntry>(), unbilled = List<Unbilled>()
+  for held in lease.held {
+    bills = @later_bills(lease, held.item).filter(line => line.is_approved)
+    var shares = List<Share>()
+    for line in bills {
+      room = held.limit() - shares.sum(share => share.tenant_share)
+      share = held.share(line)
+      shares.push(
+        if share.tenant_share > room { Share { ..share, tenant_share: room } } else { share }
+      )
+    }
+
+    items.push(FinalEntry { item: WithId { id: held.item }, limit: held.limit(), bills: shares })
+    for line in held.estimates {
+      if not bills.any(bill => bill.by == line.by and bill.day >= line.day) {
+        unbilled.push(Unbilled { estimate: held.share(line) })
+      }
+    }
+  }
+
+  deductions = items.sum(entry => entry.bills.sum(bill => bill.tenant_share))
+  Final {
+    totals: Sums {
+      deductions,
+      refund: max(kept - deductions, 0),
+      balance_owed: max(deductions - kept, 0),
+    },
+    items,
+    estimates_needing_bill: unbilled,
+  }
+}
+
+fn World.final_loose_ends(self, lease: Lease) -> List<LooseEnd> {
+  lease.held
+    .filter(held => @later_bills(lease, held.item).any(line => not line.is_approved))
+    .map(held => LooseEnd { item: WithId { id: held.item }, reason: "unapproved_bill" })
+}
+
+// A lease's entry in /deadlines, and its deadline. Everything is settled on March 1, or day 29.
+fn World.due(self, lease: Lease) -> (Int, Due)? {
+  lease_id = lease.home.lease
+  if lease.settled is none {
+    (estimates_needing_bill, loose_ends) =
+      (@summary(lease).estimates_needing_bill, @loose_ends(lease))
+    return (
+      lease.left + lease.days,
+      Due { lease_id, stage: "first", estimates_needing_bill, loose_ends },
+    )
+  }
+
+  if lease.final is not none { return none }
+  (estimates_needing_bill, loose_ends) =
+    ((try @final(lease)).estimates_needing_bill, @final_loose_ends(lease))
+  (29 + 30, Due { lease_id, stage: "final", estimates_needing_bill, loose_ends })
+}
+
 // ## Taking each action on both
 
 fn World.submit(
@@ -288,23 +393,65 @@ fn World.act(edit self, action: Action) {
       expect reply.status() == if is_paid { 409 } else { 204 }
       if not is_paid { @lines[at].is_approved = not @lines[at].is_approved }
     }
-    :settle(tenant, waives_unbilled, waives_loose_ends) => {
-      (summary, loose_ends) = (@summary(@leases[Int(tenant)]), @loose_ends(@leases[Int(tenant)]))
-      edit lease = @leases[Int(tenant)]
-      is_complete = summary.estimates_needing_bill.is_empty() and summary.unpriced_damage.is_empty()
-      reply = lease.home.settle(waives_unbilled, waives_loose_ends)
-      refusal: Text? = if reply.status() == 409 { reply.text_at("code") } else { none }
-      if lease.settled is not none {
-        expect refusal == "settled"
-      } else if not is_complete and not waives_unbilled {
-        expect refusal == "awaiting_bills"
-      } else if not loose_ends.is_empty() and not waives_loose_ends {
-        expect refusal == "loose_ends"
-      } else {
-        expect reply.status() == 201
-        lease.settled = summary
-      }
-    }
+    :settle(tenant, unbilled, loose_ends) => @settle(tenant, unbilled, loose_ends, holds: false)
+    :hold(tenant, unbilled, loose_ends) => @settle(tenant, unbilled, loose_ends, holds: true)
+    :settle_final(tenant, unbilled, loose_ends) => @settle_final(tenant, unbilled, loose_ends)
+  }
+}
+
+fn World.settle(
+  edit self,
+  tenant: Tenant,
+  waives_unbilled: Bool,
+  waives_loose_ends: Bool,
+  holds: Bool,
+) {
+  (summary, loose_ends) = (@summary(@leases[Int(tenant)]), @loose_ends(@leases[Int(tenant)]))
+  held: List<Held> = if holds { @to_hold(@leases[Int(tenant)]) } else { [] }
+  edit lease = @leases[Int(tenant)]
+  is_complete =
+    (holds or summary.estimates_needing_bill.is_empty()) and summary.unpriced_damage.is_empty()
+  reply = if holds {
+    lease.home.hold(waives_unbilled, waives_loose_ends)
+  } else {
+    lease.home.settle(waives_unbilled, waives_loose_ends)
+  }
+
+  refusal: Text? = if reply.status() == 409 { reply.text_at("code") } else { none }
+  if lease.settled is not none {
+    expect refusal == "settled"
+  } else if not is_complete and not waives_unbilled {
+    expect refusal == "awaiting_bills"
+  } else if not loose_ends.is_empty() and not waives_loose_ends {
+    expect refusal == "loose_ends"
+  } else {
+    expect reply.status() == 201
+    kept = min(held.sum(each => each.limit()), summary.totals.refund)
+    split = Split { held: kept, paid_now: summary.totals.refund - kept }
+    lease.settled = Summary { ..summary, hold: if held.is_empty() { none } else { split } }
+    lease.held = held
+  }
+}
+
+fn World.settle_final(edit self, tenant: Tenant, waives_unbilled: Bool, waives_loose_ends: Bool) {
+  (draft, loose_ends) = (@final(@leases[Int(tenant)]), @final_loose_ends(@leases[Int(tenant)]))
+  edit lease = @leases[Int(tenant)]
+  reply = lease.home.settle_final(waives_unbilled, waives_loose_ends)
+  refusal: Text? = if reply.status() == 409 { reply.text_at("code") } else { none }
+  final = draft else {
+    expect refusal == "no_hold"
+    return
+  }
+
+  if lease.final is not none {
+    expect refusal == "settled"
+  } else if not final.estimates_needing_bill.is_empty() and not waives_unbilled {
+    expect refusal == "awaiting_bills"
+  } else if not loose_ends.is_empty() and not waives_loose_ends {
+    expect refusal == "loose_ends"
+  } else {
+    expect reply.status() == 201
+    lease.final = final
   }
 }
 
@@ -347,22 +494,61 @@ fn new_world() -> World {
   world
 }
 
+fn World.compare(self) {
+  for lease in @leases {
+    shown = lease.home.statement().body
+    expect json.decode<Summary>(shown) == @summary(lease)
+    expect landlord().get("/leases/{lease.home.lease}/statement").body == shown
+
+    reply = lease.home.final()
+    if @final(lease) is some(final) {
+      expect json.decode<Final>(reply.body) == final
+    } else {
+      expect reply.text_at("code") == "no_hold"
+    }
+  }
+
+  expect json.decode<Deadlines>(landlord().get("/deadlines").body).items
+    == @leases
+      .filter_map(lease => @due(lease))
+      .sorted_by(((deadline, due)) => (deadline, due.lease_id))
+      .map(((_, due)) => due)
+}
+
 test "statements, settlements and deadlines agree with a plain model" (actions: Actions) {
   set_time_limit(5m)
   with_server(() => {
     var world = new_world()
     for action in actions { world.act(action) }
+    world.compare()
+  })
+}
 
-    for lease in world.leases {
-      shown = lease.home.statement().body
-      expect json.decode<Summary>(shown) == world.summary(lease)
-      expect landlord().get("/leases/{lease.home.lease}/statement").body == shown
+// Few of those histories get as far as a hold, so these begin with two, and with bills for them.
+// Ann's is for two items. Bo's deposit isn't settled, so a line can still pass between them.
+test "so do final statements" (carpet: Cents, door: Cents, actions: Actions) {
+  set_time_limit(5m)
+  with_server(() => {
+    var world = new_world()
+    world.act(:inspect(:ann, :door, :move_out, :landlord, :damaged, 19))
+    world.act(:submit(:ann, :door, :cy, :estimate, 19, door))
+    for who in [Tenant.ann, Tenant.di] {
+      world.act(:submit(who, :carpet, :ed, :estimate, 19, carpet))
+      world.act(:hold(who, false, true))
+      world.act(:submit(who, :carpet, :ed, :bill, 20, 70_001))
     }
 
-    expect json.decode<Deadlines>(landlord().get("/deadlines").body).items
-      == world.leases
-        .filter(lease => lease.settled is none)
-        .sorted_by(lease => (lease.left + lease.days, lease.home.lease))
-        .map(lease => Due { lease_id: lease.home.lease, loose_ends: world.loose_ends(lease) })
+    world.act(:submit(:ann, :door, :ed, :bill, 20, 30_000))
+    for action in actions { world.act(action) }
+    world.compare()
+
+    for who in Tenant.all {
+      for (unbilled, loose_ends) in [(false, true), (true, false), (true, true)] {
+        world.act(:settle_final(who, unbilled, loose_ends))
+      }
+    }
+
+    expect world.leases.count(lease => lease.final is not none) >= 2
+    world.compare()
   })
 }
