@@ -253,7 +253,82 @@ test "a hold is the part of the refund that its limits call for, and is never ch
     expect_refused(ann.hold_carpet(total_days: 2921), "held_item_has_its_life")
     expect_accepted(ann.hold_carpet(held: 1000, paid_now: 0, limit: 1500))
     expect_refused("update held_item set charge_limit = 1501", "held_item_is_never_changed")
-    expect_refused("update hold set final_due_by = '2028-01-01'", "hold_")
+    expect_refused("update hold set held = held", "hold_is_never_changed")
     expect_refused("with items as (delete from held_item) delete from hold", "is_never_removed")
+  })
+}
+
+// A final settlement that adds up, and has this one deduction.
+fn Home.charge_final(self, line: Int, amount: Usd, held: Usd = 450) -> sql.Statement {
+  (refund, owed) = (max(held - amount, 0), max(amount - held, 0))
+  """
+    with settled as (
+      insert into final_settlement values ({@lease}, now(), {held}, {amount}, {refund}, {owed}, '', '0'))
+    insert into deduction values ({line}, {@lease}, {amount}, '0', true)
+    """
+}
+
+test "a final deduction is for a held item, within its limit and the life that was held" {
+  with_server(() => {
+    (ann, _, _) = scene.add_estimated_home()
+    ann.damage_door()
+    _ = ann.hold(waive_unbilled: true)
+    _ = landlord().put("/items/{ann.carpet}/installations/2023-02-20", `{"useful_life_months":999}`)
+    (small, large) = (add_line(job(ann.carpet, 800)), add_line(job(ann.carpet, 2000)))
+    expect_refused(ann.charge_final(add_line(job(ann.door, 300)), 1), "is_for_life_held")
+    expect_refused(ann.charge_final(small, 400.01), "is_for_life_held")
+    expect_refused(ann.charge_final(large, 450.01), "final_settlement_fits_hold")
+    expect_refused(ann.charge_final(large, 400, held: 400), "final_settlement_fits_hold")
+    expect_accepted(ann.charge_final(large, 450))
+  })
+}
+
+test "a final settlement adds up, charges no line again, and is never changed" {
+  with_server(() => {
+    (ann, _, _) = scene.add_estimated_home()
+    paid = add_line(job(ann.carpet, 100))
+    _ = ann.hold()
+    (new, other) = (add_line(job(ann.carpet, 800)), add_line(job(ann.carpet, 800)))
+    expect_refused(
+      "insert into final_settlement values ({ann.lease}, now(), 450, 0, 449, 0, '', '0')",
+      "final_balances",
+    )
+    expect_refused(
+      "insert into final_settlement values ({ann.lease}, now(), 450, 1, 449, 0, '', '0')",
+      "final_deductions_add_up",
+    )
+    stray: sql.Statement = "insert into deduction values ({other}, {ann.lease}, 1, '0', true)"
+    expect_refused(stray, "final_deductions_add_up")
+    expect_refused(ann.charge_final(paid, 50), "deduction_pkey")
+
+    expect_accepted(ann.charge_final(new, 400))
+    expect_refused(stray, "final_deductions_add_up")
+    expect_refused("update final_settlement set report = 'x'", "final_settlement_is_never_changed")
+  })
+}
+
+test "a final settlement is never removed" {
+  with_server(() => {
+    (ann, _) = scene.add_held_home()
+    _ = ann.settle_final(waive_unbilled: true)
+    expect_refused("delete from final_settlement", "final_settlement_is_never_removed")
+  })
+}
+
+test "a final deduction isn't for work after a later tenant left, or got the item sound" {
+  with_server(() => {
+    (ann, _) = scene.add_held_home()
+    bo = ann.relet("bo")
+    if each(false, true) {
+      _ = scene.move_out(bo.lease, "2027-03-02")
+    } else {
+      _ = inspect(landlord(), bo, "move_in", [(bo.carpet, "good")])
+    }
+
+    expect_refused(
+      ann.charge_final(add_line(job(ann.carpet, 800, "2027-03-02")), 400),
+      "final_settlement_is_for_own_damage",
+    )
+    expect_accepted(ann.charge_final(add_line(job(ann.carpet, 800, "2027-03-01")), 400))
   })
 }

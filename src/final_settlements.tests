@@ -1,5 +1,7 @@
 import keys
+import tasks
 import server/scenarios { kill, start }
+import server/test_db
 import ./scene {
   Home, add_estimated_home, add_held_home, add_person, job, landlord, set_clock, with_server,
 }
@@ -133,5 +135,82 @@ test "there's no final statement without a hold" {
         expect reply.status() == 409 and reply.text_at("code") == "no_hold"
       }
     }
+  })
+}
+
+test "of three requests to settle a final statement at once, one does" {
+  with_server(() => {
+    (ann, cy) = add_held_home()
+    _ = cy.bill(ann.carpet, 800)
+    statuses = simulate(only: [], () => tasks.map_index(3, _ => ann.settle_final().status()))
+    expect statuses.sorted() == [201, 409, 409]
+    expect ann.final().json_at("totals.deductions") == "400.00"
+  })
+}
+
+test "an approval that's taken back during the final settling is either honored or refused" {
+  with_server(() => {
+    (ann, cy) = add_held_home()
+    bill = cy.bill(ann.carpet, 800)
+    (settled, taken_back) = simulate(
+      only: [],
+      () => tasks.all(
+        () => ann.settle_final(true, true).status(),
+        () => scene.approve(bill, []).status(),
+      ),
+    )
+    expect settled == 201
+    expect (taken_back, ann.final().json_at("totals.deductions")) is (204, "0.00") | (409, "400.00")
+  })
+}
+
+test "a bill that's approved during holding is charged on just one of the statements" {
+  with_server(() => {
+    (ann, _, _) = add_estimated_home()
+    bill = scene.submit(add_person("Di", "contractor"), "bill", "B-1", 800, [job(ann.carpet, 800)])
+    statuses = simulate(
+      only: [],
+      () => tasks.all(
+        () => ann.hold(waive_loose_ends: true).status(),
+        () => scene.approve(bill.int_at("id"), [bill.int_at("lines.0.id")]).status(),
+      ),
+    )
+    expect statuses == (201, 204)
+    expect (
+      ann.deductions(),
+      ann.settle_final(waive_unbilled: true).json_at("totals.deductions"),
+    ) is ("400.00", "0.00") | ("0.00", "400.00")
+  })
+}
+
+test "a new bill that passes to the next tenant while both are settled is charged once" {
+  with_server(() => {
+    (ann, cy) = add_held_home()
+    _ = cy.bill(ann.carpet, 800, "2027-02-22")
+    bo = ann.relet_and_damage("Bo", until: "2027-02-26")
+    statuses = simulate(
+      only: [],
+      () => tasks.all(
+        () => ann.settle_final(waive_unbilled: true).status(),
+        () => {
+          expect scene.move_out(bo.lease, "2027-02-21").status() == 200
+          bo.settle(waive_unbilled: true).status()
+        },
+      ),
+    )
+    expect statuses == (201, 201)
+    expect (ann.final().json_at("totals.deductions"), bo.deductions()) is ("400.00", "0.00")
+      | ("0.00", "399.72")
+  })
+}
+
+test "a retry settles a final statement once, even if the database's reply is lost" {
+  with_server(() => {
+    (ann, cy) = add_held_home()
+    _ = cy.bill(ann.carpet, 800)
+    (client, path) = (landlord().with_header("idempotency-key", "k"), "/leases/{ann.lease}/final")
+    _ = simulate(only: [:lost_reply], () => client.post(path, `{}`))
+    expect client.post(path, `{}`).json_at("totals.deductions") == "400.00"
+    expect test_db.rows("select amount from deduction").size == 1
   })
 }
