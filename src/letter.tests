@@ -216,8 +216,15 @@ test "a padded note is shown with one space, and the totals still line up" {
   })
 }
 
-// Returns the letter of a lease that has this between two words wherever someone can type.
-fn letter_with(gap: Str, is_settled: Bool) -> Text {
+// How far a lease has got, and how many typed texts its letters then show.
+table Outcome | typed_texts: Int {
+  draft       | 15
+  settled     | 15
+  held        | 30
+}
+
+// Returns the letters of a lease that has this between two words wherever someone can type.
+fn letter_with(gap: Str, outcome: Outcome) -> Text {
   typed = "x{gap}y"
   var written = ""
   with_server(() => {
@@ -236,9 +243,15 @@ fn letter_with(gap: Str, is_settled: Bool) -> Text {
       _ = add_approved(cy, kind, typed, [Job { ..job(ann.carpet, 900, day), description: typed }])
     }
 
-    if is_settled { expect ann.settle(true, true).status() == 201 }
+    if outcome == :settled { expect ann.settle(true, true).status() == 201 }
+    if outcome == :held {
+      expect ann.hold(true, true).status() == 201
+      _ = add_approved(cy, "bill", "{typed}2", [Job { ..job(ann.carpet, 90), description: typed }])
+      written = ann.final_letter()
+    }
+
     expect ann.statement().text_at("tenant") == typed
-    written = ann.letter()
+    written += ann.letter()
   })
 
   written
@@ -262,10 +275,10 @@ type Gap = List<Blank> where 1 <= it.size <= 30
 
 test "any run of blanks, in any text that someone typed, is one space in the letter" (
   gap: Gap,
-  is_settled: Bool,
+  outcome: Outcome,
 ) {
-  letter = letter_with(gap.map(blank => blank.text).join(""), is_settled)
-  expect letter == letter_with(" ", is_settled) and letter.count("x y") == 15
+  letter = letter_with(gap.map(blank => blank.text).join(""), outcome)
+  expect letter == letter_with(" ", outcome) and letter.count("x y") == outcome.typed_texts
 }
 
 expect typed("café\r\nRefund\u{2028}\u{1b}$9") == "café Refund $9"

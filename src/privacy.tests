@@ -93,3 +93,16 @@ test "a tenant isn't shown an unapproved line, or that the landlord was warned o
     if is_settled { expect ann.settle(waive_loose_ends: true).status() == 201 }
   })
 }
+
+test "a final statement doesn't show an unapproved bill, or that its estimate was withdrawn" {
+  set_time_limit(5m)
+  two_worlds.run(with_server, worlds => {
+    (ann, cy, estimate) = scene.add_estimated_home()
+    expect ann.hold().status() == 201
+    _ = worlds.secretly(owner: cy.client, outsiders: [ann.tenant], () => {
+      _ = scene.approve(estimate, [])
+      _ = cy.client.delete("/documents/{estimate}")
+      scene.submit(cy, "bill", "B-1", 800, [job(ann.carpet, 800)])
+    })
+  })
+}

@@ -177,3 +177,47 @@ test "a letter gives the zone's day of a late move-in record, and keeps it once 
     }
   })
 }
+
+test "settling a final statement on its 30th day is never late, and on the next it always is" {
+  near_midnight((today, until_noon) => {
+    days_left = each(0, -1)
+    earlier = day * (30 - days_left) - until_noon
+    move_clock(-earlier)
+    (ann, cy) = (scene.add_home("Ann"), add_person("Cy", "contractor"))
+    ann.damage_and_leave("2027-01-20")
+    _ = scene.add_approved(cy, "estimate", "E-1", [job(ann.carpet, 900, "2027-01-22")])
+    expect ann.hold(waive_unbilled: true).text_at("hold.final_due_by") == plus(today, days_left)
+
+    move_clock(earlier)
+    expect landlord().get("/deadlines").int_at("items.0.days_left") == days_left
+    expect ann.settle_final(waive_unbilled: true).text_at("settled_on") == "{today}"
+    expect ann.final().json_at("is_late") == "{days_left < 0}"
+  })
+}
+
+test "a hold's 30 days run from the zone's day of settling" {
+  near_midnight((today, _) => {
+    (ann, _, _) = scene.add_estimated_home()
+    expect ann.hold().text_at("hold.final_due_by") == plus(today, 30)
+  })
+}
+
+// The database has to take the move-out day in that zone too, or it would refuse this bill.
+test "a final statement goes by the zone that's set now, and not the one at the first settling" {
+  with_server(() => {
+    start(["TIME_ZONE=Pacific/Auckland"])
+    (ann, cy) = (add_carpet_home(), add_person("Cy", "contractor"))
+    _ = scene.move_out(ann.lease, "2027-03-02")
+    bo = ann.relet("Bo", "2027-03-02")
+    set_clock("2027-03-01T20:00:00Z")
+    _ = inspect(landlord(), bo, "move_in", [(bo.carpet, "good")])
+    _ = scene.add_approved(cy, "estimate", "E-1", [job(ann.carpet, 900, "2027-03-02")])
+    expect ann.hold().status() == 201
+
+    set_clock("2027-03-05T12:00:00Z")
+    _ = cy.bill(ann.carpet, 800, "2027-03-04")
+    expect ann.final().int_at("items.0.bills.size") == 0
+    start(["TIME_ZONE="])
+    expect ann.settle_final().status() == 201 and ann.final().int_at("items.0.bills.size") == 1
+  })
+}
