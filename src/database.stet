@@ -359,32 +359,31 @@ pub Migrations is db.Schema {
       "add_deduction_is_final",
       "alter table deduction add column is_final boolean not null default false",
     ),
-    // Each statement's deductions add up to its own total.
+    // This and the next rule each cover both statements, since a rule costs time for every
+    // deduction.
     db_rules.always(
-      "first_deductions_add_up",
+      "deductions_add_up_by_statement",
       "settlement",
       """
-        deductions = (select coalesce(sum(amount), 0) from deduction
-          where lease_id = settlement.lease_id and not is_final)
+        (select coalesce(sum(amount) filter (where not is_final), 0) = settlement.deductions
+            and coalesce(sum(amount) filter (where is_final), 0) = coalesce(
+              (select deductions from final_settlement where lease_id = settlement.lease_id), 0)
+          from deduction where lease_id = settlement.lease_id)
         """,
     ),
     db_rules.drop("deductions_add_up"),
-    db_rules.always(
-      "final_deductions_add_up",
-      "hold",
-      """
-        (select coalesce(sum(deductions), 0) from final_settlement where lease_id = hold.lease_id) =
-          (select coalesce(sum(amount), 0) from deduction
-            where lease_id = hold.lease_id and is_final)
-        """,
-    ),
     // A first statement goes by the item's installations, and a final one by the life that was
     // held.
     db_rules.on_insert(
-      "first_deduction_is_for_life_left",
+      "deduction_is_for_life_left_or_held",
       "deduction",
       """
-        new.is_final or (select new.amount * (life.ends_on - life.installed_on)
+        case when new.is_final then (
+          select new.amount * held_item.total_days <= line.amount * held_item.days_left
+          from line join held_item on held_item.item_id = line.item_id
+          where line.id = new.line_id and held_item.lease_id = new.lease_id)
+        else (
+          select new.amount * (life.ends_on - life.installed_on)
             <= life.cost * (life.ends_on - life.moved_out_on)
           from (
             select line.amount as cost, lease.moved_out_on, installation.installed_on,
@@ -395,16 +394,7 @@ pub Migrations is db.Schema {
             join lease on lease.id = new.lease_id
             where line.id = new.line_id and installation.installed_on < lease.moved_out_on
             order by installation.installed_on desc limit 1) life)
-        """,
-    ),
-    db_rules.on_insert(
-      "final_deduction_is_for_life_held",
-      "deduction",
-      """
-        not new.is_final or (
-          select new.amount * held_item.total_days <= line.amount * held_item.days_left
-          from line join held_item on held_item.item_id = line.item_id
-          where line.id = new.line_id and held_item.lease_id = new.lease_id)
+        end
         """,
     ),
     db_rules.drop("deduction_is_for_life_left"),

@@ -275,8 +275,8 @@ test "a final deduction is for a held item, within its limit and the life that w
     _ = ann.hold(waive_unbilled: true)
     _ = landlord().put("/items/{ann.carpet}/installations/2023-02-20", `{"useful_life_months":999}`)
     (small, large) = (add_line(job(ann.carpet, 800)), add_line(job(ann.carpet, 2000)))
-    expect_refused(ann.charge_final(add_line(job(ann.door, 300)), 1), "is_for_life_held")
-    expect_refused(ann.charge_final(small, 400.01), "is_for_life_held")
+    expect_refused(ann.charge_final(add_line(job(ann.door, 300)), 1), "life_left_or_held")
+    expect_refused(ann.charge_final(small, 400.01), "life_left_or_held")
     expect_refused(ann.charge_final(large, 450.01), "final_settlement_fits_hold")
     expect_refused(ann.charge_final(large, 400, held: 400), "final_settlement_fits_hold")
     expect_accepted(ann.charge_final(large, 450))
@@ -295,14 +295,14 @@ test "a final settlement adds up, charges no line again, and is never changed" {
     )
     expect_refused(
       "insert into final_settlement values ({ann.lease}, now(), 450, 1, 449, 0, '', '0')",
-      "final_deductions_add_up",
+      "deductions_add_up_by_statement",
     )
     stray: sql.Statement = "insert into deduction values ({other}, {ann.lease}, 1, '0', true)"
-    expect_refused(stray, "final_deductions_add_up")
+    expect_refused(stray, "deductions_add_up_by_statement")
     expect_refused(ann.charge_final(paid, 50), "deduction_pkey")
 
     expect_accepted(ann.charge_final(new, 400))
-    expect_refused(stray, "final_deductions_add_up")
+    expect_refused(stray, "deductions_add_up_by_statement")
     expect_refused("update final_settlement set report = 'x'", "final_settlement_is_never_changed")
   })
 }
