@@ -62,46 +62,49 @@ def add_person(role):
     return account, call(201, "POST", f"/accounts/{account}/token")["token"]
 
 
-def fill_apartment():
+def fill_apartment(apartment):
     def item(number):
         return {"room": NAME, "name": f"{NAME}{number}", "installed_on": "2021-01-01",
                 "useful_life_months": 24}
 
-    call(201, "POST", "/apartments", {"name": NAME})
-    items = [call(201, "POST", "/apartments/1/items", item(n))["id"] for n in range(ITEMS)]
-    assert call(409, "POST", "/apartments/1/items", item(ITEMS))["code"] == "over_quota"
+    assert call(201, "POST", "/apartments", {"name": f"{NAME}{apartment}"})["id"] == apartment
+    path = f"/apartments/{apartment}/items"
+    items = [call(201, "POST", path, item(n))["id"] for n in range(ITEMS)]
+    assert call(409, "POST", path, item(ITEMS))["code"] == "over_quota"
     return items
 
 
-def fill_lease(items):
+def fill_lease(apartment, items):
     def inspection(stage, condition):
         findings = [{"item_id": item, "condition": condition, "note": REMARK} for item in items]
         return {"stage": stage, "findings": findings}
 
     tenant, tenant_token = add_person("tenant")
-    call(201, "POST", "/leases", {
-        "apartment_id": 1, "tenant_id": tenant, "starts_on": "2021-01-01",
-        "moved_out_on": "2022-01-01", "deposit": 10_000_000, "days_to_settle": 365})
-    path = "/leases/1/inspections"
+    lease = call(201, "POST", "/leases", {
+        "apartment_id": apartment, "tenant_id": tenant, "starts_on": "2021-01-01",
+        "moved_out_on": "2022-01-01", "deposit": 10_000_000, "days_to_settle": 365})["id"]
+    path = f"/leases/{lease}/inspections"
     for token, found in [(tenant_token, "worn"), (LANDLORD, "destroyed")]:
         for body in [inspection("move_in", "good"), inspection("move_out", found)] * 2:
             call(201, "POST", path, body, token)
         assert call(409, "POST", path, body, token)["code"] == "over_quota"
+    return lease
 
 
-def add_next_tenant(items):
+def add_next_tenant(apartment, items):
     """Every line is compared with the day on which they got its item sound."""
     lease = call(201, "POST", "/leases", {
-        "apartment_id": 1, "tenant_id": add_person("tenant")[0], "starts_on": "2022-01-01",
+        "apartment_id": apartment, "tenant_id": add_person("tenant")[0], "starts_on": "2022-01-01",
         "deposit": 1000, "days_to_settle": 21})["id"]
     findings = [{"item_id": item, "condition": "good"} for item in items]
     call(201, "POST", f"/leases/{lease}/inspections", {"stage": "move_in", "findings": findings})
 
 
-def fill_documents(items):
+def fill_documents(items, billed_on="2022-01-02"):
     def document(kind, number):
+        day = billed_on if kind == "bill" else "2022-01-02"
         lines = [{"item_id": item, "work": "replacement", "description": REMARK, "amount": 20_000,
-                  "visited_on": "2022-01-02"} for item in items]
+                  "visited_on": day} for item in items]
         return {"kind": kind, "reference": f"{NAME}{number}", "total": 10_000_000, "lines": lines}
 
     contractor, token = add_person("contractor")
@@ -136,9 +139,9 @@ def check_statement(deductions=APPROVED * 5_000_000):  # Every item had half of 
 
 
 def fill_and_settle():
-    items = fill_apartment()
-    fill_lease(items)
-    add_next_tenant(items)
+    items = fill_apartment(1)
+    fill_lease(1, items)
+    add_next_tenant(1, items)
     estimates, bills = fill_documents(items)
 
     fill_approvals(estimates)
@@ -154,6 +157,42 @@ def fill_and_settle():
     check_statement()
     assert call(409, "POST", "/leases/1/settlement", {})["code"] == "loose_ends"
     call(201, "POST", "/leases/1/settlement", {"waive_loose_ends": True})
+
+
+def check_final(path):
+    for final in read_together(f"{path}/final"):
+        assert final["totals"] == {
+            "held": 10_000_000, "deductions": 45_000_000, "refund": 0, "balance_owed": 35_000_000}
+        assert len(final["estimates_needing_bill"]) == (APPROVED - 1) * ITEMS
+    for letter in read_together(f"{path}/final.txt"):
+        assert letter.count(", cut to $0.00 by the $90,000.00 limit") == ITEMS
+
+
+def hold_and_settle():
+    """The bills are for earlier work, so the final statement lists them and every estimate."""
+    items = fill_apartment(2)
+    path = f"/leases/{fill_lease(2, items)}"
+    add_next_tenant(2, items)
+    estimates, bills = fill_documents(items, billed_on="2022-01-01")
+
+    # With one estimate fewer than there are bills, each item's limit cuts its last bill.
+    held = estimates[:APPROVED - 1]
+    for estimate in held:
+        approve(204, estimate, estimate["lines"])
+    settled = call(201, "POST", f"{path}/settlement", {"hold": True, "waive_loose_ends": True})
+    assert settled["hold"]["held"] == 10_000_000
+    for letter in read_together(f"{path}/statement.txt"):
+        assert letter.count("Tenant's share: $10,000.00") == len(held) * ITEMS
+    for estimate in held:
+        approve(204, estimate, [])
+
+    fill_approvals(bills)
+    check_final(path)
+    for page in read_together("/deadlines"):
+        [reminder] = page["items"]
+        assert reminder["stage"] == "final" and len(reminder["loose_ends"]) == ITEMS
+    call(201, "POST", f"{path}/final", {"waive_unbilled": True, "waive_loose_ends": True})
+    check_final(path)
 
 
 def fill_with_estimates(number):
@@ -179,8 +218,7 @@ def fill_with_estimates(number):
     return lease
 
 
-def check_full_deadlines():
-    leases = [fill_with_estimates(number) for number in range(APARTMENTS)]
+def check_listed(leases):
     listed, after = [], ""
     while after is not None:
         page = call(200, "GET", f"/deadlines?after={after}")
@@ -189,6 +227,15 @@ def check_full_deadlines():
     assert listed == [(lease, APPROVED * ITEMS) for lease in leases]
 
 
+def check_full_deadlines():
+    leases = [fill_with_estimates(number) for number in range(APARTMENTS)]
+    check_listed(leases)
+    for lease in leases:
+        call(201, "POST", f"/leases/{lease}/settlement", {"hold": True})
+    check_listed(leases)
+
+
 with_server(fill_and_settle)
 with_server(check_statement)
+with_server(hold_and_settle)
 with_server(check_full_deadlines)
