@@ -50,6 +50,15 @@ pub fn prepare(first: Statement, held: Usd, lines: [RepairLine]) -> FinalStateme
   // No item costs the tenant more than the first statement told them that it could.
   claim every entry in result.items { entry.deduction <= holds.limit_for(first, entry.item) }
 
+  // They don't pay for an estimate, for another item's bill, or for one that they've seen before.
+  claim every entry in result.items {
+    every charge in entry.bills {
+      lines.has(charge.line)
+        and is_new_bill(charge.line, first)
+        and charge.line.item_id == entry.item.id
+    }
+  }
+
   claim result.estimates_needing_bill
     == first.estimates_needing_bill.filter(open => needs_bill(open, first, lines))
 
@@ -70,6 +79,16 @@ pub fn prepare(first: Statement, held: Usd, lines: [RepairLine]) -> FinalStateme
 
 // These include the bills that cost the tenant nothing, which have no deduction on record.
 pub fn earlier_bills(first: Statement) -> List<Id<Lines>> {
+  claim every entry in first.items {
+    every charge in entry.bills { result.has(charge.line.id) }
+  }
+
+  claim every id in result {
+    any entry in first.items {
+      any charge in entry.bills { charge.line.id == id }
+    }
+  }
+
   first.items.flat_map(entry => entry.bills.map(charge => charge.line.id))
 }
 
@@ -77,6 +96,10 @@ fn new_bills(first: Statement, lines: [RepairLine]) -> List<RepairLine> {
   claim result == lines.filter(line => is_new_bill(line, first))
 
   earlier = Set.of(earlier_bills(first))
+  prove every line in lines {
+    (line.kind == :bill and not earlier.has(line.id)) == is_new_bill(line, first)
+  }
+
   lines.filter(line => line.kind == :bill and not earlier.has(line.id))
 }
 
@@ -98,6 +121,9 @@ fn charge_item(entry: Assessment, first: Statement, bills: [RepairLine]) -> Fina
   // Nobody pays more than a bill cost, or for anything but new damage.
   claim every charge in result.bills { charge.tenant_share <= charge.line.amount }
   claim if entry.verdict != :new_damage { result.deduction == 0 }
+  claim every charge in result.bills {
+    bills.has(charge.line) and charge.line.item_id == entry.item.id
+  }
 
   limit = holds.limit_for(first, entry.item)
   uncut = bills
