@@ -8,7 +8,7 @@ None.
 2. I pay only for the life that an item had left, and nothing once it's past its useful life. On a final statement, that's the life that my first one showed, whatever was corrected since.
 3. A bill's portions never add up to more than its total, and no portion is charged twice or for more than it cost.
 4. My deductions and my refund equal my deposit plus any balance that I owe. On a final statement, they equal what was held plus the final balance.
-5. Every dollar kept has new damage and an approved bill behind it, and none is for work after the next tenant was seen to get the item sound.
+5. Every dollar deducted has new damage and an approved bill behind it, and none is for work after the next tenant was seen to get the item sound.
 6. Once my first or final statement is settled, it never changes. It and its letter keep their amounts, dates and words, whatever zone is set later.
 7. Only the landlord and I see my lease, and neither of us can erase what the other recorded.
 8. A statement with a loose end is never settled unless the landlord waived loose ends. No tenant is shown an unapproved line, unless it was approved when a statement of theirs was settled with it.

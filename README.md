@@ -1,6 +1,6 @@
 # Move-Out Deposit Statement
 
-An HTTP service on Postgres for a small landlord. It compares move-in and move-out inspections, matches contractors' bills to new damage, allows for each item's age and settles the deposit.
+An HTTP service on Postgres for a small landlord. It compares move-in and move-out inspections, matches contractors' bills to new damage, allows for each item's age and settles the deposit. If a bill hasn't come, it can hold money on the estimate, and account for it in a final statement.
 
 ## Running it
 Build it with `stet build`. It needs Postgres 14 or later, and creates its tables when it starts.
@@ -11,6 +11,8 @@ Build it with `stet build`. It needs Postgres 14 or later, and creates its table
 It listens on 127.0.0.1:8080, unless you set `HOST` or `PORT`. To serve it under a domain name, list that in `HOSTS`.
 
 Days end in UTC, unless you set `TIME_ZONE` to a name such as `America/Los_Angeles`. With an unknown name, the server doesn't start. The zones' rules are built in, so if the law changes your clocks, build it again with a newer Stet.
+
+Once this build has run, one from before holds won't start on its database, since that would tell tenants that their held estimates were waived.
 
 ## From move-in to refund
 On an empty database, in a shell that has the same `LANDLORD_TOKEN`:
@@ -40,6 +42,16 @@ api /leases/1/settlement --json '{}'
 api /leases/1/statement.txt    # Half of its life was left, so $450 is kept and $550 refunded.
 ```
 
+If only an approved estimate has come by the deadline, settle with a hold instead:
+
+```sh
+api /leases/1/settlement --json '{"hold": true}'    # For a $900 estimate, $450 is held and $550 paid now.
+
+# Within 30 days, once the bill is approved:
+api /leases/1/final --json '{}'
+api /leases/1/final.txt    # For an $800 bill, $400 is kept and $50 refunded.
+```
+
 ## Routes
 Each caller sends their own bearer token. The landlord may call every route.
 
@@ -57,8 +69,10 @@ Each caller sends their own bearer token. The landlord may call every route.
 | `GET /documents`; `GET`, `DELETE /documents/:id` | Its contractor | Shows documents, or withdraws an unapproved one |
 | `PUT /documents/:id/approval` | | Sets which of its lines are approved. Only those count |
 | `GET /leases/:id/statement`, `/leases/:id/statement.txt` | Its tenant | The statement as JSON or as a letter, with a reason for each item |
-| `GET /deadlines` | | Unsettled deposits, soonest first, with the estimates that still need a bill, the damage that has no price, and `loose_ends`: items that lack a record or an age, or whose bill awaits approval |
-| `POST /leases/:id/settlement` | | Makes the statement final. If bills are outstanding, it needs `"waive_unbilled": true`, and if there are loose ends, `"waive_loose_ends": true` |
+| `GET /deadlines` | | Unsettled statements, soonest first, with their `stage` (`first` or `final`), the estimates that still need a bill, the damage that has no price, and `loose_ends`: items that lack a record or an age, or whose bill awaits approval |
+| `POST /leases/:id/settlement` | | Settles the deposit, and its statement then never changes. If bills are outstanding, it needs `"waive_unbilled": true`, and if there are loose ends, `"waive_loose_ends": true`. With `"hold": true`, estimates that need a bill are held and not waived, and the reply and the statement have `hold`: what's `held`, what's `paid_now`, and `final_due_by` |
+| `GET /leases/:id/final`, `/leases/:id/final.txt` | Its tenant | The final statement of a deposit with a hold, as JSON or as a letter. It charges each held item's new bills, up to that item's `limit` |
+| `POST /leases/:id/final` | | Settles the final statement. It takes the same two waivers |
 | `GET /healthz` | Anyone | Says that the server is up. It doesn't ask the database |
 
 Money is in dollars, with up to two places. Lists take `limit` and `after`, and reply with `items` and `next`. A write that's sent again with the same `Idempotency-Key` header is done once, apart from issuing a token. NOTES.md has the finer rules.
@@ -66,6 +80,7 @@ Money is in dollars, with up to two places. Lists take `limit` and `after`, and 
 ## What it can't tell
 - **Whether a late record is true.** A move-in record counts whenever it's entered, even after the move-out, and settling doesn't wait for the tenant to answer it. If it was entered more than 14 days after the lease's start, the letter gives the day.
 - **Whose damage a second repair is for.** If an item is handed on to the next tenant damaged or uninspected, is mended and then breaks again before the last tenant's deposit is settled, the last tenant is charged both bills. Leave the second one unapproved.
+- **That a held item's age was wrong.** A final statement charges for the life that the first one showed, even if you've since found that the item had less, or none. To charge nothing, leave its bill unapproved.
 
 ## What's proved, and what isn't
 ### Proved
@@ -81,30 +96,39 @@ Of the calculation in src/rules/, for any records that it's given:
 - The time to report an item's move-in damage ends 14 days after the lease's start or the item's first move-in record, whichever is later. That record's day is taken in the zone that's given.
 - A move-in record is called late just when its day in that zone is more than 14 days after the lease's start, and that's the day that's given. Putting it in the letter, and keeping it once that's settled, are only tested.
 
-Of src/reports.stet and src/settlements.stet:
+Of holds and final statements in src/rules/, for any first statement and lines that they're given:
+- There's a hold just when an estimate needs a bill. An item's limit is the sum of its estimates' shares, and what's held is the sum of the limits, or the refund if that's less. What's held and what's paid now add up to the refund, and the final statement is due 30 days after settling.
+- A final statement has just the items with such an estimate. Each is charged its own bills that weren't on the first statement, for the life that the first showed, in the order that they're given until its limit is used up. So no item is charged more than its limit, no bill more than it cost, and nothing but new damage is charged.
+- The final deductions and refund equal what was held plus the final balance owed, and nobody is both refunded and billed.
+- A held estimate is listed as needing a bill just when its contractor has no new bill for that item from that day or later.
+
+Of src/reports.stet, src/settlements.stet and src/final_settlements.stet:
 - A statement is the one that those rules made, with its lease's deposit and move-out day. Its deadline is `days_to_settle` days after that, and it's late only after the deadline.
-- Settling works out the statement of the lease that it looked up, as of today in the server's zone. It hands that on to be saved with today's date, and replies with its totals. It doesn't if the day of settling is before the move-out, if bills are outstanding and weren't waived, or if that statement has loose ends and those weren't waived.
+- Settling works out the statement of the lease that it looked up, as of today in the server's zone. It hands that on to be saved with today's date, and replies with its totals. It doesn't if the day of settling is before the move-out, if bills are outstanding and weren't waived or held, or if that statement has loose ends and those weren't waived. It adds the rules' hold just when it's asked to, and that never stands in for waiving damage that has no price.
+- A final statement is the one that those rules made from the first statement and what it held, and it's late only after `final_due_by`. Settling works it out as of today, hands it on to be saved, and replies with its totals. It doesn't if an estimate needs a bill or a held item is a loose end, unless that was waived.
 
 Of src/main.stet:
 - Every route that writes is declared as the landlord's, apart from recording an inspection and submitting or withdrawing a document. Signing in, and the limits on those three, are only tested.
 
-**The proofs stop at the SQL.** They don't say that the right lease, findings, installations and lines are loaded, that findings come oldest first, or what a write saves. They say nothing of a call that panics, or of how a statement is written as JSON or as a letter.
+**The proofs stop at the SQL.** They don't say that the right lease, findings, installations and lines are loaded, that findings come oldest first and lines in order of id, or what a write saves. They say nothing of a call that panics, or of how a statement is written as JSON or as a letter.
 
 ### Checked at run time
 The database refuses a write, from any route, unless these hold (src/database.stet):
 - A bill's portions don't exceed its total, and an apartment's leases don't overlap.
 - A settlement adds up, has its lease's deposit, and isn't dated before the move-out.
-- A line is charged in one settlement at most. It's on an approved bill, for work in that lease's apartment on or after the move-out day. That work came before a later tenant moved out, and not after the day on which one was seen to get the item sound. The database takes the server's word for when a day begins.
-- When a deduction is saved, the lease's own records show that the item was sound at move-in and damaged at move-out, and the amount is for no more than the life that was left.
-- Findings, settlements and deductions are never changed or removed, and a settled lease takes no changes or findings.
+- A hold is the sum of its items' limits, or the refund if that's less. It's due 30 days after settling, and has each item's life as it then was.
+- A final settlement adds up to what was held, and charges only held items, each within its limit.
+- A line is charged in one settlement at most, first or final. It's on an approved bill, for work in that lease's apartment on or after the move-out day. That work came before a later tenant moved out, and not after the day on which one was seen to get the item sound. The database takes the server's word for when a day begins.
+- When a deduction is saved, the lease's own records show that the item was sound at move-in and damaged at move-out, and the amount is for no more than the life that was left. For a final one, that's the life in the hold.
+- Findings, settlements of both kinds, holds and deductions are never changed or removed, and a settled lease takes no changes or findings.
 
 Those rules stop a charge that the records don't support from being settled. They don't notice a charge that's left out, and don't read an unsettled statement or the saved copy of a settled one.
 
 `/deadlines` is sorted by a deadline that's worked out in SQL. Each entry is checked against the proved one, and the request fails if they differ.
 
 ### Only tested
-- Loading a lease's records, matching a line to its lease, finding the bills that await approval, and the order of `/deadlines`. src/model.tests compares these with a plain model, over generated histories. src/blame.tests checks that each repair is charged to the tenant who did the damage, apart from the second repair that's described above.
+- Loading a lease's records, matching a line to its lease, finding the bills that await approval for either statement, and the order of `/deadlines`. src/model.tests compares these with a plain model, over generated histories. src/blame.tests checks that each repair is charged to the tenant who did the damage, apart from the second repair that's described above.
 - Reading `TIME_ZONE`, and that each rule is given that zone. src/time_zone.tests tries each on both sides of midnight, in eight zones.
 - Who may see and do what (src/access.stet). src/access.tests tries to cross from one tenant to another, and from one contractor to another, on every route that they can use.
 - That no reply to a tenant depends on an unapproved line, on a shared document's total or its other portions, or on another lease's deposit, findings or settlement (src/privacy.tests). Ids, the next tenant's move-out day and whether they got an item sound are exceptions, which NOTES.md allows.
-- That valid requests are accepted, that a late move-in report is refused, the JSON and the letter, races and retries, and the largest inputs (test/largest.py).
+- That valid requests are accepted, that a late move-in report is refused, the JSON and the letters, that a settled statement is served from its saved copy, races and retries, and the largest inputs (test/largest.py).
