@@ -1,7 +1,7 @@
 # Notes
 
 ## Open questions for the owner
-None.
+- **Who bears the cent when the lines' taxes round up past the total?** Two $10.10 lines at 5% have $0.51 of tax each, and so cost $21.22, but the printed total is $21.21. That would break rule 3. For now the document is taken as it's printed, and the second line's tax is $0.50. Its tenant can then tell that the document has other lines. The other way is to refuse such a document, which would be up to half of those with many lines.
 
 ## Rules that must always hold
 1. I'm never charged for an item that the landlord or I recorded as damaged when I moved in.
@@ -15,6 +15,8 @@ None.
 9. Settling either statement on its deadline's day, in the landlord's zone, is never late.
 10. Every dollar held ends up refunded, or charged once against an approved bill for new damage.
 11. My final charge for an item is never more than the limit that my first statement set.
+12. I pay tax only on the lines that I'm charged for, and only for the life that was left.
+13. I can check each charge, with its tax, from the letter alone.
 
 ## Other rules
 - A lease is a whole tenancy, with one tenant account. A renewal keeps its lease, and so its move-in record. The next lease can be entered once this one has a move-out date, which may be in the future.
@@ -29,7 +31,11 @@ None.
 - An estimate's line belongs to a lease, and to no earlier one, if it's visited on the move-out day or in the 30 days before, and not before the lease's start. On a day when one lease ends and the next starts, both may fit, and it's the one that ends.
 - Any other line belongs to the lease of its apartment that had most recently ended on its `visited_on` day. So a bill from before a move-out isn't charged to that tenant.
 - Work after the next tenant arrives is still charged to the last one. But a line doesn't count if it's dated after the day on which a later lease's move-in record, made on or after the move-out day, showed the item as good or worn. If that record was wrong, the landlord records the damage on the later lease, and the line counts again.
-- The part of a bill's total that's on no line, such as work on a hallway, is the landlord's cost. Tax is passed on only if it's in a line's amount.
+- The part of a bill's total that's on no line, such as work on a hallway, is the landlord's cost, and so is the tax on it.
+- A bill or an estimate may have a `tax_percent`, from 0 to 30 with up to three places. Its lines' amounts are then before tax, and its total has to cover their sum plus the tax on that sum. A line's tax is that percentage of its amount. Both taxes are to the nearest cent, and half a cent goes up.
+- A line, or portion, costs its amount plus its tax. Every share is taken of that cost, on first and final statements and for estimates.
+- If a bill's or an estimate's lines would then cost more than its total, the last ones whose tax was rounded up have it rounded down instead, until they fit. The letter says "rounded down" of those.
+- A taxed line has its `tax` wherever it's shown. Statements, letters and `/deadlines` also give its document's `tax_percent` with it, so that the tax can be checked. With no `tax_percent` there's neither field, and with one of 0 there are both.
 - A contractor's reference is taken once for estimates and once for bills, and an item's name once in a room, ignoring case and outer spaces. A `visited_on` can't be later than tomorrow.
 - An approved estimate needs a bill until the same contractor has an approved bill for that item, visited on that day or later and belonging to the same lease. If someone else does the work, take the estimate's approval back before settling. Estimates for items that can't be charged aren't listed.
 - An item is a loose end if its verdict is `no_move_out_record`, `no_move_in_record` or `age_unknown`, with or without a bill, and that's the reason. It's one for `unapproved_bill` if it has new damage, and an unapproved bill line that would be on the statement if it were approved. They're listed in the statement's order, change no amount, and appear in no statement or letter.
@@ -44,7 +50,7 @@ None.
 - A final statement is due 30 days after the day of settling. Until it's settled, the lease stays in `/deadlines` by that day. Missing it marks the final statement as late, and changes no amount.
 - `TIME_ZONE` decides today's date and the day on which a record was made, for every rule that uses either. That includes records from before it was set. The JSON's `recorded_at` is in UTC.
 - A deposit can't be settled before the move-out day, and settling can't be undone. The lease then takes no more changes or findings, and the lines that it charged stay approved. The service moves no money.
-- A tenant can infer three things about other tenants. Ids count up across the service, so a gap shows how many leases, findings or lines came between their own. A former tenant can still list the apartment's items and the days on which they're replaced. And which work is on an unsettled statement can hint at the next tenant's move-out day, and at whether they got an item sound.
+- A tenant can infer four things about other tenants. Ids count up across the service, so a gap shows how many leases, findings or lines came between their own. A former tenant can still list the apartment's items and the days on which they're replaced. And which work is on an unsettled statement can hint at the next tenant's move-out day, and at whether they got an item sound. A tax that's rounded down shows that its document has other lines, and next to nothing that's on no line.
 - In every letter, settled or not, each run of white space in text that someone typed is one space. Unprintable characters count as white space, and so do invisible ones that follow it. The JSON keeps the text as typed.
 - Names have up to 100 characters, notes and descriptions 500, and amounts go up to $10,000,000. Dates are in the years 1800 to 2999, a life is up to 1,200 months, and `days_to_settle` up to 365.
 - An apartment may have 500 items and 5,000 approved lines, each party to a lease 2,000 findings, a document 500 lines and a contractor 50,000.
