@@ -197,7 +197,7 @@ pub type Lines {}
 
 Lines is tables.Shared {
   name = "line"
-  fixed = ["document_id", "item_id", "amount", "visited_on"]
+  fixed = ["document_id", "item_id", "amount", "tax", "visited_on"]
 }
 
 pub Lines is row_ids.Table {

@@ -70,7 +70,7 @@ fn set_up_contractor(name: Str) -> Customer {
   home.damage_and_leave("2027-02-20")
   work = Job { ..job(home.carpet, 900), description: "{name}'s work" }
   _ = add_approved(fitter, "estimate", "{name} 1", [work])
-  _ = scene.submit(fitter, "bill", "{name} 2", 950, [work])
+  _ = scene.submit(fitter, "bill", "{name} 2", 990, [work], tax_percent: 8.25)
 
   // The carpet's estimate is from that lease's last days, so it's held too, and has no bill.
   expect home.hold_another(fitter, name).settle_final(waive_unbilled: true).status() == 201

@@ -435,5 +435,25 @@ pub Migrations is db.Schema {
             where lease_id = later.id and item_id = latest.item_id and stage = 'move_in'))
         """,
     ),
+    db.step(
+      "add_document_tax_percent",
+      """
+        alter table document
+          add column tax_percent numeric(5, 3) check (tax_percent between 0 and 30)
+        """,
+    ),
+    // An older build would leave the tax out of charges and settled letters, so it mustn't start.
+    db.step("add_line_tax", "alter table line add column tax numeric(10, 2) check (tax >= 0)")
+      .block_rollback(),
+    db_rules.always(
+      "portions_within_total_with_tax",
+      "document",
+      """
+        total >= (
+          select coalesce(sum(amount + coalesce(tax, 0)), 0)
+          from line where document_id = document.id)
+        """,
+    ),
+    db_rules.drop("portions_within_total"),
   ]
 }

@@ -15,6 +15,7 @@ import ./access { Accounts, Documents, Items, Landlord, Lines, User }
 import ./calendar
 import ./fields { Name, Paging, Remark }
 import ./rules/repairs { Kind, Work }
+import ./rules/sales_tax { TaxPercent }
 import ./rules/units { Amount, Day }
 
 pub fn add_routes(edit router: http.Router<Text>) {
@@ -42,7 +43,14 @@ data NewLine {
 }
 
 type NewLines = List<NewLine> where 1 <= it.size <= 500, "must have 1 to 500 lines"
-data NewDocument is Json { kind: Kind, reference: Name, total: Amount, lines: NewLines }
+
+data NewDocument is Json {
+  kind: Kind,
+  reference: Name,
+  total: Amount,
+  tax_percent: TaxPercent?,
+  lines: NewLines,
+}
 
 data Heading is Json, Row {
   id: Id<Documents>,
@@ -50,6 +58,7 @@ data Heading is Json, Row {
   kind: Kind,
   reference: Text,
   total: Amount,
+  tax_percent: TaxPercent?,
 }
 
 data Line is Json, Row {
@@ -58,35 +67,57 @@ data Line is Json, Row {
   work: Work,
   description: Text,
   amount: Amount,
+  tax: Amount?,
   visited_on: Day,
   is_approved: Bool,
 }
 
 data Document is Json { heading: Flat<Heading>, lines: List<Line> }
-data LineToAdd is Row { document_id: Id<Documents>, line: NewLine }
+data LineToAdd is Row { document_id: Id<Documents>, line: NewLine, tax: Amount? }
 
 // The landlord may submit one for a contractor who sent it on paper.
 fn add_document(user: User, edit tx: Tx, id: Id<Accounts>, new: NewDocument) -> Created<Document> {
   _ = error.found(
     tx.one<Int>("select id from {access.contractors_acted_for(user)} where id = {id}")
   )
+  taxes = taxes_within_total(new)
   check_lines(user, edit tx, new)
   check_contractor_quota(user, edit tx, id, new.lines.size)
 
   document_id = tx.execute_one<Id<Documents>>("""
-    insert into {access.documents(user)} (contractor_id, kind, reference, reference_key, total)
-    values ({id}, {new.kind}, {new.reference}, {unicode.name_key(new.reference)}, {new.total})
+    insert into {access.documents(user)}
+      (contractor_id, kind, reference, reference_key, total, tax_percent)
+    values ({id}, {new.kind}, {new.reference}, {unicode.name_key(new.reference)}, {new.total},
+      {new.tax_percent})
     on conflict (contractor_id, kind, reference_key) do nothing returning id
     """)
     else fail error.conflict("that {new.kind} was already submitted", code: "duplicate")
-  _ = tx.insert_all(access.lines(user), new.lines.map(line => LineToAdd { document_id, line }))
+  lines = List.filled_by(new.lines.size, at => LineToAdd {
+    document_id,
+    line: new.lines[at],
+    tax: taxes[at],
+  })
+
+  _ = tx.insert_all(access.lines(user), lines)
   Created(show_document(user, edit tx, document_id))
 }
 
-fn check_lines(user: User, edit tx: Tx, new: NewDocument) {
-  portions = new.lines.sum(line => line.amount)
+// Returns each line's tax, or fails if the total doesn't cover the lines and the tax on their sum.
+fn taxes_within_total(new: NewDocument) -> List<Amount?> {
+  amounts = new.lines.map(line => line.amount)
+  portions = amounts.sum(amount => amount)
   error.check(portions <= new.total, "the lines add up to more than the total", code: "over_total")
 
+  percent = new.tax_percent else return amounts.map(_ => none)
+  error.check(
+    sales_tax.least_total(amounts, percent) <= new.total,
+    "the lines and their tax add up to more than the total",
+    code: "over_total",
+  )
+  sales_tax.on_lines(amounts, percent, new.total).map(tax => some(tax))
+}
+
+fn check_lines(user: User, edit tx: Tx, new: NewDocument) {
   // A mistyped future date could match a later tenant. It may be tomorrow already further east.
   today = calendar.today()
   error.check(

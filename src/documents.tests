@@ -3,6 +3,7 @@ import keys
 import tasks
 import server/scenarios { TestClient, wait }
 import server/test_db
+import ./rules/units { Usd }
 import ./scene { Job, Person, add_home, add_person, approve, job, landlord, submit, with_server }
 
 with scenarios
@@ -23,6 +24,66 @@ test "a bill's portions may cover several apartments, but never exceed its total
 
     scene.expect_refused("update line set amount = amount + 0.01", "portions_within_total")
     scene.expect_refused("update document set total = 999.99", "portions_within_total")
+  })
+}
+
+test "a taxed document has its percent and its lines have their tax, and any other has neither" {
+  with_server(() => {
+    (cy, jobs) = (add_person("cy", "contractor"), [job(add_home("ann").carpet, 900)])
+    kind = each("bill", "estimate")
+    taxed = submit(cy, kind, "1", 974.25, jobs, tax_percent: 8.25)
+    expect taxed.status() == 201 and taxed.json_at("tax_percent") == "8.250"
+    expect taxed.json_at("lines.0.amount") == "900.00" and taxed.json_at("lines.0.tax") == "74.25"
+    expect cy.client.get("/documents/{taxed.int_at("id")}").body == taxed.body
+
+    plain = submit(cy, kind, "2", 974.25, jobs)
+    expect plain.status() == 201 and not plain.body.contains("tax")
+    listed = cy.client.get("/documents")
+    expect listed.json_at("items.1.tax_percent") == "8.250" and listed.body.count("tax") == 1
+  })
+}
+
+test "a tax_percent is from 0 to 30, with up to three places" {
+  with_server(() => {
+    (cy, jobs) = (add_person("cy", "contractor"), [job(add_home("ann").carpet, 900)])
+    wrong: List<scene.Percent> = [-1, -0.001, 30.001, 8.2555, 1_000_000_000]
+    for percent in wrong {
+      expect submit(cy, "bill", "B-1", 2000, jobs, percent).status() == 400
+    }
+
+    expect submit(cy, "bill", "B-1", 2000, jobs, 0).json_at("lines.0.tax") == "0.00"
+    expect submit(cy, "bill", "B-2", 2000, jobs, 0.001).json_at("lines.0.tax") == "0.01"
+    expect submit(cy, "bill", "B-3", 2000, jobs, 30).json_at("lines.0.tax") == "270.00"
+  })
+}
+
+test "a total has to cover the lines and the tax on their sum" {
+  with_server(() => {
+    (cy, door) = (add_person("cy", "contractor"), add_home("ann").door)
+    for over in [
+      submit(cy, "bill", "B-1", 974.24, [job(door, 900)], 8.25),
+      submit(cy, "bill", "B-1", 10.60, [job(door, 10.10)], 5),
+      submit(cy, "bill", "B-1", 21.18, [job(door, 10.09), job(door, 10.09)], 5),
+      submit(cy, "estimate", "E-1", 10_000_000, [job(door, 10_000_000)], 30),
+      submit(cy, "bill", "B-1", 10_000_000, List.filled(500, job(door, 10_000_000)), 30),
+    ] {
+      expect over.status() == 400 and over.text_at("code") == "over_total"
+    }
+
+    expect submit(cy, "bill", "B-1", 21.19, [job(door, 10.09), job(door, 10.09)], 5).status() == 201
+  })
+}
+
+test "a bill is taken as it's printed, even if its lines' taxes would round up past its total" {
+  with_server(() => {
+    cy = add_person("cy", "contractor")
+    jobs = [job(add_home("ann").carpet, 10.10), job(add_home("bo").carpet, 10.10)]
+    (total, last_tax): (Usd, Str) = each((21.21, "0.50"), (21.22, "0.51"))
+    bill = submit(cy, "bill", "B-1", total, jobs, 5)
+    expect bill.json_at("lines.0.tax") == "0.51" and bill.json_at("lines.1.tax") == last_tax
+
+    scene.expect_refused("update line set tax = tax + 0.01", "portions_within_total")
+    scene.expect_refused("update document set total = total - 0.01", "portions_within_total")
   })
 }
 

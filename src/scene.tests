@@ -126,9 +126,27 @@ pub fn job(item_id: Int, amount: Usd, visited_on: Str = "2027-02-22") -> Job {
   Job { item_id, work: "replacement", description: "Fit item {item_id}", amount, visited_on }
 }
 
-pub fn submit(by: Person, kind: Str, reference: Str, total: Usd, jobs: [Job]) -> Reply {
-  body = json.object().put("kind", kind).put("reference", reference).put("total", total)
-  by.client.post("/contractors/{by.id}/documents", body.put("lines", jobs).finish())
+// This has a place more than the server takes, and no limits.
+pub type Percent = Decimal(4)
+
+data Paper is json.Json {
+  kind: Text,
+  reference: Text,
+  total: Usd,
+  tax_percent: Percent?,
+  lines: List<Job>,
+}
+
+pub fn submit(
+  by: Person,
+  kind: Str,
+  reference: Str,
+  total: Usd,
+  jobs: [Job],
+  tax_percent: Percent? = none,
+) -> Reply {
+  body = json.encode(Paper { kind, reference, total, tax_percent, lines: jobs })
+  by.client.post("/contractors/{by.id}/documents", body)
 }
 
 pub fn approve(document: Int, lines: [Int]) -> Reply {

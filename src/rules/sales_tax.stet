@@ -1,7 +1,7 @@
 // Works out the sales tax on a bill or an estimate, and on each of its lines.
 import ./units { Amount, Usd }
 
-type Percent = Decimal(3)
+pub type Percent = Decimal(3)
 pub type TaxPercent = Percent where 0 <= it <= 30
 
 // A percent's units are thousandths, so this many of them are 100%.
