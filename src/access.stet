@@ -246,8 +246,8 @@ fn matched_lines(user: User, edit tx: Tx, lease: EndedLease) -> sql.Rows<Matched
   sound_days = sound.map(found => calendar.time_zone().to_local(found.recorded_at).date)
   """
     select line.id, line.item_id, document.kind, document.contractor_id, account.name as contractor,
-      document.reference, line.work, line.description, line.amount, line.visited_on,
-      line.is_approved
+      document.reference, line.work, line.description, line.amount, line.tax, document.tax_percent,
+      line.visited_on, line.is_approved
     from {visible_leases(user)}
     join {Items.rows()} on item.apartment_id = lease.apartment_id
     join {Lines.rows()} on line.item_id = item.id

@@ -8,6 +8,7 @@ import ./rules/final_statement { FinalItem, FinalTotals }
 import ./rules/holds { Hold }
 import ./rules/life { Life }
 import ./rules/repairs { RepairLine }
+import ./rules/sales_tax
 import ./rules/statement { Totals, UnbilledEstimate }
 import ./rules/units { Usd }
 
@@ -234,7 +235,13 @@ fn describe_share(charge: Charge, life: Life) -> Text {
 
 fn describe_line(line: RepairLine) -> Text {
   source = "{line.kind} {typed(line.reference)} from {typed(line.contractor)}"
-  "{dollars(line.amount)} {line.work} on {source}{aside(line.description)}"
+  "{dollars(line.amount)} {line.work}{describe_tax(line)} on {source}{aside(line.description)}"
+}
+
+fn describe_tax(line: RepairLine) -> Text {
+  (some(tax), some(percent)) = (line.tax, line.tax_percent) else return ""
+  rounding = if tax < sales_tax.nearest(line.amount, percent) { ", rounded down," } else { "" }
+  " plus {dollars(tax)} tax at {percent.text().without_trailing_zeros()}%{rounding}"
 }
 
 fn aside(remark: Str) -> Text {

@@ -155,8 +155,16 @@ pub fn approve(document: Int, lines: [Int]) -> Reply {
 
 // Submits a document, has the landlord approve all of it, and returns its id.
 pub fn add_approved(by: Person, kind: Str, reference: Str, jobs: [Job]) -> Int {
-  document = submit(by, kind, reference, jobs.sum(each => each.amount), jobs)
-  lines = List.filled_by(jobs.size, at => document.int_at("lines.{at}.id"))
+  approve_all(submit(by, kind, reference, jobs.sum(each => each.amount), jobs))
+}
+
+// As above, for a document with tax.
+pub fn Person.add_taxed(self, kind: Str, jobs: [Job], tax_percent: Percent, total: Usd) -> Int {
+  approve_all(submit(self, kind, "T-{total}", total, jobs, tax_percent))
+}
+
+pub fn approve_all(document: Reply) -> Int {
+  lines = List.filled_by(document.int_at("lines.size"), at => document.int_at("lines.{at}.id"))
   expect approve(document.int_at("id"), lines).status() == 204
   document.int_at("id")
 }

@@ -3,6 +3,7 @@ import json { Json }
 import sql { Row }
 import server/row_ids { Id }
 import ../access { Accounts, Items, Lines }
+import ./sales_tax { TaxPercent }
 import ./units { Amount, Day }
 
 pub type Kind = estimate | bill
@@ -24,5 +25,7 @@ pub data RepairLine is Json, Row {
   work: Work,
   description: Text,
   amount: Amount,
+  tax: Amount? = none,
+  tax_percent: TaxPercent? = none,
   visited_on: Day,
 }

@@ -14,7 +14,7 @@ spec fn nearest_cents(cents: Int, percent: TaxPercent) -> Int {
 
 spec fn whole_cents(cents: Int, percent: TaxPercent) -> Int { cents * percent.units / 100_000 }
 
-fn nearest(amount: Usd, percent: TaxPercent) -> Usd {
+pub fn nearest(amount: Usd, percent: TaxPercent) -> Usd {
   proved require amount >= 0
   claim result.units == nearest_cents(amount.units, percent)
 
