@@ -455,5 +455,44 @@ pub Migrations is db.Schema {
         """,
     ),
     db_rules.drop("portions_within_total"),
+    // The next two rules are those that they replace, with a line's tax as part of its cost.
+    db_rules.always(
+      "deduction_has_bill_with_tax",
+      "deduction",
+      """
+        exists (
+          select 1 from line join document on document.id = line.document_id
+          where line.id = deduction.line_id and line.is_approved and document.kind = 'bill'
+            and line.amount + coalesce(line.tax, 0) >= deduction.amount)
+        """,
+      message: "a line that a settled statement charges has to stay approved",
+    ),
+    db_rules.drop("deduction_has_bill"),
+    db_rules.on_insert(
+      "deduction_is_for_life_left_or_held_taxed",
+      "deduction",
+      """
+        case when new.is_final then (
+          select new.amount * held_item.total_days
+            <= (line.amount + coalesce(line.tax, 0)) * held_item.days_left
+          from line join held_item on held_item.item_id = line.item_id
+          where line.id = new.line_id and held_item.lease_id = new.lease_id)
+        else (
+          select new.amount * (life.ends_on - life.installed_on)
+            <= life.cost * (life.ends_on - life.moved_out_on)
+          from (
+            select line.amount + coalesce(line.tax, 0) as cost, lease.moved_out_on,
+              installation.installed_on,
+              (installation.installed_on
+                + interval '1 month' * installation.useful_life_months)::date as ends_on
+            from line
+            join installation on installation.item_id = line.item_id
+            join lease on lease.id = new.lease_id
+            where line.id = new.line_id and installation.installed_on < lease.moved_out_on
+            order by installation.installed_on desc limit 1) life)
+        end
+        """,
+    ),
+    db_rules.drop("deduction_is_for_life_left_or_held"),
   ]
 }

@@ -16,6 +16,12 @@ fn add_line(billed: Job) -> Int {
   bill.int_at("lines.0.id")
 }
 
+// The same, for a $900 line with $74.25 of tax.
+fn add_taxed_line(item: Int) -> Int {
+  bill = scene.add_person("cy", "contractor").add_taxed("bill", [job(item, 900)], 8.25, 2000)
+  landlord().get("/documents/{bill}").int_at("lines.0.id")
+}
+
 // A settlement of the $1,000 deposit that adds up, and has this one deduction.
 fn Home.charge(self, line: Int, amount: Usd) -> sql.Statement {
   """
@@ -169,6 +175,16 @@ test "a deduction is for no more than the life that was left" {
   })
 }
 
+test "a deduction covers its line's tax only for the life that was left" {
+  with_server(() => {
+    ann = scene.add_carpet_home()
+    line = add_taxed_line(ann.carpet)
+    expect_refused(ann.charge(line, 487.13), "deduction_is_for_life_left")
+    expect_accepted(ann.charge(line, 487.12))
+    expect_refused("update line set amount = 400, tax = 87.11", "a line that a settled")
+  })
+}
+
 // If the database counted days another way, it could refuse an honest settlement.
 test "the database and the statement agree on a life that ends in a shorter month" {
   with_server(() => {
@@ -280,6 +296,16 @@ test "a final deduction is for a held item, within its limit and the life that w
     expect_refused(ann.charge_final(large, 450.01), "final_settlement_fits_hold")
     expect_refused(ann.charge_final(large, 400, held: 400), "final_settlement_fits_hold")
     expect_accepted(ann.charge_final(large, 450))
+  })
+}
+
+test "a final deduction covers its line's tax only for the life that was held" {
+  with_server(() => {
+    (ann, _, _) = scene.add_estimated_home(1000)
+    _ = ann.hold()
+    line = add_taxed_line(ann.carpet)
+    expect_refused(ann.charge_final(line, 487.13, held: 500), "life_left_or_held")
+    expect_accepted(ann.charge_final(line, 487.12, held: 500))
   })
 }
 

@@ -160,7 +160,7 @@ fn explain_final(entry: FinalItem, assessed: Assessment, late_records: [LateReco
   var lines = grounds(assessed, entry.deduction, late_records)
   lines.push("  The first statement set a limit of {dollars(entry.limit)}.")
   for charge in entry.bills {
-    uncut = life.share_of(charge.line.amount)
+    uncut = life.share_of(charge.line.cost())
     cut = if charge.tenant_share < uncut {
       ", cut to {dollars(charge.tenant_share)} by the {dollars(entry.limit)} limit"
     } else {
@@ -230,7 +230,7 @@ fn describe_life(life: Life) -> Text {
 }
 
 fn describe_share(charge: Charge, life: Life) -> Text {
-  "{dollars(charge.line.amount)} x {life.days_left}/{life.total_days}"
+  "{dollars(charge.line.cost())} x {life.days_left}/{life.total_days}"
 }
 
 fn describe_line(line: RepairLine) -> Text {

@@ -57,11 +57,11 @@ pub fn charge_for(line: RepairLine, verdict: Verdict, remaining: Life?) -> Charg
   claim result.line == line
   claim if verdict != :new_damage { result.tenant_share == 0 }
   claim if verdict == :new_damage and remaining is some(left) {
-    result.tenant_share == left.share_of(line.amount)
+    result.tenant_share == left.share_of(line.cost())
   }
 
   if verdict == :new_damage and remaining is some(left) {
-    return Charge { line, tenant_share: left.share_of(line.amount) }
+    return Charge { line, tenant_share: left.share_of(line.cost()) }
   }
 
   Charge { line, tenant_share: 0 }
@@ -129,7 +129,7 @@ pub fn assess(history: ItemHistory, evidence: Evidence) -> Assessment {
   // The deduction comes from the item's bills, each taken once and for no more than it cost.
   claim result.bills.map(charge => charge.line)
     == evidence.lines.filter(line => line.item_id == history.item.id and line.kind == :bill)
-  claim every charge in result.bills { charge.tenant_share <= charge.line.amount }
+  claim every charge in result.bills { charge.tenant_share <= charge.line.cost() }
   claim result.deduction == result.bills.sum(charge => charge.tenant_share)
   claim result.deduction >= 0
 
@@ -149,7 +149,7 @@ pub fn assess(history: ItemHistory, evidence: Evidence) -> Assessment {
     .map(installation => installation.life_on(evidence.moved_out_on))
   claim if result.verdict == :new_damage {
     result.life is some(left)
-      and every charge in result.bills { charge.tenant_share == left.share_of(charge.line.amount) }
+      and every charge in result.bills { charge.tenant_share == left.share_of(charge.line.cost()) }
   }
 
   comparison = damage.compare(evidence.findings, history.item.id)

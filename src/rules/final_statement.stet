@@ -119,7 +119,7 @@ fn charge_item(entry: Assessment, first: Statement, bills: [RepairLine]) -> Fina
   claim result.deduction == min(result.limit, shares.sum(charge => charge.tenant_share))
 
   // Nobody pays more than a bill cost, or for anything but new damage.
-  claim every charge in result.bills { charge.tenant_share <= charge.line.amount }
+  claim every charge in result.bills { charge.tenant_share <= charge.line.cost() }
   claim if entry.verdict != :new_damage { result.deduction == 0 }
   claim every charge in result.bills {
     bills.has(charge.line) and charge.line.item_id == entry.item.id

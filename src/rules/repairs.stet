@@ -29,3 +29,11 @@ pub data RepairLine is Json, Row {
   tax_percent: TaxPercent? = none,
   visited_on: Day,
 }
+  // A line costs no more than its document's total, which is an Amount.
+  where amount + (tax else 0) <= 10_000_000
+
+pub fn RepairLine.cost(self) -> Amount {
+  claim result == if @tax is some(tax) { @amount + tax } else { @amount }
+
+  @amount + (@tax else 0)
+}
