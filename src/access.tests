@@ -98,7 +98,7 @@ test "each route keeps contractors apart" {
 fn set_up_everyone(name: Str) -> Customer {
   (home, fitter) = (scene.add_damaged_home(name), scene.add_person("{name}'s fitter", "contractor"))
   _ = add_approved(fitter, "estimate", name, [job(home.door, 300)])
-  _ = add_approved(fitter, "bill", name, [job(home.carpet, 900)])
+  _ = fitter.add_taxed("bill", [job(home.carpet, 900)], 8.25, 974.25)
   _ = scene.submit(fitter, "bill", "{name} 2", 80, [job(home.blinds, 80)])
   if name == access_test.names[0] { expect home.hold(waive_loose_ends: true).status() == 201 }
   Customer { people: [landlord(), home.tenant, fitter.client] }

@@ -19,6 +19,7 @@ type Thing = carpet | door
 type Fitter = cy | ed
 type February = Int where 18 <= it <= 23  // So few days that they often tie.
 type Cents = Int where 0 <= it <= 300_000
+type Tax = Int where 0 <= it <= 30_000  // In thousandths of a percent.
 type Months = Int where 1 <= it <= 96
 type Days = Int where 1 <= it <= 6
 
@@ -27,7 +28,7 @@ type Action =
   | move_out(Tenant, February, Days)
   | install(Tenant, Thing, February, Months)
   | forget_age(Tenant, Thing)
-  | submit(Tenant, Thing, Fitter, Kind, February, Cents)
+  | submit(Tenant, Thing, Fitter, Kind, February, Cents, Tax?)
   | submit_month_early(Tenant, Thing, Fitter, Kind, February)
   | toggle_approval(u8)
   | settle(Tenant, Bool, Bool)
@@ -43,10 +44,13 @@ fn date(year: Int, day: Int) -> Date {
 
 fn dollars(cents: Int) -> Usd { Usd(cents).div(100, :down) }
 
+fn as_percent(rate: Tax) -> scene.Percent { scene.Percent(rate).div(1000, :down) }
+
 // ## What's compared: the parts of a statement's JSON that say who pays what
 
 data WithId { id: Int }
-data Share { line: WithId, tenant_share: Usd }
+data Priced { id: Int, amount: Usd, tax: Usd? }
+data Share { line: Priced, tenant_share: Usd }
 data Entry { item: WithId, bills: List<Share> }
 data Unbilled { estimate: Share }
 data Sums { deductions: Usd, refund: Usd, balance_owed: Usd }
@@ -96,13 +100,34 @@ data Lease {
 data Fitted { item: Int, on: Date, months: Int }
 
 // Each line is on a document of its own, so they have the same id.
-data Line { id: Int, item: Int, by: Fitter, kind: Kind, day: Int, cents: Int, is_approved: Bool }
+data Line {
+  id: Int,
+  item: Int,
+  by: Fitter,
+  kind: Kind,
+  day: Int,
+  cents: Int,
+  tax: Int?,
+  is_approved: Bool,
+}
 
 data World {
   fitters: List<Person>,
   leases: List<Lease>,
   fitted: List<Fitted>,
   lines: List<Line> = [],
+}
+
+fn tax_on(cents: Int, tax: Tax) -> Int {
+  exact = cents * tax
+  exact / 100_000 + if exact % 100_000 >= 50_000 { 1 } else { 0 }
+}
+
+fn Line.share(self, part: Int, whole: Int) -> Share {
+  Share {
+    line: Priced { id: @id, amount: dollars(@cents), tax: @tax.map(cents => dollars(cents)) },
+    tenant_share: dollars((@cents + (@tax else 0)) * part / whole),
+  }
 }
 
 fn Lease.item(self, thing: Thing) -> Int {
@@ -173,11 +198,7 @@ fn World.summary(self, lease: Lease) -> Summary {
     bills = lines.filter(line => line.kind == :bill)
     var shares = List<Share>()
     for line in lines {
-      share = Share {
-        line: WithId { id: line.id },
-        tenant_share: dollars(line.cents * part / whole),
-      }
-
+      share = line.share(part, whole)
       if line.kind == :bill {
         shares.push(share)
       } else if part > 0 and not bills.any(bill => bill.by == line.by and bill.day >= line.day) {
@@ -231,9 +252,7 @@ fn World.loose_ends(self, lease: Lease) -> List<LooseEnd> {
   })
 }
 
-fn Held.share(self, line: Line) -> Share {
-  Share { line: WithId { id: line.id }, tenant_share: dollars(line.cents * @part / @whole) }
-}
+fn Held.share(self, line: Line) -> Share { line.share(@part, @whole) }
 
 fn Held.limit(self) -> Usd { @estimates.sum(line => @share(line).tenant_share) }
 
@@ -329,11 +348,16 @@ fn World.submit(
   kind: Kind,
   day: Int,
   cents: Int,
+  rate: Tax? = none,
 ) {
   item = @leases[Int(tenant)].item(thing)
   work = scene.job(item, dollars(cents), "{date(2027, day)}")
-  id = scene.add_approved(@fitters[Int(by)], kind.name, "No. {@lines.size}", [work])
-  @lines.push(Line { id, item, by, kind, day, cents, is_approved: true })
+  (tax, percent) = (rate.map(each => tax_on(cents, each)), rate.map(each => as_percent(each)))
+  total = dollars(cents + (tax else 0))
+  id = scene.approve_all(
+    scene.submit(@fitters[Int(by)], kind.name, "No. {@lines.size}", total, [work], percent)
+  )
+  @lines.push(Line { id, item, by, kind, day, cents, tax, is_approved: true })
 }
 
 fn World.act(edit self, action: Action) {
@@ -383,7 +407,8 @@ fn World.act(edit self, action: Action) {
 
       @fitted.retain(each => each.item != item)
     }
-    :submit(tenant, thing, by, kind, day, cents) => @submit(tenant, thing, by, kind, day, cents)
+    :submit(tenant, thing, by, kind, day, cents, tax) =>
+      @submit(tenant, thing, by, kind, day, cents, tax)
     :submit_month_early(tenant, thing, by, kind, day) =>
       @submit(tenant, thing, by, kind, day - 30, 90_000)
     :toggle_approval(pick) => {
@@ -480,7 +505,7 @@ fn new_world() -> World {
     world.act(:inspect(who, :carpet, :move_in, :landlord, :good, 20))
     world.act(:inspect(who, :door, :move_in, :tenant, :worn, 20))
     world.act(:inspect(who, :carpet, :move_out, :landlord, :damaged, day))
-    world.act(:submit(who, :carpet, :cy, :bill, day + 1, 90_001))
+    world.act(:submit(who, :carpet, :cy, :bill, day + 1, 90_001, none))
     if who != :di {
       world.act(:inspect(who, :door, :move_out, :tenant, :worn, day))
     }
@@ -526,19 +551,25 @@ test "statements, settlements and deadlines agree with a plain model" (actions: 
 
 // Few of those histories get as far as a hold, so these begin with two, and with bills for them.
 // Ann's is for two items. Bo's deposit isn't settled, so a line can still pass between them.
-test "so do final statements" (carpet: Cents, door: Cents, actions: Actions) {
+test "so do final statements" (
+  carpet: Cents,
+  door: Cents,
+  estimated: Tax?,
+  billed: Tax?,
+  actions: Actions,
+) {
   set_time_limit(5m)
   with_server(() => {
     var world = new_world()
     world.act(:inspect(:ann, :door, :move_out, :landlord, :damaged, 19))
-    world.act(:submit(:ann, :door, :cy, :estimate, 19, door))
+    world.act(:submit(:ann, :door, :cy, :estimate, 19, door, none))
     for who in [Tenant.ann, Tenant.di] {
-      world.act(:submit(who, :carpet, :ed, :estimate, 19, carpet))
+      world.act(:submit(who, :carpet, :ed, :estimate, 19, carpet, estimated))
       world.act(:hold(who, false, true))
-      world.act(:submit(who, :carpet, :ed, :bill, 20, 70_001))
+      world.act(:submit(who, :carpet, :ed, :bill, 20, 70_001, billed))
     }
 
-    world.act(:submit(:ann, :door, :ed, :bill, 20, 30_000))
+    world.act(:submit(:ann, :door, :ed, :bill, 20, 30_000, none))
     for action in actions { world.act(action) }
     world.compare()
 
@@ -550,5 +581,32 @@ test "so do final statements" (carpet: Cents, door: Cents, actions: Actions) {
 
     expect world.leases.count(lease => lease.final is not none) >= 2
     world.compare()
+  })
+}
+
+type Prices = List<Cents> where 1 <= it.size <= 12
+
+// Those documents have one line each. This one has several, and its tax is added at the bottom.
+test "any bill is taken as it's printed, and its lines cost no more than its total" (
+  prices: Prices,
+  rate: Tax,
+) {
+  with_server(() => {
+    (ann, cy) = (scene.add_carpet_home(), scene.add_person("cy", "contractor"))
+    (jobs, percent) = (prices.map(cents => scene.job(ann.carpet, dollars(cents))), as_percent(rate))
+    subtotal = prices.sum(cents => cents)
+    total = dollars(subtotal + tax_on(subtotal, rate))
+    expect scene.submit(cy, "bill", "B-1", total - 0.01, jobs, percent).status() == 400
+    _ = scene.approve_all(scene.submit(cy, "bill", "B-1", total, jobs, percent))
+
+    var taxes = prices.map(cents => tax_on(cents, rate))
+    for at in reverse 0..prices.size {
+      if dollars(subtotal + taxes.sum()) > total { taxes[at] = prices[at] * rate / 100_000 }
+    }
+
+    expect ann.settle().status() == 201
+    bills = json.decode<Summary>(ann.statement().body).items[0].bills
+    expect bills.map(bill => bill.line.tax) == taxes.map(cents => some(dollars(cents)))
+    expect bills.sum(bill => bill.line.amount + (bill.line.tax else 0)) <= total
   })
 }

@@ -9,8 +9,14 @@ import ./scene { Job, Person, add_person, inspect, job, landlord, with_server }
 with scenarios
 with Keys, keys.KeyChecks = scene.fake_keys()
 
-fn add_shared(by: Person, kind: Str, total: Usd, jobs: [Job]) -> Reply {
-  document = scene.submit(by, kind, "Shared", total, jobs)
+fn add_shared(
+  by: Person,
+  kind: Str,
+  total: Usd,
+  jobs: [Job],
+  tax_percent: scene.Percent? = none,
+) -> Reply {
+  document = scene.submit(by, kind, "Shared", total, jobs, tax_percent)
   lines = List.filled_by(jobs.size, at => document.int_at("lines.{at}.id"))
   scene.approve(document.int_at("id"), lines)
 }
@@ -33,6 +39,22 @@ test "a tenant learns nothing of a shared bill's total, or of what its other por
     )
     if is_settled { expect ann.settle(waive_unbilled: true).status() == 201 }
     expect ann.deductions() == "450.00"
+  })
+}
+
+// A tax that's rounded down to fit the total is an exception, which NOTES.md allows.
+test "the tax on a tenant's line tells them nothing of a shared bill's other portions" {
+  set_time_limit(5m)
+  two_worlds.run(with_server, worlds => {
+    (ann, bo) = (scene.add_damaged_home("ann"), scene.add_damaged_home("bo"))
+    (cy, anns) = (add_person("cy", "contractor"), job(ann.carpet, 10.10))
+    _ = worlds.secretly_either(
+      owner: bo.tenant,
+      outsiders: [ann.tenant],
+      () => add_shared(cy, "bill", 3400, [job(bo.carpet, 10.10), anns], 5),
+      () => add_shared(cy, "bill", 21.20, [job(bo.door, 10.09), anns], 5),
+    )
+    expect ann.statement().json_at("items.0.bills.0.line.tax") == "0.51"
   })
 }
 
