@@ -104,6 +104,27 @@ fn add_document(user: User, edit tx: Tx, id: Id<Accounts>, new: NewDocument) -> 
 
 // Returns each line's tax, or fails if the total doesn't cover the lines and the tax on their sum.
 fn taxes_within_total(new: NewDocument) -> List<Amount?> {
+  spec amounts_sent = new.lines.map(line => line.amount)
+  spec subtotal = amounts_sent.sum(amount => amount.units)
+
+  // A total is refused just when it's less than that.
+  claim fails
+    == (new.total.units
+      < if new.tax_percent is some(rate) {
+        sales_tax.billed_cents(amounts_sent, rate)
+      } else {
+        subtotal
+      })
+
+  // The taxes are the ones that the rules worked out, and there are none without a percent.
+  claim if succeeds and new.tax_percent is some(rate) {
+    result == sales_tax.on_lines(amounts_sent, rate, new.total).map(tax => some(tax))
+  }
+
+  claim if succeeds and new.tax_percent is none {
+    result.size == new.lines.size and result.all(tax => tax is none)
+  }
+
   amounts = new.lines.map(line => line.amount)
   portions = amounts.sum(amount => amount)
   error.check(portions <= new.total, "the lines add up to more than the total", code: "over_total")

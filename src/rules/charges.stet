@@ -53,8 +53,16 @@ pub data Assessment is Json {
   deduction: Usd,
 }
 
+// Whether a charge is no more of its line's amount and tax than the part of the life that was left.
+pub spec fn is_for_life_left(charge: Charge, remaining: Life?) -> Bool {
+  left = remaining else return charge.tenant_share == 0
+  charge.tenant_share.units * left.total_days
+    <= (charge.line.amount.units + (charge.line.tax?.units else 0)) * left.days_left
+}
+
 pub fn charge_for(line: RepairLine, verdict: Verdict, remaining: Life?) -> Charge {
   claim result.line == line
+  claim is_for_life_left(result, remaining)
   claim if verdict != :new_damage { result.tenant_share == 0 }
   claim if verdict == :new_damage and remaining is some(left) {
     result.tenant_share == left.share_of(line.cost())
@@ -132,6 +140,9 @@ pub fn assess(history: ItemHistory, evidence: Evidence) -> Assessment {
   claim every charge in result.bills { charge.tenant_share <= charge.line.cost() }
   claim result.deduction == result.bills.sum(charge => charge.tenant_share)
   claim result.deduction >= 0
+
+  // Nobody pays for life that was already used, whether that's in the price or in the tax.
+  claim every charge in result.bills { is_for_life_left(charge, result.life) }
 
   // An item that was recorded as sound, that the landlord found damaged and that had life left is
   // charged, in proportion to that life.

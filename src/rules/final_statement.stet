@@ -118,8 +118,10 @@ fn charge_item(entry: Assessment, first: Statement, bills: [RepairLine]) -> Fina
   claim result.deduction == result.bills.sum(charge => charge.tenant_share)
   claim result.deduction == min(result.limit, shares.sum(charge => charge.tenant_share))
 
-  // Nobody pays more than a bill cost, or for anything but new damage.
+  // Nobody pays more than a bill cost, for life that was already used, or for anything but new
+  // damage.
   claim every charge in result.bills { charge.tenant_share <= charge.line.cost() }
+  claim every charge in result.bills { charges.is_for_life_left(charge, entry.life) }
   claim if entry.verdict != :new_damage { result.deduction == 0 }
   claim every charge in result.bills {
     bills.has(charge.line) and charge.line.item_id == entry.item.id

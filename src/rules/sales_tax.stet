@@ -28,7 +28,7 @@ fn rounded_down(amount: Amount, percent: TaxPercent) -> Amount {
 }
 
 // What the lines cost in cents, with the tax on their sum.
-spec fn billed_cents(amounts: [Amount], percent: TaxPercent) -> Int {
+pub spec fn billed_cents(amounts: [Amount], percent: TaxPercent) -> Int {
   subtotal = amounts.sum(amount => amount.units)
   subtotal + nearest_cents(subtotal, percent)
 }
