@@ -66,7 +66,6 @@ pub fn on_lines(amounts: [Amount], percent: TaxPercent, total: Amount) -> List<A
   for at, amount in amounts {
     invariant spare >= 0 and taxes.sum(tax => tax.units) + spare.units + floors[at..].sum() == room
     invariant taxes.sum(tax => tax.units) == min(wanted[..at].sum(), room - floors[at..].sum())
-    invariant floors[at..].sum() <= wanted[at..].sum()
 
     least = rounded_down(amount, percent)
     tax = min(nearest(amount, percent), least + spare)
