@@ -103,9 +103,10 @@ def add_next_tenant(apartment, items):
 def fill_documents(items, billed_on="2022-01-02"):
     def document(kind, number):
         day = billed_on if kind == "bill" else "2022-01-02"
-        lines = [{"item_id": item, "work": "replacement", "description": REMARK, "amount": 20_000,
-                  "visited_on": day} for item in items]
-        return {"kind": kind, "reference": f"{NAME}{number}", "total": 10_000_000, "lines": lines}
+        lines = [{"item_id": item, "work": "replacement", "description": REMARK, "amount": 16_000,
+                  "visited_on": day} for item in items]  # With its tax, each costs $20,000.
+        return {"kind": kind, "reference": f"{NAME}{number}", "total": 10_000_000,
+                "tax_percent": 25, "lines": lines}
 
     contractor, token = add_person("contractor")
     path = f"/contractors/{contractor}/documents"
@@ -165,6 +166,7 @@ def check_final(path):
             "held": 10_000_000, "deductions": 45_000_000, "refund": 0, "balance_owed": 35_000_000}
         assert len(final["estimates_needing_bill"]) == (APPROVED - 1) * ITEMS
     for letter in read_together(f"{path}/final.txt"):
+        assert letter.count(" plus $4,000.00 tax at 25% on bill ") == APPROVED * ITEMS
         assert letter.count(", cut to $0.00 by the $90,000.00 limit") == ITEMS
 
 
@@ -213,7 +215,10 @@ def fill_with_estimates(number):
             "visited_on": "2022-01-02"}
     for n in range(APPROVED):
         estimate = call(201, "POST", path, {
-            "kind": "estimate", "reference": f"{name}{n}", "total": ITEMS, "lines": [line] * ITEMS})
+            "kind": "estimate", "reference": f"{name}{n}", "total": 647.5, "tax_percent": 29.5,
+            "lines": [line] * ITEMS})
+        taxes = [str(each["tax"]) for each in estimate["lines"]]
+        assert taxes == ["0.30"] * 250 + ["0.29"] * 250  # Half are rounded down, to fit the total.
         approve(204, estimate, estimate["lines"])
     return lease
 
