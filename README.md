@@ -12,7 +12,7 @@ It listens on 127.0.0.1:8080, unless you set `HOST` or `PORT`. To serve it under
 
 Days end in UTC, unless you set `TIME_ZONE` to a name such as `America/Los_Angeles`. With an unknown name, the server doesn't start. The zones' rules are built in, so if the law changes your clocks, build it again with a newer Stet.
 
-Once this build has run, one from before holds won't start on its database, since that would tell tenants that their held estimates were waived.
+Once this build has run, one from before sales tax won't start on its database, since that would leave the tax out of charges and of settled letters.
 
 ## From move-in to refund
 On an empty database, in a shell that has the same `LANDLORD_TOKEN`:
@@ -52,6 +52,22 @@ api /leases/1/final --json '{}'
 api /leases/1/final.txt    # For an $800 bill, $400 is kept and $50 refunded.
 ```
 
+## Sales tax
+Enter a bill or an estimate as it's printed: its lines before tax, its `tax_percent`, and its `total` with the tax.
+
+```sh
+api /contractors/3/documents --json '{"kind": "bill", "reference": "B-18", "tax_percent": 8.25,
+  "total": 974.25, "lines": [{"item_id": 1, "work": "replacement", "description": "New carpet",
+                              "amount": 900, "visited_on": "2026-02-24"}]}'
+```
+
+Each line gains its `tax`, and the tenant's share is taken of the two together. Their letter says:
+
+    $900.00 replacement plus $74.25 tax at 8.25% on bill B-18 from Cy Floors (New carpet)
+      $974.25 x 1461/2922 = $487.12
+
+A line's tax is to the nearest cent. If that would make the lines cost more than the total, just enough of those taxes are rounded down instead, and the letter says so.
+
 ## Routes
 Each caller sends their own bearer token. The landlord may call every route.
 
@@ -65,7 +81,7 @@ Each caller sends their own bearer token. The landlord may call every route.
 | `POST /leases`; `PATCH`, `DELETE /leases/:id` | | Adds a lease, sets its `moved_out_on` or corrects its terms, or removes one that has no records |
 | `GET /leases`, `/leases/:id`, `/leases/:id/findings` | Its tenant | Shows leases, and all that was recorded |
 | `POST /leases/:id/inspections` | Its tenant | Records items as `good`, `worn` (normal wear), `damaged` or `destroyed` |
-| `POST /contractors/:id/documents` | That contractor | Submits an `estimate` or a `bill`. Each line is a `repair` or `replacement` of an item in any apartment, and `visited_on` is the day that it was looked at or done |
+| `POST /contractors/:id/documents` | That contractor | Submits an `estimate` or a `bill`. Each line is a `repair` or `replacement` of an item in any apartment, and `visited_on` is the day that it was looked at or done. It may have a `tax_percent`, from 0 to 30 with up to three places |
 | `GET /documents`; `GET`, `DELETE /documents/:id` | Its contractor | Shows documents, or withdraws an unapproved one |
 | `PUT /documents/:id/approval` | | Sets which of its lines are approved. Only those count |
 | `GET /leases/:id/statement`, `/leases/:id/statement.txt` | Its tenant | The statement as JSON or as a letter, with a reason for each item |
@@ -86,7 +102,7 @@ Money is in dollars, with up to two places. Lists take `limit` and `after`, and 
 ### Proved
 Of the calculation in src/rules/, for any records that it's given:
 - An item is charged just when it has a move-in record, no move-in record shows damage, the move-out record that counts shows damage, and it's known to have had life left. The record that counts is the landlord's latest, or the tenant's if the landlord made none.
-- Such an item is charged each bill's cost times the share of its days that were left, rounded down to the cent. Any other is charged nothing, and the records bear out the `verdict` that says why.
+- Such an item is charged each bill's cost, which is its line's amount plus any tax, times the share of its days that were left, rounded down to the cent. Any other is charged nothing, and the records bear out the `verdict` that says why.
 - An item's deduction comes only from its own bills, each taken once and for no more than it cost, and the total is the sum of the items' deductions.
 - Deductions and the refund equal the deposit plus the balance owed, and nobody is both refunded and billed.
 - An estimate is listed as needing a bill just when its item can be charged, and its contractor has no bill for that item from that day or later. Such an item is listed as having no price just when it has no line. If neither list has anything, every such item has a bill.
@@ -96,9 +112,13 @@ Of the calculation in src/rules/, for any records that it's given:
 - The time to report an item's move-in damage ends 14 days after the lease's start or the item's first move-in record, whichever is later. That record's day is taken in the zone that's given.
 - A move-in record is called late just when its day in that zone is more than 14 days after the lease's start, and that's the day that's given. Putting it in the letter, and keeping it once that's settled, are only tested.
 
+Of sales tax, in src/rules/sales_tax.stet and src/documents.stet:
+- The check of a document's total fails just when that's less than the sum of its lines plus the tax on that sum, to the nearest cent. A document with no `tax_percent` gets no tax.
+- A document's lines and their taxes never add up to more than its total. If that allows it, each tax is that percentage of its line to the nearest cent, and half a cent goes up. If not, they add up to just the total, and each tax is either that or rounded down to the cent. Which ones are rounded down, and saving each tax with its line, are only tested.
+
 Of holds and final statements in src/rules/, for any first statement and lines that they're given:
 - There's a hold just when an estimate needs a bill. An item's limit is the sum of its estimates' shares, and what's held is the sum of the limits, or the refund if that's less. What's held and what's paid now add up to the refund, and the final statement is due 30 days after settling.
-- A final statement has just the items with such an estimate. Each is charged its own bills that weren't on the first statement, for the life that the first showed, in the order that they're given until its limit is used up. So no item is charged more than its limit, no bill more than it cost, and nothing but new damage is charged.
+- A final statement has just the items with such an estimate. Each is charged its own bills that weren't on the first statement, for the life that the first showed, in the order that they're given until its limit is used up. So no item is charged more than its limit, no bill more than the part of its amount and tax that's for the life left, and nothing but new damage is charged.
 - The final deductions and refund equal what was held plus the final balance owed, and nobody is both refunded and billed.
 - A held estimate is listed as needing a bill just when its contractor has no new bill for that item from that day or later.
 
@@ -114,12 +134,12 @@ Of src/main.stet:
 
 ### Checked at run time
 The database refuses a write, from any route, unless these hold (src/database.stet):
-- A bill's portions don't exceed its total, and an apartment's leases don't overlap.
+- A bill's portions, with their tax, don't exceed its total, and an apartment's leases don't overlap.
 - A settlement adds up, has its lease's deposit, and isn't dated before the move-out.
 - A hold is the sum of its items' limits, or the refund if that's less. It's due 30 days after settling, and has each item's life as it then was.
 - A final settlement adds up to what was held, and charges only held items, each within its limit.
 - A line is charged in one settlement at most, first or final. It's on an approved bill, for work in that lease's apartment on or after the move-out day. That work came before a later tenant moved out, and not after the day on which one was seen to get the item sound. The database takes the server's word for when a day begins.
-- When a deduction is saved, the lease's own records show that the item was sound at move-in and damaged at move-out, and the amount is for no more than the life that was left. For a final one, that's the life in the hold.
+- When a deduction is saved, the lease's own records show that the item was sound at move-in and damaged at move-out, and the amount is no more of the line's cost, with its saved tax, than the life that was left. For a final one, that's the life in the hold.
 - Findings, settlements of both kinds, holds and deductions are never changed or removed, and a settled lease takes no changes or findings.
 
 Those rules stop a charge that the records don't support from being settled. They don't notice a charge that's left out, and don't read an unsettled statement or the saved copy of a settled one.
@@ -130,5 +150,5 @@ Those rules stop a charge that the records don't support from being settled. The
 - Loading a lease's records, matching a line to its lease, finding the bills that await approval for either statement, and the order of `/deadlines`. src/model.tests compares these with a plain model, over generated histories. src/blame.tests checks that each repair is charged to the tenant who did the damage, apart from the second repair that's described above.
 - Reading `TIME_ZONE`, and that each rule is given that zone. src/time_zone.tests tries each on both sides of midnight, in eight zones.
 - Who may see and do what (src/access.stet). src/access.tests tries to cross from one tenant to another, and from one contractor to another, on every route that they can use.
-- That no reply to a tenant depends on an unapproved line, on a shared document's total or its other portions, or on another lease's deposit, findings or settlement (src/privacy.tests). Ids, the next tenant's move-out day and whether they got an item sound are exceptions, which NOTES.md allows.
-- That valid requests are accepted, that a late move-in report is refused, the JSON and the letters, that a settled statement is served from its saved copy, races and retries, and the largest inputs (test/largest.py).
+- That no reply to a tenant depends on an unapproved line, on a shared document's total or its other portions, or on another lease's deposit, findings or settlement (src/privacy.tests). Ids, the next tenant's move-out day, whether they got an item sound, and a tax that's rounded down to fit a total are exceptions, which NOTES.md allows.
+- That valid requests are accepted, that a late move-in report is refused, the JSON and the letters (with the tax that they show), that a settled statement is served from its saved copy, races and retries, and the largest inputs (test/largest.py).
