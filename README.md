@@ -108,7 +108,7 @@ Of the calculation in src/rules/, for any records that it's given:
 - An estimate is listed as needing a bill just when its item can be charged, and its contractor has no bill for that item from that day or later. Such an item is listed as having no price just when it has no line. If neither list has anything, every such item has a bill.
 - An item is listed as a loose end, once and in the statement's order, just when its verdict is a missing record or an unknown age, or it can be charged and has a bill that awaits approval. The reason says which. Finding those bills is only tested.
 - If the tenant's latest move-out record differs from the one that counts, it's given as a dispute.
-- A line for another apartment's item makes no difference to a statement.
+- A line for another apartment's item makes no difference to a statement. That takes each line's tax as given, and a tax may have been rounded down because of such a line.
 - The time to report an item's move-in damage ends 14 days after the lease's start or the item's first move-in record, whichever is later. That record's day is taken in the zone that's given.
 - A move-in record is called late just when its day in that zone is more than 14 days after the lease's start, and that's the day that's given. Putting it in the letter, and keeping it once that's settled, are only tested.
 

@@ -1,4 +1,5 @@
-// Proves that a statement gives away nothing about other apartments' portions of a document.
+// Proves that a statement gives away nothing about other apartments' portions of a document. It
+// takes each line's tax as given, and sales_tax.on_lines says how that can depend on the others.
 part of statement
 
 // A line for an item that isn't in the apartment makes no difference to the statement. So even if
