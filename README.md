@@ -100,37 +100,55 @@ Money is in dollars, with up to two places. Lists take `limit` and `after`, and 
 
 ## What's proved, and what isn't
 ### Proved
-Of the calculation in src/rules/, for any records that it's given:
-- An item is charged just when it has a move-in record, no move-in record shows damage, the move-out record that counts shows damage, and it's known to have had life left. The record that counts is the landlord's latest, or the tenant's if the landlord made none.
-- Such an item is charged each bill's cost, which is its line's amount plus any tax, times the share of its days that were left, rounded down to the cent. Any other is charged nothing, and the records bear out the `verdict` that says why.
-- An item's deduction comes only from its own bills, each taken once and for no more than it cost, and the total is the sum of the items' deductions.
-- Deductions and the refund equal the deposit plus the balance owed, and nobody is both refunded and billed.
-- An estimate is listed as needing a bill just when its item can be charged, and its contractor has no bill for that item from that day or later. Such an item is listed as having no price just when it has no line. If neither list has anything, every such item has a bill.
-- An item is listed as a loose end, once and in the statement's order, just when its verdict is a missing record or an unknown age, or it can be charged and has a bill that awaits approval. The reason says which. Finding those bills is only tested.
-- If the tenant's latest move-out record differs from the one that counts, it's given as a dispute.
-- A line for another apartment's item makes no difference to a statement. That takes each line's tax as given, and a tax may have been rounded down because of such a line.
-- The time to report an item's move-in damage ends 14 days after the lease's start or the item's first move-in record, whichever is later. That record's day is taken in the zone that's given.
-- A move-in record is called late just when its day in that zone is more than 14 days after the lease's start, and that's the day that's given. Putting it in the letter, and keeping it once that's settled, are only tested.
+These hold of the calculations, for any records that they're given. "Where the proofs stop", below, applies to all of them.
 
-Of sales tax, in src/rules/sales_tax.stet and src/documents.stet:
-- The check of a document's total fails just when that's less than the sum of its lines plus the tax on that sum, to the nearest cent. A document with no `tax_percent` gets no tax.
-- A document's lines and their taxes never add up to more than its total. If that allows it, each tax is that percentage of its line to the nearest cent, and half a cent goes up. If not, they add up to just the total, and each tax is either that or rounded down to the cent. Which ones are rounded down, and saving each tax with its line, are only tested.
+**The statement** (src/rules/)
+- An item is chargeable if all of these hold, and never otherwise: it has a move-in record, no move-in record shows damage, its move-out record shows damage, and it's known to have had life left.
+- The move-out record that counts is the landlord's latest, or the tenant's if the landlord made none. If the tenant's latest gives another condition, it's kept as a dispute.
+- For a chargeable item, the tenant's share of each bill line is its amount plus any tax, times the fraction of the item's life that was left, rounded down to the cent. Any other item is charged nothing, and the reason in its `verdict` is true of the records.
+- An item's deduction comes only from its own bill lines, each taken once and for no more than it cost. The items' deductions add up to the total.
+- Deductions and the refund equal the deposit plus the balance owed. A statement never has both a refund and a balance owed.
+- A line for another apartment's item makes no difference to a statement, once each line's tax is set. It can lower a tax by a cent, as "Sales tax" describes.
 
-Of holds and final statements in src/rules/, for any first statement and lines that they're given:
-- There's a hold just when an estimate needs a bill. An item's limit is the sum of its estimates' shares, and what's held is the sum of the limits, or the refund if that's less. What's held and what's paid now add up to the refund, and the final statement is due 30 days after settling.
-- A final statement has just the items with such an estimate. Each is charged its own bills that weren't on the first statement, for the life that the first showed, in the order that they're given until its limit is used up. So no item is charged more than its limit, no bill more than the part of its amount and tax that's for the life left, and nothing but new damage is charged.
-- The final deductions and refund equal what was held plus the final balance owed, and nobody is both refunded and billed.
-- A held estimate is listed as needing a bill just when its contractor has no new bill for that item from that day or later.
+**What's still missing** (src/rules/)
+- An estimate for a chargeable item is listed as needing a bill until its contractor has a bill for that item, of any amount, from that day or later. No other estimate is listed.
+- The items that are listed as having no price are the chargeable ones with neither an estimate nor a bill. If both lists are empty, every chargeable item has a bill.
+- The loose ends are the items whose verdict is a missing record or an unknown age, and the chargeable ones with a bill that awaits approval. Each is listed once, with its reason, in the statement's order.
 
-Of src/reports.stet, src/settlements.stet and src/final_settlements.stet:
-- A statement is the one that those rules made, with its lease's deposit and move-out day. Its deadline is `days_to_settle` days after that, and it's late only after the deadline.
-- Settling works out the statement of the lease that it looked up, as of today in the server's zone. It hands that on to be saved with today's date, and replies with its totals. It doesn't if the day of settling is before the move-out, if bills are outstanding and weren't waived or held, or if that statement has loose ends and those weren't waived. It adds the rules' hold just when it's asked to, and that never stands in for waiving damage that has no price.
-- A final statement is the one that those rules made from the first statement and what it held, and it's late only after `final_due_by`. Settling works it out as of today, hands it on to be saved, and replies with its totals. It doesn't if an estimate needs a bill or a held item is a loose end, unless that was waived.
+**Move-in records** (src/rules/)
+- A tenant's time to report an item's move-in damage ends 14 days after the lease's start, or after the item's first move-in record if that's later.
+- A move-in record is late if it was entered more than 14 days after the lease's start, and not otherwise. It's then marked with the day that it was entered.
 
-Of src/main.stet:
-- Every route that writes is declared as the landlord's, apart from recording an inspection and submitting or withdrawing a document. Signing in, and the limits on those three, are only tested.
+**Sales tax** (src/rules/sales_tax.stet, src/documents.stet)
+- A document's total passes its check if it covers the sum of the lines plus the tax on that sum, to the nearest cent, and fails if it doesn't. A document with no `tax_percent` gets no tax.
+- A document's lines and their taxes never add up to more than its total.
+- Each line's tax is its percentage to the nearest cent, and half a cent goes up. If those taxes wouldn't fit in the total, just enough of them are rounded down instead. Which ones is only tested.
 
-**The proofs stop at the SQL.** They don't say that the right lease, findings, installations and lines are loaded, that findings come oldest first and lines in order of id, or what a write saves. They say nothing of a call that panics, or of how a statement is written as JSON or as a letter.
+**Holds and final statements** (src/rules/)
+- Asking for a hold gives one if an estimate needs a bill, and none otherwise. The final statement is then due 30 days after settling.
+- An item's limit is the sum of the tenant's shares of its estimates that need a bill. What's held is the sum of the limits, or the refund if that's less. The rest of the refund is paid now.
+- A final statement covers the held items, and no others. Each is charged its own bill lines that weren't on the first statement, one after another, until its limit is used up.
+- No item is charged more than its limit, or for anything but new damage. A line's amount and tax are charged only for the life that the first statement showed was left.
+- The final deductions and refund equal what was held plus the final balance owed. A final statement never has both a refund and a balance owed.
+- A held estimate is listed as needing a bill until its contractor has a new bill for that item, of any amount, from that day or later.
+
+**Settling** (src/reports.stet, src/settlements.stet, src/final_settlements.stet)
+- Settling works out the statement by the rules above, as of today. That statement is the one that's handed on to be saved, with today's date, and the reply has its totals.
+- A first statement uses its lease's deposit and move-out day. It's due `days_to_settle` days after the move-out, and is late only after that day.
+- A final statement uses the first statement and what that held. It's late only after `final_due_by`.
+- A deposit is never settled before the move-out day, and money is held only if the landlord asks.
+- Neither statement is settled while it has a loose end or is waiting for a bill, unless the landlord waives that. On a first statement, estimates may be held instead, but damage with no price still needs the waiver.
+
+**Routes** (src/main.stet)
+- Every route that writes is declared as the landlord's alone, apart from three: recording an inspection, submitting a document and withdrawing one.
+
+### Where the proofs stop
+The work around those calculations is only tested, or checked at run time:
+- **What goes in.** That's loading the right lease, findings, installations, lines and taxes, in the right order, and finding the bills that await approval. It includes which tenant a bill belongs to, and which time zone is used.
+- **What comes out.** That's what is saved, what the routes that show a statement or `/deadlines` reply, and all of the JSON and the letters.
+- **Who gets through.** That's signing in, who may read what, and who may make those three writes. It includes refusing a late move-in report or a total that fails its check, and accepting a valid request.
+
+The proofs say nothing of a request that panics. They also can't tell that one job was entered as two lines, or on two bills. If both are approved, both are charged.
 
 ### Checked at run time
 The database refuses a write, from any route, unless these hold (src/database.stet):
