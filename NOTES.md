@@ -1,8 +1,5 @@
 # Notes
 
-## Open questions for the owner
-- **Who bears the cent when the lines' taxes round up past the total?** Two $10.10 lines at 5% have $0.51 of tax each, and so cost $21.22, but the printed total is $21.21. That would break rule 3. For now the document is taken as it's printed, and the second line's tax is $0.50. Its tenant can then tell that the document has other lines. The other way is to refuse such a document, which would be up to half of those with many lines.
-
 ## Rules that must always hold
 1. I'm never charged for an item that the landlord or I recorded as damaged when I moved in.
 2. I pay only for the life that an item had left, and nothing once it's past its useful life. On a final statement, that's the life that my first one showed, whatever was corrected since.
@@ -34,7 +31,7 @@
 - The part of a bill's total that's on no line, such as work on a hallway, is the landlord's cost, and so is the tax on it.
 - A bill or an estimate may have a `tax_percent`, from 0 to 30 with up to three places. Its lines' amounts are then before tax, and its total has to cover their sum plus the tax on that sum. A line's tax is that percentage of its amount. Both taxes are to the nearest cent, and half a cent goes up.
 - A line, or portion, costs its amount plus its tax. Every share is taken of that cost, on first and final statements and for estimates.
-- If a bill's or an estimate's lines would then cost more than its total, the last ones whose tax was rounded up have it rounded down instead, until they fit. The letter says "rounded down" of those.
+- If a bill's or an estimate's lines would then cost more than its total, it's still taken as it's printed. The last ones whose tax was rounded up have it rounded down instead, until they fit, and the letter says "rounded down" of those. So two $10.10 lines at 5%, with a total of $21.21, get $0.51 and $0.50.
 - A taxed line has its `tax` wherever it's shown. Statements, letters and `/deadlines` also give its document's `tax_percent` with it, so that the tax can be checked. With no `tax_percent` there's neither field, and with one of 0 there are both.
 - A contractor's reference is taken once for estimates and once for bills, and an item's name once in a room, ignoring case and outer spaces. A `visited_on` can't be later than tomorrow.
 - An approved estimate needs a bill until the same contractor has an approved bill for that item, visited on that day or later and belonging to the same lease. If someone else does the work, take the estimate's approval back before settling. Estimates for items that can't be charged aren't listed.
