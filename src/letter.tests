@@ -154,11 +154,6 @@ fn Home.record_carpet(self, by: TestClient, stage: Str, condition: Str, note: St
   expect by.post("/leases/{@lease}/inspections", body).status() == 201
 }
 
-fn Home.start_on(self, day: Str) {
-  terms = json.object().put("starts_on", day).finish()
-  expect landlord().patch("/leases/{@lease}", terms).status() == 200
-}
-
 test "a move-in record that was entered late says when, before its note" {
   with_server(() => {
     (starts_on, line) = each(

@@ -210,6 +210,23 @@ pub fn Home.damage_door(self) {
   expect inspect(landlord(), self, "move_out", [(@door, "destroyed")]).status() == 201
 }
 
+// Records that an item was put in on that day, or corrects the life of the one that was.
+pub fn install(item: Int, on: Str, months: Int) {
+  life = json.object().put("useful_life_months", months).finish()
+  expect landlord().put("/items/{item}/installations/{on}", life).status() == 204
+}
+
+pub fn Home.set_carpet_life(self, months: Int) { install(@carpet, "2023-02-20", months) }
+
+pub fn Home.forget_carpet_age(self) {
+  expect landlord().delete("/items/{@carpet}/installations/2023-02-20").status() == 204
+}
+
+pub fn Home.start_on(self, day: Str) {
+  terms = json.object().put("starts_on", day).finish()
+  expect landlord().patch("/leases/{@lease}", terms).status() == 200
+}
+
 // Approves a new contractor's $900 bill for the carpet.
 pub fn Home.bill_carpet(self, visited_on: Str = "2027-02-24") {
   _ = add_approved(add_person("Cy", "contractor"), "bill", "B-1", [job(@carpet, 900, visited_on)])

@@ -1,0 +1,60 @@
+// Which of an item's installations a lease takes its age from.
+import keys
+import server/scenarios
+import ./scene { add_carpet_home, install, landlord, with_server }
+
+with scenarios
+with Keys, keys.KeyChecks = scene.fake_keys()
+
+test "correcting a move-out to after the replacement doesn't make the old carpet count as new" {
+  with_server(() => {
+    (months, verdict, days_left, refund) =
+      each((24, "past_useful_life", 0, "1000.00"), (96, "new_damage", 1459, "550.62"))
+    ann = add_carpet_home()
+    ann.set_carpet_life(months)
+    install(ann.carpet, "2027-02-21", 96)
+    ann.bill_carpet("2027-02-26")
+    expect scene.move_out(ann.lease, "2027-02-22").status() == 200
+    expect ann.settle().json_at("totals.refund") == refund
+    expect ann.statement().text_at("items.0.verdict") == verdict
+    expect ann.statement().int_at("items.0.life.days_left") == days_left
+  })
+}
+
+test "an installation is a replacement in a lease's last 30 days, but not on its first day" {
+  with_server(() => {
+    (starts_on, installed_on, deductions) = each(
+      ("2025-03-01", "2027-01-21", "450.00"),
+      ("2025-03-01", "2027-01-20", "890.45"),
+      ("2027-02-01", "2027-02-01", "894.14"),
+      ("2027-02-01", "2027-02-02", "450.00"),
+    )
+    ann = add_carpet_home()
+    ann.start_on(starts_on)
+    install(ann.carpet, installed_on, 96)
+    ann.bill_carpet("2027-02-26")
+    expect ann.settle().json_at("totals.deductions") == deductions
+  })
+}
+
+test "an item whose only installation is its replacement has no known age" {
+  with_server(() => {
+    ann = add_carpet_home()
+    ann.forget_carpet_age()
+    install(ann.carpet, "2027-02-19", 96)
+    ann.bill_carpet("2027-02-26")
+    expect ann.statement().text_at("items.0.verdict") == "age_unknown"
+    expect landlord().get("/deadlines").text_at("items.0.loose_ends.0.reason") == "age_unknown"
+    expect ann.settle().text_at("code") == "loose_ends"
+  })
+}
+
+test "the next lease takes the item's age from the replacement" {
+  with_server(() => {
+    ann = add_carpet_home()
+    install(ann.carpet, "2027-02-19", 96)
+    bo = ann.relet_and_damage("Bo", until: "2027-02-25")
+    ann.bill_carpet("2027-02-26")
+    expect bo.settle(waive_unbilled: true).json_at("totals.deductions") == "898.15"
+  })
+}
