@@ -27,6 +27,7 @@ type Action =
   | inspect(Tenant, Thing, Stage, Party, Condition, February)
   | move_out(Tenant, February, Days)
   | install(Tenant, Thing, February, Months)
+  | install_month_early(Tenant, Thing, February, Months)
   | forget_age(Tenant, Thing)
   | submit(Tenant, Thing, Fitter, Kind, February, Cents, Tax?)
   | submit_month_early(Tenant, Thing, Fitter, Kind, February)
@@ -143,11 +144,16 @@ fn Lease.has_new_damage(self, item: Int) -> Bool {
     and counted.condition is :damaged | :destroyed
 }
 
+// The last installation before any that are the landlord's replacements.
+fn World.aged_from(self, lease: Lease, item: Int) -> Fitted? {
+  last_day = max(lease.starts_on, date(2027, lease.left - 31))
+  @fitted.filter(each => each.item == item and each.on <= last_day).max_by(each => each.on)
+}
+
 // The fraction of a cost that the tenant pays for an item.
 fn World.fraction(self, lease: Lease, item: Int) -> (Int, Int) {
   left = date(2027, lease.left)
-  fitted = @fitted.filter(each => each.item == item and each.on < left).max_by(each => each.on)
-    else return (0, 1)
+  fitted = @aged_from(lease, item) else return (0, 1)
   end = fitted.on.plus_months(fitted.months) else panic("it's within the calendar")
   if end <= left or not lease.has_new_damage(item) { return (0, 1) }
   (time.days_between(left, end), time.days_between(fitted.on, end))
@@ -233,9 +239,7 @@ fn World.loose_end(self, lease: Lease, item: Int) -> Text? {
     else return "no_move_out_record"
   if counted.condition is :good | :worn { return none }
   if before.is_empty() { return "no_move_in_record" }
-  if not @fitted.any(each => each.item == item and each.on < date(2027, lease.left)) {
-    return "age_unknown"
-  }
+  if @aged_from(lease, item) is none { return "age_unknown" }
 
   waiting = @lines.filter(line => line.item == item and line.kind == :bill and not line.is_approved)
   if @fraction(lease, item).0 > 0 and waiting.any(line => @belongs_to(line, lease)) {
@@ -360,6 +364,13 @@ fn World.submit(
   @lines.push(Line { id, item, by, kind, day, cents, tax, is_approved: true })
 }
 
+fn World.install(edit self, tenant: Tenant, thing: Thing, on: Date, months: Int) {
+  item = @leases[Int(tenant)].item(thing)
+  scene.install(item, "{on}", months)
+  @fitted.retain(each => each.item != item or each.on != on)
+  @fitted.push(Fitted { item, on, months })
+}
+
 fn World.act(edit self, action: Action) {
   match action {
     :inspect(tenant, thing, stage, party, condition, day) => {
@@ -390,15 +401,11 @@ fn World.act(edit self, action: Action) {
       expect landlord().patch("/leases/{lease.home.lease}", terms.finish()).status() == status
       if status == 200 { (lease.left, lease.days) = (day, days) }
     }
-    :install(tenant, thing, day, months) => {
-      // A short life began a year ago, so it may just have ended. A long one is a replacement.
-      (item, on) =
-        (@leases[Int(tenant)].item(thing), date(if months <= 24 { 2026 } else { 2027 }, day))
-      life = json.object().put("useful_life_months", months).finish()
-      expect landlord().put("/items/{item}/installations/{on}", life).status() == 204
-      @fitted.retain(each => each.item != item or each.on != on)
-      @fitted.push(Fitted { item, on, months })
-    }
+    // A short life began a year ago, so it may just have ended. A long one is a replacement.
+    :install(tenant, thing, day, months) =>
+      @install(tenant, thing, date(if months <= 24 { 2026 } else { 2027 }, day), months)
+    :install_month_early(tenant, thing, day, months) =>
+      @install(tenant, thing, date(2027, day - 30), months)
     :forget_age(tenant, thing) => {
       item = @leases[Int(tenant)].item(thing)
       for fitted in @fitted.filter(each => each.item == item) {

@@ -1,6 +1,8 @@
 // Which of an item's installations a lease takes its age from.
 import keys
 import server/scenarios
+import ./rules/life { LifeMonths }
+import ./rules/samples
 import ./scene { add_carpet_home, install, landlord, with_server }
 
 with scenarios
@@ -56,5 +58,29 @@ test "the next lease takes the item's age from the replacement" {
     bo = ann.relet_and_damage("Bo", until: "2027-02-25")
     ann.bill_carpet("2027-02-26")
     expect bo.settle(waive_unbilled: true).json_at("totals.deductions") == "898.15"
+  })
+}
+
+// A replacement's life, and its day as a count from the move-out.
+type Nearby = Int where -30 <= it <= 5
+type Replacements = List<(LifeMonths, Nearby)> where 1 <= it.size <= 3
+
+test "no replacement around the move-out changes what a tenant is charged, or what's held" (
+  old_life: LifeMonths,
+  replacements: Replacements,
+) {
+  with_server(() => {
+    (ann, _, _) = scene.add_estimated_home()
+    ann.set_carpet_life(old_life)
+    ann.bill_carpet()
+    before = ann.statement()
+    for (months, days) in replacements {
+      install(ann.carpet, "{samples.day("2027-02-20").plus_days(days) else never}", months)
+    }
+
+    expect ann.hold().status() == 201
+    for part in ["totals", "items", "estimates_needing_bill"] {
+      expect ann.statement().json_at(part) == before.json_at(part)
+    }
   })
 }
