@@ -24,7 +24,8 @@
 - Age reduces repairs as well as replacements, so an item past its useful life carries no charge at all.
 - Only bills are deducted, never estimates. A bill that comes after the deposit is settled is the landlord's cost, unless it goes on a final statement.
 - The balance owed is the part of the deductions that the deposit doesn't cover. It doesn't include unpaid rent.
-- An item's age is taken on the move-out day, from its latest installation before that day. With no such installation, it isn't charged.
+- An item's age is taken on the move-out day, from its latest installation that isn't the landlord's replacement. With no such installation, its age is unknown, and it isn't charged.
+- For a lease, a replacement is any installation on or after its move-out day, or in the 30 days before that and after the day that it starts. Later leases count it like any other.
 - An estimate's line belongs to a lease, and to no earlier one, if it's visited on the move-out day or in the 30 days before, and not before the lease's start. On a day when one lease ends and the next starts, both may fit, and it's the one that ends.
 - Any other line belongs to the lease of its apartment that had most recently ended on its `visited_on` day. So a bill from before a move-out isn't charged to that tenant.
 - Work after the next tenant arrives is still charged to the last one. But a line doesn't count if it's dated after the day on which a later lease's move-in record, made on or after the move-out day, showed the item as good or worn. If that record was wrong, the landlord records the damage on the later lease, and the line counts again.

@@ -96,6 +96,7 @@ Money is in dollars, with up to two places. Lists take `limit` and `after`, and 
 ## What it can't tell
 - **Whether a late record is true.** A move-in record counts whenever it's entered, even after the move-out, and settling doesn't wait for the tenant to answer it. If it was entered more than 14 days after the lease's start, the letter gives the day.
 - **Whose damage a second repair is for.** If an item is handed on to the next tenant damaged or uninspected, is mended and then breaks again before the last tenant's deposit is settled, the last tenant is charged both bills. Leave the second one unapproved.
+- **Which item a tenant damaged, if it was replaced near the move-out.** An installation in a lease's last 30 days is taken as your replacement of what they damaged. If they really ruined the new one, they're charged by the old one's age, which may be nothing. One from 31 days before or earlier is taken as the item that they left, so if it really replaced their damage, they're charged for a nearly new one. Check the installation that the letter gives before you settle.
 - **That a held item's age was wrong.** A final statement charges for the life that the first one showed, even if you've since found that the item had less, or none. To charge nothing, leave its bill unapproved.
 
 ## What's proved, and what isn't
@@ -104,6 +105,7 @@ These hold of the calculations, for any records that they're given. "Where the p
 
 **The statement** (src/rules/)
 - An item is chargeable if all of these hold, and never otherwise: it has a move-in record, no move-in record shows damage, its move-out record shows damage, and it's known to have had life left.
+- An item's life is that of its latest installation that isn't a replacement. A replacement is one on or after the move-out day, or in the 30 days before that and after the lease's start.
 - The move-out record that counts is the landlord's latest, or the tenant's if the landlord made none. If the tenant's latest gives another condition, it's kept as a dispute.
 - For a chargeable item, the tenant's share of each bill line is its amount plus any tax, times the fraction of the item's life that was left, rounded down to the cent. Any other item is charged nothing, and the reason in its `verdict` is true of the records.
 - An item's deduction comes only from its own bill lines, each taken once and for no more than it cost. The items' deductions add up to the total.
@@ -134,7 +136,7 @@ These hold of the calculations, for any records that they're given. "Where the p
 
 **Settling** (src/reports.stet, src/settlements.stet, src/final_settlements.stet)
 - Settling works out the statement by the rules above, as of today. That statement is the one that's handed on to be saved, with today's date, and the reply has its totals.
-- A first statement uses its lease's deposit and move-out day. It's due `days_to_settle` days after the move-out, and is late only after that day.
+- A first statement uses its lease's deposit, start and move-out day. It's due `days_to_settle` days after the move-out, and is late only after that day.
 - A final statement uses the first statement and what that held. It's late only after `final_due_by`.
 - A deposit is never settled before the move-out day, and money is held only if the landlord asks.
 - Neither statement is settled while it has a loose end or is waiting for a bill, unless the landlord waives that. On a first statement, estimates may be held instead, but damage with no price still needs the waiver.

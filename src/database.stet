@@ -494,5 +494,51 @@ pub Migrations is db.Schema {
         """,
     ),
     db_rules.drop("deduction_is_for_life_left_or_held"),
+    // The next two rules are those that they replace, but they pass over an installation from a
+    // lease's last 30 days.
+    db_rules.on_insert(
+      "deduction_is_for_life_left_behind",
+      "deduction",
+      """
+        case when new.is_final then (
+          select new.amount * held_item.total_days
+            <= (line.amount + coalesce(line.tax, 0)) * held_item.days_left
+          from line join held_item on held_item.item_id = line.item_id
+          where line.id = new.line_id and held_item.lease_id = new.lease_id)
+        else (
+          select new.amount * (life.ends_on - life.installed_on)
+            <= life.cost * (life.ends_on - life.moved_out_on)
+          from (
+            select line.amount + coalesce(line.tax, 0) as cost, lease.moved_out_on,
+              installation.installed_on,
+              (installation.installed_on
+                + interval '1 month' * installation.useful_life_months)::date as ends_on
+            from line
+            join installation on installation.item_id = line.item_id
+            join lease on lease.id = new.lease_id
+            where line.id = new.line_id
+              and installation.installed_on <= greatest(lease.starts_on, lease.moved_out_on - 31)
+            order by installation.installed_on desc limit 1) life)
+        end
+        """,
+    ),
+    db_rules.drop("deduction_is_for_life_left_or_held_taxed"),
+    db_rules.on_insert(
+      "held_item_has_its_life_left_behind",
+      "held_item",
+      """
+        (select new.days_left = life.ends_on - life.moved_out_on
+            and new.total_days = life.ends_on - life.installed_on
+          from (
+            select lease.moved_out_on, installation.installed_on,
+              (installation.installed_on
+                + interval '1 month' * installation.useful_life_months)::date as ends_on
+            from installation join lease on lease.id = new.lease_id
+            where installation.item_id = new.item_id
+              and installation.installed_on <= greatest(lease.starts_on, lease.moved_out_on - 31)
+            order by installation.installed_on desc limit 1) life)
+        """,
+    ),
+    db_rules.drop("held_item_has_its_life"),
   ]
 }

@@ -160,9 +160,8 @@ test "a deduction needs damage in the landlord's last word at move-out, or else 
 test "a deduction is for no more than the life that was left" {
   with_server(() => {
     ann = scene.add_damaged_home("ann")
-    for item in [ann.carpet, ann.blinds] {
-      _ = landlord().put("/items/{item}/installations/2027-02-20", `{"useful_life_months":36}`)
-    }
+    replaced_on = each("2027-02-20", "2027-01-21")
+    for item in [ann.carpet, ann.blinds] { scene.install(item, replaced_on, 36) }
 
     _ = landlord().put("/items/{ann.carpet}/installations/2020-01-01", `{"useful_life_months":999}`)
     _ = landlord().delete("/items/{ann.door}/installations/2015-02-20")
@@ -189,6 +188,7 @@ test "a deduction covers its line's tax only for the life that was left" {
 test "the database and the statement agree on a life that ends in a shorter month" {
   with_server(() => {
     ann = scene.add_damaged_home("ann")
+    ann.start_on("2027-02-19")
     (day, months) =
       each(("2027-01-31", 1), ("2024-02-29", 36), ("2026-08-31", 18), ("2027-02-19", 1200))
     _ = landlord().put(
@@ -255,6 +255,7 @@ fn Home.hold_carpet(
 test "a hold is the part of the refund that its limits call for, and is never changed" {
   with_server(() => {
     ann = scene.add_carpet_home()
+    scene.install(ann.carpet, "2027-01-21", 96)
     for wrong in [
       ann.hold_carpet(held: 451, paid_now: 549),
       ann.hold_carpet(held: 449, paid_now: 551),
@@ -267,6 +268,7 @@ test "a hold is the part of the refund that its limits call for, and is never ch
 
     expect_refused(ann.hold_carpet(days_left: 1462), "held_item_has_its_life")
     expect_refused(ann.hold_carpet(total_days: 2921), "held_item_has_its_life")
+    expect_refused(ann.hold_carpet(days_left: 2892), "held_item_has_its_life")
     expect_accepted(ann.hold_carpet(held: 1000, paid_now: 0, limit: 1500))
     expect_refused("update held_item set charge_limit = 1501", "held_item_is_never_changed")
     expect_refused("update hold set held = held", "hold_is_never_changed")
@@ -291,8 +293,8 @@ test "a final deduction is for a held item, within its limit and the life that w
     _ = ann.hold(waive_unbilled: true)
     _ = landlord().put("/items/{ann.carpet}/installations/2023-02-20", `{"useful_life_months":999}`)
     (small, large) = (add_line(job(ann.carpet, 800)), add_line(job(ann.carpet, 2000)))
-    expect_refused(ann.charge_final(add_line(job(ann.door, 300)), 1), "life_left_or_held")
-    expect_refused(ann.charge_final(small, 400.01), "life_left_or_held")
+    expect_refused(ann.charge_final(add_line(job(ann.door, 300)), 1), "life_left_behind")
+    expect_refused(ann.charge_final(small, 400.01), "life_left_behind")
     expect_refused(ann.charge_final(large, 450.01), "final_settlement_fits_hold")
     expect_refused(ann.charge_final(large, 400, held: 400), "final_settlement_fits_hold")
     expect_accepted(ann.charge_final(large, 450))
@@ -304,7 +306,7 @@ test "a final deduction covers its line's tax only for the life that was held" {
     (ann, _, _) = scene.add_estimated_home(1000)
     _ = ann.hold()
     line = add_taxed_line(ann.carpet)
-    expect_refused(ann.charge_final(line, 487.13, held: 500), "life_left_or_held")
+    expect_refused(ann.charge_final(line, 487.13, held: 500), "life_left_behind")
     expect_accepted(ann.charge_final(line, 487.12, held: 500))
   })
 }

@@ -14,7 +14,7 @@ import ./rules/charges { Evidence, Item, ItemHistory }
 import ./rules/damage { Finding, LateRecord }
 import ./rules/final_statement { FinalStatement }
 import ./rules/holds { Hold }
-import ./rules/life { Installation }
+import ./rules/life { Installation, Stay }
 import ./rules/loose_ends { LooseEnd }
 import ./rules/repairs { RepairLine }
 import ./rules/statement { Statement }
@@ -55,8 +55,11 @@ pub fn draft(user: User, edit tx: Tx, lease: Lease, today: Date) -> Report {
     last statement.prepare(_, _, _) returned prepared and result.statement.value == prepared
   }
 
-  // Items' ages are taken on its move-out day.
-  claim before statement.prepare(_, _, given) { agreed.moved_out_on == some(given.moved_out_on) }
+  // Items' ages are taken by its own dates.
+  claim before statement.prepare(_, _, given) {
+    given.stay.starts_on == agreed.starts_on
+      and agreed.moved_out_on == some(given.stay.moved_out_on)
+  }
 
   terms = lease.terms.value
   (some(moved_out_on), some(deadline)) = (terms.moved_out_on, terms.deadline())
@@ -64,7 +67,7 @@ pub fn draft(user: User, edit tx: Tx, lease: Lease, today: Date) -> Report {
 
   approved = access.approved_lines(user, edit tx, EndedLease { id: lease.id, moved_out_on })
   evidence = Evidence {
-    moved_out_on,
+    stay: Stay { starts_on: terms.starts_on, moved_out_on },
     findings: tx.all<Finding>(
       "select * from {access.findings(user)} where lease_id = {lease.id} order by id"
     ),

@@ -64,7 +64,8 @@ test "tax is to the nearest cent, and the share of the cost is then rounded down
 test "a charge for a nearly new item can be more than the line's amount" {
   with_server(() => {
     ann = add_carpet_home()
-    _ = landlord().put("/items/{ann.carpet}/installations/2027-02-19", `{"useful_life_months":96}`)
+    ann.start_on("2027-02-19")
+    scene.install(ann.carpet, "2027-02-19", 96)
     ann.bill_with_tax(900, 8.25, 974.25)
     settled = ann.settle()
     expect settled.status() == 201

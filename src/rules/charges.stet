@@ -4,15 +4,15 @@ import sql { Row }
 import server/row_ids { Id }
 import ../access { Items }
 import ./damage { Comparison, Finding, has_damage, has_record, left_as }
-import ./life { Installation, Life }
+import ./life { Installation, Life, Stay }
 import ./repairs { RepairLine }
-import ./units { Amount, Day, Usd }
+import ./units { Amount, Usd }
 
 pub data Item is Json, Row { id: Id<Items>, room: Text, name: Text }
 pub data ItemHistory { item: Item, installations: List<Installation> }
 
 // What's on record about one lease, for all of its items.
-pub data Evidence { moved_out_on: Day, findings: List<Finding>, lines: List<RepairLine> }
+pub data Evidence { stay: Stay, findings: List<Finding>, lines: List<RepairLine> }
 
 // Only new damage is charged. Each other case is a reason not to charge.
 pub type Verdict =
@@ -80,12 +80,12 @@ pub spec fn is_chargeable(history: ItemHistory, evidence: Evidence) -> Bool {
   has_record(evidence.findings, history.item.id, :move_in)
     and not has_damage(evidence.findings, history.item.id, :move_in)
     and left_as(evidence.findings, history.item.id) is some(:damaged | :destroyed)
-    and life.had_life_left(history.installations, evidence.moved_out_on)
+    and life.had_life_left(history.installations, evidence.stay)
 }
 
 // Whether the records bear out the reason that a tenant is given.
 spec fn is_borne_out(verdict: Verdict, history: ItemHistory, evidence: Evidence) -> Bool {
-  (findings, id, day) = (evidence.findings, history.item.id, evidence.moved_out_on)
+  (findings, id, stay) = (evidence.findings, history.item.id, evidence.stay)
   match verdict {
     :new_damage => is_chargeable(history, evidence)
     :damaged_at_move_in => has_damage(findings, id, :move_in)
@@ -93,9 +93,9 @@ spec fn is_borne_out(verdict: Verdict, history: ItemHistory, evidence: Evidence)
     :no_damage => left_as(findings, id) is some(:good)
     :normal_wear => left_as(findings, id) is some(:worn)
     :no_move_in_record => not has_record(findings, id, :move_in)
-    :age_unknown => every each in history.installations { each.installed_on >= day }
-    :past_useful_life => life.left_behind(history.installations, day) is some(installation)
-      and installation.worn_out_on() <= day
+    :age_unknown => every each in history.installations { life.is_replacement(each, stay) }
+    :past_useful_life => life.left_behind(history.installations, stay) is some(installation)
+      and installation.worn_out_on() <= stay.moved_out_on
   }
 }
 
@@ -124,13 +124,13 @@ pub fn assess(history: ItemHistory, evidence: Evidence) -> Assessment {
   }
 
   // Nor is one whose age is unknown.
-  claim if history.installations.all(each => each.installed_on >= evidence.moved_out_on) {
+  claim if history.installations.all(each => life.is_replacement(each, evidence.stay)) {
     result.deduction == 0
   }
 
   // Nor is one that was past its useful life.
-  claim if life.left_behind(history.installations, evidence.moved_out_on) is some(installation)
-      and installation.worn_out_on() <= evidence.moved_out_on {
+  claim if life.left_behind(history.installations, evidence.stay) is some(installation)
+      and installation.worn_out_on() <= evidence.stay.moved_out_on {
     result.deduction == 0
   }
 
@@ -150,22 +150,23 @@ pub fn assess(history: ItemHistory, evidence: Evidence) -> Assessment {
       and not before.condition.is_damage
       and damage.at_move_out(evidence.findings, history.item.id, :landlord) is some(after)
       and after.condition.is_damage
-      and life.left_behind(history.installations, evidence.moved_out_on) is some(installation)
-      and evidence.moved_out_on < installation.worn_out_on() {
-    result.verdict == :new_damage and result.life == installation.life_on(evidence.moved_out_on)
+      and life.left_behind(history.installations, evidence.stay) is some(installation)
+      and evidence.stay.moved_out_on < installation.worn_out_on() {
+    result.verdict == :new_damage
+      and result.life == installation.life_on(evidence.stay.moved_out_on)
   }
 
   // Whoever reported the damage, the share is by the life of the installation that was left behind.
-  claim result.life == life.left_behind(history.installations, evidence.moved_out_on)
-    .map(installation => installation.life_on(evidence.moved_out_on))
+  claim result.life == life.left_behind(history.installations, evidence.stay)
+    .map(installation => installation.life_on(evidence.stay.moved_out_on))
   claim if result.verdict == :new_damage {
     result.life is some(left)
       and every charge in result.bills { charge.tenant_share == left.share_of(charge.line.cost()) }
   }
 
   comparison = damage.compare(evidence.findings, history.item.id)
-  remaining = life.left_behind(history.installations, evidence.moved_out_on)
-    .map(installation => installation.life_on(evidence.moved_out_on))
+  remaining = life.left_behind(history.installations, evidence.stay)
+    .map(installation => installation.life_on(evidence.stay.moved_out_on))
   verdict = judge(comparison, remaining)
   bills = evidence.lines
     .filter(line => line.item_id == history.item.id and line.kind == :bill)

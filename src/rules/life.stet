@@ -18,24 +18,43 @@ pub fn Installation.worn_out_on(self) -> Date {
   @installed_on.plus_months(@useful_life_months) else never
 }
 
-// Returns the installation that the tenant left behind. One made on the day of the move-out or
-// later is the landlord's replacement, and mustn't make the old item count as new.
-pub fn left_behind(installations: [Installation], moved_out_on: Day) -> Installation? {
-  claim (result is not none) == installations.any(each => each.installed_on < moved_out_on)
-  claim if result is some(found) {
-    installations.has(found) and found.installed_on < moved_out_on
-  }
+// The first and last days of a lease that has ended.
+pub data Stay { starts_on: Day, moved_out_on: Day }
 
-  claim if result is some(found) {
-    every other in installations { not (found.installed_on < other.installed_on < moved_out_on) }
-  }
+const days_to_replace_early = 30
 
-  installations.filter(each => each.installed_on < moved_out_on).max_by(each => each.installed_on)
+// Whether an installation is the landlord's replacement of the item that this tenant had.
+pub spec fn is_replacement(installation: Installation, stay: Stay) -> Bool {
+  installation.installed_on >= stay.moved_out_on
+    or (installation.installed_on > stay.starts_on
+      and time.days_between(installation.installed_on, stay.moved_out_on) <= 30)
 }
 
-pub spec fn had_life_left(installations: [Installation], moved_out_on: Day) -> Bool {
-  left_behind(installations, moved_out_on) is some(installation)
-    and moved_out_on < installation.worn_out_on()
+fn Stay.had(self, installation: Installation) -> Bool {
+  claim result == not is_replacement(installation, self)
+
+  day = installation.installed_on
+  day < @moved_out_on
+    and (day <= @starts_on or time.days_between(day, @moved_out_on) > days_to_replace_early)
+}
+
+// Returns the installation that the tenant left behind. A replacement mustn't make the old item
+// count as new.
+pub fn left_behind(installations: [Installation], stay: Stay) -> Installation? {
+  claim (result is none) == installations.all(each => is_replacement(each, stay))
+  claim if result is some(found) { installations.has(found) and not is_replacement(found, stay) }
+  claim if result is some(found) {
+    every other in installations {
+      other.installed_on <= found.installed_on or is_replacement(other, stay)
+    }
+  }
+
+  installations.filter(each => stay.had(each)).max_by(each => each.installed_on)
+}
+
+pub spec fn had_life_left(installations: [Installation], stay: Stay) -> Bool {
+  left_behind(installations, stay) is some(installation)
+    and stay.moved_out_on < installation.worn_out_on()
 }
 
 pub data Life is Json { installation: Installation, total_days: Int, days_left: Int }

@@ -1,4 +1,4 @@
-import ./samples { day, installed }
+import ./samples { day, installed, stay }
 
 test "a charge is the share of the days that were left, rounded down" {
   life = installed("2021-01-01", 24).life_on(day("2022-01-01"))
@@ -22,9 +22,11 @@ test "the largest cost and the longest life fit" {
     == 9_999_726.20
 }
 
-test "a replacement on or after the move-out doesn't count, in whatever order it's listed" {
-  history = ["2027-03-01", "2020-05-01", "2027-02-28", "2010-05-01"].map(on => installed(on, 120))
-  expect left_behind(history, day("2027-02-28")) == installed("2020-05-01", 120)
-  expect left_behind(history, day("2010-05-01")) is none
-  expect left_behind([], day("2027-02-28")) is none
+test "no replacement counts, in whatever order it's listed" {
+  history = [
+    "2027-03-01", "2027-01-29", "2020-05-01", "2027-02-28", "2027-02-27", "2010-05-01",
+  ].map(on => installed(on, 120))
+  expect left_behind(history, stay("2025-03-01", "2027-02-28")) == installed("2020-05-01", 120)
+  expect left_behind(history, stay("2009-05-01", "2010-05-01")) is none
+  expect left_behind([], stay("2025-03-01", "2027-02-28")) is none
 }

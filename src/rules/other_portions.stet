@@ -10,7 +10,7 @@ pub proof fn other_portions_make_no_difference(
   a: Evidence,
   b: Evidence,
 ) {
-  require a.moved_out_on == b.moved_out_on and a.findings == b.findings
+  require a.stay == b.stay and a.findings == b.findings
   require every history in histories {
     lines_for(history.item, a.lines) == lines_for(history.item, b.lines)
   }
@@ -41,7 +41,7 @@ pub proof fn other_portions_make_no_difference(
 }
 
 proof fn assessed_alike(history: ItemHistory, a: Evidence, b: Evidence) {
-  require a.moved_out_on == b.moved_out_on and a.findings == b.findings
+  require a.stay == b.stay and a.findings == b.findings
   require lines_for(history.item, a.lines) == lines_for(history.item, b.lines)
   claim charges.assess(history, a) == charges.assess(history, b)
 

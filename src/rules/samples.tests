@@ -4,7 +4,7 @@ import server/row_ids { Id }
 import ../access { Accounts, Findings, Items, Lines }
 import ./charges { Evidence, Item, ItemHistory }
 import ./damage { Condition, Finding, Party, Stage }
-import ./life { Installation, LifeMonths }
+import ./life { Installation, LifeMonths, Stay }
 import ./repairs { Kind, RepairLine }
 import ./units { Amount, Day }
 
@@ -44,9 +44,11 @@ pub fn line(kind: Kind, item_id: Id<Items>, amount: Amount) -> RepairLine {
   }
 }
 
+pub fn stay(from: Str, to: Str) -> Stay { Stay { starts_on: day(from), moved_out_on: day(to) } }
+
 // The tenant moved out on 2022-01-01.
 pub fn evidence(findings: [Finding], lines: [RepairLine]) -> Evidence {
-  Evidence { moved_out_on: day("2022-01-01"), findings, lines }
+  Evidence { stay: stay("2021-01-01", "2022-01-01"), findings, lines }
 }
 
 // The item was a year old at the move-out, so by default half of its life was left.
