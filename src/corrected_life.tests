@@ -1,0 +1,72 @@
+// What a final statement does when a held item's life is corrected.
+import keys
+import server/scenarios
+import ./scene { add_held_home, job, landlord, with_server }
+
+with scenarios
+with Keys, keys.KeyChecks = scene.fake_keys()
+
+type Billing = approved | unapproved | missing
+
+test "a held item that's now past its life is charged nothing, and holds nothing up" {
+  with_server(() => {
+    (ann, cy) = add_held_home()
+    first = (ann.statement().body, ann.letter())
+    ann.set_carpet_life(each(12, 48))
+    match each(Billing.all) {
+      :approved => _ = cy.bill(ann.carpet, 900)
+      :unapproved => _ = scene.submit(cy, "bill", "B-1", 900, [job(ann.carpet, 900, "2027-02-26")])
+      :missing => {}
+    }
+
+    due = landlord().get("/deadlines")
+    expect due.json_at("items.0.estimates_needing_bill") == "[]"
+    expect due.json_at("items.0.loose_ends") == "[]"
+    expect ann.settle_final().json_at("totals")
+      == `{"held":450.00,"deductions":0.00,"refund":450.00,"balance_owed":0.00}`
+    expect ann.final_letter().contains("\n  No charge: it was past its useful life.\n")
+    expect not ann.final_letter().contains("lack of a bill")
+    expect (ann.statement().body, ann.letter()) == first
+  })
+}
+
+test "a final statement uses a shorter life, and keeps it once it's settled" {
+  with_server(() => {
+    (ann, cy) = add_held_home()
+    ann.set_carpet_life(64)
+    _ = cy.bill(ann.carpet, 900)
+    expect ann.settle_final().json_at("totals")
+      == `{"held":450.00,"deductions":224.65,"refund":225.35,"balance_owed":0.00}`
+    expect ann.final().json_at("items.0.limit") == "450.00"
+    expect ann.final_letter().ends_with("""
+        Installed 2023-02-20 with a 64-month life: 486 of 1947 days left.
+        The first statement set a limit of $450.00.
+        $900.00 replacement on bill B-900.00 from Cy (Fit item 1)
+          $900.00 x 486/1947 = $224.65
+
+      """)
+
+    settled = (ann.final().body, ann.final_letter())
+    ann.set_carpet_life(each(12, 96))
+    expect (ann.final().body, ann.final_letter()) == settled
+  })
+}
+
+test "the first statement's life stands unless the records now leave a smaller fraction" {
+  with_server(() => {
+    (ann, cy) = add_held_home()
+    match each(0..3) {
+      0 => ann.set_carpet_life(120)
+      1 => ann.forget_carpet_age()
+      else => {
+        // This one has fewer days left, but they're half of its life too.
+        scene.install(ann.carpet, "2026-02-20", 24)
+      }
+    }
+
+    _ = cy.bill(ann.carpet, 800)
+    expect ann.settle_final().json_at("totals.deductions") == "400.00"
+    expect ann.final_letter().contains("96-month life: 1461 of 2922 days left.")
+    expect ann.final_letter().ends_with("$800.00 x 1461/2922 = $400.00\n")
+  })
+}
