@@ -1,6 +1,8 @@
 // What a final statement does when a held item's life is corrected.
+import json
 import keys
 import server/scenarios
+import ./rules/units { Usd }
 import ./scene { add_held_home, job, landlord, with_server }
 
 with scenarios
@@ -68,5 +70,25 @@ test "the first statement's life stands unless the records now leave a smaller f
     expect ann.settle_final().json_at("totals.deductions") == "400.00"
     expect ann.final_letter().contains("96-month life: 1461 of 2922 days left.")
     expect ann.final_letter().ends_with("$800.00 x 1461/2922 = $400.00\n")
+  })
+}
+
+// An installation's year, and its life in months.
+type Year = Int where 2021 <= it <= 2026
+type Months = Int where 1 <= it <= 120
+type Corrections = List<(Year, Months)> where 1 <= it.size <= 3
+
+test "a tenant never pays more for a held item than if the records had been right all along" (
+  corrections: Corrections,
+) {
+  with_server(() => {
+    ((ann, cy), bo) = (add_held_home(), scene.add_damaged_home("Bo"))
+    for (year, months) in corrections {
+      for home in [ann, bo] { scene.install(home.carpet, "{year}-02-20", months) }
+    }
+
+    _ = scene.add_approved(cy, "bill", "B-1", [job(ann.carpet, 800), job(bo.carpet, 800)])
+    charged = json.decode<Usd>(ann.settle_final().json_at("totals.deductions"))
+    expect charged == min(json.decode<Usd>(bo.deductions()), 400)
   })
 }

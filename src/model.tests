@@ -28,6 +28,7 @@ type Action =
   | move_out(Tenant, February, Days)
   | install(Tenant, Thing, February, Months)
   | install_month_early(Tenant, Thing, February, Months)
+  | correct_carpet_life(Tenant, Months)
   | forget_age(Tenant, Thing)
   | submit(Tenant, Thing, Fitter, Kind, February, Cents, Tax?)
   | submit_month_early(Tenant, Thing, Fitter, Kind, February)
@@ -282,6 +283,13 @@ fn World.later_bills(self, lease: Lease, item: Int) -> List<Line> {
   )
 }
 
+// A held item, with the fraction that the records now give if that's known and is smaller.
+fn World.corrected(self, lease: Lease, held: Held) -> Held {
+  (part, whole) = @fraction(lease, held.item)
+  is_smaller = @aged_from(lease, held.item) is not none and part * held.whole < held.part * whole
+  if is_smaller { Held { ..held, part, whole } } else { held }
+}
+
 fn World.final(self, lease: Lease) -> Final? {
   if lease.final is some(final) { return final }
 
@@ -289,10 +297,11 @@ fn World.final(self, lease: Lease) -> Final? {
   var items = List<FinalEntry>(), unbilled = List<Unbilled>()
   for held in lease.held {
     bills = @later_bills(lease, held.item).filter(line => line.is_approved)
+    now = @corrected(lease, held)
     var shares = List<Share>()
     for line in bills {
       room = held.limit() - shares.sum(share => share.tenant_share)
-      share = held.share(line)
+      share = now.share(line)
       shares.push(
         if share.tenant_share > room { Share { ..share, tenant_share: room } } else { share }
       )
@@ -300,7 +309,7 @@ fn World.final(self, lease: Lease) -> Final? {
 
     items.push(FinalEntry { item: WithId { id: held.item }, limit: held.limit(), bills: shares })
     for line in held.estimates {
-      if not bills.any(bill => bill.by == line.by and bill.day >= line.day) {
+      if now.part > 0 and not bills.any(bill => bill.by == line.by and bill.day >= line.day) {
         unbilled.push(Unbilled { estimate: held.share(line) })
       }
     }
@@ -320,6 +329,7 @@ fn World.final(self, lease: Lease) -> Final? {
 
 fn World.final_loose_ends(self, lease: Lease) -> List<LooseEnd> {
   lease.held
+    .filter(held => @corrected(lease, held).part > 0)
     .filter(held => @later_bills(lease, held.item).any(line => not line.is_approved))
     .map(held => LooseEnd { item: WithId { id: held.item }, reason: "unapproved_bill" })
 }
@@ -406,6 +416,7 @@ fn World.act(edit self, action: Action) {
       @install(tenant, thing, date(if months <= 24 { 2026 } else { 2027 }, day), months)
     :install_month_early(tenant, thing, day, months) =>
       @install(tenant, thing, date(2027, day - 30), months)
+    :correct_carpet_life(tenant, months) => @install(tenant, :carpet, date(2023, 20), months + 24)
     :forget_age(tenant, thing) => {
       item = @leases[Int(tenant)].item(thing)
       for fitted in @fitted.filter(each => each.item == item) {
@@ -563,6 +574,7 @@ test "so do final statements" (
   door: Cents,
   estimated: Tax?,
   billed: Tax?,
+  corrected: Months?,
   actions: Actions,
 ) {
   set_time_limit(5m)
@@ -577,6 +589,7 @@ test "so do final statements" (
     }
 
     world.act(:submit(:ann, :door, :ed, :bill, 20, 30_000, none))
+    if corrected is some(months) { world.act(:correct_carpet_life(:di, months)) }
     for action in actions { world.act(action) }
     world.compare()
 
