@@ -2,7 +2,7 @@
 
 ## Rules that must always hold
 1. I'm never charged for an item that the landlord or I recorded as damaged when I moved in.
-2. I pay only for the life that an item had left, and nothing once it's past its useful life. On a final statement, that's the life that my first one showed, whatever was corrected since.
+2. I pay only for the life that an item had left, and nothing if the landlord's records show that it was past its useful life. That holds on both statements, and a final one never uses a larger fraction than my first one showed.
 3. A bill's portions never add up to more than its total, and no portion is charged twice or for more than it cost.
 4. My deductions and my refund equal my deposit plus any balance that I owe. On a final statement, they equal what was held plus the final balance.
 5. Every dollar deducted has new damage and an approved bill behind it, and none is for work after the next tenant was seen to get the item sound.
@@ -42,6 +42,8 @@
 - Settling with `hold` holds every estimate that still needs a bill, even if `waive_unbilled` is sent too. Unpriced damage and loose ends still need their waivers. With no such estimate, there's no hold.
 - An item's limit is the sum of the tenant's shares of its held estimates, even if they're rival prices for one job. What's held is the sum of the limits, or the whole refund if that's less, even $0. It's a part of the refund in `totals`, and the rest is paid now.
 - A final statement covers only the items with a held estimate. Their new bills are the approved bill lines, from any contractor, that belong to the lease and weren't on the first statement, even for $0.
+- Until it's settled, a final statement uses the life that the records now give for the move-out day, if that leaves a smaller fraction than the first statement showed. Its item then has a `corrected_life`. Otherwise, or if the age is now unknown, the first one's stands. The letter gives the life that's used. Limits, what's held and the estimates' shares don't change.
+- A held item that's now past its life is charged nothing, and the letter says why. It neither needs a bill nor is a loose end.
 - An item's new bills are charged in order of line id until its limit is used up, and the rest is the landlord's cost. One item's limit never pays for another's bill. What the hold doesn't cover is owed, on top of any balance on the first statement.
 - A held estimate needs a bill until its contractor has a new bill for that item from that day or later, even if the estimate has since been unapproved or withdrawn, or the limit is used up.
 - A final statement's only loose ends are items with an unapproved line that would be a new bill. Its waivers work as the first one's do, and the lines that it charges for more than $0 stay approved.

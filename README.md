@@ -87,7 +87,7 @@ Each caller sends their own bearer token. The landlord may call every route.
 | `GET /leases/:id/statement`, `/leases/:id/statement.txt` | Its tenant | The statement as JSON or as a letter, with a reason for each item |
 | `GET /deadlines` | | Unsettled statements, soonest first, with their `stage` (`first` or `final`), the estimates that still need a bill, the damage that has no price, and `loose_ends`: items that lack a record or an age, or whose bill awaits approval |
 | `POST /leases/:id/settlement` | | Settles the deposit, and its statement then never changes. If bills are outstanding, it needs `"waive_unbilled": true`, and if there are loose ends, `"waive_loose_ends": true`. With `"hold": true`, estimates that need a bill are held and not waived, and the reply and the statement have `hold`: what's `held`, what's `paid_now`, and `final_due_by` |
-| `GET /leases/:id/final`, `/leases/:id/final.txt` | Its tenant | The final statement of a deposit with a hold, as JSON or as a letter. It charges each held item's new bills, up to that item's `limit` |
+| `GET /leases/:id/final`, `/leases/:id/final.txt` | Its tenant | The final statement of a deposit with a hold, as JSON or as a letter. It charges each held item's new bills, up to that item's `limit`. If you've since corrected an item's life so that less was left, it uses that `corrected_life` |
 | `POST /leases/:id/final` | | Settles the final statement. It takes the same two waivers |
 | `GET /healthz` | Anyone | Says that the server is up. It doesn't ask the database |
 
@@ -97,7 +97,6 @@ Money is in dollars, with up to two places. Lists take `limit` and `after`, and 
 - **Whether a late record is true.** A move-in record counts whenever it's entered, even after the move-out, and settling doesn't wait for the tenant to answer it. If it was entered more than 14 days after the lease's start, the letter gives the day.
 - **Whose damage a second repair is for.** If an item is handed on to the next tenant damaged or uninspected, is mended and then breaks again before the last tenant's deposit is settled, the last tenant is charged both bills. Leave the second one unapproved.
 - **Which item a tenant damaged, if it was replaced near the move-out.** An installation in a lease's last 30 days is taken as your replacement of what they damaged. If they really ruined the new one, they're charged by the old one's age, which may be nothing. One from 31 days before or earlier is taken as the item that they left, so if it really replaced their damage, they're charged for a nearly new one. Check the installation that the letter gives before you settle.
-- **That a held item's age was wrong.** A final statement charges for the life that the first one showed, even if you've since found that the item had less, or none. To charge nothing, leave its bill unapproved.
 
 ## What's proved, and what isn't
 ### Proved
@@ -130,7 +129,8 @@ These hold of the calculations, for any records that they're given. "Where the p
 - Asking for a hold gives one if an estimate needs a bill, and none otherwise. The final statement is then due 30 days after settling.
 - An item's limit is the sum of the tenant's shares of its estimates that need a bill. What's held is the sum of the limits, or the refund if that's less. The rest of the refund is paid now.
 - A final statement covers the held items, and no others. Each is charged its own bill lines that weren't on the first statement, one after another, until its limit is used up.
-- No item is charged more than its limit, or for anything but new damage. A line's amount and tax are charged only for the life that the first statement showed was left.
+- No item is charged more than its limit, or for anything but new damage.
+- A line's amount and tax are charged for the life that the first statement showed was left, or the life that's on record now if that's a smaller fraction. An item that the records show was past its life is charged nothing. One whose `corrected_life` has no days left neither needs a bill nor is a loose end.
 - The final deductions and refund equal what was held plus the final balance owed. A final statement never has both a refund and a balance owed.
 - A held estimate is listed as needing a bill until its contractor has a new bill for that item, of any amount, from that day or later.
 
@@ -159,7 +159,7 @@ The database refuses a write, from any route, unless these hold (src/database.st
 - A hold is the sum of its items' limits, or the refund if that's less. It's due 30 days after settling, and has each item's life as it then was.
 - A final settlement adds up to what was held, and charges only held items, each within its limit.
 - A line is charged in one settlement at most, first or final. It's on an approved bill, for work in that lease's apartment on or after the move-out day. That work came before a later tenant moved out, and not after the day on which one was seen to get the item sound. The database takes the server's word for when a day begins.
-- When a deduction is saved, the lease's own records show that the item was sound at move-in and damaged at move-out, and the amount is no more of the line's cost, with its saved tax, than the life that was left. For a final one, that's the life in the hold.
+- When a deduction is saved, the lease's own records show that the item was sound at move-in and damaged at move-out, and the amount is no more of the line's cost, with its saved tax, than the life that was left. A final one has to fit the life in the hold, and also the one that's then on record, if any is.
 - Findings, settlements of both kinds, holds and deductions are never changed or removed, and a settled lease takes no changes or findings.
 
 Those rules stop a charge that the records don't support from being settled. They don't notice a charge that's left out, and don't read an unsettled statement or the saved copy of a settled one.

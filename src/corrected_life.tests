@@ -28,6 +28,7 @@ test "a held item that's now past its life is charged nothing, and holds nothing
       == `{"held":450.00,"deductions":0.00,"refund":450.00,"balance_owed":0.00}`
     expect ann.final_letter().contains("\n  No charge: it was past its useful life.\n")
     expect not ann.final_letter().contains("lack of a bill")
+    expect not ann.final_letter().contains(" x ")
     expect (ann.statement().body, ann.letter()) == first
   })
 }
@@ -57,13 +58,11 @@ test "a final statement uses a shorter life, and keeps it once it's settled" {
 test "the first statement's life stands unless the records now leave a smaller fraction" {
   with_server(() => {
     (ann, cy) = add_held_home()
-    match each(0..3) {
+    match each(0..4) {
       0 => ann.set_carpet_life(120)
       1 => ann.forget_carpet_age()
-      else => {
-        // This one has fewer days left, but they're half of its life too.
-        scene.install(ann.carpet, "2026-02-20", 24)
-      }
+      2 => scene.install(ann.carpet, "2026-02-20", 24)  // Fewer days are left, but it's still half.
+      else => scene.install(ann.carpet, "2027-01-21", 1)  // This is the landlord's replacement.
     }
 
     _ = cy.bill(ann.carpet, 800)

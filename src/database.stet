@@ -494,18 +494,19 @@ pub Migrations is db.Schema {
         """,
     ),
     db_rules.drop("deduction_is_for_life_left_or_held"),
-    // The next two rules are those that they replace, but they pass over an installation from a
-    // lease's last 30 days.
+    // The next two rules pass over an installation from a lease's last 30 days. A final deduction
+    // has to fit the life that was held, and also the one that's on record, if any is. An older
+    // build would give a settled final letter the wrong life, so it mustn't start.
     db_rules.on_insert(
       "deduction_is_for_life_left_behind",
       "deduction",
       """
-        case when new.is_final then (
+        (not new.is_final or (
           select new.amount * held_item.total_days
             <= (line.amount + coalesce(line.tax, 0)) * held_item.days_left
           from line join held_item on held_item.item_id = line.item_id
-          where line.id = new.line_id and held_item.lease_id = new.lease_id)
-        else (
+          where line.id = new.line_id and held_item.lease_id = new.lease_id))
+        and coalesce((
           select new.amount * (life.ends_on - life.installed_on)
             <= life.cost * (life.ends_on - life.moved_out_on)
           from (
@@ -518,10 +519,9 @@ pub Migrations is db.Schema {
             join lease on lease.id = new.lease_id
             where line.id = new.line_id
               and installation.installed_on <= greatest(lease.starts_on, lease.moved_out_on - 31)
-            order by installation.installed_on desc limit 1) life)
-        end
+            order by installation.installed_on desc limit 1) life), new.is_final)
         """,
-    ),
+    ).block_rollback(),
     db_rules.drop("deduction_is_for_life_left_or_held_taxed"),
     db_rules.on_insert(
       "held_item_has_its_life_left_behind",

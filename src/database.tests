@@ -301,6 +301,21 @@ test "a final deduction is for a held item, within its limit and the life that w
   })
 }
 
+test "a final deduction is also within the life that's on record now, if that's known" {
+  with_server(() => {
+    (ann, _) = scene.add_held_home()
+    line = add_line(job(ann.carpet, 900))
+    scene.install(ann.carpet, "2027-01-21", 96)
+    ann.set_carpet_life(48)
+    expect_refused(ann.charge_final(line, 0.01), "life_left_behind")
+    ann.set_carpet_life(64)
+    expect_refused(ann.charge_final(line, 224.66), "life_left_behind")
+    is_known = each(true, false)
+    if not is_known { ann.forget_carpet_age() }
+    expect_accepted(ann.charge_final(line, if is_known { 224.65 } else { 450 }))
+  })
+}
+
 test "a final deduction covers its line's tax only for the life that was held" {
   with_server(() => {
     (ann, _, _) = scene.add_estimated_home(1000)

@@ -95,6 +95,6 @@ fn final_reminder(landlord: Landlord, edit tx: Tx, id: Id<Leases>, today: Date) 
     days_left: time.days_between(today, report.deadline),
     estimates_needing_bill: report.statement.value.estimates_needing_bill,
     unpriced_damage: [],
-    loose_ends: reports.find_final_loose_ends(landlord, edit tx, first),
+    loose_ends: reports.find_final_loose_ends(landlord, edit tx, first, report),
   }
 }

@@ -1,5 +1,5 @@
 // Shows the final statement of a deposit that was settled with a hold, and settles it. Until then
-// it follows the bills, and afterward it's the copy that was saved.
+// it follows the bills and the items' ages, and afterward it's the copy that was saved.
 import error
 import json { AsText, Json }
 import sql { Row }
@@ -29,9 +29,9 @@ pub fn find_held(user: User, edit tx: Tx, id: Id<Leases>) -> HeldReport {
       and saved.hold == some(result.hold)
   }
 
-  _ = leases.find(user, edit tx, id)
+  lease = leases.find(user, edit tx, id)
   if settlements.saved_report(user, edit tx, id) is some(report) and report.hold is some(hold) {
-    return HeldReport { report, hold }
+    return HeldReport { lease, report, hold }
   }
 
   fail error.conflict("the deposit hasn't been settled with a hold", code: "no_hold")
@@ -90,7 +90,8 @@ fn settle(
   claim before save(_, _, _, _, _) {
     decision.waive_loose_ends
       or (last find_held(_, _, id) returned found
-        and last reports.find_final_loose_ends(_, _, found) returned ends
+        and last reports.draft_final(_, _, found, _) returned worked_out
+        and last reports.find_final_loose_ends(_, _, found, worked_out) returned ends
         and ends.is_empty())
   }
 
@@ -112,7 +113,7 @@ fn settle(
     )
   }
 
-  loose_ends = reports.find_final_loose_ends(landlord, edit tx, first)
+  loose_ends = reports.find_final_loose_ends(landlord, edit tx, first, draft)
   if not loose_ends.is_empty() and not decision.waive_loose_ends {
     fail error.conflict(
       "/deadlines lists loose ends, so tie them up or send waive_loose_ends",

@@ -43,7 +43,7 @@ test "the final statement is settled when the bill comes, and then neither state
   })
 }
 
-test "a held item keeps its life and its estimate, whatever is corrected or withdrawn" {
+test "a held item gains no life and keeps its estimate, whatever is corrected or withdrawn" {
   with_server(() => {
     (ann, cy, estimate) = add_estimated_home()
     _ = scene.add_approved(cy, "bill", "B-1", [
@@ -53,13 +53,8 @@ test "a held item keeps its life and its estimate, whatever is corrected or with
     expect held.json_at("totals.deductions") == "50.00"
     expect held.json_at("hold") == `{"held":450.00,"paid_now":500.00,"final_due_by":"2027-03-31"}`
 
-    installation = "/items/{ann.carpet}/installations/2023-02-20"
-    corrected = match each(0, 12, 1200) {
-      0 => landlord().delete(installation)
-      months => landlord().put(installation, "\{\"useful_life_months\":{months}}")
-    }
-
-    expect corrected.status() == 204 and scene.approve(estimate, []).status() == 204
+    if each(false, true) { ann.forget_carpet_age() } else { ann.set_carpet_life(1200) }
+    expect scene.approve(estimate, []).status() == 204
     expect cy.client.delete("/documents/{estimate}").status() == 204
     _ = add_person("Di", "contractor").bill(ann.carpet, 800)
     final = ann.final()
@@ -161,6 +156,22 @@ test "an approval that's taken back during the final settling is either honored 
     )
     expect settled == 201
     expect (taken_back, ann.final().json_at("totals.deductions")) is (204, "0.00") | (409, "400.00")
+  })
+}
+
+test "a life that's corrected during the final settling is either used or comes too late" {
+  with_server(() => {
+    (ann, cy) = add_held_home()
+    _ = cy.bill(ann.carpet, 800)
+    (settled, _) = simulate(
+      only: [],
+      () => tasks.all(() => ann.settle_final().status(), () => ann.set_carpet_life(12)),
+    )
+    expect settled == 201
+    expect (
+      ann.final().json_at("totals.deductions"),
+      ann.final_letter().contains("past its useful life"),
+    ) is ("0.00", true) | ("400.00", false)
   })
 }
 

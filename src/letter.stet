@@ -156,10 +156,13 @@ fn explain(entry: Assessment, late_records: [LateRecord]) -> List<Text> {
 }
 
 fn explain_final(entry: FinalItem, assessed: Assessment, late_records: [LateRecord]) -> List<Text> {
-  life = assessed.life else panic("a held item had life left")
-  var lines = grounds(assessed, entry.deduction, late_records)
+  life = entry.corrected_life else assessed.life else panic("a held item had life left")
+  verdict: Verdict = if entry.is_past_life() { :past_useful_life } else { assessed.verdict }
+  var lines = grounds(Assessment { ..assessed, life, verdict }, entry.deduction, late_records)
   lines.push("  The first statement set a limit of {dollars(entry.limit)}.")
   for charge in entry.bills {
+    lines.push("  {describe_line(charge.line)}")
+    if verdict != :new_damage { continue }
     uncut = life.share_of(charge.line.cost())
     cut = if charge.tenant_share < uncut {
       ", cut to {dollars(charge.tenant_share)} by the {dollars(entry.limit)} limit"
@@ -167,7 +170,6 @@ fn explain_final(entry: FinalItem, assessed: Assessment, late_records: [LateReco
       ""
     }
 
-    lines.push("  {describe_line(charge.line)}")
     lines.push("    {describe_share(charge, life)} = {dollars(uncut)}{cut}")
   }
 

@@ -12,7 +12,7 @@ import ./calendar
 import ./leases { Lease }
 import ./rules/charges { Evidence, Item, ItemHistory }
 import ./rules/damage { Finding, LateRecord }
-import ./rules/final_statement { FinalStatement }
+import ./rules/final_statement { Ages, FinalStatement }
 import ./rules/holds { Hold }
 import ./rules/life { Installation, Stay }
 import ./rules/loose_ends { LooseEnd }
@@ -105,10 +105,10 @@ pub fn find_loose_ends(landlord: Landlord, edit tx: Tx, report: Report) -> List<
   loose_ends.find(report.statement.value.items, awaiting_approval)
 }
 
-// A settled first statement, and the hold that it has.
-pub data HeldReport { report: Report, hold: Hold }
+// A settled first statement, with its lease and the hold that it has.
+pub data HeldReport { lease: Lease, report: Report, hold: Hold }
 
-// This is saved too. Its letter takes the names, records and ages from the first one's.
+// This is saved too. Its letter takes the names, records and uncorrected ages from the first one's.
 pub data FinalReport {
   lease_id: Id<Leases>,
   deadline: Date,
@@ -130,8 +130,20 @@ pub fn draft_final(user: User, edit tx: Tx, first: HeldReport, today: Date) -> F
 
   // The rules made it, from the first statement and what that held.
   claim if succeeds {
-    last final_statement.prepare(first.report.statement.value, first.hold.held, _) returned prepared
-      and result.statement.value == prepared
+    last final_statement.prepare(
+      first.report.statement.value, first.hold.held, _, _,
+    ) returned prepared and result.statement.value == prepared
+  }
+
+  // Items' ages are taken by the first statement's dates.
+  claim before final_statement.prepare(_, _, given, _) {
+    given.stay.starts_on == first.report.starts_on
+      and given.stay.moved_out_on == first.report.moved_out_on
+  }
+
+  ages = Ages {
+    stay: Stay { starts_on: first.report.starts_on, moved_out_on: first.report.moved_out_on },
+    histories: item_histories(user, edit tx, first.lease),
   }
 
   lease = EndedLease { id: first.report.lease_id, moved_out_on: first.report.moved_out_on }
@@ -141,15 +153,24 @@ pub fn draft_final(user: User, edit tx: Tx, first: HeldReport, today: Date) -> F
     lease_id: lease.id,
     deadline: first.hold.final_due_by,
     is_late: today > first.hold.final_due_by,
-    statement: Flat(final_statement.prepare(first.report.statement.value, first.hold.held, bills)),
+    statement: Flat(
+      final_statement.prepare(first.report.statement.value, first.hold.held, ages, bills)
+    ),
   }
 }
 
-pub fn find_final_loose_ends(landlord: Landlord, edit tx: Tx, first: HeldReport) -> List<LooseEnd> {
-  // They're the ones that the rules find among the held items.
+pub fn find_final_loose_ends(
+  landlord: Landlord,
+  edit tx: Tx,
+  first: HeldReport,
+  final: FinalReport,
+) -> List<LooseEnd> {
+  // They're the ones that the rules find among the held items that can still be charged.
   claim if succeeds {
-    last loose_ends.find(holds.held_items(first.report.statement.value), _) returned found
-      and result == found
+    last loose_ends.find(
+      final_statement.chargeable_items(first.report.statement.value, final.statement.value),
+      _,
+    ) returned found and result == found
   }
 
   lease = EndedLease { id: first.report.lease_id, moved_out_on: first.report.moved_out_on }
@@ -159,7 +180,10 @@ pub fn find_final_loose_ends(landlord: Landlord, edit tx: Tx, first: HeldReport)
     select distinct item_id from {unapproved} matched
     where kind = 'bill' and id not in (select unnest({earlier}::bigint[]))
     """)
-  loose_ends.find(holds.held_items(first.report.statement.value), awaiting_approval)
+  loose_ends.find(
+    final_statement.chargeable_items(first.report.statement.value, final.statement.value),
+    awaiting_approval,
+  )
 }
 
 fn names(user: User, edit tx: Tx, lease: Lease) -> Names {

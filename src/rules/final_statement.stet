@@ -1,22 +1,42 @@
-// Accounts for the money that a first statement held. All that it knows of an item comes from that
-// statement, so a later correction can't change what a tenant pays.
+// Accounts for the money that a first statement held. An item's records come from that statement,
+// and a later correction to its life can only lower what a tenant pays.
 import json { Json }
 import sql { Row }
 import server/row_ids { Id }
 import ../access { Lines }
-import ./charges { Assessment, Charge, Item }
+import ./charges { Assessment, Charge, Item, ItemHistory }
 import ./holds
+import ./life { Life, Stay }
 import ./repairs { RepairLine }
 import ./statement { Statement, UnbilledEstimate }
 import ./units { Usd }
 
 pub data FinalTotals is Json, Row { held: Usd, deductions: Usd, refund: Usd, balance_owed: Usd }
-pub data FinalItem is Json { item: Item, limit: Usd, bills: List<Charge>, deduction: Usd }
+
+pub data FinalItem is Json {
+  item: Item,
+  limit: Usd,
+  corrected_life: Life? = none,  // This is used in place of the first statement's.
+  bills: List<Charge>,
+  deduction: Usd,
+}
+
+pub fn FinalItem.is_past_life(self) -> Bool { @corrected_life?.days_left == 0 }
 
 pub data FinalStatement is Json {
   totals: FinalTotals,
   items: List<FinalItem>,
   estimates_needing_bill: List<UnbilledEstimate>,
+}
+
+// The installations that are on record now, and the dates by which their ages are taken.
+pub data Ages { stay: Stay, histories: List<ItemHistory> }
+
+// Whether the records now show that the item had no life left on the move-out day.
+spec fn was_worn_out(item: Item, ages: Ages) -> Bool {
+  ages.histories.first_where(each => each.item.id == item.id) is some(history)
+    and life.left_behind(history.installations, ages.stay) is some(installation)
+    and installation.worn_out_on() <= ages.stay.moved_out_on
 }
 
 spec fn is_new_bill(line: RepairLine, first: Statement) -> Bool {
@@ -35,7 +55,7 @@ spec fn needs_bill(open: UnbilledEstimate, first: Statement, lines: [RepairLine]
 }
 
 // `lines` are the approved ones that belong to the lease now, in order of id.
-pub fn prepare(first: Statement, held: Usd, lines: [RepairLine]) -> FinalStatement {
+pub fn prepare(first: Statement, held: Usd, ages: Ages, lines: [RepairLine]) -> FinalStatement {
   // Every dollar held is refunded or deducted, and nobody is both refunded and billed.
   claim result.totals.held == held
   claim result.totals.deductions + result.totals.refund == held + result.totals.balance_owed
@@ -44,11 +64,16 @@ pub fn prepare(first: Statement, held: Usd, lines: [RepairLine]) -> FinalStateme
 
   // Every dollar kept is some held item's, and `charge_item` says what holds of each of those.
   claim result.totals.deductions == result.items.sum(entry => entry.deduction)
-  claim result.items
-    == holds.held_items(first).map(entry => charge_item(entry, first, new_bills(first, lines)))
+  claim result.items == holds.held_items(first)
+    .map(entry => charge_item(entry, first, ages, new_bills(first, lines)))
 
   // No item costs the tenant more than the first statement told them that it could.
   claim every entry in result.items { entry.deduction <= holds.limit_for(first, entry.item) }
+
+  // Nor is one charged that the records show was past its useful life.
+  claim every entry in result.items {
+    if was_worn_out(entry.item, ages) { entry.deduction == 0 }
+  }
 
   // They don't pay for an estimate, for another item's bill, or for one that they've seen before.
   claim every entry in result.items {
@@ -59,11 +84,12 @@ pub fn prepare(first: Statement, held: Usd, lines: [RepairLine]) -> FinalStateme
     }
   }
 
-  claim result.estimates_needing_bill
-    == first.estimates_needing_bill.filter(open => needs_bill(open, first, lines))
+  claim result.estimates_needing_bill == first.estimates_needing_bill.filter(
+    open => not is_ruled_out(open.item, result.items) and needs_bill(open, first, lines)
+  )
 
   bills = new_bills(first, lines)
-  items = holds.held_items(first).map(entry => charge_item(entry, first, bills))
+  items = holds.held_items(first).map(entry => charge_item(entry, first, ages, bills))
   deductions = items.sum(entry => entry.deduction)
   FinalStatement {
     totals: FinalTotals {
@@ -73,8 +99,23 @@ pub fn prepare(first: Statement, held: Usd, lines: [RepairLine]) -> FinalStateme
       balance_owed: max(deductions - held, 0),
     },
     items,
-    estimates_needing_bill: first.estimates_needing_bill.filter(open => not is_billed(open, bills)),
+    estimates_needing_bill: first.estimates_needing_bill.filter(
+      open => not is_ruled_out(open.item, items) and not is_billed(open, bills)
+    ),
   }
+}
+
+// The held items that a bill could still be charged for.
+pub fn chargeable_items(first: Statement, final: FinalStatement) -> List<Assessment> {
+  holds.held_items(first).filter(entry => not is_ruled_out(entry.item, final.items))
+}
+
+fn is_ruled_out(item: Item, items: [FinalItem]) -> Bool {
+  claim result == any entry in items {
+    entry.item.id == item.id and entry.corrected_life is some(left) and left.days_left == 0
+  }
+
+  items.any(entry => entry.item.id == item.id and entry.is_past_life())
 }
 
 // These include the bills that cost the tenant nothing, which have no deduction on record.
@@ -107,13 +148,36 @@ fn is_billed(open: UnbilledEstimate, bills: [RepairLine]) -> Bool {
   bills.any(bill => bill.item_id == open.item.id and statement.answers(bill, open.estimate.line))
 }
 
-fn charge_item(entry: Assessment, first: Statement, bills: [RepairLine]) -> FinalItem {
+// The life that the records now give for the move-out day, or none if the item's age is unknown.
+fn Ages.life_of(self, item: Item) -> Life? {
+  claim was_worn_out(item, self) == (result is some(left) and left.days_left == 0)
+
+  history = try @histories.first_where(each => each.item.id == item.id)
+  (try life.left_behind(history.installations, @stay)).life_on(@stay.moved_out_on)
+}
+
+fn corrected_life(entry: Assessment, ages: Ages) -> Life? {
+  (shown, now) = (try entry.life, try ages.life_of(entry.item))
+  if now.days_left * shown.total_days < shown.days_left * now.total_days { now } else { none }
+}
+
+fn charge_item(entry: Assessment, first: Statement, ages: Ages, bills: [RepairLine]) -> FinalItem {
   claim result.item == entry.item and result.limit == holds.limit_for(first, entry.item)
 
-  // Its own bills are charged for the life that the first statement showed, up to its own limit.
+  // The first statement's life stands, unless the records now leave a smaller fraction.
+  claim result.corrected_life
+    == if entry.life is some(shown)
+        and ages.life_of(entry.item) is some(now)
+        and now.days_left * shown.total_days < shown.days_left * now.total_days {
+          some(now)
+        } else {
+          none
+        }
+
+  // Its own bills are charged for that life, up to its own limit.
   spec shares = bills
     .filter(line => line.item_id == entry.item.id)
-    .map(line => charges.charge_for(line, entry.verdict, entry.life))
+    .map(line => charges.charge_for(line, entry.verdict, result.corrected_life else entry.life))
   claim result.bills == cut_to(result.limit, shares)
   claim result.deduction == result.bills.sum(charge => charge.tenant_share)
   claim result.deduction == min(result.limit, shares.sum(charge => charge.tenant_share))
@@ -122,18 +186,24 @@ fn charge_item(entry: Assessment, first: Statement, bills: [RepairLine]) -> Fina
   // damage.
   claim every charge in result.bills { charge.tenant_share <= charge.line.cost() }
   claim every charge in result.bills { charges.is_for_life_left(charge, entry.life) }
+  claim if ages.life_of(entry.item) is some(now) {
+    every charge in result.bills { charges.is_for_life_left(charge, now) }
+  }
+
+  claim if was_worn_out(entry.item, ages) { result.deduction == 0 }
   claim if entry.verdict != :new_damage { result.deduction == 0 }
   claim every charge in result.bills {
     bills.has(charge.line) and charge.line.item_id == entry.item.id
   }
 
   limit = holds.limit_for(first, entry.item)
+  corrected = corrected_life(entry, ages)
   uncut = bills
     .filter(line => line.item_id == entry.item.id)
-    .map(line => charges.charge_for(line, entry.verdict, entry.life))
+    .map(line => charges.charge_for(line, entry.verdict, corrected else entry.life))
   charged = cut_to(limit, uncut)
   deduction = charged.sum(charge => charge.tenant_share)
-  FinalItem { item: entry.item, limit, bills: charged, deduction }
+  FinalItem { item: entry.item, limit, corrected_life: corrected, bills: charged, deduction }
 }
 
 // Each charge gets as much of the limit as those before it have left.
