@@ -132,6 +132,11 @@ fn Line.share(self, part: Int, whole: Int) -> Share {
   }
 }
 
+// Whether an estimate still needs a bill, given those for its item.
+fn Line.awaits(self, bills: [Line]) -> Bool {
+  bills.filter(bill => bill.by == @by and bill.day >= @day).sum(bill => bill.cents) <= @cents / 2
+}
+
 fn Lease.item(self, thing: Thing) -> Int {
   if thing == :carpet { @home.carpet } else { @home.door }
 }
@@ -208,7 +213,7 @@ fn World.summary(self, lease: Lease) -> Summary {
       share = line.share(part, whole)
       if line.kind == :bill {
         shares.push(share)
-      } else if part > 0 and not bills.any(bill => bill.by == line.by and bill.day >= line.day) {
+      } else if part > 0 and line.awaits(bills) {
         unbilled.push(Unbilled { estimate: share })
       }
     }
@@ -272,9 +277,13 @@ fn World.to_hold(self, lease: Lease) -> List<Held> {
     .filter(held => not held.estimates.is_empty())
 }
 
+fn World.first_bills(self, lease: Lease) -> List<Int> {
+  @summary(lease).items.flat_map(entry => entry.bills.map(bill => bill.line.id))
+}
+
 // An item's bills that belong to the lease and weren't on its first statement, approved or not.
 fn World.later_bills(self, lease: Lease, item: Int) -> List<Line> {
-  shown = @summary(lease).items.flat_map(entry => entry.bills.map(bill => bill.line.id))
+  shown = @first_bills(lease)
   @lines.filter(
     line => line.item == item
       and line.kind == :bill
@@ -308,8 +317,9 @@ fn World.final(self, lease: Lease) -> Final? {
     }
 
     items.push(FinalEntry { item: WithId { id: held.item }, limit: held.limit(), bills: shares })
+    earlier = @lines.filter(line => line.item == held.item and @first_bills(lease).has(line.id))
     for line in held.estimates {
-      if now.part > 0 and not bills.any(bill => bill.by == line.by and bill.day >= line.day) {
+      if now.part > 0 and line.awaits(earlier + bills) {
         unbilled.push(Unbilled { estimate: held.share(line) })
       }
     }
@@ -584,6 +594,7 @@ test "so do final statements" (
     world.act(:submit(:ann, :door, :cy, :estimate, 19, door, none))
     for who in [Tenant.ann, Tenant.di] {
       world.act(:submit(who, :carpet, :ed, :estimate, 19, carpet, estimated))
+      world.act(:submit(who, :carpet, :ed, :bill, 20, carpet / 3, billed))
       world.act(:hold(who, false, true))
       world.act(:submit(who, :carpet, :ed, :bill, 20, 70_001, billed))
     }

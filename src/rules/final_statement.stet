@@ -45,13 +45,12 @@ spec fn is_new_bill(line: RepairLine, first: Statement) -> Bool {
   }
 }
 
+// Whether the first statement's bills and the new ones come to no more than half of an estimate.
 spec fn needs_bill(open: UnbilledEstimate, first: Statement, lines: [RepairLine]) -> Bool {
-  not any line in lines {
-    is_new_bill(line, first)
-      and line.item_id == open.item.id
-      and line.contractor_id == open.estimate.line.contractor_id
-      and line.visited_on >= open.estimate.line.visited_on
-  }
+  earlier = first.items.flat_map(entry => entry.bills.map(charge => charge.line))
+  bills = earlier + lines.filter(line => is_new_bill(line, first))
+  2 * bills.sum(bill => statement.billed_toward(bill, open.estimate.line, open.item))
+    <= open.estimate.line.amount.units
 }
 
 // `lines` are the approved ones that belong to the lease now, in order of id.

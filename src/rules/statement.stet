@@ -19,15 +19,20 @@ pub data Statement is Json {
   unpriced_damage: List<Item>,  // New damage that has neither an estimate nor a bill.
 }
 
-// Whether a line is an estimate for the item, and its contractor has no bill for that item from
-// that day or later.
+// The cents of a line, before tax, that count toward an estimate for the item.
+pub spec fn billed_toward(line: RepairLine, estimate: RepairLine, item: Item) -> Int {
+  counts = line.kind == :bill
+    and line.item_id == item.id
+    and line.contractor_id == estimate.contractor_id
+    and line.visited_on >= estimate.visited_on
+  if counts { line.amount.units } else { 0 }
+}
+
+// Whether a line is an estimate for the item, and no more than half of it has been billed.
 spec fn needs_bill(estimate: RepairLine, item: Item, lines: [RepairLine]) -> Bool {
-  estimate.kind == :estimate and estimate.item_id == item.id and not any bill in lines {
-    bill.kind == :bill
-      and bill.item_id == item.id
-      and bill.contractor_id == estimate.contractor_id
-      and bill.visited_on >= estimate.visited_on
-  }
+  estimate.kind == :estimate
+    and estimate.item_id == item.id
+    and 2 * lines.sum(line => billed_toward(line, estimate, item)) <= estimate.amount.units
 }
 
 spec fn to_chase(entry: Assessment, lines: [RepairLine]) -> List<UnbilledEstimate> {
@@ -103,6 +108,14 @@ pub fn prepare(deposit: Amount, histories: [ItemHistory], evidence: Evidence) ->
 
 fn unbilled_estimates(entry: Assessment, lines: [RepairLine]) -> List<UnbilledEstimate> {
   claim if has_own_bills(entry, lines) { result == to_chase(entry, lines) }
+
+  // Whoever billed and when, the landlord is warned while most of an estimate is still to come.
+  spec billed = entry.bills.sum(charge => charge.line.amount.units)
+  claim every line in lines {
+    if line.kind == :estimate and line.item_id == entry.item.id and 2 * billed < line.amount.units {
+      any open in result { open.estimate.line == line }
+    }
+  }
 
   unbilled = lines.filter(line => is_unbilled(line, entry))
   prove if has_own_bills(entry, lines) {
