@@ -35,7 +35,7 @@
 - If a bill's or an estimate's lines would then cost more than its total, it's still taken as it's printed. The last ones whose tax was rounded up have it rounded down instead, until they fit, and the letter says "rounded down" of those. So two $10.10 lines at 5%, with a total of $21.21, get $0.51 and $0.50.
 - A taxed line has its `tax` wherever it's shown. Statements, letters and `/deadlines` also give its document's `tax_percent` with it, so that the tax can be checked. With no `tax_percent` there's neither field, and with one of 0 there are both.
 - A contractor's reference is taken once for estimates and once for bills, and an item's name once in a room, ignoring case and outer spaces. A `visited_on` can't be later than tomorrow.
-- An approved estimate needs a bill until the same contractor has an approved bill for that item, visited on that day or later and belonging to the same lease. If someone else does the work, take the estimate's approval back before settling. Estimates for items that can't be charged aren't listed.
+- An approved estimate's line needs a bill until the same contractor's bills for that item add up to more than half of its amount, both before tax. Those are the approved ones that are visited on that day or later and belong to the same lease. Until then it's listed, held and waived with its whole share. Two estimates each count the same bills, and one for $0 needs a bill of at least a cent. If someone else does the work, take the estimate's approval back before settling. Estimates for items that can't be charged aren't listed.
 - An item is a loose end if its verdict is `no_move_out_record`, `no_move_in_record` or `age_unknown`, with or without a bill, and that's the reason. It's one for `unapproved_bill` if it has new damage, and an unapproved bill line that would be on the statement if it were approved. They're listed in the statement's order, change no amount, and appear in no statement or letter.
 - Settling is refused for loose ends only if nothing else refuses it, and neither waiver stands in for the other.
 - The deadline is `days_to_settle` calendar days after the move-out, and that day itself is on time. Missing it marks the statement as late, and changes no amount.
@@ -45,7 +45,7 @@
 - Until it's settled, a final statement uses the life that the records now give for the move-out day, if that leaves a smaller fraction than the first statement showed. Its item then has a `corrected_life`. Otherwise, or if the age is now unknown, the first one's stands. The letter gives the life that's used. Limits, what's held and the estimates' shares don't change.
 - A held item that's now past its life is charged nothing, and the letter says why. It neither needs a bill nor is a loose end.
 - An item's new bills are charged in order of line id until its limit is used up, and the rest is the landlord's cost. One item's limit never pays for another's bill. What the hold doesn't cover is owed, on top of any balance on the first statement.
-- A held estimate needs a bill until its contractor has a new bill for that item from that day or later, even if the estimate has since been unapproved or withdrawn, or the limit is used up.
+- A held estimate needs a bill by the same rule as before settling, counting the new bills and those on the first statement. That's so even if the estimate has since been unapproved or withdrawn, or the limit is used up.
 - A final statement's only loose ends are items with an unapproved line that would be a new bill. Its waivers work as the first one's do, and the lines that it charges for more than $0 stay approved.
 - A final statement is due 30 days after the day of settling. Until it's settled, the lease stays in `/deadlines` by that day. Missing it marks the final statement as late, and changes no amount.
 - `TIME_ZONE` decides today's date and the day on which a record was made, for every rule that uses either. That includes records from before it was set. The JSON's `recorded_at` is in UTC.

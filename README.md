@@ -97,6 +97,7 @@ Money is in dollars, with up to two places. Lists take `limit` and `after`, and 
 - **Whether a late record is true.** A move-in record counts whenever it's entered, even after the move-out, and settling doesn't wait for the tenant to answer it. If it was entered more than 14 days after the lease's start, the letter gives the day.
 - **Whose damage a second repair is for.** If an item is handed on to the next tenant damaged or uninspected, is mended and then breaks again before the last tenant's deposit is settled, the last tenant is charged both bills. Leave the second one unapproved.
 - **Which item a tenant damaged, if it was replaced near the move-out.** An installation in a lease's last 30 days is taken as your replacement of what they damaged. If they really ruined the new one, they're charged by the old one's age, which may be nothing. One from 31 days before or earlier is taken as the item that they left, so if it really replaced their damage, they're charged for a nearly new one. Check the installation that the letter gives before you settle.
+- **Whether a bill is for the whole job.** An estimate counts as billed once its contractor's bills for the item pass half of it. So a large part payment, or a bill for another job on that item, ends the warning and leaves nothing held for the rest. One bill can also answer several estimates. And a job that's finished for half of its estimate or less still seems to need a bill, so holding would keep its whole share on top of the deduction. Settle that with `waive_unbilled`, and without `hold`.
 
 ## What's proved, and what isn't
 ### Proved
@@ -112,7 +113,7 @@ These hold of the calculations, for any records that they're given. "Where the p
 - A line for another apartment's item makes no difference to a statement, once each line's tax is set. It can lower a tax by a cent, as "Sales tax" describes.
 
 **What's still missing** (src/rules/)
-- An estimate for a chargeable item is listed as needing a bill until its contractor has a bill for that item, of any amount, from that day or later. No other estimate is listed.
+- An estimate for a chargeable item is listed as needing a bill until its contractor's bills for that item, from that day or later, add up to more than half of its amount, both before tax. No other estimate is listed.
 - The items that are listed as having no price are the chargeable ones with neither an estimate nor a bill. If both lists are empty, every chargeable item has a bill.
 - The loose ends are the items whose verdict is a missing record or an unknown age, and the chargeable ones with a bill that awaits approval. Each is listed once, with its reason, in the statement's order.
 
@@ -130,9 +131,9 @@ These hold of the calculations, for any records that they're given. "Where the p
 - An item's limit is the sum of the tenant's shares of its estimates that need a bill. What's held is the sum of the limits, or the refund if that's less. The rest of the refund is paid now.
 - A final statement covers the held items, and no others. Each is charged its own bill lines that weren't on the first statement, one after another, until its limit is used up.
 - No item is charged more than its limit, or for anything but new damage.
-- A line's amount and tax are charged for the life that the first statement showed was left, or the life that's on record now if that's a smaller fraction. An item that the records show was past its life is charged nothing. One whose `corrected_life` has no days left neither needs a bill nor is a loose end.
+- A line's amount and tax are charged for the life that the first statement showed was left, or the life that's on record now if that's a smaller fraction. An item that the records show was past its life is charged nothing. One whose `corrected_life` has no days left is no loose end.
 - The final deductions and refund equal what was held plus the final balance owed. A final statement never has both a refund and a balance owed.
-- A held estimate is listed as needing a bill until its contractor has a new bill for that item, of any amount, from that day or later.
+- Unless its item is now past its life, a held estimate is listed as needing a bill until its contractor's bills for that item, from that day or later, add up to more than half of its amount, both before tax. Those on the first statement count too.
 
 **Settling** (src/reports.stet, src/settlements.stet, src/final_settlements.stet)
 - Settling works out the statement by the rules above, as of today. That statement is the one that's handed on to be saved, with today's date, and the reply has its totals.

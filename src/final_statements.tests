@@ -96,15 +96,16 @@ test "a bill that was on the first statement isn't new, even if it was charged n
 test "only its own contractor's bill for its item, from its day on, answers a held estimate" {
   with_server(() => {
     (ann, cy) = add_held_home()
-    _ = add_person("Di", "contractor").bill(ann.carpet, 2)
-    _ = cy.bill(ann.carpet, 4, "2027-02-21")
-    _ = cy.bill(ann.door, 6)
+    _ = add_person("Di", "contractor").bill(ann.carpet, 452)
+    _ = cy.bill(ann.carpet, 454, "2027-02-21")
+    _ = cy.bill(ann.door, 456)
     _ = add_approved(cy, "estimate", "E-2", [job(ann.carpet, 5000, "2027-02-26")])
     expect ann.final().int_at("estimates_needing_bill.size") == 1
-    _ = cy.bill(ann.carpet, 8, "2027-02-22")
+    _ = cy.bill(ann.carpet, 458, "2027-02-22")
     final = ann.final()
     expect final.int_at("estimates_needing_bill.size") == 0
-    expect shares(final) == ["1.00", "2.00", "4.00"] and final.json_at("items.0.limit") == "450.00"
+    expect shares(final) == ["226.00", "224.00", "0.00"]
+      and final.json_at("items.0.limit") == "450.00"
   })
 }
 

@@ -88,6 +88,7 @@ pub fn prepare(first: Statement, held: Usd, ages: Ages, lines: [RepairLine]) -> 
   )
 
   bills = new_bills(first, lines)
+  all_bills = first.items.flat_map(entry => entry.bills.map(charge => charge.line)) + bills
   items = holds.held_items(first).map(entry => charge_item(entry, first, ages, bills))
   deductions = items.sum(entry => entry.deduction)
   FinalStatement {
@@ -99,7 +100,8 @@ pub fn prepare(first: Statement, held: Usd, ages: Ages, lines: [RepairLine]) -> 
     },
     items,
     estimates_needing_bill: first.estimates_needing_bill.filter(
-      open => not is_ruled_out(open.item, items) and not is_billed(open, bills)
+      open => not is_ruled_out(open.item, items)
+        and statement.is_unbilled(open.estimate.line, open.item, all_bills)
     ),
   }
 }
@@ -141,10 +143,6 @@ fn new_bills(first: Statement, lines: [RepairLine]) -> List<RepairLine> {
   }
 
   lines.filter(line => line.kind == :bill and not earlier.has(line.id))
-}
-
-fn is_billed(open: UnbilledEstimate, bills: [RepairLine]) -> Bool {
-  bills.any(bill => bill.item_id == open.item.id and statement.answers(bill, open.estimate.line))
 }
 
 // The life that the records now give for the move-out day, or none if the item's age is unknown.

@@ -117,30 +117,33 @@ fn unbilled_estimates(entry: Assessment, lines: [RepairLine]) -> List<UnbilledEs
     }
   }
 
-  unbilled = lines.filter(line => is_unbilled(line, entry))
-  prove if has_own_bills(entry, lines) {
-    unbilled == lines.filter(line => needs_bill(line, entry.item, lines))
-  } by {
-    prove every line in lines {
-      is_unbilled(line, entry) == needs_bill(line, entry.item, lines)
-    }
-  }
-
+  bills = entry.bills.map(charge => charge.line)
+  unbilled = lines.filter(
+    line => line.item_id == entry.item.id
+      and line.kind == :estimate
+      and is_unbilled(line, entry.item, bills)
+  )
   unbilled.map(estimate => UnbilledEstimate {
     item: entry.item,
     estimate: charges.charge_for(estimate, entry.verdict, entry.life),
   })
 }
 
-fn is_unbilled(line: RepairLine, entry: Assessment) -> Bool {
-  line.item_id == entry.item.id
-    and line.kind == :estimate
-    and not entry.bills.any(bill => answers(bill.line, line))
+// A small bill, as for a call-out, isn't the job that was estimated.
+pub fn is_unbilled(estimate: RepairLine, item: Item, bills: [RepairLine]) -> Bool {
+  claim result
+    == (2 * bills.sum(bill => billed_toward(bill, estimate, item)) <= estimate.amount.units)
+
+  billed = bills.sum(bill => if answers(bill, estimate, item) { bill.amount } else { 0 })
+  billed * 2 <= estimate.amount
 }
 
-// Given two lines for one item. Work that was done before the estimate was made is another job.
-pub fn answers(bill: RepairLine, estimate: RepairLine) -> Bool {
-  bill.contractor_id == estimate.contractor_id and bill.visited_on >= estimate.visited_on
+// Work that was done before the estimate was made is another job.
+fn answers(bill: RepairLine, estimate: RepairLine, item: Item) -> Bool {
+  bill.item_id == item.id
+    and bill.kind == :bill
+    and bill.contractor_id == estimate.contractor_id
+    and bill.visited_on >= estimate.visited_on
 }
 
 // Whether settling now would give up money that a bill could still justify.
@@ -150,7 +153,7 @@ pub fn Statement.awaits_bills(self) -> Bool {
   not (@estimates_needing_bill.is_empty() and @unpriced_damage.is_empty())
 }
 
-// An item with no bill has either no line at all, or an estimate that nothing answers.
+// An item with no bill has either no line at all, or an estimate that needs one.
 proof fn each_is_billed_or_listed(entries: [Assessment], lines: [RepairLine]) {
   require every entry in entries { has_own_bills(entry, lines) }
 
