@@ -138,7 +138,7 @@ These hold of the calculations, for any records that they're given. "Where the p
 **Settling** (src/reports.stet, src/settlements.stet, src/final_settlements.stet)
 - Settling works out the statement by the rules above, as of today. That statement is the one that's handed on to be saved, with today's date, and the reply has its totals.
 - A first statement uses its lease's deposit, start and move-out day. It's due `days_to_settle` days after the move-out, and is late only after that day.
-- A final statement uses the first statement and what that held. It's late only after `final_due_by`.
+- A final statement uses the first statement, what that held and the limits that were saved with it. It's late only after `final_due_by`.
 - A deposit is never settled before the move-out day, and money is held only if the landlord asks.
 - Neither statement is settled while it has a loose end or is waiting for a bill, unless the landlord waives that. On a first statement, estimates may be held instead, but damage with no price still needs the waiver.
 
@@ -147,7 +147,7 @@ These hold of the calculations, for any records that they're given. "Where the p
 
 ### Where the proofs stop
 The work around those calculations is only tested, or checked at run time:
-- **What goes in.** That's loading the right lease, findings, installations, lines and taxes, in the right order, and finding the bills that await approval. It includes which tenant a bill belongs to, and which time zone is used.
+- **What goes in.** That's loading the right lease, findings, installations, lines, taxes and saved limits, in the right order, and finding the bills that await approval. It includes which tenant a bill belongs to, and which time zone is used.
 - **What comes out.** That's what is saved, what the routes that show a statement or `/deadlines` reply, and all of the JSON and the letters.
 - **Who gets through.** That's signing in, who may read what, and who may make those three writes. It includes refusing a late move-in report or a total that fails its check, and accepting a valid request.
 

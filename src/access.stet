@@ -324,6 +324,10 @@ pub fn all_holds(_: Landlord) -> sql.Writable<Holds, sql.Everyone> { Holds.rows(
 
 pub fn all_held_items(_: Landlord) -> sql.Writable<HeldItems, sql.Everyone> { HeldItems.rows() }
 
+pub fn visible_held_items(user: User) -> sql.Rows<HeldItems> {
+  HeldItems.rows().where("lease_id in (select id from {visible_leases(user)})").read_only()
+}
+
 pub fn all_final_settlements(_: Landlord) -> sql.Writable<FinalSettlements, sql.Everyone> {
   FinalSettlements.rows()
 }

@@ -14,6 +14,7 @@ import ./leases
 import ./letter
 import ./reports { FinalReport, HeldReport }
 import ./rules/final_statement { FinalTotals }
+import ./rules/holds { Limit }
 import ./settlements
 
 pub fn add_routes(edit router: http.Router<Text>) {
@@ -31,7 +32,8 @@ pub fn find_held(user: User, edit tx: Tx, id: Id<Leases>) -> HeldReport {
 
   lease = leases.find(user, edit tx, id)
   if settlements.saved_report(user, edit tx, id) is some(report) and report.hold is some(hold) {
-    return HeldReport { lease, report, hold }
+    limits = tx.all<Limit>("select * from {access.visible_held_items(user)} where lease_id = {id}")
+    return HeldReport { lease, report, hold, limits }
   }
 
   fail error.conflict("the deposit hasn't been settled with a hold", code: "no_hold")

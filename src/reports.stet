@@ -13,7 +13,7 @@ import ./leases { Lease }
 import ./rules/charges { Evidence, Item, ItemHistory }
 import ./rules/damage { Finding, LateRecord }
 import ./rules/final_statement { Ages, FinalStatement }
-import ./rules/holds { Hold }
+import ./rules/holds { Hold, Limit }
 import ./rules/life { Installation, Stay }
 import ./rules/loose_ends { LooseEnd }
 import ./rules/repairs { RepairLine }
@@ -106,7 +106,7 @@ pub fn find_loose_ends(landlord: Landlord, edit tx: Tx, report: Report) -> List<
 }
 
 // A settled first statement, with its lease and the hold that it has.
-pub data HeldReport { lease: Lease, report: Report, hold: Hold }
+pub data HeldReport { lease: Lease, report: Report, hold: Hold, limits: List<Limit> }
 
 // This is saved too. Its letter takes the names, records and uncorrected ages from the first one's.
 pub data FinalReport {
@@ -128,15 +128,15 @@ pub fn draft_final(user: User, edit tx: Tx, first: HeldReport, today: Date) -> F
       and result.is_late == (time.days_between(first.hold.final_due_by, today) > 0)
   }
 
-  // The rules made it, from the first statement and what that held.
+  // The rules made it, from the first statement, what that held and its limits.
   claim if succeeds {
     last final_statement.prepare(
-      first.report.statement.value, first.hold.held, _, _,
+      first.report.statement.value, first.hold.held, first.limits, _, _,
     ) returned prepared and result.statement.value == prepared
   }
 
   // Items' ages are taken by the first statement's dates.
-  claim before final_statement.prepare(_, _, given, _) {
+  claim before final_statement.prepare(_, _, _, given, _) {
     given.stay.starts_on == first.report.starts_on
       and given.stay.moved_out_on == first.report.moved_out_on
   }
@@ -154,7 +154,9 @@ pub fn draft_final(user: User, edit tx: Tx, first: HeldReport, today: Date) -> F
     deadline: first.hold.final_due_by,
     is_late: today > first.hold.final_due_by,
     statement: Flat(
-      final_statement.prepare(first.report.statement.value, first.hold.held, ages, bills)
+      final_statement.prepare(
+        first.report.statement.value, first.hold.held, first.limits, ages, bills,
+      )
     ),
   }
 }

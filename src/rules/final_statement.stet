@@ -5,7 +5,7 @@ import sql { Row }
 import server/row_ids { Id }
 import ../access { Lines }
 import ./charges { Assessment, Charge, Item, ItemHistory }
-import ./holds
+import ./holds { Limit }
 import ./life { Life, Stay }
 import ./repairs { RepairLine }
 import ./statement { Statement, UnbilledEstimate }
@@ -54,7 +54,15 @@ spec fn needs_bill(open: UnbilledEstimate, first: Statement, lines: [RepairLine]
 }
 
 // `lines` are the approved ones that belong to the lease now, in order of id.
-pub fn prepare(first: Statement, held: Usd, ages: Ages, lines: [RepairLine]) -> FinalStatement {
+pub fn prepare(
+  first: Statement,
+  held: Usd,
+  limits: [Limit],
+  ages: Ages,
+  lines: [RepairLine],
+) -> FinalStatement {
+  require holds.held_items(first).all(entry => limits.any(limit => limit.item_id == entry.item.id))
+
   // Every dollar held is refunded or deducted, and nobody is both refunded and billed.
   claim result.totals.held == held
   claim result.totals.deductions + result.totals.refund == held + result.totals.balance_owed
@@ -64,10 +72,14 @@ pub fn prepare(first: Statement, held: Usd, ages: Ages, lines: [RepairLine]) -> 
   // Every dollar kept is some held item's, and `charge_item` says what holds of each of those.
   claim result.totals.deductions == result.items.sum(entry => entry.deduction)
   claim result.items == holds.held_items(first)
-    .map(entry => charge_item(entry, first, ages, new_bills(first, lines)))
+    .map(entry => charge_item(entry, limit_of(entry.item, limits), ages, new_bills(first, lines)))
 
   // No item costs the tenant more than the first statement told them that it could.
-  claim every entry in result.items { entry.deduction <= holds.limit_for(first, entry.item) }
+  claim every entry in result.items {
+    any limit in limits {
+      limit.item_id == entry.item.id and entry.deduction <= limit.charge_limit
+    }
+  }
 
   // Nor is one charged that the records show was past its useful life.
   claim every entry in result.items {
@@ -89,7 +101,8 @@ pub fn prepare(first: Statement, held: Usd, ages: Ages, lines: [RepairLine]) -> 
 
   bills = new_bills(first, lines)
   all_bills = first.items.flat_map(entry => entry.bills.map(charge => charge.line)) + bills
-  items = holds.held_items(first).map(entry => charge_item(entry, first, ages, bills))
+  items = holds.held_items(first)
+    .map(entry => charge_item(entry, limit_of(entry.item, limits), ages, bills))
   deductions = items.sum(entry => entry.deduction)
   FinalStatement {
     totals: FinalTotals {
@@ -158,8 +171,15 @@ fn corrected_life(entry: Assessment, ages: Ages) -> Life? {
   if now.days_left * shown.total_days < shown.days_left * now.total_days { now } else { none }
 }
 
-fn charge_item(entry: Assessment, first: Statement, ages: Ages, bills: [RepairLine]) -> FinalItem {
-  claim result.item == entry.item and result.limit == holds.limit_for(first, entry.item)
+fn limit_of(item: Item, limits: [Limit]) -> Limit {
+  require limits.any(limit => limit.item_id == item.id)
+  claim limits.has(result) and result.item_id == item.id
+
+  limits.first_where(limit => limit.item_id == item.id) else never
+}
+
+fn charge_item(entry: Assessment, saved: Limit, ages: Ages, bills: [RepairLine]) -> FinalItem {
+  claim result.item == entry.item and result.limit == saved.charge_limit
 
   // The first statement's life stands, unless the records now leave a smaller fraction.
   claim result.corrected_life
@@ -193,7 +213,7 @@ fn charge_item(entry: Assessment, first: Statement, ages: Ages, bills: [RepairLi
     bills.has(charge.line) and charge.line.item_id == entry.item.id
   }
 
-  limit = holds.limit_for(first, entry.item)
+  limit = saved.charge_limit
   corrected = corrected_life(entry, ages)
   uncut = bills
     .filter(line => line.item_id == entry.item.id)

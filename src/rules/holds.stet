@@ -2,6 +2,8 @@
 import json { Json }
 import sql { Row }
 import time { Date }
+import server/row_ids { Id }
+import ../access { Items }
 import ./charges { Assessment, Item }
 import ./statement { Statement }
 import ./units { Usd }
@@ -9,6 +11,10 @@ import ./units { Usd }
 const days_to_final = 30
 
 pub data Hold is Json, Row { held: Usd, paid_now: Usd, final_due_by: Date }
+
+// An item's limit, as it was saved with its hold. It's never worked out again, since the rule that
+// set it may have changed.
+pub data Limit is Row { item_id: Id<Items>, charge_limit: Usd } where charge_limit >= 0
 
 // A hold is for all of the estimates that its statement lists as needing a bill.
 pub fn held_items(first: Statement) -> List<Assessment> {
