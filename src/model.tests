@@ -264,7 +264,11 @@ fn World.loose_ends(self, lease: Lease) -> List<LooseEnd> {
 
 fn Held.share(self, line: Line) -> Share { line.share(@part, @whole) }
 
-fn Held.limit(self) -> Usd { @estimates.sum(line => @share(line).tenant_share) }
+fn Held.price(self, by: Fitter) -> Usd {
+  @estimates.filter(line => line.by == by).sum(line => @share(line).tenant_share)
+}
+
+fn Held.limit(self) -> Usd { max(@price(:cy), @price(:ed)) }
 
 fn World.to_hold(self, lease: Lease) -> List<Held> {
   unbilled = @summary(lease).estimates_needing_bill.map(open => open.estimate.line.id)
@@ -578,7 +582,8 @@ test "statements, settlements and deadlines agree with a plain model" (actions: 
 }
 
 // Few of those histories get as far as a hold, so these begin with two, and with bills for them.
-// Ann's is for two items. Bo's deposit isn't settled, so a line can still pass between them.
+// Ann's is for two items, with rival estimates for one. Bo's deposit isn't settled, so a line can
+// still pass between them.
 test "so do final statements" (
   carpet: Cents,
   door: Cents,
@@ -592,6 +597,7 @@ test "so do final statements" (
     var world = new_world()
     world.act(:inspect(:ann, :door, :move_out, :landlord, :damaged, 19))
     world.act(:submit(:ann, :door, :cy, :estimate, 19, door, none))
+    world.act(:submit(:ann, :door, :ed, :estimate, 19, 40_000, none))
     for who in [Tenant.ann, Tenant.di] {
       world.act(:submit(who, :carpet, :ed, :estimate, 19, carpet, estimated))
       world.act(:submit(who, :carpet, :ed, :bill, 20, carpet / 3, billed))

@@ -3,7 +3,7 @@ import json { Json }
 import sql { Row }
 import time { Date }
 import server/row_ids { Id }
-import ../access { Items }
+import ../access { Accounts, Items }
 import ./charges { Assessment, Item }
 import ./statement { Statement }
 import ./units { Usd }
@@ -29,13 +29,27 @@ pub spec fn has_estimate(first: Statement, item: Item) -> Bool {
   any open in first.estimates_needing_bill { open.item.id == item.id }
 }
 
+// What the tenant would pay for an item if that contractor did all that they've estimated.
+spec fn shares_from(contractor: Id<Accounts>, first: Statement, item: Item) -> Int {
+  first.estimates_needing_bill.sum(open => {
+    is_theirs = open.item.id == item.id and open.estimate.line.contractor_id == contractor
+    if is_theirs { open.estimate.tenant_share.units } else { 0 }
+  })
+}
+
 // The most that a final statement may charge for an item.
 pub fn limit_for(first: Statement, item: Item) -> Usd {
-  claim result == first.estimates_needing_bill.sum(open => if open.item.id == item.id {
-    open.estimate.tenant_share
-  } else {
-    0
-  })
+  spec own = first.estimates_needing_bill.filter(open => open.item.id == item.id)
+
+  // The tenant never answers for more than one contractor's price.
+  claim result == 0 or any open in own {
+    result.units == shares_from(open.estimate.line.contractor_id, first, item)
+  }
+
+  // Whichever of them does the job, the limit covers their price.
+  claim every open in own {
+    result.units >= shares_from(open.estimate.line.contractor_id, first, item)
+  }
 
   claim result >= 0
 
