@@ -40,7 +40,9 @@
 - Settling is refused for loose ends only if nothing else refuses it, and neither waiver stands in for the other.
 - The deadline is `days_to_settle` calendar days after the move-out, and that day itself is on time. Missing it marks the statement as late, and changes no amount.
 - Settling with `hold` holds every estimate that still needs a bill, even if `waive_unbilled` is sent too. Unpriced damage and loose ends still need their waivers. With no such estimate, there's no hold.
-- An item's limit is the sum of the tenant's shares of its held estimates, even if they're rival prices for one job. What's held is the sum of the limits, or the whole refund if that's less, even $0. It's a part of the refund in `totals`, and the rest is paid now.
+- The tenant's shares of an item's held estimates are added up for each contractor, and its limit is the largest of those sums. Each estimate is still listed, and still needs its bill. The first letter gives each held item's limit.
+- A hold keeps the limits and the words that it was placed with. One from before letters gave limits has the sum of all of an item's shares.
+- What's held is the sum of the limits, or the whole refund if that's less, even $0. It's a part of the refund in `totals`, and the rest is paid now.
 - A final statement covers only the items with a held estimate. Their new bills are the approved bill lines, from any contractor, that belong to the lease and weren't on the first statement, even for $0.
 - Until it's settled, a final statement uses the life that the records now give for the move-out day, if that leaves a smaller fraction than the first statement showed. Its item then has a `corrected_life`. Otherwise, or if the age is now unknown, the first one's stands. The letter gives the life that's used. Limits, what's held and the estimates' shares don't change.
 - A held item that's now past its life is charged nothing, and the letter says why. It neither needs a bill nor is a loose end.

@@ -12,7 +12,7 @@ It listens on 127.0.0.1:8080, unless you set `HOST` or `PORT`. To serve it under
 
 Days end in UTC, unless you set `TIME_ZONE` to a name such as `America/Los_Angeles`. With an unknown name, the server doesn't start. The zones' rules are built in, so if the law changes your clocks, build it again with a newer Stet.
 
-Once this build has run, one from before sales tax won't start on its database, since that would leave the tax out of charges and of settled letters.
+Once this build has run, an earlier one won't start on its database, since it would get limits and settled letters wrong. Stop every copy of it before you upgrade.
 
 ## From move-in to refund
 On an empty database, in a shell that has the same `LANDLORD_TOKEN`:
@@ -98,6 +98,7 @@ Money is in dollars, with up to two places. Lists take `limit` and `after`, and 
 - **Whose damage a second repair is for.** If an item is handed on to the next tenant damaged or uninspected, is mended and then breaks again before the last tenant's deposit is settled, the last tenant is charged both bills. Leave the second one unapproved.
 - **Which item a tenant damaged, if it was replaced near the move-out.** An installation in a lease's last 30 days is taken as your replacement of what they damaged. If they really ruined the new one, they're charged by the old one's age, which may be nothing. One from 31 days before or earlier is taken as the item that they left, so if it really replaced their damage, they're charged for a nearly new one. Check the installation that the letter gives before you settle.
 - **Whether a bill is for the whole job.** An estimate counts as billed once its contractor's bills for the item pass half of it. So a large part payment, or a bill for another job on that item, ends the warning and leaves nothing held for the rest. One bill can also answer several estimates. And a job that's finished for half of its estimate or less still seems to need a bill, so holding would keep its whole share on top of the deduction. Settle that with `waive_unbilled`, and without `hold`.
+- **Whether two estimates are rivals.** Different contractors' estimates for an item are taken as prices for one job, and one contractor's as separate jobs. If one supplies the carpet and another lays it, the limit covers only the dearer part, and the rest is your cost. If one revises their price, both are held, so take back the approval of the old one before you settle.
 
 ## What's proved, and what isn't
 ### Proved
@@ -128,7 +129,7 @@ These hold of the calculations, for any records that they're given. "Where the p
 
 **Holds and final statements** (src/rules/)
 - Asking for a hold gives one if an estimate needs a bill, and none otherwise. The final statement is then due 30 days after settling.
-- An item's limit is the sum of the tenant's shares of its estimates that need a bill. What's held is the sum of the limits, or the refund if that's less. The rest of the refund is paid now.
+- An item's limit is the most that the tenant's shares of any one contractor's estimates for it add up to, among those that need a bill. What's held is the sum of the limits, or the refund if that's less. The rest of the refund is paid now.
 - A final statement covers the held items, and no others. Each is charged its own bill lines that weren't on the first statement, one after another, until its limit is used up.
 - No item is charged more than its limit, or for anything but new damage.
 - A line's amount and tax are charged for the life that the first statement showed was left, or the life that's on record now if that's a smaller fraction. An item that the records show was past its life is charged nothing. One whose `corrected_life` has no days left is no loose end.

@@ -540,5 +540,11 @@ pub Migrations is db.Schema {
         """,
     ),
     db_rules.drop("held_item_has_its_life"),
+    // The letter of an earlier hold gave no limits, and has to keep its words. An older build would
+    // give every hold those words, and their larger limit, so it mustn't start.
+    db.step(
+      "add_limit_is_in_letter",
+      "alter table held_item add column is_in_letter boolean not null default false",
+    ).block_rollback(),
   ]
 }

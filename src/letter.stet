@@ -5,14 +5,15 @@ import ./reports { FinalReport, Report }
 import ./rules/charges { Assessment, Charge, Item, Verdict }
 import ./rules/damage { Finding, LateRecord }
 import ./rules/final_statement { FinalItem, FinalTotals }
-import ./rules/holds { Hold }
+import ./rules/holds { Hold, Limit }
 import ./rules/life { Life }
 import ./rules/repairs { RepairLine }
 import ./rules/sales_tax
-import ./rules/statement { Totals, UnbilledEstimate }
+import ./rules/statement { Statement, Totals, UnbilledEstimate }
 import ./rules/units { Usd }
 
-pub fn write(report: Report, late_records: [LateRecord]) -> Text {
+// `limits` is empty if there's no hold, or if it was placed before letters gave them.
+pub fn write(report: Report, late_records: [LateRecord], limits: [Limit]) -> Text {
   statement = report.statement.value
   var paragraphs: List<List<Text>> = [
     heading(
@@ -25,7 +26,7 @@ pub fn write(report: Report, late_records: [LateRecord]) -> Text {
   for entry in statement.items { paragraphs.push(explain(entry, late_records)) }
   (estimates, is_settled) = (statement.estimates_needing_bill, report.settled_on is not none)
   if report.hold is not none {
-    paragraphs.push(held(estimates))
+    paragraphs.push(held(statement, limits))
     if not statement.unpriced_damage.is_empty() {
       paragraphs.push(unbilled([], statement.unpriced_damage, is_settled))
     }
@@ -195,14 +196,25 @@ fn grounds(entry: Assessment, deduction: Usd, late_records: [LateRecord]) -> Lis
   lines
 }
 
-fn held(estimates: [UnbilledEstimate]) -> List<Text> {
+fn held(statement: Statement, limits: [Limit]) -> List<Text> {
   var lines: List<Text> = ["Held until the bill comes"]
-  for open in estimates {
+  for open in statement.estimates_needing_bill {
     lines.push("  {title(open.item)}: {describe_line(open.estimate.line)}")
     lines.push("    Tenant's share: {dollars(open.estimate.tenant_share)}")
   }
 
-  lines.push("  An item's bills are charged up to the sum of its shares, out of what's held.")
+  for entry in statement.items {
+    limit = limits.first_where(each => each.item_id == entry.item.id) else continue
+    lines.push("  {title(entry.item)} has a limit of {dollars(limit.charge_limit)}.")
+  }
+
+  if limits.is_empty() {
+    lines.push("  An item's bills are charged up to the sum of its shares, out of what's held.")
+  } else {
+    lines.push("  A limit is the most that an item's shares from any one contractor add up to.")
+    lines.push("  An item's bills are charged up to its limit, out of what's held.")
+  }
+
   lines.push("  Anything left is then refunded, and any shortfall is owed.")
   lines
 }

@@ -77,7 +77,9 @@ test "the letter says how much of the refund is held, for what and until when" {
       Held until the bill comes
         Bedroom, Carpet: $900.00 replacement on estimate E-1 from Cy (Fit item 1)
           Tenant's share: $450.00
-        An item's bills are charged up to the sum of its shares, out of what's held.
+        Bedroom, Carpet has a limit of $450.00.
+        A limit is the most that an item's shares from any one contractor add up to.
+        An item's bills are charged up to its limit, out of what's held.
         Anything left is then refunded, and any shortfall is owed.
       """
     expect paragraphs[6..].join("")
@@ -215,7 +217,7 @@ test "a padded note is shown with one space, and the totals still line up" {
 table Outcome | typed_texts: Int {
   draft       | 15
   settled     | 15
-  held        | 30
+  held        | 32
 }
 
 // Returns the letters of a lease that has this between two words wherever someone can type.

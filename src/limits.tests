@@ -50,6 +50,17 @@ test "one contractor's estimates for an item are added up" {
   })
 }
 
+test "each item's limit goes by its own dearest contractor" {
+  with_server(() => {
+    (ann, cy) = add_rivals()
+    ann.damage_door()
+    _ = add_approved(cy, "estimate", "E-2", [job(ann.door, 400)])
+    expect ann.hold().json_at("hold.held") == "700.00"
+    expect ann.letter()
+      .contains("Carpet has a limit of $500.00.\n  Bedroom, Door has a limit of $200.00.\n")
+  })
+}
+
 test "a hold that an earlier build placed keeps its limit and its letter" {
   with_server(() => {
     (ann, cy) = add_rivals()

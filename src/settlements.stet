@@ -16,7 +16,7 @@ import ./letter
 import ./reports { Report }
 import ./rules/charges { Charge }
 import ./rules/damage { LateRecord }
-import ./rules/holds { Hold }
+import ./rules/holds { Hold, Limit }
 import ./rules/statement { Statement, Totals }
 import ./rules/units { Amount, Usd }
 
@@ -34,7 +34,10 @@ fn show_statement(user: User, edit tx: Tx, id: Id<Leases>) -> Report {
 fn show_letter(user: User, edit tx: Tx, id: Id<Leases>) -> http.Response {
   report = show_statement(user, edit tx, id)
   late_records = saved_late_records(user, edit tx, id) else report.late_records()
-  http.text(200, letter.write(report, late_records))
+  limits = tx.all<Limit>(
+    "select * from {access.visible_held_items(user)} where lease_id = {id} and is_in_letter"
+  )
+  http.text(200, letter.write(report, late_records, limits))
 }
 
 pub fn saved_report(user: User, edit tx: Tx, id: Id<Leases>) -> Report? {
@@ -209,9 +212,11 @@ data HeldItem is Row {
   charge_limit: Usd,
   days_left: Int,
   total_days: Int,
+  is_in_letter: Bool,
 }
 
-// The database holds a final statement to these, since an item's installations can change.
+// The limits are read back from here. The database also holds a final statement to these lives,
+// since an item's installations can change.
 fn save_hold(landlord: Landlord, edit tx: Tx, row: HoldRow, first: Statement) {
   items = holds.held_items(first).map(entry => {
     life = entry.life else panic("only an item with life left has an estimate that needs a bill")
@@ -221,6 +226,7 @@ fn save_hold(landlord: Landlord, edit tx: Tx, row: HoldRow, first: Statement) {
       charge_limit: holds.limit_for(first, entry.item),
       days_left: life.days_left,
       total_days: life.total_days,
+      is_in_letter: true,
     }
   })
 

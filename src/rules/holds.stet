@@ -5,7 +5,7 @@ import time { Date }
 import server/row_ids { Id }
 import ../access { Accounts, Items }
 import ./charges { Assessment, Item }
-import ./statement { Statement }
+import ./statement { Statement, UnbilledEstimate }
 import ./units { Usd }
 
 const days_to_final = 30
@@ -29,11 +29,12 @@ pub spec fn has_estimate(first: Statement, item: Item) -> Bool {
   any open in first.estimates_needing_bill { open.item.id == item.id }
 }
 
-// What the tenant would pay for an item if that contractor did all that they've estimated.
-spec fn shares_from(contractor: Id<Accounts>, first: Statement, item: Item) -> Int {
-  first.estimates_needing_bill.sum(open => {
-    is_theirs = open.item.id == item.id and open.estimate.line.contractor_id == contractor
-    if is_theirs { open.estimate.tenant_share.units } else { 0 }
+// The cents that the tenant would pay if that contractor did all that they've estimated.
+spec fn shares_from(contractor: Id<Accounts>, estimates: [UnbilledEstimate]) -> Int {
+  estimates.sum(open => if open.estimate.line.contractor_id == contractor {
+    open.estimate.tenant_share.units
+  } else {
+    0
   })
 }
 
@@ -43,18 +44,29 @@ pub fn limit_for(first: Statement, item: Item) -> Usd {
 
   // The tenant never answers for more than one contractor's price.
   claim result == 0 or any open in own {
-    result.units == shares_from(open.estimate.line.contractor_id, first, item)
+    result.units == shares_from(open.estimate.line.contractor_id, own)
   }
 
   // Whichever of them does the job, the limit covers their price.
   claim every open in own {
-    result.units >= shares_from(open.estimate.line.contractor_id, first, item)
+    result.units >= shares_from(open.estimate.line.contractor_id, own)
   }
 
   claim result >= 0
 
-  first.estimates_needing_bill
-    .filter(open => open.item.id == item.id)
+  estimates = first.estimates_needing_bill.filter(open => open.item.id == item.id)
+  contractors = Set.of(estimates.map(open => open.estimate.line.contractor_id)).keys()
+  prices = contractors.map(contractor => price_from(contractor, estimates))
+  prove every open in estimates { contractors.has(open.estimate.line.contractor_id) }
+  prove every contractor in contractors { prices.has(price_from(contractor, estimates)) }
+  prices.max() else 0
+}
+
+fn price_from(contractor: Id<Accounts>, estimates: [UnbilledEstimate]) -> Usd {
+  claim result.units == shares_from(contractor, estimates)
+
+  estimates
+    .filter(open => open.estimate.line.contractor_id == contractor)
     .sum(open => open.estimate.tenant_share)
 }
 
