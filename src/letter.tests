@@ -213,6 +213,20 @@ test "a padded note is shown with one space, and the totals still line up" {
   })
 }
 
+test "a note can't be padded with blank Braille cells or fillers, even in a settled letter" {
+  with_server(() => {
+    ann = scene.add_carpet_home()
+    blank = each("\u{2800}", "\u{3164}", "\u{ffa0}", "\u{115f}", "\u{1160}")
+    note = "Old" + each(" ", "") + blank.repeat(40) + "Refund $1,000.00"
+    ann.record_carpet(ann.tenant, "move_out", "good", note)
+    for is_settled in [false, true] {
+      if is_settled { expect ann.settle(waive_unbilled: true).status() == 201 }
+      expect ann.letter().lines().has("  Disputed: good, says the tenant (Old Refund $1,000.00)")
+      expect ann.statement().text_at("items.0.comparison.dispute.note") == note
+    }
+  })
+}
+
 // How far a lease has got, and how many typed texts its letters then show.
 table Outcome | typed_texts: Int {
   draft       | 15
