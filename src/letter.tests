@@ -280,6 +280,14 @@ table Blank          | text: Str {
   direction          | "\u{202e}"
   around_zero_width  | " \u{200b} "
   around_soft_hyphen | " \u{ad} "
+  braille            | "\u{2800}"
+  filler             | "\u{3164}"
+  narrow_filler      | "\u{ffa0}"
+  consonant_filler   | "\u{115f}"
+  vowel_filler       | "\u{1160}"
+  null_notehead      | "\u{1d159}"
+  full_hieroglyph    | "\u{13441}"
+  half_hieroglyph    | "\u{13442}"
 }
 
 type Gap = List<Blank> where 1 <= it.size <= 30
@@ -292,5 +300,19 @@ test "any run of blanks, in any text that someone typed, is one space in the let
   expect letter == letter_with(" ", outcome) and letter.count("x y") == outcome.typed_texts
 }
 
+test "a note that's all blanks is left out" (gap: Gap) {
+  expect aside(gap.map(blank => blank.text).join("")) == ""
+}
+
+// A soft hyphen is inside a word, and is a hyphen if it's printed at all.
+test "no invisible character in Unicode can push a word along the line" {
+  for code in 0..0x110000 {
+    c = Char.of(u32(code)) else continue
+    if not unicode.is_default_ignorable(c) or c == '\u{ad}' { continue }
+    expect unicode.display_width(typed("x{c}{c}{c}y")) <= 3
+  }
+}
+
+expect typed("car\u{ad}pet \u{2803}\u{2801} 한글") == "car\u{ad}pet \u{2803}\u{2801} 한글"
 expect typed("café\r\nRefund\u{2028}\u{1b}$9") == "café Refund $9"
 expect typed("  👩\u{200d}🔧  ") == " 👩\u{200d}🔧 "
