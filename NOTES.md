@@ -53,7 +53,7 @@
 - `TIME_ZONE` decides today's date and the day on which a record was made, for every rule that uses either. That includes records from before it was set. The JSON's `recorded_at` is in UTC.
 - A deposit can't be settled before the move-out day, and settling can't be undone. The lease then takes no more changes or findings, and the lines that it charged stay approved. The service moves no money.
 - A tenant can infer four things about other tenants. Ids count up across the service, so a gap shows how many leases, findings or lines came between their own. A former tenant can still list the apartment's items and the days on which they're replaced. And which work is on an unsettled statement can hint at the next tenant's move-out day, and at whether they got an item sound. A tax that's rounded down shows that its document has other lines, and next to nothing that's on no line.
-- In every letter, settled or not, each run of white space in text that someone typed is one space. Unprintable characters count as white space, and so do invisible ones that follow it. The JSON keeps the text as typed.
+- In every letter, settled or not, each run of white space in text that someone typed is one space. Characters that are unprintable or print as blank space, such as the blank Braille cell and Hangul's fillers, count as white space wherever they stand. So do other invisible ones that follow it. A note or description that's all white space is left out. The JSON keeps the text as typed.
 - Names have up to 100 characters, notes and descriptions 500, and amounts go up to $10,000,000. Dates are in the years 1800 to 2999, a life is up to 1,200 months, and `days_to_settle` up to 365.
 - An apartment may have 500 items and 5,000 approved lines, each party to a lease 2,000 findings, a document 500 lines and a contractor 50,000.
 - A contractor may ask to withdraw 100 documents in 24 hours, and then gets 429. Each running copy of the server counts by itself. The landlord has no such limit.

@@ -70,7 +70,7 @@ fn page(paragraphs: [List<Text>]) -> Text {
 fn typed(text: Str) -> Text {
   var shown = "", is_in_gap = false
   for c in text.chars {
-    if c.is_space() or c.is_unsafe_to_print() {
+    if prints_as_blank(c) or c.is_unsafe_to_print() {
       if not is_in_gap { shown.push(' ') }
       is_in_gap = true
     } else if not (is_in_gap and unicode.is_default_ignorable(c)) {
@@ -80,6 +80,14 @@ fn typed(text: Str) -> Text {
   }
 
   shown
+}
+
+// Unicode doesn't call all of these white space. It also has a blank Braille cell, notehead and two
+// hieroglyphs, and invisible characters that take up room: Hangul's fillers, and some spare ones.
+fn prints_as_blank(c: Char) -> Bool {
+  c.is_space()
+    or c is '\u{2800}' | '\u{1d159}' | '\u{13441}' | '\u{13442}'
+    or (unicode.is_default_ignorable(c) and unicode.category(c) is :other_letter | :unassigned)
 }
 
 fn dollars(amount: Usd) -> Text { "${amount.text().with_commas()}" }
@@ -259,5 +267,6 @@ fn describe_tax(line: RepairLine) -> Text {
 }
 
 fn aside(remark: Str) -> Text {
-  if remark.is_blank() { "" } else { " ({typed(remark)})" }
+  shown = typed(remark)
+  if shown.is_blank() { "" } else { " ({shown})" }
 }
