@@ -173,4 +173,4 @@ Those rules stop a charge that the records don't support from being settled. The
 - Reading `TIME_ZONE`, and that each rule is given that zone. src/time_zone.tests tries each on both sides of midnight, in eight zones.
 - Who may see and do what (src/access.stet). src/access.tests tries to cross from one tenant to another, and from one contractor to another, on every route that they can use.
 - That no reply to a tenant depends on an unapproved line, on a shared document's total or its other portions, or on another lease's deposit, findings or settlement (src/privacy.tests). Ids, the next tenant's move-out day, whether they got an item sound, and a tax that's rounded down to fit a total are exceptions, which NOTES.md allows.
-- That valid requests are accepted, that a late move-in report is refused, the JSON and the letters (with the tax that they show), that a settled statement is served from its saved copy, races and retries, and the largest inputs (test/largest.py).
+- That valid requests are accepted, that a late move-in report is refused, the JSON and the letters (with the tax that they show), that a settled statement is served from its saved copy, races and retries, and the largest inputs (the scripts in test/).

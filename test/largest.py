@@ -1,65 +1,8 @@
 #!/usr/bin/env python3
 """Runs the built server with the largest requests and quotas that it allows, through a restart."""
-import json
-import os
-import subprocess
-import time
-import urllib.error
-import urllib.request
-from concurrent.futures import ThreadPoolExecutor
-from decimal import Decimal
-
-LANDLORD = "the-landlord-token-for-this-script"
-APARTMENTS, ITEMS = 6, 500
-# With a line for every item, this many documents fill a contractor's quota, and an apartment's.
-SUBMITTED, APPROVED = 100, 10
-NAME, REMARK = "\U0001f3e0" * 96, "\U0001f528" * 500
-
-
-def call(status, method, path, body=None, token=LANDLORD):
-    request = urllib.request.Request(
-        os.environ["URL"] + path,
-        method=method,
-        data=None if body is None else json.dumps(body).encode(),  # An emoji takes 12 bytes.
-        headers={"authorization": f"Bearer {token}", "content-type": "application/json"},
-    )
-    try:
-        reply = urllib.request.urlopen(request, timeout=120)
-    except urllib.error.HTTPError as refusal:
-        reply = refusal
-    text = reply.read().decode()
-    assert reply.status == status, (method, path, reply.status, text[:300])
-    is_json = "json" in reply.headers.get("content-type", "")
-    return json.loads(text, parse_float=Decimal) if is_json else text
-
-
-def read_together(path):
-    """A request takes more CPU time when the other cores are busy too."""
-    with ThreadPoolExecutor(8) as pool:
-        return list(pool.map(lambda _: call(200, "GET", path), range(8)))
-
-
-def with_server(steps):
-    server = subprocess.Popen(
-        [os.environ["PROGRAM"]],
-        env={**os.environ, "LANDLORD_TOKEN": LANDLORD, "TIME_ZONE": "America/Los_Angeles"},
-    )
-    try:
-        for _ in range(600):
-            try:
-                call(200, "GET", "/healthz")
-                break
-            except OSError:
-                time.sleep(0.1)
-        steps()
-    finally:
-        server.kill()
-        server.wait()
-
-
-def add_person(role):
-    account = call(201, "POST", "/accounts", {"name": NAME, "role": role})["id"]
-    return account, call(201, "POST", f"/accounts/{account}/token")["token"]
+from client import (
+    APPROVED, ITEMS, LANDLORD, NAME, REMARK, SUBMITTED, add_person, approve, call, read_together,
+    with_server)
 
 
 def fill_apartment(apartment):
@@ -115,11 +58,6 @@ def fill_documents(items, billed_on="2022-01-02"):
         for kind in ["estimate", "bill"])
     assert call(409, "POST", path, document("bill", SUBMITTED), token)["code"] == "over_quota"
     return estimates, bills
-
-
-def approve(status, document, lines):
-    approval = {"line_ids": [line["id"] for line in lines]}
-    return call(status, "PUT", f"/documents/{document['id']}/approval", approval)
 
 
 def fill_approvals(documents):
@@ -185,6 +123,7 @@ def hold_and_settle():
     assert settled["hold"]["held"] == 10_000_000
     for letter in read_together(f"{path}/statement.txt"):
         assert letter.count("Tenant's share: $10,000.00") == len(held) * ITEMS
+        assert letter.count(" has a limit of $90,000.00.") == ITEMS
     for estimate in held:
         approve(204, estimate, [])
 
@@ -197,50 +136,6 @@ def hold_and_settle():
     check_final(path)
 
 
-def fill_with_estimates(number):
-    """Returns an ended lease whose apartment has all the estimates that it may."""
-    name, remark = "\x01" * 96, "\x01" * 500  # JSON takes six bytes for each of these.
-    apartment = call(201, "POST", "/apartments", {"name": f"{name}{number}"})["id"]
-    item = call(201, "POST", f"/apartments/{apartment}/items", {
-        "room": name, "name": name, "installed_on": "2021-01-01", "useful_life_months": 24})["id"]
-    lease = call(201, "POST", "/leases", {
-        "apartment_id": apartment, "tenant_id": add_person("tenant")[0], "starts_on": "2021-01-01",
-        "moved_out_on": "2022-01-01", "deposit": 1000, "days_to_settle": 21})["id"]
-    for stage, condition in [("move_in", "good"), ("move_out", "damaged")]:
-        call(201, "POST", f"/leases/{lease}/inspections", {
-            "stage": stage, "findings": [{"item_id": item, "condition": condition}]})
-
-    path = f"/contractors/{add_person('contractor')[0]}/documents"
-    line = {"item_id": item, "work": "repair", "description": remark, "amount": 1,
-            "visited_on": "2022-01-02"}
-    for n in range(APPROVED):
-        estimate = call(201, "POST", path, {
-            "kind": "estimate", "reference": f"{name}{n}", "total": 647.5, "tax_percent": 29.5,
-            "lines": [line] * ITEMS})
-        taxes = [str(each["tax"]) for each in estimate["lines"]]
-        assert taxes == ["0.30"] * 250 + ["0.29"] * 250  # Half are rounded down, to fit the total.
-        approve(204, estimate, estimate["lines"])
-    return lease
-
-
-def check_listed(leases):
-    listed, after = [], ""
-    while after is not None:
-        page = call(200, "GET", f"/deadlines?after={after}")
-        listed += [(due["lease_id"], len(due["estimates_needing_bill"])) for due in page["items"]]
-        after = page.get("next")
-    assert listed == [(lease, APPROVED * ITEMS) for lease in leases]
-
-
-def check_full_deadlines():
-    leases = [fill_with_estimates(number) for number in range(APARTMENTS)]
-    check_listed(leases)
-    for lease in leases:
-        call(201, "POST", f"/leases/{lease}/settlement", {"hold": True})
-    check_listed(leases)
-
-
 with_server(fill_and_settle)
 with_server(check_statement)
 with_server(hold_and_settle)
-with_server(check_full_deadlines)
