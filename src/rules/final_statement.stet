@@ -2,6 +2,7 @@
 // and a later correction to its life can only lower what a tenant pays.
 import json { Json }
 import sql { Row }
+import time
 import server/row_ids { Id }
 import ../access { Lines }
 import ./charges { Assessment, Charge, Item, ItemHistory }
@@ -121,6 +122,10 @@ pub fn prepare(
 
 // The held items that a bill could still be charged for.
 pub fn chargeable_items(first: Statement, final: FinalStatement) -> List<Assessment> {
+  claim result == holds.held_items(first).filter(entry => every each in final.items {
+    each.item.id != entry.item.id or each.corrected_life?.days_left != 0
+  })
+
   holds.held_items(first).filter(entry => not is_ruled_out(entry.item, final.items))
 }
 
@@ -160,6 +165,15 @@ fn new_bills(first: Statement, lines: [RepairLine]) -> List<RepairLine> {
 
 // The life that the records now give for the move-out day, or none if the item's age is unknown.
 fn Ages.life_of(self, item: Item) -> Life? {
+  spec recorded = @histories.first_where(each => each.item.id == item.id)
+  claim result?.installation
+    == if recorded is some(found) { life.left_behind(found.installations, @stay) } else { none }
+  claim if result is some(left) {
+    left.days_left == max(time.days_between(@stay.moved_out_on, left.installation.worn_out_on()), 0)
+      and left.total_days
+        == time.days_between(left.installation.installed_on, left.installation.worn_out_on())
+  }
+
   claim was_worn_out(item, self) == (result is some(left) and left.days_left == 0)
 
   history = try @histories.first_where(each => each.item.id == item.id)
