@@ -1,4 +1,5 @@
 # Reviews
+Five of these findings have since been fixed: the first review's bug and its decisions 3, 4 and 5, and the second one's decision 1. The owner has kept the rounding in the first one's decision 9.
 
 ## 2027-01-09, at 3a3e297
 One small bug, in how a letter shows typed text. No wrong amount, lost record or leak was found.
