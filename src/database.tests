@@ -163,8 +163,8 @@ test "a deduction is for no more than the life that was left" {
     replaced_on = each("2027-02-20", "2027-01-21")
     for item in [ann.carpet, ann.blinds] { scene.install(item, replaced_on, 36) }
 
-    _ = landlord().put("/items/{ann.carpet}/installations/2020-01-01", `{"useful_life_months":999}`)
-    _ = landlord().delete("/items/{ann.door}/installations/2015-02-20")
+    scene.install(ann.carpet, "2020-01-01", 999)
+    scene.uninstall(ann.door, "2015-02-20")
     too_much: [(Int, Usd); 3] = [(ann.carpet, 450.01), (ann.blinds, 0.01), (ann.door, 0.01)]
     for (item, amount) in too_much {
       expect_refused(ann.charge(add_line(job(item, 900)), amount), "deduction_is_for_life_left")
@@ -191,10 +191,7 @@ test "the database and the statement agree on a life that ends in a shorter mont
     ann.start_on("2027-02-19")
     (day, months) =
       each(("2027-01-31", 1), ("2024-02-29", 36), ("2026-08-31", 18), ("2027-02-19", 1200))
-    _ = landlord().put(
-      "/items/{ann.carpet}/installations/{day}",
-      json.object().put("useful_life_months", months).finish(),
-    )
+    scene.install(ann.carpet, day, months)
     line = add_line(job(ann.carpet, 999.99))
     share = json.decode<Usd>(ann.deductions())
     expect_refused(ann.charge(line, share + 0.01), "deduction_is_for_life_left")
@@ -291,7 +288,7 @@ test "a final deduction is for a held item, within its limit and the life that w
     (ann, _, _) = scene.add_estimated_home()
     ann.damage_door()
     _ = ann.hold(waive_unbilled: true)
-    _ = landlord().put("/items/{ann.carpet}/installations/2023-02-20", `{"useful_life_months":999}`)
+    ann.set_carpet_life(999)
     (small, large) = (add_line(job(ann.carpet, 800)), add_line(job(ann.carpet, 2000)))
     expect_refused(ann.charge_final(add_line(job(ann.door, 300)), 1), "life_left_behind")
     expect_refused(ann.charge_final(small, 400.01), "life_left_behind")

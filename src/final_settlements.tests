@@ -35,7 +35,7 @@ test "the final statement is settled when the bill comes, and then neither state
     expect again.status() == 409 and again.text_at("code") == "settled"
     expect scene.approve(bill, []).status() == 409
     _ = cy.bill(ann.carpet, 60)
-    expect landlord().delete("/items/{ann.carpet}/installations/2023-02-20").status() == 204
+    ann.forget_carpet_age()
     kill()
     set_clock("2027-05-01T12:00:00Z")
     start(["TIME_ZONE=Pacific/Kiritimati"])

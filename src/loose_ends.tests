@@ -40,7 +40,7 @@ test "an unknown age is a loose end, and waiving it gives the money up" {
   with_server(() => {
     ann = add_carpet_home()
     ann.bill_carpet()
-    _ = landlord().delete("/items/{ann.carpet}/installations/2023-02-20")
+    ann.forget_carpet_age()
     expect ann.settle().status() == 409 and listed() == ["Carpet: age_unknown"]
     expect ann.settle(waive_loose_ends: true).json_at("totals.refund") == "1000.00"
   })
@@ -101,9 +101,7 @@ test "settling with no waiver keeps as much as it would have with nothing missin
       if has_move_in { "good" } else { none },
       if has_move_out { "destroyed" } else { none },
     )
-    if not has_age {
-      _ = landlord().delete("/items/{ann.carpet}/installations/2023-02-20")
-    }
+    if not has_age { ann.forget_carpet_age() }
 
     ann.bill_carpet()
     if is_approved { ann.bill_carpet() } else { ann.leave_unapproved("bill") }

@@ -434,7 +434,7 @@ fn World.act(edit self, action: Action) {
     :forget_age(tenant, thing) => {
       item = @leases[Int(tenant)].item(thing)
       for fitted in @fitted.filter(each => each.item == item) {
-        expect landlord().delete("/items/{item}/installations/{fitted.on}").status() == 204
+        scene.uninstall(item, "{fitted.on}")
       }
 
       @fitted.retain(each => each.item != item)
@@ -584,7 +584,7 @@ test "statements, settlements and deadlines agree with a plain model" (actions: 
 // Few of those histories get as far as a hold, so these begin with two, and with bills for them.
 // Ann's is for two items, with rival estimates for one. Bo's deposit isn't settled, so a line can
 // still pass between them.
-test "so do final statements" (
+test "holds, final statements and their deadlines agree with a plain model" (
   carpet: Cents,
   door: Cents,
   estimated: Tax?,

@@ -204,8 +204,7 @@ test "recording the replacement doesn't make the old item count as new" {
   with_server(() => {
     ann = scene.add_damaged_home("ann")
     _ = add_approved(add_person("cy", "contractor"), "bill", "B-1", [job(ann.blinds, 80)])
-    path = "/items/{ann.blinds}/installations/2027-02-20"
-    expect landlord().put(path, `{"useful_life_months":36}`).status() == 204
+    scene.install(ann.blinds, "2027-02-20", 36)
     expect ann.statement().text_at("items.2.verdict") == "past_useful_life"
     expect ann.deductions() == "0.00"
   })

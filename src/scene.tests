@@ -1,5 +1,6 @@
 // Helpers for scenes, which run the real server beside an empty database, on a simulated network
 // and a clock that starts on 2027-03-01.
+import format { Flat }
 import json
 import keys { FakeKeys }
 import sql
@@ -216,11 +217,13 @@ pub fn install(item: Int, on: Str, months: Int) {
   expect landlord().put("/items/{item}/installations/{on}", life).status() == 204
 }
 
+pub fn uninstall(item: Int, on: Str) {
+  expect landlord().delete("/items/{item}/installations/{on}").status() == 204
+}
+
 pub fn Home.set_carpet_life(self, months: Int) { install(@carpet, "2023-02-20", months) }
 
-pub fn Home.forget_carpet_age(self) {
-  expect landlord().delete("/items/{@carpet}/installations/2023-02-20").status() == 204
-}
+pub fn Home.forget_carpet_age(self) { uninstall(@carpet, "2023-02-20") }
 
 pub fn Home.start_on(self, day: Str) {
   terms = json.object().put("starts_on", day).finish()
@@ -260,17 +263,18 @@ pub fn Home.letter(self) -> Text { @tenant.get("/leases/{@lease}/statement.txt")
 
 pub fn Home.deductions(self) -> Text { @statement().json_at("totals.deductions") }
 
-data Waivers is json.Json { waive_unbilled: Bool?, waive_loose_ends: Bool?, hold: Bool? = none }
-
 // A waiver that isn't given is left out of the request.
+data Waivers is json.Json { waive_unbilled: Bool?, waive_loose_ends: Bool? }
+data HoldRequest is json.Json { waivers: Flat<Waivers>, hold: Bool }
+
 pub fn Home.settle(self, waive_unbilled: Bool? = none, waive_loose_ends: Bool? = none) -> Reply {
   body = json.encode(Waivers { waive_unbilled, waive_loose_ends })
   landlord().post("/leases/{@lease}/settlement", body)
 }
 
 pub fn Home.hold(self, waive_unbilled: Bool? = none, waive_loose_ends: Bool? = none) -> Reply {
-  body = json.encode(Waivers { waive_unbilled, waive_loose_ends, hold: true })
-  landlord().post("/leases/{@lease}/settlement", body)
+  waivers = Flat(Waivers { waive_unbilled, waive_loose_ends })
+  landlord().post("/leases/{@lease}/settlement", json.encode(HoldRequest { waivers, hold: true }))
 }
 
 // Ann's deposit was settled with $450 held for Cy's $900 estimate. Returns Cy too.

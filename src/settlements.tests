@@ -32,7 +32,7 @@ test "a settled statement never changes" {
     expect inspect(landlord(), ann, "move_out", [(ann.door, "good")]).status() == 409
 
     _ = add_approved(add_person("di", "contractor"), "bill", "B-2", [job(ann.door, 50)])
-    expect landlord().delete("/items/{ann.carpet}/installations/2023-02-20").status() == 204
+    ann.forget_carpet_age()
     kill()
     move_clock(day * 30)
     start([])
@@ -149,15 +149,11 @@ test "a deposit that's corrected during settling is either honored or refused" {
 test "an age that's corrected during settling doesn't make it fail" {
   with_server(() => {
     (ann, _) = add_billed_home()
-    path = "/items/{ann.carpet}/installations/2023-02-20"
-    (settled, corrected) = simulate(
+    (settled, _) = simulate(
       only: [],
-      () => tasks.all(
-        () => ann.settle().status(),
-        () => landlord().put(path, `{"useful_life_months":12}`).status(),
-      ),
+      () => tasks.all(() => ann.settle().status(), () => ann.set_carpet_life(12)),
     )
-    expect (settled, corrected) == (201, 204) and ann.deductions() is "150.00" | "600.00"
+    expect settled == 201 and ann.deductions() is "150.00" | "600.00"
   })
 }
 
