@@ -37,7 +37,7 @@ fn Home.hold_another(self, fitter: Person, name: Str) -> Home {
 fn set_up_tenant(name: Str) -> Customer {
   home = scene.add_damaged_home(name)
   _ = inspect(home.tenant, home, "move_out", [(home.carpet, "worn")])
-  fitter = scene.add_person("{name}'s fitter", "contractor")
+  fitter = scene.add_contractor("{name}'s fitter")
   _ = add_approved(fitter, "bill", name, [job(home.carpet, 900)])
   _ = home.hold_another(fitter, name)
   Customer {
@@ -65,7 +65,7 @@ test "each route keeps tenants apart" {
 
 // Every contractor may see the apartments and items, so those aren't named after anyone.
 fn set_up_contractor(name: Str) -> Customer {
-  fitter = scene.add_person(name, "contractor")
+  fitter = scene.add_contractor(name)
   home = scene.add_home_in("Flat {fitter.id}", "Tenant {fitter.id}")
   home.damage_and_leave("2027-02-20")
   work = Job { ..job(home.carpet, 900), description: "{name}'s work" }
@@ -96,9 +96,9 @@ test "each route keeps contractors apart" {
 }
 
 fn set_up_everyone(name: Str) -> Customer {
-  (home, fitter) = (scene.add_damaged_home(name), scene.add_person("{name}'s fitter", "contractor"))
+  (home, fitter) = (scene.add_damaged_home(name), scene.add_contractor("{name}'s fitter"))
   _ = add_approved(fitter, "estimate", name, [job(home.door, 300)])
-  _ = fitter.add_taxed("bill", [job(home.carpet, 900)], 8.25, 974.25)
+  _ = add_approved(fitter, "bill", "B-1", [job(home.carpet, 900)], 8.25, total: 974.25)
   _ = scene.submit(fitter, "bill", "{name} 2", 80, [job(home.blinds, 80)])
   if name == access_test.names[0] { expect home.hold(waive_loose_ends: true).status() == 201 }
   Customer { people: [landlord(), home.tenant, fitter.client] }

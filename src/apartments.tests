@@ -23,7 +23,7 @@ test "a contractor sees the items, and a tenant with no lease there doesn't" {
     apartment = scene.add_apartment("1A")
     _ = scene.add_item(apartment, "Carpet", "2021-01-01", 120)
     path = "/apartments/{apartment}/items"
-    expect scene.add_person("cy", "contractor").client.get(path).text_at("items.0.name") == "Carpet"
+    expect scene.add_contractor("cy").client.get(path).text_at("items.0.name") == "Carpet"
     expect scene.add_person("ann", "tenant").client.get(path).status() == 404
   })
 }

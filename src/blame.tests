@@ -6,7 +6,7 @@ import random
 import time
 import server/scenarios { day, move_clock }
 import ./rules/units { Usd }
-import ./scene { Home, Person, landlord, with_server }
+import ./scene { Home, Person, inspect, landlord, with_server }
 
 with scenarios
 with Keys, keys.KeyChecks = scene.fake_keys()
@@ -34,7 +34,7 @@ fn today() -> Text { "{time.date(Clock.now())}" }
 
 fn Apartment.inspect(self, stage: Str) {
   seen = @fixtures.map(each => (each.id, if each.damaged_by is none { "good" } else { "damaged" }))
-  expect scene.inspect(landlord(), @home, stage, seen).status() == 201
+  expect inspect(landlord(), @home, stage, seen).status() == 201
 }
 
 fn Apartment.move_in_or_out(edit self) {
@@ -56,6 +56,7 @@ fn Apartment.break_or_mend(edit self, at: Int) {
   if fixture.damaged_by is some(culprit) {
     // Each line is on a document of its own, so they have the same id.
     line = scene.add_approved(@fitter, "bill", today(), [scene.job(fixture.id, 100, today())])
+      .int_at("id")
     owed_by = if @ended.last() == culprit { some(culprit) } else { none }
     if not fixture.is_unclear { @repairs.push(Repair { line, owed_by }) }
     fixture.damaged_by = none
@@ -85,7 +86,7 @@ test "a repair is charged to the tenant who left that damage, and to nobody else
     var rng = random.new(seed)
     var apartment = Apartment {
       home,
-      fitter: scene.add_person("cy", "contractor"),
+      fitter: scene.add_contractor("cy"),
       fixtures: [Fixture { id: home.carpet }, Fixture { id: home.door }],
     }
 

@@ -3,7 +3,7 @@ import json
 import keys
 import server/scenarios
 import ./rules/units { Usd }
-import ./scene { add_held_home, job, landlord, with_server }
+import ./scene { add_approved, add_held_home, job, landlord, with_server }
 
 with scenarios
 with Keys, keys.KeyChecks = scene.fake_keys()
@@ -16,7 +16,7 @@ test "a held item that's now past its life is charged nothing, and holds nothing
     first = (ann.statement().body, ann.letter())
     ann.set_carpet_life(each(12, 48))
     match each(Billing.all) {
-      :approved => _ = cy.bill(ann.carpet, 900)
+      :approved => _ = add_approved(cy, "bill", "B-900", [job(ann.carpet, 900, "2027-02-26")])
       :unapproved => _ = scene.submit(cy, "bill", "B-1", 900, [job(ann.carpet, 900, "2027-02-26")])
       :missing => {}
     }
@@ -37,14 +37,14 @@ test "a final statement uses a shorter life, and keeps it once it's settled" {
   with_server(() => {
     (ann, cy) = add_held_home()
     ann.set_carpet_life(64)
-    _ = cy.bill(ann.carpet, 900)
+    _ = add_approved(cy, "bill", "B-900", [job(ann.carpet, 900, "2027-02-26")])
     expect ann.settle_final().json_at("totals")
       == `{"held":450.00,"deductions":224.65,"refund":225.35,"balance_owed":0.00}`
     expect ann.final().json_at("items.0.limit") == "450.00"
     expect ann.final_letter().ends_with("""
         Installed 2023-02-20 with a 64-month life: 486 of 1947 days left.
         The first statement set a limit of $450.00.
-        $900.00 replacement on bill B-900.00 from Cy (Fit item 1)
+        $900.00 replacement on bill B-900 from Cy (Fit item 1)
           $900.00 x 486/1947 = $224.65
 
       """)
@@ -65,7 +65,7 @@ test "the first statement's life stands unless the records now leave a smaller f
       else => scene.install(ann.carpet, "2027-01-21", 1)  // This is the landlord's replacement.
     }
 
-    _ = cy.bill(ann.carpet, 800)
+    _ = add_approved(cy, "bill", "B-800", [job(ann.carpet, 800, "2027-02-26")])
     expect ann.settle_final().json_at("totals.deductions") == "400.00"
     expect ann.final_letter().contains("96-month life: 1461 of 2922 days left.")
     expect ann.final_letter().ends_with("$800.00 x 1461/2922 = $400.00\n")
@@ -86,7 +86,7 @@ test "a tenant never pays more for a held item than if the records had been righ
       for home in [ann, bo] { scene.install(home.carpet, "{year}-02-20", months) }
     }
 
-    _ = scene.add_approved(cy, "bill", "B-1", [job(ann.carpet, 800), job(bo.carpet, 800)])
+    _ = add_approved(cy, "bill", "B-1", [job(ann.carpet, 800), job(bo.carpet, 800)])
     charged = json.decode<Usd>(ann.settle_final().json_at("totals.deductions"))
     expect charged == min(json.decode<Usd>(bo.deductions()), 400)
   })

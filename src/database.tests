@@ -4,22 +4,17 @@ import keys
 import sql
 import server/scenarios
 import ./rules/units { Usd }
-import ./scene { Home, Job, expect_accepted, expect_refused, inspect, job, landlord, with_server }
+import ./scene {
+  Home, Job, add_approved, add_contractor, expect_accepted, expect_refused, inspect, job, landlord,
+  with_server,
+}
 
 with scenarios
 with Keys, keys.KeyChecks = scene.fake_keys()
 
-// Approves a bill with this one line, and returns the line's id.
-fn add_line(billed: Job) -> Int {
-  bill = scene.submit(scene.add_person("cy", "contractor"), "bill", "B-1", billed.amount, [billed])
-  _ = scene.approve(bill.int_at("id"), [bill.int_at("lines.0.id")])
-  bill.int_at("lines.0.id")
-}
-
-// The same, for a $900 line with $74.25 of tax.
-fn add_taxed_line(item: Int) -> Int {
-  bill = scene.add_person("cy", "contractor").add_taxed("bill", [job(item, 900)], 8.25, 2000)
-  landlord().get("/documents/{bill}").int_at("lines.0.id")
+// The id of a line that's ready to be charged, since it's on an approved bill.
+fn billed(work: Job, tax_percent: scene.Percent? = none, total: Usd? = none) -> Int {
+  add_approved(add_contractor(), "bill", "B-1", [work], tax_percent, total).int_at("lines.0.id")
 }
 
 // A settlement of the $1,000 deposit that adds up, and has this one deduction.
@@ -56,10 +51,10 @@ test "a deduction is for work in the lease's apartment, after its move-out" {
   with_server(() => {
     (ann, bo) = (scene.add_damaged_home("ann"), scene.add_damaged_home("bo"))
     for wrong in [job(bo.carpet, 900), job(ann.carpet, 900, "2027-02-19")] {
-      expect_refused(ann.charge(add_line(wrong), 450), "deduction_fits_lease")
+      expect_refused(ann.charge(billed(wrong), 450), "deduction_fits_lease")
     }
 
-    expect_accepted(ann.charge(add_line(job(ann.carpet, 900, "2027-02-20")), 450))
+    expect_accepted(ann.charge(billed(job(ann.carpet, 900, "2027-02-20")), 450))
     expect_refused(
       "update item set apartment_id = {bo.apartment}, name_key = '' where id = {ann.carpet}",
       "deduction_fits_lease",
@@ -74,14 +69,14 @@ test "a deduction isn't for work after a later tenant left, or was seen to get t
     _ = inspect(each(landlord(), bo.tenant), bo, "move_in", [(bo.door, each("good", "worn"))])
     _ = inspect(bo.tenant, bo, "move_in", [(bo.door, "damaged")])
     (on_the_day, after) = (job(ann.door, 300, "2027-03-01"), job(ann.door, 300, "2027-03-02"))
-    expect_refused(ann.charge(add_line(after), 150), "settlement_is_for_own_damage")
+    expect_refused(ann.charge(billed(after), 150), "settlement_is_for_own_damage")
 
     _ = scene.move_out(bo.lease, "2027-03-02")
     expect_refused(
-      ann.charge(add_line(job(ann.carpet, 900, "2027-03-02")), 450),
+      ann.charge(billed(job(ann.carpet, 900, "2027-03-02")), 450),
       "settlement_is_for_own_damage",
     )
-    expect_accepted(ann.charge(add_line(on_the_day), 150))
+    expect_accepted(ann.charge(billed(on_the_day), 150))
   })
 }
 
@@ -93,7 +88,7 @@ test "the days of that rule begin where the settlement says that they do" {
     scene.set_clock("2027-03-01T20:00:00Z")
     _ = inspect(landlord(), bo, "move_in", [(bo.carpet, "good")])
     scene.set_clock("2027-03-03T20:00:00Z")
-    line = add_line(job(ann.carpet, 900, "2027-03-03"))
+    line = billed(job(ann.carpet, 900, "2027-03-03"))
 
     // In UTC, that record came before the move-out day. In Auckland, it came on it.
     offset = each(0h, 13h)
@@ -109,7 +104,7 @@ test "the days of that rule begin where the settlement says that they do" {
 test "a deduction can't be swapped for another, which would free its line to be charged again" {
   with_server(() => {
     ann = scene.add_damaged_home("ann")
-    (paid, other) = (add_line(job(ann.carpet, 900)), add_line(job(ann.carpet, 900)))
+    (paid, other) = (billed(job(ann.carpet, 900)), billed(job(ann.carpet, 900)))
     expect_accepted(ann.charge(paid, 450))
     expect_refused("update deduction set line_id = {other}", "deduction_is_never_changed")
     expect_refused(
@@ -127,17 +122,14 @@ test "a deduction needs a move-in record on its own lease, and none that shows d
     ann = scene.add_damaged_home("ann")
     _ = inspect(ann.tenant, ann, "move_in", [(ann.door, each("damaged", "destroyed"))])
     _ = inspect(landlord(), ann, "move_in", [(ann.door, "good")])
-    expect_refused(ann.charge(add_line(job(ann.door, 300)), 1), "deduction_was_sound_at_move_in")
+    expect_refused(ann.charge(billed(job(ann.door, 300)), 1), "deduction_was_sound_at_move_in")
 
     again = ann.rent_again()
     _ = scene.move_out(again.lease, "2027-02-21")
     _ = inspect(landlord(), again, "move_out", [(ann.carpet, "damaged"), (ann.door, "damaged")])
     _ = inspect(landlord(), again, "move_in", [(ann.door, "worn")])
-    expect_refused(
-      again.charge(add_line(job(ann.carpet, 900)), 1),
-      "deduction_was_sound_at_move_in",
-    )
-    expect_accepted(again.charge(add_line(job(ann.door, 300)), 1))
+    expect_refused(again.charge(billed(job(ann.carpet, 900)), 1), "deduction_was_sound_at_move_in")
+    expect_accepted(again.charge(billed(job(ann.door, 300)), 1))
   })
 }
 
@@ -146,14 +138,14 @@ test "a deduction needs damage in the landlord's last word at move-out, or else 
     ann = scene.add_home("ann")
     _ = scene.move_out(ann.lease, "2027-02-20")
     _ = inspect(landlord(), ann, "move_in", [(ann.carpet, "good"), (ann.door, "good")])
-    carpet = ann.charge(add_line(job(ann.carpet, 900)), 450)
+    carpet = ann.charge(billed(job(ann.carpet, 900)), 450)
     expect_refused(carpet, "deduction_was_left_damaged")
 
     _ = inspect(landlord(), ann, "move_out", [(ann.carpet, "damaged")])
     _ = inspect(landlord(), ann, "move_out", [(ann.carpet, each("good", "worn"))])
     _ = inspect(ann.tenant, ann, "move_out", [(ann.carpet, "damaged"), (ann.door, "destroyed")])
     expect_refused(carpet, "deduction_was_left_damaged")
-    expect_accepted(ann.charge(add_line(job(ann.door, 300)), 150))
+    expect_accepted(ann.charge(billed(job(ann.door, 300)), 150))
   })
 }
 
@@ -167,17 +159,17 @@ test "a deduction is for no more than the life that was left" {
     scene.uninstall(ann.door, "2015-02-20")
     too_much: [(Int, Usd); 3] = [(ann.carpet, 450.01), (ann.blinds, 0.01), (ann.door, 0.01)]
     for (item, amount) in too_much {
-      expect_refused(ann.charge(add_line(job(item, 900)), amount), "deduction_is_for_life_left")
+      expect_refused(ann.charge(billed(job(item, 900)), amount), "deduction_is_for_life_left")
     }
 
-    expect_accepted(ann.charge(add_line(job(ann.carpet, 900)), 450))
+    expect_accepted(ann.charge(billed(job(ann.carpet, 900)), 450))
   })
 }
 
 test "a deduction covers its line's tax only for the life that was left" {
   with_server(() => {
     ann = scene.add_carpet_home()
-    line = add_taxed_line(ann.carpet)
+    line = billed(job(ann.carpet, 900), 8.25, total: 2000)
     expect_refused(ann.charge(line, 487.13), "deduction_is_for_life_left")
     expect_accepted(ann.charge(line, 487.12))
     expect_refused("update line set amount = 400, tax = 87.11", "a line that a settled")
@@ -192,7 +184,7 @@ test "the database and the statement agree on a life that ends in a shorter mont
     (day, months) =
       each(("2027-01-31", 1), ("2024-02-29", 36), ("2026-08-31", 18), ("2027-02-19", 1200))
     scene.install(ann.carpet, day, months)
-    line = add_line(job(ann.carpet, 999.99))
+    line = billed(job(ann.carpet, 999.99))
     share = json.decode<Usd>(ann.deductions())
     expect_refused(ann.charge(line, share + 0.01), "deduction_is_for_life_left")
     expect ann.settle(waive_unbilled: true).status() == 201
@@ -201,10 +193,10 @@ test "the database and the statement agree on a life that ends in a shorter mont
 
 test "a deduction needs an approved line of a bill" {
   with_server(() => {
-    (ann, cy) = (scene.add_damaged_home("ann"), scene.add_person("cy", "contractor"))
-    estimate = scene.add_approved(cy, "estimate", "E-1", [job(ann.carpet, 900)])
+    (ann, cy) = (scene.add_damaged_home("ann"), add_contractor("cy"))
+    estimate = add_approved(cy, "estimate", "E-1", [job(ann.carpet, 900)])
     unapproved = scene.submit(cy, "bill", "B-1", 900, [job(ann.carpet, 900)])
-    for document in [landlord().get("/documents/{estimate}"), unapproved] {
+    for document in [estimate, unapproved] {
       expect_refused(ann.charge(document.int_at("lines.0.id"), 450), "a line that a settled")
     }
   })
@@ -289,8 +281,8 @@ test "a final deduction is for a held item, within its limit and the life that w
     ann.damage_door()
     _ = ann.hold(waive_unbilled: true)
     ann.set_carpet_life(999)
-    (small, large) = (add_line(job(ann.carpet, 800)), add_line(job(ann.carpet, 2000)))
-    expect_refused(ann.charge_final(add_line(job(ann.door, 300)), 1), "life_left_behind")
+    (small, large) = (billed(job(ann.carpet, 800)), billed(job(ann.carpet, 2000)))
+    expect_refused(ann.charge_final(billed(job(ann.door, 300)), 1), "life_left_behind")
     expect_refused(ann.charge_final(small, 400.01), "life_left_behind")
     expect_refused(ann.charge_final(large, 450.01), "final_settlement_fits_hold")
     expect_refused(ann.charge_final(large, 400, held: 400), "final_settlement_fits_hold")
@@ -301,7 +293,7 @@ test "a final deduction is for a held item, within its limit and the life that w
 test "a final deduction is also within the life that's on record now, if that's known" {
   with_server(() => {
     (ann, _) = scene.add_held_home()
-    line = add_line(job(ann.carpet, 900))
+    line = billed(job(ann.carpet, 900))
     scene.install(ann.carpet, "2027-01-21", 96)
     ann.set_carpet_life(48)
     expect_refused(ann.charge_final(line, 0.01), "life_left_behind")
@@ -317,7 +309,7 @@ test "a final deduction covers its line's tax only for the life that was held" {
   with_server(() => {
     (ann, _, _) = scene.add_estimated_home(1000)
     _ = ann.hold()
-    line = add_taxed_line(ann.carpet)
+    line = billed(job(ann.carpet, 900), 8.25, total: 2000)
     expect_refused(ann.charge_final(line, 487.13, held: 500), "life_left_behind")
     expect_accepted(ann.charge_final(line, 487.12, held: 500))
   })
@@ -326,9 +318,9 @@ test "a final deduction covers its line's tax only for the life that was held" {
 test "a final settlement adds up, charges no line again, and is never changed" {
   with_server(() => {
     (ann, _, _) = scene.add_estimated_home()
-    paid = add_line(job(ann.carpet, 100))
+    paid = billed(job(ann.carpet, 100))
     _ = ann.hold()
-    (new, other) = (add_line(job(ann.carpet, 800)), add_line(job(ann.carpet, 800)))
+    (new, other) = (billed(job(ann.carpet, 800)), billed(job(ann.carpet, 800)))
     expect_refused(
       "insert into final_settlement values ({ann.lease}, now(), 450, 0, 449, 0, '', '0')",
       "final_balances",
@@ -366,9 +358,9 @@ test "a final deduction isn't for work after a later tenant left, or got the ite
     }
 
     expect_refused(
-      ann.charge_final(add_line(job(ann.carpet, 800, "2027-03-02")), 400),
+      ann.charge_final(billed(job(ann.carpet, 800, "2027-03-02")), 400),
       "final_settlement_is_for_own_damage",
     )
-    expect_accepted(ann.charge_final(add_line(job(ann.carpet, 800, "2027-03-01")), 400))
+    expect_accepted(ann.charge_final(billed(job(ann.carpet, 800, "2027-03-01")), 400))
   })
 }

@@ -1,7 +1,7 @@
 import json
 import keys
 import server/scenarios { day, move_clock }
-import ./scene { add_approved, job, landlord, with_server }
+import ./scene { add_approved, add_contractor, job, landlord, with_server }
 
 with scenarios
 with Keys, keys.KeyChecks = scene.fake_keys()
@@ -9,7 +9,7 @@ with Keys, keys.KeyChecks = scene.fake_keys()
 test "an estimate is listed until its own apartment's bill is approved" {
   with_server(() => {
     (ann, bo) = (scene.add_damaged_home("ann"), scene.add_damaged_home("bo"))
-    cy = scene.add_person("cy", "contractor")
+    cy = add_contractor("cy")
     jobs = [job(ann.carpet, 800), job(ann.blinds, 80), job(bo.carpet, 700)]
     _ = add_approved(cy, "estimate", "E-1", jobs)
     _ = add_approved(cy, "bill", "B-1", [job(bo.carpet, 750)])
@@ -82,7 +82,7 @@ test "a deposit is listed once its move-out has a date, and can be settled on th
 
 test "an estimate from the 30 days before the move-out is listed until its bill is approved" {
   with_server(() => {
-    (ann, cy) = (scene.add_carpet_home(), scene.add_person("Cy", "contractor"))
+    (ann, cy) = (scene.add_carpet_home(), add_contractor())
     _ = add_approved(cy, "estimate", "E-0", [job(ann.carpet, 900, "2027-01-20")])
     _ = add_approved(cy, "bill", "B-0", [job(ann.carpet, 900, "2027-02-19")])
     too_early = landlord().get("/deadlines")

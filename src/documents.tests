@@ -4,7 +4,9 @@ import tasks
 import server/scenarios { TestClient, wait }
 import server/test_db
 import ./rules/units { Usd }
-import ./scene { Job, Person, add_home, add_person, approve, job, landlord, submit, with_server }
+import ./scene {
+  Job, Person, add_contractor, add_home, add_person, approve, job, landlord, submit, with_server,
+}
 
 with scenarios
 with Keys, keys.KeyChecks = scene.fake_keys()
@@ -16,7 +18,7 @@ fn references(client: TestClient) -> List<Text> {
 
 test "a bill's portions may cover several apartments, but never exceed its total" {
   with_server(() => {
-    cy = add_person("cy", "contractor")
+    cy = add_contractor("cy")
     jobs = [job(add_home("ann").carpet, 600), job(add_home("bo").carpet, 400)]
     over = submit(cy, "bill", "B-1", 999.99, jobs)
     expect over.status() == 400 and over.text_at("code") == "over_total"
@@ -29,7 +31,7 @@ test "a bill's portions may cover several apartments, but never exceed its total
 
 test "a taxed document has its percent and its lines have their tax, and any other has neither" {
   with_server(() => {
-    (cy, jobs) = (add_person("cy", "contractor"), [job(add_home("ann").carpet, 900)])
+    (cy, jobs) = (add_contractor("cy"), [job(add_home("ann").carpet, 900)])
     kind = each("bill", "estimate")
     taxed = submit(cy, kind, "1", 974.25, jobs, tax_percent: 8.25)
     expect taxed.status() == 201 and taxed.json_at("tax_percent") == "8.250"
@@ -45,7 +47,7 @@ test "a taxed document has its percent and its lines have their tax, and any oth
 
 test "a tax_percent is from 0 to 30, with up to three places" {
   with_server(() => {
-    (cy, jobs) = (add_person("cy", "contractor"), [job(add_home("ann").carpet, 900)])
+    (cy, jobs) = (add_contractor("cy"), [job(add_home("ann").carpet, 900)])
     wrong: List<scene.Percent> = [-1, -0.001, 30.001, 8.2555, 1_000_000_000]
     for percent in wrong {
       expect submit(cy, "bill", "B-1", 2000, jobs, percent).status() == 400
@@ -59,7 +61,7 @@ test "a tax_percent is from 0 to 30, with up to three places" {
 
 test "a total has to cover the lines and the tax on their sum" {
   with_server(() => {
-    (cy, door) = (add_person("cy", "contractor"), add_home("ann").door)
+    (cy, door) = (add_contractor("cy"), add_home("ann").door)
     for over in [
       submit(cy, "bill", "B-1", 974.24, [job(door, 900)], 8.25),
       submit(cy, "bill", "B-1", 10.60, [job(door, 10.10)], 5),
@@ -76,7 +78,7 @@ test "a total has to cover the lines and the tax on their sum" {
 
 test "a bill is taken as it's printed, even if its lines' taxes would round up past its total" {
   with_server(() => {
-    cy = add_person("cy", "contractor")
+    cy = add_contractor("cy")
     jobs = [job(add_home("ann").carpet, 10.10), job(add_home("bo").carpet, 10.10)]
     (total, last_tax): (Usd, Str) = each((21.21, "0.50"), (21.22, "0.51"))
     bill = submit(cy, "bill", "B-1", total, jobs, 5)
@@ -89,7 +91,7 @@ test "a bill is taken as it's printed, even if its lines' taxes would round up p
 
 test "a line needs a real item, a day that has come and an amount that isn't negative" {
   with_server(() => {
-    (cy, door) = (add_person("cy", "contractor"), add_home("ann").door)
+    (cy, door) = (add_contractor("cy"), add_home("ann").door)
     for bad in [job(door + 99, 1), job(door, 1, "2027-03-03"), job(door, -1)] {
       expect submit(cy, "bill", "B-1", 10, [job(door, 1), bad]).status() == 400
     }
@@ -101,7 +103,7 @@ test "a line needs a real item, a day that has come and an amount that isn't neg
 
 test "a bill is taken once, whether the contractor or the landlord enters it" {
   with_server(() => {
-    (cy, jobs) = (add_person("cy", "contractor"), [job(add_home("ann").door, 80)])
+    (cy, jobs) = (add_contractor("cy"), [job(add_home("ann").door, 80)])
     on_paper = Person { id: cy.id, client: landlord() }
     expect submit(cy, "estimate", "B-1", 80, jobs).status() == 201
     expect submit(on_paper, "bill", "B-1", 80, jobs).status() == 201
@@ -112,9 +114,9 @@ test "a bill is taken once, whether the contractor or the landlord enters it" {
 
 test "nobody else reaches a contractor's documents, or submits in their name" {
   with_server(() => {
-    (cy, jobs) = (add_person("cy", "contractor"), [job(add_home("ann").door, 80)])
+    (cy, jobs) = (add_contractor("cy"), [job(add_home("ann").door, 80)])
     id = submit(cy, "bill", "B-1", 80, jobs).int_at("id")
-    (di, bo) = (add_person("di", "contractor"), add_person("bo", "tenant"))
+    (di, bo) = (add_contractor("di"), add_person("bo", "tenant"))
     for other in [di.client, bo.client] {
       expect other.get("/documents/{id}").status() == 404
       expect other.delete("/documents/{id}").status() == 404
@@ -128,8 +130,7 @@ test "nobody else reaches a contractor's documents, or submits in their name" {
 
 test "each contractor lists their own documents, a tenant none, and the landlord all" {
   with_server(() => {
-    (cy, di, ann) =
-      (add_person("cy", "contractor"), add_person("di", "contractor"), add_home("ann"))
+    (cy, di, ann) = (add_contractor("cy"), add_contractor("di"), add_home("ann"))
     for (by, reference) in [(cy, "C-1"), (di, "D-1"), (cy, "C-2")] {
       _ = scene.add_approved(by, "bill", reference, [job(ann.door, 80)])
     }
@@ -142,7 +143,7 @@ test "each contractor lists their own documents, a tenant none, and the landlord
 
 test "lines are approved one by one, and only an unapproved document can be withdrawn" {
   with_server(() => {
-    (cy, home) = (add_person("cy", "contractor"), add_home("ann"))
+    (cy, home) = (add_contractor("cy"), add_home("ann"))
     bill = submit(cy, "bill", "B-1", 100, [job(home.door, 80), job(home.carpet, 20)])
     (id, first) = (bill.int_at("id"), bill.int_at("lines.0.id"))
     expect approve(id, [first + 99]).status() == 400
@@ -160,18 +161,18 @@ test "lines are approved one by one, and only an unapproved document can be with
 
 test "a visit may be dated tomorrow, and approving one document leaves the others alone" {
   with_server(() => {
-    (cy, ann) = (add_person("cy", "contractor"), scene.add_damaged_home("ann"))
+    (cy, ann) = (add_contractor("cy"), scene.add_damaged_home("ann"))
     bills = ["B-1", "B-2", "B-3"].map(reference => scene.add_approved(cy, "bill", reference, [
       job(ann.door, 80, "2027-03-02"),
     ]))
-    expect approve(bills[1], []).status() == 204
+    expect approve(bills[1].int_at("id"), []).status() == 204
     expect ann.deductions() == "80.00"
   })
 }
 
 test "a document that's withdrawn as it's approved is either gone or approved" {
   with_server(() => {
-    (cy, ann) = (add_person("cy", "contractor"), scene.add_damaged_home("ann"))
+    (cy, ann) = (add_contractor("cy"), scene.add_damaged_home("ann"))
     bill = submit(cy, "bill", "B-1", 80, [job(ann.door, 80)])
     (id, line) = (bill.int_at("id"), bill.int_at("lines.0.id"))
     (approved, withdrawn) = simulate(
@@ -194,7 +195,7 @@ fn submit_and_withdraw(by: Person, item: Int, round: Int) -> Int {
 
 test "a contractor can't fill the database with the kept replies to documents that they withdraw" {
   with_server(() => {
-    (cy, door) = (add_person("cy", "contractor"), add_home("ann").door)
+    (cy, door) = (add_contractor("cy"), add_home("ann").door)
     for round in 0..150 { _ = submit_and_withdraw(cy, door, round) }
 
     // A document that's still there counts toward their quota.
@@ -205,7 +206,7 @@ test "a contractor can't fill the database with the kept replies to documents th
 
 test "a contractor may withdraw 100 documents a day, and that holds nobody else up" {
   with_server(() => {
-    (cy, di) = (add_person("cy", "contractor"), add_person("di", "contractor"))
+    (cy, di) = (add_contractor("cy"), add_contractor("di"))
     door = add_home("ann").door
     for round in 0..100 { expect submit_and_withdraw(cy, door, round) == 204 }
     expect submit_and_withdraw(cy, door, 100) == 429
@@ -223,7 +224,7 @@ test "a contractor may withdraw 100 documents a day, and that holds nobody else 
 
 test "the longest bill is accepted from a client that escapes its text" {
   with_server(() => {
-    (cy, door) = (add_person("cy", "contractor"), add_home("ann").door)
+    (cy, door) = (add_contractor("cy"), add_home("ann").door)
     jobs = List.filled(500, Job { ..job(door, 1), description: "🔨".repeat(500) })
     bill = json.object().put("kind", "bill").put("reference", "B-1").put("total", 500)
     escaped = bill.put("lines", jobs).finish().replace("🔨", `\ud83d\udd28`)

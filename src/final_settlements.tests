@@ -3,7 +3,8 @@ import tasks
 import server/scenarios { kill, start }
 import server/test_db
 import ./scene {
-  Home, add_estimated_home, add_held_home, add_person, job, landlord, set_clock, with_server,
+  Home, add_approved, add_contractor, add_estimated_home, add_held_home, job, landlord, set_clock,
+  with_server,
 }
 
 with scenarios
@@ -20,7 +21,7 @@ test "the final statement is settled when the bill comes, and then neither state
     expect ann.settle_final().text_at("code") == "awaiting_bills"
 
     set_clock("2027-03-20T12:00:00Z")
-    bill = cy.bill(ann.carpet, 800)
+    bill = add_approved(cy, "bill", "B-800", [job(ann.carpet, 800, "2027-02-26")]).int_at("id")
     settled = ann.settle_final()
     expect settled.status() == 201
     expect settled.body
@@ -34,7 +35,7 @@ test "the final statement is settled when the bill comes, and then neither state
     again = ann.settle_final()
     expect again.status() == 409 and again.text_at("code") == "settled"
     expect scene.approve(bill, []).status() == 409
-    _ = cy.bill(ann.carpet, 60)
+    _ = add_approved(cy, "bill", "B-60", [job(ann.carpet, 60, "2027-02-26")])
     ann.forget_carpet_age()
     kill()
     set_clock("2027-05-01T12:00:00Z")
@@ -46,7 +47,7 @@ test "the final statement is settled when the bill comes, and then neither state
 test "a held item gains no life and keeps its estimate, whatever is corrected or withdrawn" {
   with_server(() => {
     (ann, cy, estimate) = add_estimated_home()
-    _ = scene.add_approved(cy, "bill", "B-1", [
+    _ = add_approved(cy, "bill", "B-1", [
       scene.Job { ..job(ann.carpet, 100, "2027-02-21"), work: "repair" },
     ])
     held = ann.hold()
@@ -56,7 +57,7 @@ test "a held item gains no life and keeps its estimate, whatever is corrected or
     if each(false, true) { ann.forget_carpet_age() } else { ann.set_carpet_life(1200) }
     expect scene.approve(estimate, []).status() == 204
     expect cy.client.delete("/documents/{estimate}").status() == 204
-    _ = add_person("Di", "contractor").bill(ann.carpet, 800)
+    _ = add_approved(add_contractor("Di"), "bill", "B-800", [job(ann.carpet, 800, "2027-02-26")])
     final = ann.final()
     expect final.int_at("items.0.bills.size") == 1
     expect final.json_at("items.0.bills.0.tenant_share") == "400.00"
@@ -92,12 +93,12 @@ test "an unapproved line that wouldn't be a new bill isn't a loose end" {
   with_server(() => {
     (ann, cy, _) = add_estimated_home()
     ann.damage_door()
-    free = cy.bill(ann.carpet, 0, "2027-02-21")
+    free = add_approved(cy, "bill", "B-0", [job(ann.carpet, 0, "2027-02-21")]).int_at("id")
     expect ann.hold(waive_unbilled: true).status() == 201
     expect scene.approve(free, []).status() == 204
     _ = scene.submit(cy, "estimate", "E-2", 9, [job(ann.carpet, 9)])
     _ = scene.submit(cy, "bill", "B-2", 18, [job(ann.door, 9), job(ann.carpet, 9, "2027-02-19")])
-    _ = cy.bill(ann.carpet, 800)
+    _ = add_approved(cy, "bill", "B-800", [job(ann.carpet, 800, "2027-02-26")])
     expect ann.settle_final().status() == 201
   })
 }
@@ -136,7 +137,7 @@ test "there's no final statement without a hold" {
 test "of three requests to settle a final statement at once, one does" {
   with_server(() => {
     (ann, cy) = add_held_home()
-    _ = cy.bill(ann.carpet, 800)
+    _ = add_approved(cy, "bill", "B-800", [job(ann.carpet, 800, "2027-02-26")])
     statuses = simulate(only: [], () => tasks.map_index(3, _ => ann.settle_final().status()))
     expect statuses.sorted() == [201, 409, 409]
     expect ann.final().json_at("totals.deductions") == "400.00"
@@ -146,7 +147,7 @@ test "of three requests to settle a final statement at once, one does" {
 test "an approval that's taken back during the final settling is either honored or refused" {
   with_server(() => {
     (ann, cy) = add_held_home()
-    bill = cy.bill(ann.carpet, 800)
+    bill = add_approved(cy, "bill", "B-800", [job(ann.carpet, 800, "2027-02-26")]).int_at("id")
     (settled, taken_back) = simulate(
       only: [],
       () => tasks.all(
@@ -162,7 +163,7 @@ test "an approval that's taken back during the final settling is either honored 
 test "a life that's corrected during the final settling is either used or comes too late" {
   with_server(() => {
     (ann, cy) = add_held_home()
-    _ = cy.bill(ann.carpet, 800)
+    _ = add_approved(cy, "bill", "B-800", [job(ann.carpet, 800, "2027-02-26")])
     (settled, _) = simulate(
       only: [],
       () => tasks.all(() => ann.settle_final().status(), () => ann.set_carpet_life(12)),
@@ -178,7 +179,7 @@ test "a life that's corrected during the final settling is either used or comes 
 test "a bill that's approved during holding is charged on just one of the statements" {
   with_server(() => {
     (ann, _, _) = add_estimated_home()
-    bill = scene.submit(add_person("Di", "contractor"), "bill", "B-1", 800, [job(ann.carpet, 800)])
+    bill = scene.submit(add_contractor("Di"), "bill", "B-1", 800, [job(ann.carpet, 800)])
     statuses = simulate(
       only: [],
       () => tasks.all(
@@ -197,7 +198,7 @@ test "a bill that's approved during holding is charged on just one of the statem
 test "a new bill that passes to the next tenant while both are settled is charged once" {
   with_server(() => {
     (ann, cy) = add_held_home()
-    _ = cy.bill(ann.carpet, 800, "2027-02-22")
+    _ = add_approved(cy, "bill", "B-800", [job(ann.carpet, 800, "2027-02-22")])
     bo = ann.relet_and_damage("Bo", until: "2027-02-26")
     statuses = simulate(
       only: [],
@@ -218,7 +219,7 @@ test "a new bill that passes to the next tenant while both are settled is charge
 test "a retry settles a final statement once, even if the database's reply is lost" {
   with_server(() => {
     (ann, cy) = add_held_home()
-    _ = cy.bill(ann.carpet, 800)
+    _ = add_approved(cy, "bill", "B-800", [job(ann.carpet, 800, "2027-02-26")])
     (client, path) = (landlord().with_header("idempotency-key", "k"), "/leases/{ann.lease}/final")
     _ = simulate(only: [:lost_reply], () => client.post(path, `{}`))
     expect client.post(path, `{}`).json_at("totals.deductions") == "400.00"

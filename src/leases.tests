@@ -1,7 +1,7 @@
 import keys
 import tasks
 import server/scenarios
-import ./scene { add_apartment, add_person, landlord, move_out, with_server }
+import ./scene { add_apartment, add_contractor, add_person, landlord, move_out, with_server }
 
 with scenarios
 with Keys, keys.KeyChecks = scene.fake_keys()
@@ -44,7 +44,7 @@ test "of two leases that are entered at once for one apartment, one is kept" {
 test "a lease needs a tenant, an apartment and sensible terms" {
   with_server(() => {
     (apartment, ann) = (add_apartment("1A"), add_person("ann", "tenant"))
-    expect scene.add_lease(apartment, add_person("cy", "contractor"), "2025-03-01").status() == 400
+    expect scene.add_lease(apartment, add_contractor("cy"), "2025-03-01").status() == 400
     expect scene.add_lease(apartment + 1, ann, "2025-03-01").status() == 400
     lease = scene.add_lease(apartment, ann, "2025-03-01").int_at("id")
     expect move_out(lease, "2025-03-01").status() == 400

@@ -1,14 +1,14 @@
 import json
 import keys
 import server/scenarios { TestClient }
-import ./scene { Home, Job, add_approved, inspect, job, landlord, with_server }
+import ./scene { Home, Job, add_approved, add_contractor, inspect, job, landlord, with_server }
 
 with scenarios
 with Keys, keys.KeyChecks = scene.fake_keys()
 
 test "the letter explains every dollar" {
   with_server(() => {
-    (ann, cy) = (scene.add_damaged_home("Ann"), scene.add_person("Cy", "contractor"))
+    (ann, cy) = (scene.add_damaged_home("Ann"), add_contractor())
     _ = inspect(ann.tenant, ann, "move_in", [(ann.door, "damaged")])
     _ = inspect(ann.tenant, ann, "move_out", [(ann.carpet, "worn")])
     _ = add_approved(cy, "bill", "B-1", [job(ann.carpet, 2500), job(ann.door, 300)])
@@ -97,7 +97,9 @@ test "the final letter explains every dollar, and says where the limit cut a cha
     expect ann.final_letter().ends_with(
       "\n\nStill needs a bill\n  Bedroom, Carpet: $900.00 replacement on estimate E-1 from Cy (Fit item 1)\n"
     )
-    _ = (cy.bill(ann.carpet, 700), cy.bill(ann.carpet, 400), cy.bill(ann.carpet, 100))
+    _ = add_approved(cy, "bill", "B-700", [job(ann.carpet, 700, "2027-02-26")])
+    _ = add_approved(cy, "bill", "B-400", [job(ann.carpet, 400, "2027-02-26")])
+    _ = add_approved(cy, "bill", "B-100", [job(ann.carpet, 100, "2027-02-26")])
     expect ann.final_letter() == """
       FINAL DEPOSIT STATEMENT
       Ann, apartment Ann's
@@ -115,11 +117,11 @@ test "the final letter explains every dollar, and says where the limit cut a cha
         The damage is new, so bills are charged for the life that was left.
         Installed 2023-02-20 with a 96-month life: 1461 of 2922 days left.
         The first statement set a limit of $450.00.
-        $700.00 replacement on bill B-700.00 from Cy (Fit item 1)
+        $700.00 replacement on bill B-700 from Cy (Fit item 1)
           $700.00 x 1461/2922 = $350.00
-        $400.00 replacement on bill B-400.00 from Cy (Fit item 1)
+        $400.00 replacement on bill B-400 from Cy (Fit item 1)
           $400.00 x 1461/2922 = $200.00, cut to $100.00 by the $450.00 limit
-        $100.00 replacement on bill B-100.00 from Cy (Fit item 1)
+        $100.00 replacement on bill B-100 from Cy (Fit item 1)
           $100.00 x 1461/2922 = $50.00, cut to $0.00 by the $450.00 limit
 
       """
@@ -129,7 +131,7 @@ test "the final letter explains every dollar, and says where the limit cut a cha
 test "a bill that just reaches the limit isn't said to be cut" {
   with_server(() => {
     (ann, cy) = scene.add_held_home()
-    _ = cy.bill(ann.carpet, 900.01)
+    _ = add_approved(cy, "bill", "B-900.01", [job(ann.carpet, 900.01, "2027-02-26")])
     expect ann.final_letter().ends_with("$900.01 x 1461/2922 = $450.00\n")
   })
 }
@@ -138,9 +140,9 @@ test "the final letter also gives the first statement's balance" {
   with_server(() => {
     (ann, cy, _) = scene.add_estimated_home()
     ann.damage_door()
-    _ = cy.bill(ann.door, 2400)
+    _ = add_approved(cy, "bill", "B-2400", [job(ann.door, 2400, "2027-02-26")])
     _ = ann.hold()
-    _ = cy.bill(ann.carpet, 800)
+    _ = add_approved(cy, "bill", "B-800", [job(ann.carpet, 800, "2027-02-26")])
     expect ann.final().json_at("totals")
       == `{"held":0.00,"deductions":400.00,"refund":0.00,"balance_owed":400.00}`
     expect ann.final_letter().contains("""
@@ -165,7 +167,7 @@ test "a move-in record that was entered late says when, before its note" {
     ann = scene.add_carpet_home(move_in: none)
     ann.start_on(starts_on)
     ann.record_carpet(landlord(), "move_in", "good", "New")
-    ann.bill_carpet()
+    _ = add_approved(add_contractor(), "bill", "B-1", [job(ann.carpet, 900, "2027-02-24")])
     expect ann.letter().lines().has(line)
     expect ann.settle().json_at("totals.deductions") == "450.00" and ann.letter().lines().has(line)
   })
@@ -249,7 +251,7 @@ fn letter_with(gap: Str, outcome: Outcome) -> Text {
     ann.record_carpet(ann.tenant, "move_out", "worn", typed)
     _ = scene.move_out(ann.lease, "2027-02-20")
 
-    cy = scene.add_person(typed, "contractor")
+    cy = add_contractor(typed)
     for (kind, day) in [("bill", "2027-02-22"), ("estimate", "2027-02-23")] {
       _ = add_approved(cy, kind, typed, [Job { ..job(ann.carpet, 900, day), description: typed }])
     }

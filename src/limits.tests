@@ -1,7 +1,7 @@
 // The most that a final statement may charge for an item with several estimates.
 import keys
 import server/scenarios
-import ./scene { Home, Person, add_approved, add_person, job, with_server }
+import ./scene { Home, Person, add_approved, add_contractor, job, with_server }
 
 with scenarios
 with Keys, keys.KeyChecks = scene.fake_keys()
@@ -9,7 +9,7 @@ with Keys, keys.KeyChecks = scene.fake_keys()
 // Cy has estimated $900 for Ann's carpet, and Dee $1,000. Returns Cy too.
 fn add_rivals() -> (Home, Person) {
   (ann, cy, _) = scene.add_estimated_home()
-  _ = add_approved(add_person("Dee", "contractor"), "estimate", "D-1", [job(ann.carpet, 1000)])
+  _ = add_approved(add_contractor("Dee"), "estimate", "D-1", [job(ann.carpet, 1000)])
   (ann, cy)
 }
 
@@ -31,7 +31,7 @@ test "only the dearer of two rival estimates is held, and each still needs its b
 
       """)
 
-    _ = cy.bill(ann.carpet, 1800)
+    _ = add_approved(cy, "bill", "B-1800", [job(ann.carpet, 1800, "2027-02-26")])
     expect ann.final().text_at("estimates_needing_bill.0.estimate.line.contractor") == "Dee"
     expect ann.settle_final().text_at("code") == "awaiting_bills"
     expect ann.settle_final(waive_unbilled: true).json_at("totals")
@@ -81,7 +81,7 @@ test "a hold that an earlier build placed keeps its limit and its letter" {
 
       """)
 
-    _ = cy.bill(ann.carpet, 1800)
+    _ = add_approved(cy, "bill", "B-1800", [job(ann.carpet, 1800, "2027-02-26")])
     expect ann.settle_final(waive_unbilled: true).json_at("totals")
       == `{"held":950.00,"deductions":900.00,"refund":50.00,"balance_owed":0.00}`
     expect ann.final_letter().contains("The first statement set a limit of $950.00.")

@@ -1,7 +1,9 @@
 import keys
 import tasks
 import server/scenarios
-import ./scene { Home, add_carpet_home, add_person, inspect, job, landlord, with_server }
+import ./scene {
+  Home, add_approved, add_carpet_home, add_contractor, inspect, job, landlord, with_server,
+}
 
 with scenarios
 with Keys, keys.KeyChecks = scene.fake_keys()
@@ -17,13 +19,13 @@ fn listed() -> List<Text> {
 
 fn Home.leave_unapproved(self, kind: Str, visited_on: Str = "2027-02-24") {
   work = job(@carpet, 900, visited_on)
-  expect scene.submit(add_person("Ed", "contractor"), kind, "U-1", 900, [work]).status() == 201
+  expect scene.submit(add_contractor("Ed"), kind, "U-1", 900, [work]).status() == 201
 }
 
 test "a billed carpet that nobody recorded at move-out holds up settling until someone does" {
   with_server(() => {
     ann = add_carpet_home(move_out: none)
-    ann.bill_carpet()
+    _ = add_approved(add_contractor(), "bill", "B-1", [job(ann.carpet, 900, "2027-02-24")])
     for refused in [ann.settle(), ann.settle(waive_unbilled: true)] {
       expect refused.status() == 409 and refused.text_at("code") == "loose_ends"
     }
@@ -39,7 +41,7 @@ test "a billed carpet that nobody recorded at move-out holds up settling until s
 test "an unknown age is a loose end, and waiving it gives the money up" {
   with_server(() => {
     ann = add_carpet_home()
-    ann.bill_carpet()
+    _ = add_approved(add_contractor(), "bill", "B-1", [job(ann.carpet, 900, "2027-02-24")])
     ann.forget_carpet_age()
     expect ann.settle().status() == 409 and listed() == ["Carpet: age_unknown"]
     expect ann.settle(waive_loose_ends: true).json_at("totals.refund") == "1000.00"
@@ -49,7 +51,10 @@ test "an unknown age is a loose end, and waiving it gives the money up" {
 test "a missing move-in record is a loose end, with or without a bill" {
   with_server(() => {
     ann = add_carpet_home(move_in: none)
-    if each(false, true) { ann.bill_carpet() }
+    if each(false, true) {
+      _ = add_approved(add_contractor(), "bill", "B-1", [job(ann.carpet, 900, "2027-02-24")])
+    }
+
     expect ann.settle().status() == 409 and listed() == ["Carpet: no_move_in_record"]
   })
 }
@@ -57,7 +62,7 @@ test "a missing move-in record is a loose end, with or without a bill" {
 test "a second bill that awaits approval holds up settling" {
   with_server(() => {
     ann = add_carpet_home()
-    ann.bill_carpet()
+    _ = add_approved(add_contractor(), "bill", "B-1", [job(ann.carpet, 900, "2027-02-24")])
     ann.leave_unapproved("bill")
     expect ann.settle().status() == 409 and listed() == ["Carpet: unapproved_bill"]
   })
@@ -103,8 +108,12 @@ test "settling with no waiver keeps as much as it would have with nothing missin
     )
     if not has_age { ann.forget_carpet_age() }
 
-    ann.bill_carpet()
-    if is_approved { ann.bill_carpet() } else { ann.leave_unapproved("bill") }
+    _ = add_approved(add_contractor(), "bill", "B-1", [job(ann.carpet, 900, "2027-02-24")])
+    if is_approved {
+      _ = add_approved(add_contractor(), "bill", "B-1", [job(ann.carpet, 900, "2027-02-24")])
+    } else {
+      ann.leave_unapproved("bill")
+    }
 
     settled = ann.settle()
     if has_move_in and has_move_out and has_age and is_approved {
@@ -118,9 +127,8 @@ test "settling with no waiver keeps as much as it would have with nothing missin
 test "a bill whose approval is taken back during settling is either charged or holds it up" {
   with_server(() => {
     ann = add_carpet_home()
-    ann.bill_carpet()
-    second =
-      scene.add_approved(add_person("Ed", "contractor"), "bill", "B-2", [job(ann.carpet, 90)])
+    _ = add_approved(add_contractor(), "bill", "B-1", [job(ann.carpet, 900, "2027-02-24")])
+    second = add_approved(add_contractor("Ed"), "bill", "B-2", [job(ann.carpet, 90)]).int_at("id")
     (settled, taken_back) = simulate(
       only: [],
       () => tasks.all(() => ann.settle().status(), () => scene.approve(second, []).status()),

@@ -8,7 +8,7 @@ import server/scenarios { move_clock }
 import ./rules/damage { Condition, Party, Stage }
 import ./rules/repairs { Kind }
 import ./rules/units { Usd }
-import ./scene { Home, Person, landlord, with_server }
+import ./scene { Home, Person, inspect, install, landlord, move_out, submit, with_server }
 
 with scenarios
 with Keys, keys.KeyChecks = scene.fake_keys()
@@ -382,15 +382,14 @@ fn World.submit(
   work = scene.job(item, dollars(cents), "{date(2027, day)}")
   (tax, percent) = (rate.map(each => tax_on(cents, each)), rate.map(each => as_percent(each)))
   total = dollars(cents + (tax else 0))
-  id = scene.approve_all(
-    scene.submit(@fitters[Int(by)], kind.name, "No. {@lines.size}", total, [work], percent)
-  )
+  id = scene.add_approved(@fitters[Int(by)], kind.name, "No. {@lines.size}", [work], percent, total)
+    .int_at("id")
   @lines.push(Line { id, item, by, kind, day, cents, tax, is_approved: true })
 }
 
 fn World.install(edit self, tenant: Tenant, thing: Thing, on: Date, months: Int) {
   item = @leases[Int(tenant)].item(thing)
-  scene.install(item, "{on}", months)
+  install(item, "{on}", months)
   @fitted.retain(each => each.item != item or each.on != on)
   @fitted.push(Fitted { item, on, months })
 }
@@ -403,7 +402,7 @@ fn World.act(edit self, action: Action) {
         (if party == :landlord { landlord() } else { lease.home.tenant }, lease.item(thing))
       days_ago = 29 - day
       move_clock(24h * -days_ago)
-      reply = scene.inspect(by, lease.home, stage.name, [(item, condition.name)])
+      reply = inspect(by, lease.home, stage.name, [(item, condition.name)])
       move_clock(24h * days_ago)
       expect reply.status() == if lease.settled is none { 201 } else { 409 }
       if lease.settled is none {
@@ -516,11 +515,11 @@ fn World.settle_final(edit self, tenant: Tenant, waives_unbilled: Bool, waives_l
 // Only Di starts with a loose end, since nobody has looked at her door since she left.
 fn new_world() -> World {
   (ann, di) = (scene.add_home("ann"), scene.add_home("di"))
-  _ = scene.move_out(ann.lease, "2027-02-20")
+  _ = move_out(ann.lease, "2027-02-20")
   tenant = scene.add_person("bo", "tenant")
   bos = scene.add_lease(ann.apartment, tenant, "2027-02-20").int_at("id")
   var world = World {
-    fitters: Fitter.all.map(fitter => scene.add_person(fitter.name, "contractor")),
+    fitters: Fitter.all.map(fitter => scene.add_contractor(fitter.name)),
     leases: [
       Lease { home: ann },
       Lease { home: Home { ..ann, tenant: tenant.client, lease: bos }, starts_on: date(2027, 20) },
@@ -544,7 +543,7 @@ fn new_world() -> World {
 
     edit lease = world.leases[Int(who)]
     item = lease.home.blinds
-    expect scene.inspect(landlord(), lease.home, "move_out", [(item, "good")]).status() == 201
+    expect inspect(landlord(), lease.home, "move_out", [(item, "good")]).status() == 201
     lease.records.push(Record { item, stage: :move_out, party: :landlord, condition: :good, day })
   }
 
@@ -629,12 +628,12 @@ test "any bill is taken as it's printed, and its lines cost no more than its tot
   rate: Tax,
 ) {
   with_server(() => {
-    (ann, cy) = (scene.add_carpet_home(), scene.add_person("cy", "contractor"))
+    (ann, cy) = (scene.add_carpet_home(), scene.add_contractor("cy"))
     (jobs, percent) = (prices.map(cents => scene.job(ann.carpet, dollars(cents))), as_percent(rate))
     subtotal = prices.sum(cents => cents)
     total = dollars(subtotal + tax_on(subtotal, rate))
-    expect scene.submit(cy, "bill", "B-1", total - 0.01, jobs, percent).status() == 400
-    _ = scene.approve_all(scene.submit(cy, "bill", "B-1", total, jobs, percent))
+    expect submit(cy, "bill", "B-1", total - 0.01, jobs, percent).status() == 400
+    _ = scene.add_approved(cy, "bill", "B-1", jobs, percent, total)
 
     var taxes = prices.map(cents => tax_on(cents, rate))
     for at in reverse 0..prices.size {

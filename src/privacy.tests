@@ -1,38 +1,25 @@
 // Each scene is played twice, with a different secret. Whoever shouldn't know it then calls every
 // route, and has to be sent the same bytes both times.
 import keys
-import server/scenarios { Reply, anonymous }
+import server/scenarios { anonymous }
 import server/two_worlds
-import ./rules/units { Usd }
-import ./scene { Job, Person, add_person, inspect, job, landlord, with_server }
+import ./scene { Job, add_approved, add_contractor, inspect, job, landlord, with_server }
 
 with scenarios
 with Keys, keys.KeyChecks = scene.fake_keys()
-
-fn add_shared(
-  by: Person,
-  kind: Str,
-  total: Usd,
-  jobs: [Job],
-  tax_percent: scene.Percent? = none,
-) -> Reply {
-  document = scene.submit(by, kind, "Shared", total, jobs, tax_percent)
-  lines = List.filled_by(jobs.size, at => document.int_at("lines.{at}.id"))
-  scene.approve(document.int_at("id"), lines)
-}
 
 test "a tenant learns nothing of a shared bill's total, or of what its other portions are" {
   set_time_limit(5m)
   is_settled = each(false, true)
   two_worlds.run(with_server, worlds => {
     (ann, bo) = (scene.add_damaged_home("ann"), scene.add_damaged_home("bo"))
-    (cy, di) = (add_person("cy", "contractor"), add_person("di", "contractor"))
+    (cy, di) = (add_contractor("cy"), add_contractor("di"))
     anns = job(ann.carpet, 900)
     _ = worlds.secretly_either(
       owner: bo.tenant,
       outsiders: [ann.tenant, di.client, anonymous()],
-      () => add_shared(cy, "bill", 3400, [job(bo.carpet, 2468.02), anns]),
-      () => add_shared(cy, "bill", 975, [
+      () => add_approved(cy, "bill", "Shared", [job(bo.carpet, 2468.02), anns], total: 3400),
+      () => add_approved(cy, "bill", "Shared", [
         Job { ..job(bo.door, 75, "2027-02-27"), work: "repair" },
         anns,
       ]),
@@ -47,12 +34,12 @@ test "the tax on a tenant's line tells them nothing of a shared bill's other por
   set_time_limit(5m)
   two_worlds.run(with_server, worlds => {
     (ann, bo) = (scene.add_damaged_home("ann"), scene.add_damaged_home("bo"))
-    (cy, anns) = (add_person("cy", "contractor"), job(ann.carpet, 10.10))
+    (cy, anns) = (add_contractor("cy"), job(ann.carpet, 10.10))
     _ = worlds.secretly_either(
       owner: bo.tenant,
       outsiders: [ann.tenant],
-      () => add_shared(cy, "bill", 3400, [job(bo.carpet, 10.10), anns], 5),
-      () => add_shared(cy, "bill", 21.20, [job(bo.door, 10.09), anns], 5),
+      () => add_approved(cy, "bill", "Shared", [job(bo.carpet, 10.10), anns], 5, total: 3400),
+      () => add_approved(cy, "bill", "Shared", [job(bo.door, 10.09), anns], 5, total: 21.20),
     )
     expect ann.statement().json_at("items.0.bills.0.line.tax") == "0.51"
   })
@@ -63,12 +50,12 @@ test "a tenant isn't shown whether an estimate has other portions" {
   set_time_limit(5m)
   two_worlds.run(with_server, worlds => {
     (ann, bo) = (scene.add_damaged_home("ann"), scene.add_damaged_home("bo"))
-    (cy, anns) = (add_person("cy", "contractor"), job(ann.carpet, 900))
+    (cy, anns) = (add_contractor("cy"), job(ann.carpet, 900))
     _ = worlds.secretly_either(
       owner: bo.tenant,
       outsiders: [ann.tenant],
-      () => add_shared(cy, "estimate", 1200, [anns, job(bo.door, 300)]),
-      () => add_shared(cy, "estimate", 900, [anns]),
+      () => add_approved(cy, "estimate", "Shared", [anns, job(bo.door, 300)]),
+      () => add_approved(cy, "estimate", "Shared", [anns]),
     )
     expect ann.statement().int_at("estimates_needing_bill.size") == 1
   })
@@ -80,11 +67,8 @@ test "nobody else learns a lease's deposit, records or settlement, even in the s
   two_worlds.run(with_server, worlds => {
     ann = scene.add_damaged_home("ann")
     bo = ann.relet_and_damage("bo", until: "2027-02-26")
-    cy = add_person("cy", "contractor")
-    _ = scene.add_approved(cy, "bill", "B-1", [
-      job(ann.carpet, 900),
-      job(ann.carpet, 700, "2027-02-27"),
-    ])
+    cy = add_contractor("cy")
+    _ = add_approved(cy, "bill", "B-1", [job(ann.carpet, 900), job(ann.carpet, 700, "2027-02-27")])
     (own, other) = if is_earlier_lease { (ann, bo) } else { (bo, ann) }
     _ = worlds.secretly_either(
       owner: own.tenant,
@@ -105,8 +89,8 @@ test "a tenant isn't shown an unapproved line, or that the landlord was warned o
   set_time_limit(5m)
   is_settled = each(false, true)
   two_worlds.run(with_server, worlds => {
-    (ann, cy) = (scene.add_carpet_home(), add_person("cy", "contractor"))
-    ann.bill_carpet()
+    (ann, cy) = (scene.add_carpet_home(), add_contractor("cy"))
+    _ = add_approved(add_contractor(), "bill", "B-1", [job(ann.carpet, 900, "2027-02-24")])
     _ = worlds.secretly(
       owner: cy.client,
       outsiders: [ann.tenant],

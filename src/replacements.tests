@@ -3,7 +3,9 @@ import keys
 import server/scenarios
 import ./rules/life { LifeMonths }
 import ./rules/samples
-import ./scene { add_carpet_home, install, landlord, with_server }
+import ./scene {
+  add_approved, add_carpet_home, add_contractor, install, job, landlord, with_server,
+}
 
 with scenarios
 with Keys, keys.KeyChecks = scene.fake_keys()
@@ -15,7 +17,7 @@ test "correcting a move-out to after the replacement doesn't make the old carpet
     ann = add_carpet_home()
     ann.set_carpet_life(months)
     install(ann.carpet, "2027-02-21", 96)
-    ann.bill_carpet("2027-02-26")
+    _ = add_approved(add_contractor(), "bill", "B-1", [job(ann.carpet, 900, "2027-02-26")])
     expect scene.move_out(ann.lease, "2027-02-22").status() == 200
     expect ann.settle().json_at("totals.refund") == refund
     expect ann.statement().text_at("items.0.verdict") == verdict
@@ -34,7 +36,7 @@ test "an installation is a replacement in a lease's last 30 days, but not on its
     ann = add_carpet_home()
     ann.start_on(starts_on)
     install(ann.carpet, installed_on, 96)
-    ann.bill_carpet("2027-02-26")
+    _ = add_approved(add_contractor(), "bill", "B-1", [job(ann.carpet, 900, "2027-02-26")])
     expect ann.settle().json_at("totals.deductions") == deductions
   })
 }
@@ -44,7 +46,7 @@ test "an item whose only installation is its replacement has no known age" {
     ann = add_carpet_home()
     ann.forget_carpet_age()
     install(ann.carpet, "2027-02-19", 96)
-    ann.bill_carpet("2027-02-26")
+    _ = add_approved(add_contractor(), "bill", "B-1", [job(ann.carpet, 900, "2027-02-26")])
     expect ann.statement().text_at("items.0.verdict") == "age_unknown"
     expect landlord().get("/deadlines").text_at("items.0.loose_ends.0.reason") == "age_unknown"
     expect ann.settle().text_at("code") == "loose_ends"
@@ -56,7 +58,7 @@ test "the next lease takes the item's age from the replacement" {
     ann = add_carpet_home()
     install(ann.carpet, "2027-02-19", 96)
     bo = ann.relet_and_damage("Bo", until: "2027-02-25")
-    ann.bill_carpet("2027-02-26")
+    _ = add_approved(add_contractor(), "bill", "B-1", [job(ann.carpet, 900, "2027-02-26")])
     expect bo.settle(waive_unbilled: true).json_at("totals.deductions") == "898.15"
   })
 }
@@ -72,7 +74,7 @@ test "no replacement around the move-out changes what a tenant is charged, or wh
   with_server(() => {
     (ann, _, _) = scene.add_estimated_home()
     ann.set_carpet_life(old_life)
-    ann.bill_carpet()
+    _ = add_approved(add_contractor(), "bill", "B-1", [job(ann.carpet, 900, "2027-02-24")])
     before = ann.statement()
     for (months, days) in replacements {
       install(ann.carpet, "{samples.day("2027-02-20").plus_days(days) else never}", months)

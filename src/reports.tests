@@ -2,7 +2,7 @@ import keys
 import server/scenarios { day, move_clock }
 import ./rules/damage { Party }
 import ./rules/samples
-import ./scene { Home, add_approved, add_person, inspect, job, landlord, with_server }
+import ./scene { Home, add_approved, add_contractor, inspect, job, landlord, with_server }
 
 with scenarios
 with Keys, keys.KeyChecks = scene.fake_keys()
@@ -19,7 +19,7 @@ test "one bill is shared out among apartments, and each tenant sees only their p
     (ann, bo) = (scene.add_damaged_home("ann"), scene.add_damaged_home("bo"))
     _ = inspect(ann.tenant, ann, "move_in", [(ann.door, "damaged")])
     jobs = [job(ann.carpet, 900), job(ann.door, 300), job(ann.blinds, 80), job(bo.carpet, 2468.02)]
-    _ = add_approved(add_person("cy", "contractor"), "bill", "B-1", jobs)
+    _ = add_approved(add_contractor("cy"), "bill", "B-1", jobs)
 
     shown = ann.statement()
     expect shown.json_at("totals")
@@ -41,7 +41,7 @@ test "there's no statement until there's a move-out date" {
 
 test "a line is charged only while it's approved" {
   with_server(() => {
-    (ann, cy) = (scene.add_damaged_home("ann"), add_person("cy", "contractor"))
+    (ann, cy) = (scene.add_damaged_home("ann"), add_contractor("cy"))
     bill = scene.submit(cy, "bill", "B-1", 1200, [job(ann.carpet, 900), job(ann.door, 300)])
     expect ann.deductions() == "0.00"
     _ = scene.approve(bill.int_at("id"), [bill.int_at("lines.1.id")])
@@ -55,7 +55,7 @@ test "a line belongs to the lease that had most recently ended on the day of the
   with_server(() => {
     ann = scene.add_damaged_home("ann")
     bo = ann.relet_and_damage("bo", until: "2027-02-26")
-    _ = add_approved(add_person("cy", "contractor"), "bill", "B-1", [
+    _ = add_approved(add_contractor("cy"), "bill", "B-1", [
       job(ann.carpet, 2, "2027-02-19"),
       job(ann.carpet, 20, "2027-02-20"),
       job(ann.carpet, 200, "2027-02-25"),
@@ -94,7 +94,7 @@ test "each day's estimate is on one statement at most, from its lease's last 30 
     }
 
     jobs = days.map(on => job(ann.carpet, 1, on))
-    _ = add_approved(add_person("cy", "contractor"), "estimate", "E-1", jobs)
+    _ = add_approved(add_contractor("cy"), "estimate", "E-1", jobs)
     firsts = ["2026-10-16", "2026-11-16", "2026-12-01", "2027-01-21", "2028-01-01"]
     for at, home in homes {
       expect home.estimate_days() == days.filter(on => firsts[at] <= on < firsts[at + 1])
@@ -104,7 +104,7 @@ test "each day's estimate is on one statement at most, from its lease's last 30 
 
 test "a tenant doesn't pay for a door that was replaced, and that the next tenant then broke" {
   with_server(() => {
-    (ann, cy) = (scene.add_damaged_home("ann"), add_person("cy", "contractor"))
+    (ann, cy) = (scene.add_damaged_home("ann"), add_contractor("cy"))
     _ = add_approved(cy, "bill", "B-1", [job(ann.door, 300, "2027-02-22")])
     bo = ann.relet("bo", "2027-03-01")
     _ = inspect(landlord(), bo, "move_in", [(bo.door, "good")])
@@ -118,7 +118,7 @@ test "a tenant doesn't pay for a door that was replaced, and that the next tenan
 
 test "work stops counting the day after the next tenant's move-in record shows the item sound" {
   with_server(() => {
-    (ann, cy) = (scene.add_damaged_home("ann"), add_person("cy", "contractor"))
+    (ann, cy) = (scene.add_damaged_home("ann"), add_contractor("cy"))
     bo = ann.relet("bo")
     _ = add_approved(cy, "bill", "B-1", [
       job(ann.door, 2, "2027-03-01"),
@@ -146,9 +146,7 @@ test "the next tenant's move-in record only shows a mend if it's made once the l
     bo = ann.relet("bo", "2027-03-05")
     _ = inspect(landlord(), bo, "move_in", [(bo.door, "good")])
     move_clock(day * 2)
-    _ = add_approved(add_person("cy", "contractor"), "bill", "B-1", [
-      job(ann.door, 300, "2027-03-03"),
-    ])
+    _ = add_approved(add_contractor("cy"), "bill", "B-1", [job(ann.door, 300, "2027-03-03")])
     expect ann.settle(waive_unbilled: true).json_at("totals.deductions") == deductions
   })
 }
@@ -157,9 +155,7 @@ test "a move-out next door doesn't take a line off the statement" {
   with_server(() => {
     (ann, bo) = (scene.add_damaged_home("ann"), scene.add_home("bo"))
     bo.damage_and_leave("2027-02-21")
-    _ = add_approved(add_person("cy", "contractor"), "bill", "B-1", [
-      job(ann.carpet, 900, "2027-02-22"),
-    ])
+    _ = add_approved(add_contractor("cy"), "bill", "B-1", [job(ann.carpet, 900, "2027-02-22")])
     expect (ann.deductions(), bo.deductions()) == ("450.00", "0.00")
   })
 }
@@ -190,7 +186,7 @@ test "a tenant who rents the same apartment again starts with no records" {
 test "the landlord's correction at move-out counts, in either direction" {
   with_server(() => {
     ann = scene.add_damaged_home("ann")
-    _ = add_approved(add_person("cy", "contractor"), "bill", "B-1", [job(ann.carpet, 900)])
+    _ = add_approved(add_contractor("cy"), "bill", "B-1", [job(ann.carpet, 900)])
     for (condition, deductions) in [("worn", "0.00"), ("destroyed", "450.00"), ("good", "0.00")] {
       expect inspect(landlord(), ann, "move_out", [(ann.carpet, condition)]).status() == 201
       expect ann.deductions() == deductions
@@ -203,7 +199,7 @@ test "the landlord's correction at move-out counts, in either direction" {
 test "recording the replacement doesn't make the old item count as new" {
   with_server(() => {
     ann = scene.add_damaged_home("ann")
-    _ = add_approved(add_person("cy", "contractor"), "bill", "B-1", [job(ann.blinds, 80)])
+    _ = add_approved(add_contractor("cy"), "bill", "B-1", [job(ann.blinds, 80)])
     scene.install(ann.blinds, "2027-02-20", 36)
     expect ann.statement().text_at("items.2.verdict") == "past_useful_life"
     expect ann.deductions() == "0.00"

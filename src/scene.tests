@@ -40,6 +40,8 @@ pub fn add_person(name: Str, role: Str) -> Person {
   Person { id, client: with_token(name, token) }
 }
 
+pub fn add_contractor(name: Str = "Cy") -> Person { add_person(name, "contractor") }
+
 pub fn add_apartment(name: Str) -> Int {
   landlord().post("/apartments", json.object().put("name", name).finish()).int_at("id")
 }
@@ -154,20 +156,21 @@ pub fn approve(document: Int, lines: [Int]) -> Reply {
   landlord().put("/documents/{document}/approval", json.object().put("line_ids", lines).finish())
 }
 
-// Submits a document, has the landlord approve all of it, and returns its id.
-pub fn add_approved(by: Person, kind: Str, reference: Str, jobs: [Job]) -> Int {
-  approve_all(submit(by, kind, reference, jobs.sum(each => each.amount), jobs))
-}
-
-// As above, for a document with tax.
-pub fn Person.add_taxed(self, kind: Str, jobs: [Job], tax_percent: Percent, total: Usd) -> Int {
-  approve_all(submit(self, kind, "T-{total}", total, jobs, tax_percent))
-}
-
-pub fn approve_all(document: Reply) -> Int {
-  lines = List.filled_by(document.int_at("lines.size"), at => document.int_at("lines.{at}.id"))
+// Submits a document, has the landlord approve all of it, and returns the reply to the submission.
+// Its total is the sum of its lines unless one is given, as it has to be if there's tax.
+pub fn add_approved(
+  by: Person,
+  kind: Str,
+  reference: Str,
+  jobs: [Job],
+  tax_percent: Percent? = none,
+  total: Usd? = none,
+) -> Reply {
+  document =
+    submit(by, kind, reference, total else jobs.sum(each => each.amount), jobs, tax_percent)
+  lines = List.filled_by(jobs.size, at => document.int_at("lines.{at}.id"))
   expect approve(document.int_at("id"), lines).status() == 204
-  document.int_at("id")
+  document
 }
 
 // The landlord finds every item good at move-in, and damaged at move-out.
@@ -203,8 +206,8 @@ pub fn add_carpet_home(move_in: Str? = "good", move_out: Str? = "destroyed") -> 
 
 // As above, and Cy has an approved estimate for the carpet. Returns Cy and that document too.
 pub fn add_estimated_home(amount: Usd = 900) -> (Home, Person, Int) {
-  (home, cy) = (add_carpet_home(), add_person("Cy", "contractor"))
-  (home, cy, add_approved(cy, "estimate", "E-1", [job(home.carpet, amount)]))
+  (home, cy) = (add_carpet_home(), add_contractor())
+  (home, cy, add_approved(cy, "estimate", "E-1", [job(home.carpet, amount)]).int_at("id"))
 }
 
 pub fn Home.damage_door(self) {
@@ -228,11 +231,6 @@ pub fn Home.forget_carpet_age(self) { uninstall(@carpet, "2023-02-20") }
 pub fn Home.start_on(self, day: Str) {
   terms = json.object().put("starts_on", day).finish()
   expect landlord().patch("/leases/{@lease}", terms).status() == 200
-}
-
-// Approves a new contractor's $900 bill for the carpet.
-pub fn Home.bill_carpet(self, visited_on: Str = "2027-02-24") {
-  _ = add_approved(add_person("Cy", "contractor"), "bill", "B-1", [job(@carpet, 900, visited_on)])
 }
 
 // Another tenant has the same apartment from that day.
@@ -282,11 +280,6 @@ pub fn add_held_home() -> (Home, Person) {
   (home, cy, _) = add_estimated_home()
   expect home.hold().status() == 201
   (home, cy)
-}
-
-// Approves a bill with one line, and returns the document's id.
-pub fn Person.bill(self, item: Int, amount: Usd, visited_on: Str = "2027-02-26") -> Int {
-  add_approved(self, "bill", "B-{amount}", [job(item, amount, visited_on)])
 }
 
 pub fn Home.final(self) -> Reply { @tenant.get("/leases/{@lease}/final") }

@@ -2,7 +2,7 @@ import keys
 import tasks
 import server/scenarios { day, kill, move_clock, start }
 import server/test_db
-import ./scene { Home, add_approved, add_person, inspect, job, landlord, with_server }
+import ./scene { Home, add_approved, add_contractor, inspect, job, landlord, with_server }
 
 with scenarios
 with Keys, keys.KeyChecks = scene.fake_keys()
@@ -11,7 +11,7 @@ with Keys, keys.KeyChecks = scene.fake_keys()
 fn add_billed_home() -> (Home, Int) {
   home = scene.add_damaged_home("ann")
   jobs = [job(home.carpet, 900), job(home.door, 300)]
-  (home, add_approved(add_person("cy", "contractor"), "bill", "B-1", jobs))
+  (home, add_approved(add_contractor("cy"), "bill", "B-1", jobs).int_at("id"))
 }
 
 test "a settled statement never changes" {
@@ -31,7 +31,7 @@ test "a settled statement never changes" {
     expect landlord().delete("/leases/{ann.lease}").status() == 409
     expect inspect(landlord(), ann, "move_out", [(ann.door, "good")]).status() == 409
 
-    _ = add_approved(add_person("di", "contractor"), "bill", "B-2", [job(ann.door, 50)])
+    _ = add_approved(add_contractor("di"), "bill", "B-2", [job(ann.door, 50)])
     ann.forget_carpet_age()
     kill()
     move_clock(day * 30)
@@ -42,7 +42,7 @@ test "a settled statement never changes" {
 
 test "settling waits for bills, unless the landlord gives that money up" {
   with_server(() => {
-    (ann, cy) = (scene.add_damaged_home("ann"), add_person("cy", "contractor"))
+    (ann, cy) = (scene.add_damaged_home("ann"), add_contractor("cy"))
     expect ann.settle().text_at("code") == "awaiting_bills"
     _ = add_approved(cy, "estimate", "E-1", [job(ann.carpet, 800), job(ann.door, 250)])
     _ = add_approved(cy, "bill", "B-1", [job(ann.door, 300)])
@@ -78,7 +78,7 @@ test "the database refuses a settlement that doesn't add up, and any change to o
   with_server(() => {
     (ann, _) = add_billed_home()
     bo = scene.add_damaged_home("bo")
-    _ = add_approved(add_person("di", "contractor"), "bill", "B-2", [job(bo.door, 50)])
+    _ = add_approved(add_contractor("di"), "bill", "B-2", [job(bo.door, 50)])
     _ = ann.settle()
     scene.expect_refused(
       "insert into settlement values (2, now(), 1000, 0, 999, 0, '')",

@@ -4,7 +4,9 @@ import time { Date }
 import server/scenarios { day, move_clock, start }
 import ./rules/damage { Party }
 import ./rules/samples
-import ./scene { add_carpet_home, add_person, inspect, job, landlord, set_clock, with_server }
+import ./scene {
+  add_approved, add_carpet_home, add_contractor, inspect, job, landlord, set_clock, with_server,
+}
 
 with scenarios
 with Keys, keys.KeyChecks = scene.fake_keys()
@@ -13,7 +15,7 @@ test "the deadline's evening in California is on time, and a later zone doesn't 
   with_server(() => {
     start(["TIME_ZONE=America/Los_Angeles"])
     ann = add_carpet_home()
-    ann.bill_carpet()
+    _ = add_approved(add_contractor(), "bill", "B-1", [job(ann.carpet, 900, "2027-02-24")])
     (now, days_left, settled_on, is_late) = each(
       ("2027-03-14T07:59:00Z", 0, "2027-03-13", false),
       ("2027-03-14T08:00:00Z", -1, "2027-03-14", true),
@@ -59,7 +61,7 @@ test "the zone says on which day the next tenant was seen to get an item sound" 
     set_clock("2027-03-01T20:00:00Z")
     recorded = inspect(landlord(), bo, "move_in", [(bo.carpet, "good")])
     expect recorded.text_at("findings.0.recorded_at").starts_with("2027-03-01T20:00:00")
-    ann.bill_carpet("2027-03-02")
+    _ = add_approved(add_contractor(), "bill", "B-1", [job(ann.carpet, 900, "2027-03-02")])
     expect ann.statement().contains("B-1") == (name != "")
     expect ann.settle(waive_unbilled: name == "").json_at("totals.deductions") == deductions
   })
@@ -117,7 +119,7 @@ test "settling on the deadline's day is never late, and on the next day it alway
 
 test "a deposit can be settled from the move-out day, and a visit dated up to tomorrow" {
   near_midnight((today, _) => {
-    (ann, cy) = (scene.add_home("Ann"), add_person("Cy", "contractor"))
+    (ann, cy) = (scene.add_home("Ann"), add_contractor())
     for (days, status) in [(2, 400), (1, 201)] {
       expect scene.submit(cy, "bill", "B-1", 9, [job(ann.door, 9, plus(today, days))]).status()
         == status
@@ -149,7 +151,12 @@ test "a record of the next tenant's ends the work that's charged, if it's made f
     _ = inspect(landlord(), bo, "move_in", [(bo.carpet, "good")])
 
     move_clock(day * 3)
-    for days in [0, 1] { ann.bill_carpet(plus(today, days_to_move_out + days)) }
+    for days in [0, 1] {
+      _ = add_approved(add_contractor(), "bill", "B-1", [
+        job(ann.carpet, 900, plus(today, days_to_move_out + days)),
+      ])
+    }
+
     expect ann.settle().status() == 201 and ann.statement().int_at("items.0.bills.size") == bills
   })
 }
@@ -183,9 +190,9 @@ test "settling a final statement on its 30th day is never late, and on the next 
     days_left = each(0, -1)
     earlier = day * (30 - days_left) - until_noon
     move_clock(-earlier)
-    (ann, cy) = (scene.add_home("Ann"), add_person("Cy", "contractor"))
+    (ann, cy) = (scene.add_home("Ann"), add_contractor())
     ann.damage_and_leave("2027-01-20")
-    _ = scene.add_approved(cy, "estimate", "E-1", [job(ann.carpet, 900, "2027-01-22")])
+    _ = add_approved(cy, "estimate", "E-1", [job(ann.carpet, 900, "2027-01-22")])
     expect ann.hold(waive_unbilled: true).text_at("hold.final_due_by") == plus(today, days_left)
 
     move_clock(earlier)
@@ -206,16 +213,16 @@ test "a hold's 30 days run from the zone's day of settling" {
 test "a final statement goes by the zone that's set now, and not the one at the first settling" {
   with_server(() => {
     start(["TIME_ZONE=Pacific/Auckland"])
-    (ann, cy) = (add_carpet_home(), add_person("Cy", "contractor"))
+    (ann, cy) = (add_carpet_home(), add_contractor())
     _ = scene.move_out(ann.lease, "2027-03-02")
     bo = ann.relet("Bo", "2027-03-02")
     set_clock("2027-03-01T20:00:00Z")
     _ = inspect(landlord(), bo, "move_in", [(bo.carpet, "good")])
-    _ = scene.add_approved(cy, "estimate", "E-1", [job(ann.carpet, 900, "2027-03-02")])
+    _ = add_approved(cy, "estimate", "E-1", [job(ann.carpet, 900, "2027-03-02")])
     expect ann.hold().status() == 201
 
     set_clock("2027-03-05T12:00:00Z")
-    _ = cy.bill(ann.carpet, 800, "2027-03-04")
+    _ = add_approved(cy, "bill", "B-800", [job(ann.carpet, 800, "2027-03-04")])
     expect ann.final().int_at("items.0.bills.size") == 0
     start(["TIME_ZONE="])
     expect ann.settle_final().status() == 201 and ann.final().int_at("items.0.bills.size") == 1
