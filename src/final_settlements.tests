@@ -1,3 +1,4 @@
+// Settling a final statement: what refuses it, who may do it, and races and retries.
 import keys
 import tasks
 import server/scenarios { kill, start }
