@@ -1,7 +1,7 @@
 // Settling a final statement: what refuses it, who may do it, and races and retries.
 import keys
 import tasks
-import server/scenarios { kill, start }
+import server/scenarios { Reply, kill, start }
 import server/test_db
 import ./scene {
   Home, add_approved, add_contractor, add_estimated_home, add_held_home, job, landlord, set_clock,
@@ -42,6 +42,34 @@ test "the final statement is settled when the bill comes, and then neither state
     set_clock("2027-05-01T12:00:00Z")
     start(["TIME_ZONE=Pacific/Kiritimati"])
     expect ann.first_papers() == first and ann.final_papers() == final
+  })
+}
+
+fn expect_conflict(reply: Reply, message: Str) {
+  expect reply.status() == 409 and reply.text_at("error") == message
+}
+
+test "each statement's refusals are in its own words, and a final one can't hold again" {
+  with_server(() => {
+    (ann, _, _) = add_estimated_home()
+    expect_conflict(
+      ann.settle(),
+      "some damage has no bill yet, so approve one or send waive_unbilled",
+    )
+    expect ann.hold().status() == 201
+    expect_conflict(ann.settle(), "the deposit is already settled")
+
+    expect_conflict(
+      ann.settle_final(),
+      "a held estimate has no bill yet, so approve one or send waive_unbilled",
+    )
+    again = landlord().post("/leases/{ann.lease}/final", `{"hold":true,"waive_unbilled":true}`)
+    expect again.status() == 400
+    expect ann.settle_final(waive_unbilled: true).json_at("totals.refund") == "450.00"
+    expect_conflict(
+      ann.settle_final(waive_unbilled: true),
+      "the final statement is already settled",
+    )
   })
 }
 

@@ -153,6 +153,42 @@ test "a held item that's now past its life is charged nothing, and holds nothing
   })
 }
 
+test "a held item that's now past its life doesn't let another off its bill" {
+  with_server(() => {
+    (ann, cy, _) = add_estimated_home()
+    door = ann.add_inspected("Hall", "Door")
+    _ = add_approved(cy, "estimate", "E-2", [job(door, 400)])
+    expect ann.hold().json_at("hold.held") == "650.00"
+
+    ann.set_carpet_life(12)
+    due = landlord().get("/deadlines")
+    expect due.int_at("items.0.estimates_needing_bill.size") == 1
+    expect due.int_at("items.0.estimates_needing_bill.0.item.id") == door
+    refused = ann.settle_final()
+    expect refused.status() == 409 and refused.text_at("code") == "awaiting_bills"
+
+    _ = add_approved(cy, "bill", "B-1", [job(ann.carpet, 900, "2027-02-26")])
+    _ = add_approved(cy, "bill", "B-2", [job(door, 300, "2027-02-26")])
+    expect ann.settle_final().json_at("totals")
+      == `{"held":650.00,"deductions":150.00,"refund":500.00,"balance_owed":0.00}`
+    final = ann.final()
+    expect final.text_at("items.0.item.name") == "Carpet"
+    expect final.int_at("items.0.corrected_life.days_left") == 0
+    expect final.body.count("corrected_life") == 1
+  })
+}
+
+test "a taxed bill is charged for the corrected life, and then cut to the limit" {
+  with_server(() => {
+    (ann, cy) = add_held_home()
+    ann.set_carpet_life(64)
+    _ = add_approved(cy, "bill", "B-1", [job(ann.carpet, 2000, "2027-02-26")], 10, total: 2200)
+    expect ann.settle_final().json_at("totals.deductions") == "450.00"
+    expect ann.final_letter()
+      .ends_with("$2,200.00 x 486/1947 = $549.15, cut to $450.00 by the $450.00 limit\n")
+  })
+}
+
 test "a final statement uses a shorter life, and keeps it once it's settled" {
   with_server(() => {
     (ann, cy) = add_held_home()

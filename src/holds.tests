@@ -142,6 +142,33 @@ test "each item's limit goes by its own dearest contractor" {
   })
 }
 
+// The landlord may read both leases' limits, so theirs is the token that could mix them.
+test "two leases that hold money for one item each keep their own limit" {
+  with_server(() => {
+    (ann, cy) = (scene.add_carpet_home(), add_contractor())
+    _ = add_approved(cy, "estimate", "E-1", [job(ann.carpet, 900, "2027-02-19")])
+    expect ann.hold().status() == 201
+
+    bo = ann.relet("Bo")
+    _ = scene.move_out(bo.lease, "2027-02-27")
+    _ = scene.inspect(landlord(), bo, "move_in", [(bo.carpet, "good")])
+    _ = scene.inspect(landlord(), bo, "move_out", [(bo.carpet, "destroyed")])
+    _ = add_approved(cy, "estimate", "E-2", [job(bo.carpet, 200, "2027-02-27")])
+    expect bo.hold(waive_loose_ends: true).status() == 201
+
+    for (lease, limit) in [(ann.lease, "450.00"), (bo.lease, "99.52")] {
+      expect landlord().get("/leases/{lease}/final").json_at("items.0.limit") == limit
+      letter = landlord().get("/leases/{lease}/statement.txt").body
+      expect letter.count("has a limit of") == 1
+      expect letter.contains("Bedroom, Carpet has a limit of ${limit}.\n")
+    }
+
+    _ = add_approved(cy, "bill", "B-1", [job(bo.carpet, 900, "2027-02-28")])
+    expect landlord().get("/leases/{bo.lease}/final").json_at("totals.deductions") == "99.52"
+    expect bo.settle_final().json_at("totals.deductions") == "99.52"
+  })
+}
+
 test "a hold that an earlier build placed keeps its limit and its letter" {
   with_server(() => {
     (ann, cy) = add_rivals()
@@ -229,5 +256,34 @@ test "a bill on the first statement counts toward a held estimate" {
     _ = add_approved(cy, "bill", "B-200", [job(ann.carpet, 200, "2027-02-26")])
     expect ann.settle_final().json_at("totals")
       == `{"held":450.00,"deductions":100.00,"refund":350.00,"balance_owed":0.00}`
+  })
+}
+
+test "one bill can answer a small estimate, and leave a large one to be held" {
+  with_server(() => {
+    (ann, cy, _) = add_estimated_home()
+    _ = add_approved(cy, "estimate", "E-2", [job(ann.carpet, 200)])
+    _ = add_approved(cy, "bill", "B-1", [job(ann.carpet, 150, "2027-02-26")])
+    expect listed() == 1
+    expect ann.statement().json_at("estimates_needing_bill.0.estimate.line.amount") == "900.00"
+    held = ann.hold()
+    expect held.json_at("totals.deductions") == "75.00"
+    expect held.json_at("hold") == `{"held":450.00,"paid_now":475.00,"final_due_by":"2027-03-31"}`
+  })
+}
+
+test "an estimate of $0 is held with a limit of $0, and needs a bill of at least a cent" {
+  with_server(() => {
+    (ann, cy, _) = add_estimated_home(0)
+    expect ann.hold().json_at("hold")
+      == `{"held":0.00,"paid_now":1000.00,"final_due_by":"2027-03-31"}`
+    expect ann.letter().contains("Bedroom, Carpet has a limit of $0.00.")
+
+    _ = add_approved(cy, "bill", "B-1", [job(ann.carpet, 0, "2027-02-26")])
+    expect listed() == 1
+    _ = add_approved(cy, "bill", "B-2", [job(ann.carpet, 0.01, "2027-02-26")])
+    expect listed() == 0
+    expect ann.settle_final().json_at("totals")
+      == `{"held":0.00,"deductions":0.00,"refund":0.00,"balance_owed":0.00}`
   })
 }

@@ -57,6 +57,61 @@ test "the letter explains every dollar" {
   })
 }
 
+test "items go by room and then in the order added, each with its reason for no charge" {
+  with_server(() => {
+    // This apartment starts with no items, so the Home has no ids for them.
+    (tenant, apartment) = (scene.add_person("Ann", "tenant"), scene.add_apartment("1A"))
+    lease = scene.add_lease(apartment, tenant, "2025-03-01").int_at("id")
+    ann = Home { tenant: tenant.client, apartment, lease, carpet: 0, door: 0, blinds: 0 }
+    _ = scene.move_out(lease, "2027-02-20")
+    _ = ann.add_inspected("Bedroom", "Carpet")
+    _ = ann.add_inspected("Kitchen", "Stove", move_out: none)
+    _ = ann.add_inspected("Bathroom", "Sink", move_in: none)
+    _ = ann.add_inspected("Kitchen", "Fridge", move_out: "good")
+    _ = ann.add_inspected("Bathroom", "Mirror", move_out: "worn")
+    scene.uninstall(ann.add_inspected("Hall", "Door"), "2023-02-20")
+
+    (shown, due, letter) = (ann.statement(), landlord().get("/deadlines"), ann.letter())
+    expect List.filled_by(shown.int_at("items.size"), at => shown.text_at("items.{at}.item.name"))
+      == ["Sink", "Mirror", "Carpet", "Door", "Stove", "Fridge"]
+    expect List.filled_by(
+      due.int_at("items.0.loose_ends.size"),
+      at => due.text_at("items.0.loose_ends.{at}.item.name"),
+    ) == ["Sink", "Door", "Stove"]
+    expect letter.lines()
+        .filter(line => line.ends_with(": $0.00") or line.starts_with("  No charge: "))
+        .join("\n")
+      == """
+        Bathroom, Sink: $0.00
+          No charge: it wasn't inspected at move-in.
+        Bathroom, Mirror: $0.00
+          No charge: this is normal wear.
+        Bedroom, Carpet: $0.00
+        Hall, Door: $0.00
+          No charge: its age at move-out isn't on record.
+        Kitchen, Stove: $0.00
+          No charge: it wasn't inspected at move-out.
+        Kitchen, Fridge: $0.00
+          No charge: it wasn't damaged.
+        """
+  })
+}
+
+test "the letter ends with the estimates that need a bill, and then the damage with no price" {
+  with_server(() => {
+    (ann, _, _) = scene.add_estimated_home()
+    _ = ann.add_inspected("Hall", "Door")
+    listed = """
+        Bedroom, Carpet: $900.00 replacement on estimate E-1 from Cy (Fit item 1)
+        Hall, Door: no estimate
+
+      """
+    expect ann.letter().ends_with("\n\nStill needs a bill\n{listed}")
+    expect ann.settle(waive_unbilled: true).status() == 201
+    expect ann.letter().ends_with("\n\nWaived for lack of a bill\n{listed}")
+  })
+}
+
 test "the letter says how much of the refund is held, for what and until when" {
   with_server(() => {
     (ann, _, _) = scene.add_estimated_home()

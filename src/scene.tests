@@ -46,9 +46,15 @@ pub fn add_apartment(name: Str) -> Int {
   landlord().post("/apartments", json.object().put("name", name).finish()).int_at("id")
 }
 
-pub fn add_item(apartment: Int, name: Str, installed_on: Str, months: Int) -> Reply {
+pub fn add_item(
+  apartment: Int,
+  name: Str,
+  installed_on: Str,
+  months: Int,
+  room: Str = "Bedroom",
+) -> Reply {
   body = json.object()
-    .put("room", "Bedroom")
+    .put("room", room)
     .put("name", name)
     .put("installed_on", installed_on)
     .put("useful_life_months", months)
@@ -212,6 +218,23 @@ pub fn add_estimated_home(amount: Usd = 900) -> (Home, Person, Int) {
 
 pub fn Home.damage_door(self) {
   expect inspect(landlord(), self, "move_out", [(@door, "destroyed")]).status() == 201
+}
+
+// Adds an item that's as old as the carpet, with the landlord's records of it, and returns its id.
+pub fn Home.add_inspected(
+  self,
+  room: Str,
+  name: Str,
+  move_in: Str? = "good",
+  move_out: Str? = "destroyed",
+) -> Int {
+  item = add_item(@apartment, name, "2023-02-20", 96, room).int_at("id")
+  for (stage, recorded) in [("move_in", move_in), ("move_out", move_out)] {
+    condition = recorded else continue
+    expect inspect(landlord(), self, stage, [(item, condition)]).status() == 201
+  }
+
+  item
 }
 
 // Records that an item was put in on that day, or corrects the life of the one that was.
