@@ -12,6 +12,9 @@ import ./scene {
 with scenarios
 with Keys, keys.KeyChecks = scene.fake_keys()
 
+// The message of the rule deduction_has_bill_with_tax.
+const needs_approved_bill: Str = "a line that a settled statement charges has to stay approved"
+
 // The id of a line that's ready to be charged, since it's on an approved bill.
 fn billed(work: Job, tax_percent: scene.Percent? = none, total: Usd? = none) -> Int {
   add_approved(add_contractor(), "bill", "B-1", [work], tax_percent, total).int_at("lines.0.id")
@@ -69,12 +72,12 @@ test "a deduction isn't for work after a later tenant left, or was seen to get t
     _ = inspect(each(landlord(), bo.tenant), bo, "move_in", [(bo.door, each("good", "worn"))])
     _ = inspect(bo.tenant, bo, "move_in", [(bo.door, "damaged")])
     (on_the_day, after) = (job(ann.door, 300, "2027-03-01"), job(ann.door, 300, "2027-03-02"))
-    expect_refused(ann.charge(billed(after), 150), "settlement_is_for_own_damage")
+    expect_refused(ann.charge(billed(after), 150), "settlement_is_for_own_damage_in_zone")
 
     _ = scene.move_out(bo.lease, "2027-03-02")
     expect_refused(
       ann.charge(billed(job(ann.carpet, 900, "2027-03-02")), 450),
-      "settlement_is_for_own_damage",
+      "settlement_is_for_own_damage_in_zone",
     )
     expect_accepted(ann.charge(billed(on_the_day), 150))
   })
@@ -97,7 +100,11 @@ test "the days of that rule begin where the settlement says that they do" {
         insert into settlement values ({ann.lease}, now(), 1000, 1, 999, 0, '', {offset}))
       insert into deduction values ({line}, {ann.lease}, 1, {offset})
       """
-    if offset == 0h { expect_accepted(write) } else { expect_refused(write, "own_damage_in_zone") }
+    if offset == 0h {
+      expect_accepted(write)
+    } else {
+      expect_refused(write, "settlement_is_for_own_damage_in_zone")
+    }
   })
 }
 
@@ -159,7 +166,10 @@ test "a deduction is for no more than the life that was left" {
     scene.uninstall(ann.door, "2015-02-20")
     too_much: [(Int, Usd); 3] = [(ann.carpet, 450.01), (ann.blinds, 0.01), (ann.door, 0.01)]
     for (item, amount) in too_much {
-      expect_refused(ann.charge(billed(job(item, 900)), amount), "deduction_is_for_life_left")
+      expect_refused(
+        ann.charge(billed(job(item, 900)), amount),
+        "deduction_is_for_life_left_behind",
+      )
     }
 
     expect_accepted(ann.charge(billed(job(ann.carpet, 900)), 450))
@@ -170,9 +180,9 @@ test "a deduction covers its line's tax only for the life that was left" {
   with_server(() => {
     ann = scene.add_carpet_home()
     line = billed(job(ann.carpet, 900), 8.25, total: 2000)
-    expect_refused(ann.charge(line, 487.13), "deduction_is_for_life_left")
+    expect_refused(ann.charge(line, 487.13), "deduction_is_for_life_left_behind")
     expect_accepted(ann.charge(line, 487.12))
-    expect_refused("update line set amount = 400, tax = 87.11", "a line that a settled")
+    expect_refused("update line set amount = 400, tax = 87.11", needs_approved_bill)
   })
 }
 
@@ -186,7 +196,7 @@ test "the database and the statement agree on a life that ends in a shorter mont
     scene.install(ann.carpet, day, months)
     line = billed(job(ann.carpet, 999.99))
     share = json.decode<Usd>(ann.deductions())
-    expect_refused(ann.charge(line, share + 0.01), "deduction_is_for_life_left")
+    expect_refused(ann.charge(line, share + 0.01), "deduction_is_for_life_left_behind")
     expect ann.settle(waive_unbilled: true).status() == 201
   })
 }
@@ -197,7 +207,7 @@ test "a deduction needs an approved line of a bill" {
     estimate = add_approved(cy, "estimate", "E-1", [job(ann.carpet, 900)])
     unapproved = scene.submit(cy, "bill", "B-1", 900, [job(ann.carpet, 900)])
     for document in [estimate, unapproved] {
-      expect_refused(ann.charge(document.int_at("lines.0.id"), 450), "a line that a settled")
+      expect_refused(ann.charge(document.int_at("lines.0.id"), 450), needs_approved_bill)
     }
   })
 }
@@ -255,13 +265,16 @@ test "a hold is the part of the refund that its limits call for, and is never ch
       expect_refused(wrong, "hold_fits_settlement")
     }
 
-    expect_refused(ann.hold_carpet(days_left: 1462), "held_item_has_its_life")
-    expect_refused(ann.hold_carpet(total_days: 2921), "held_item_has_its_life")
-    expect_refused(ann.hold_carpet(days_left: 2892), "held_item_has_its_life")
+    expect_refused(ann.hold_carpet(days_left: 1462), "held_item_has_its_life_left_behind")
+    expect_refused(ann.hold_carpet(total_days: 2921), "held_item_has_its_life_left_behind")
+    expect_refused(ann.hold_carpet(days_left: 2892), "held_item_has_its_life_left_behind")
     expect_accepted(ann.hold_carpet(held: 1000, paid_now: 0, limit: 1500))
     expect_refused("update held_item set charge_limit = 1501", "held_item_is_never_changed")
     expect_refused("update hold set held = held", "hold_is_never_changed")
-    expect_refused("with items as (delete from held_item) delete from hold", "is_never_removed")
+    expect_refused(
+      "with items as (delete from held_item) delete from hold",
+      "hold_is_never_removed",
+    )
   })
 }
 
@@ -282,8 +295,11 @@ test "a final deduction is for a held item, within its limit and the life that w
     _ = ann.hold(waive_unbilled: true)
     ann.set_carpet_life(999)
     (small, large) = (billed(job(ann.carpet, 800)), billed(job(ann.carpet, 2000)))
-    expect_refused(ann.charge_final(billed(job(ann.door, 300)), 1), "life_left_behind")
-    expect_refused(ann.charge_final(small, 400.01), "life_left_behind")
+    expect_refused(
+      ann.charge_final(billed(job(ann.door, 300)), 1),
+      "deduction_is_for_life_left_behind",
+    )
+    expect_refused(ann.charge_final(small, 400.01), "deduction_is_for_life_left_behind")
     expect_refused(ann.charge_final(large, 450.01), "final_settlement_fits_hold")
     expect_refused(ann.charge_final(large, 400, held: 400), "final_settlement_fits_hold")
     expect_accepted(ann.charge_final(large, 450))
@@ -296,9 +312,9 @@ test "a final deduction is also within the life that's on record now, if that's 
     line = billed(job(ann.carpet, 900))
     scene.install(ann.carpet, "2027-01-21", 96)
     ann.set_carpet_life(48)
-    expect_refused(ann.charge_final(line, 0.01), "life_left_behind")
+    expect_refused(ann.charge_final(line, 0.01), "deduction_is_for_life_left_behind")
     ann.set_carpet_life(64)
-    expect_refused(ann.charge_final(line, 224.66), "life_left_behind")
+    expect_refused(ann.charge_final(line, 224.66), "deduction_is_for_life_left_behind")
     is_known = each(true, false)
     if not is_known { ann.forget_carpet_age() }
     expect_accepted(ann.charge_final(line, if is_known { 224.65 } else { 450 }))
@@ -310,7 +326,7 @@ test "a final deduction covers its line's tax only for the life that was held" {
     (ann, _, _) = scene.add_estimated_home(1000)
     _ = ann.hold()
     line = billed(job(ann.carpet, 900), 8.25, total: 2000)
-    expect_refused(ann.charge_final(line, 487.13, held: 500), "life_left_behind")
+    expect_refused(ann.charge_final(line, 487.13, held: 500), "deduction_is_for_life_left_behind")
     expect_accepted(ann.charge_final(line, 487.12, held: 500))
   })
 }

@@ -24,8 +24,8 @@ test "a bill's portions may cover several apartments, but never exceed its total
     expect over.status() == 400 and over.text_at("code") == "over_total"
     expect submit(cy, "bill", "B-1", 1000, jobs).json_at("lines.1.amount") == "400.00"
 
-    scene.expect_refused("update line set amount = amount + 0.01", "portions_within_total")
-    scene.expect_refused("update document set total = 999.99", "portions_within_total")
+    scene.expect_refused("update line set amount = amount + 0.01", "portions_within_total_with_tax")
+    scene.expect_refused("update document set total = 999.99", "portions_within_total_with_tax")
   })
 }
 
@@ -84,8 +84,11 @@ test "a bill is taken as it's printed, even if its lines' taxes would round up p
     bill = submit(cy, "bill", "B-1", total, jobs, 5)
     expect bill.json_at("lines.0.tax") == "0.51" and bill.json_at("lines.1.tax") == last_tax
 
-    scene.expect_refused("update line set tax = tax + 0.01", "portions_within_total")
-    scene.expect_refused("update document set total = total - 0.01", "portions_within_total")
+    scene.expect_refused("update line set tax = tax + 0.01", "portions_within_total_with_tax")
+    scene.expect_refused(
+      "update document set total = total - 0.01",
+      "portions_within_total_with_tax",
+    )
   })
 }
 

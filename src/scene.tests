@@ -110,11 +110,16 @@ pub fn inspect(by: TestClient, home: Home, stage: Str, conditions: [(Int, Str)])
 }
 
 // Sends a write straight to the database, which has to refuse it by that rule. A rule that has
-// a message is known by that, and any other by its name.
+// a message is known by that, and any other by its whole name, since one may begin with another.
 pub fn expect_refused(write: sql.Statement, rule: Str) {
   with db.Pool = db.new_pool(), db.Db = test_db.of_scene() {
-    expect db.transaction(tx => tx.execute(write)) fails e and e.operator_message().contains(rule)
+    expect db.transaction(tx => tx.execute(write)) fails e
+      and names_rule(e.operator_message(), rule)
   }
+}
+
+fn names_rule(refusal: Str, rule: Str) -> Bool {
+  refusal == rule or refusal == "it broke the rule {rule}" or refusal.ends_with("(violates {rule})")
 }
 
 pub fn expect_accepted(write: sql.Statement) {

@@ -86,14 +86,14 @@ test "the database refuses a settlement that doesn't add up, and any change to o
     )
     scene.expect_refused(
       "insert into settlement values (2, now(), 1000, 1, 999, 0, '')",
-      "deductions_add_up",
+      "deductions_add_up_by_statement",
     )
     scene.expect_refused(
       """
         with added as (insert into settlement values (2, now(), 1000, 51, 949, 0, ''))
         insert into deduction values (3, 2, 51)
         """,
-      "a line that a settled statement charges",
+      "a line that a settled statement charges has to stay approved",
     )
     scene.expect_refused("insert into deduction values (1, 1, 1)", "deduction_pkey")
     scene.expect_refused("update settlement set report = ''", "settlement_is_never_changed")
