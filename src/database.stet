@@ -1,12 +1,15 @@
-// The tables, and the rules that the database enforces whichever route writes to them.
+// The tables, and the rules that the database enforces whichever route writes to them. Every rule
+// that's written out here is in force. Those that a later step drops are in dropped_rules.stet.
 import server/db
 import server/db_rules
 import server/idempotency_sql
+import ./dropped_rules
 
 pub type Migrations {}
 
 // At startup the server runs any of these that it hasn't run before. To change a table, add a step
-// at the end, and never edit one that has run.
+// at the end, and never edit one that has run. To replace a rule, add the new one under another
+// name, drop the old one, and move its text to dropped_rules.stet.
 pub Migrations is db.Schema {
   steps = [
     db.app_id("7889a2171ca5a810"),
@@ -100,11 +103,7 @@ pub Migrations is db.Schema {
         create index line_by_item on line (item_id, visited_on)
         """,
     ),
-    db_rules.always(
-      "portions_within_total",
-      "document",
-      "total >= (select coalesce(sum(amount), 0) from line where document_id = document.id)",
-    ),
+    dropped_rules.portions_within_total,
     db.step(
       "create_settlement",
       """
@@ -125,25 +124,8 @@ pub Migrations is db.Schema {
         create index deduction_by_lease on deduction (lease_id)
         """,
     ),
-    db_rules.always(
-      "deductions_add_up",
-      "settlement",
-      """
-        deductions =
-          (select coalesce(sum(amount), 0) from deduction where lease_id = settlement.lease_id)
-        """,
-    ),
-    db_rules.always(
-      "deduction_has_bill",
-      "deduction",
-      """
-        exists (
-          select 1 from line join document on document.id = line.document_id
-          where line.id = deduction.line_id and line.is_approved and document.kind = 'bill'
-            and line.amount >= deduction.amount)
-        """,
-      message: "a line that a settled statement charges has to stay approved",
-    ),
+    dropped_rules.deductions_add_up,
+    dropped_rules.deduction_has_bill,
     db_rules.on_update("settlement_is_never_changed", "settlement", "false"),
     db_rules.on_delete("settlement_is_never_removed", "settlement", "false"),
     db_rules.on_update(
@@ -185,8 +167,9 @@ pub Migrations is db.Schema {
       "index_finding_by_item",
       "create index concurrently if not exists finding_by_item on finding (lease_id, item_id)",
     ),
-    // The claims in src/rules/ hold of whichever records are loaded. The next three rules look at
-    // the stored ones, so a statement that was made from the wrong records can't be settled.
+    // The claims in src/rules/ hold of whichever records are loaded. The next two rules, and
+    // deduction_is_for_life_left_behind, look at the stored ones, so a statement that was made from
+    // the wrong records can't be settled.
     db_rules.on_insert(
       "deduction_was_sound_at_move_in",
       "deduction",
@@ -208,46 +191,8 @@ pub Migrations is db.Schema {
           order by finding.party = 'landlord' desc, finding.id desc limit 1)
         """,
     ),
-    db_rules.on_insert(
-      "deduction_is_for_life_left",
-      "deduction",
-      """
-        (select new.amount * (life.ends_on - life.installed_on)
-            <= life.cost * (life.ends_on - life.moved_out_on)
-          from (
-            select line.amount as cost, lease.moved_out_on, installation.installed_on,
-              (installation.installed_on
-                + interval '1 month' * installation.useful_life_months)::date as ends_on
-            from line
-            join installation on installation.item_id = line.item_id
-            join lease on lease.id = new.lease_id
-            where line.id = new.line_id and installation.installed_on < lease.moved_out_on
-            order by installation.installed_on desc limit 1) life)
-        """,
-    ),
-    // No work is charged once a later tenant has moved out, or has been seen to get the item sound.
-    // This is on the settlement so that it reads an item's findings once, and not for each line.
-    db_rules.on_insert(
-      "settlement_is_for_own_damage",
-      "settlement",
-      """
-        not exists (
-          select 1 from (
-            select line.item_id, max(line.visited_on) as visited_on
-            from deduction join line on line.id = deduction.line_id
-            where deduction.lease_id = new.lease_id group by line.item_id) latest
-          join lease on lease.id = new.lease_id
-          join lease later on later.apartment_id = lease.apartment_id
-            and later.starts_on >= lease.moved_out_on
-          where later.moved_out_on <= latest.visited_on or (
-            select not bool_or(party = 'landlord' and condition in ('damaged', 'destroyed'))
-              and bool_or(condition in ('good', 'worn')
-                and (recorded_at at time zone 'UTC')::date
-                  between lease.moved_out_on and latest.visited_on - 1)
-            from finding
-            where lease_id = later.id and item_id = latest.item_id and stage = 'move_in'))
-        """,
-    ),
+    dropped_rules.deduction_is_for_life_left,
+    dropped_rules.settlement_is_for_own_damage,
     // How long before the same day in UTC the move-out day and the visit's day began, in the zone
     // that was set when the deposit was settled.
     db.step(
@@ -258,7 +203,8 @@ pub Migrations is db.Schema {
       "add_visit_utc_offset",
       "alter table deduction add column visit_utc_offset interval not null default '0'",
     ),
-    // This is the rule above, with its days in that zone.
+    // No work is charged once a later tenant has moved out, or has been seen to get the item sound.
+    // This is on the settlement so that it reads an item's findings once, and not for each line.
     db_rules.on_insert(
       "settlement_is_for_own_damage_in_zone",
       "settlement",
@@ -317,22 +263,7 @@ pub Migrations is db.Schema {
               (select coalesce(sum(charge_limit), 0) from held_item where lease_id = hold.lease_id)))
         """,
     ),
-    db_rules.on_insert(
-      "held_item_has_its_life",
-      "held_item",
-      """
-        (select new.days_left = life.ends_on - life.moved_out_on
-            and new.total_days = life.ends_on - life.installed_on
-          from (
-            select lease.moved_out_on, installation.installed_on,
-              (installation.installed_on
-                + interval '1 month' * installation.useful_life_months)::date as ends_on
-            from installation join lease on lease.id = new.lease_id
-            where installation.item_id = new.item_id
-              and installation.installed_on < lease.moved_out_on
-            order by installation.installed_on desc limit 1) life)
-        """,
-    ),
+    dropped_rules.held_item_has_its_life,
     db_rules.on_update("hold_is_never_changed", "hold", "false"),
     db_rules.on_delete("hold_is_never_removed", "hold", "false"),
     db_rules.on_update("held_item_is_never_changed", "held_item", "false"),
@@ -359,8 +290,7 @@ pub Migrations is db.Schema {
       "add_deduction_is_final",
       "alter table deduction add column is_final boolean not null default false",
     ),
-    // This and the next rule each cover both statements, since a rule costs time for every
-    // deduction.
+    // One rule covers both statements, since each rule costs time for every deduction.
     db_rules.always(
       "deductions_add_up_by_statement",
       "settlement",
@@ -372,31 +302,7 @@ pub Migrations is db.Schema {
         """,
     ),
     db_rules.drop("deductions_add_up"),
-    // A first statement goes by the item's installations, and a final one by the life that was
-    // held.
-    db_rules.on_insert(
-      "deduction_is_for_life_left_or_held",
-      "deduction",
-      """
-        case when new.is_final then (
-          select new.amount * held_item.total_days <= line.amount * held_item.days_left
-          from line join held_item on held_item.item_id = line.item_id
-          where line.id = new.line_id and held_item.lease_id = new.lease_id)
-        else (
-          select new.amount * (life.ends_on - life.installed_on)
-            <= life.cost * (life.ends_on - life.moved_out_on)
-          from (
-            select line.amount as cost, lease.moved_out_on, installation.installed_on,
-              (installation.installed_on
-                + interval '1 month' * installation.useful_life_months)::date as ends_on
-            from line
-            join installation on installation.item_id = line.item_id
-            join lease on lease.id = new.lease_id
-            where line.id = new.line_id and installation.installed_on < lease.moved_out_on
-            order by installation.installed_on desc limit 1) life)
-        end
-        """,
-    ),
+    dropped_rules.deduction_is_for_life_left_or_held,
     db_rules.drop("deduction_is_for_life_left"),
     db_rules.on_insert(
       "final_settlement_fits_hold",
@@ -455,7 +361,6 @@ pub Migrations is db.Schema {
         """,
     ),
     db_rules.drop("portions_within_total"),
-    // The next two rules are those that they replace, with a line's tax as part of its cost.
     db_rules.always(
       "deduction_has_bill_with_tax",
       "deduction",
@@ -468,35 +373,12 @@ pub Migrations is db.Schema {
       message: "a line that a settled statement charges has to stay approved",
     ),
     db_rules.drop("deduction_has_bill"),
-    db_rules.on_insert(
-      "deduction_is_for_life_left_or_held_taxed",
-      "deduction",
-      """
-        case when new.is_final then (
-          select new.amount * held_item.total_days
-            <= (line.amount + coalesce(line.tax, 0)) * held_item.days_left
-          from line join held_item on held_item.item_id = line.item_id
-          where line.id = new.line_id and held_item.lease_id = new.lease_id)
-        else (
-          select new.amount * (life.ends_on - life.installed_on)
-            <= life.cost * (life.ends_on - life.moved_out_on)
-          from (
-            select line.amount + coalesce(line.tax, 0) as cost, lease.moved_out_on,
-              installation.installed_on,
-              (installation.installed_on
-                + interval '1 month' * installation.useful_life_months)::date as ends_on
-            from line
-            join installation on installation.item_id = line.item_id
-            join lease on lease.id = new.lease_id
-            where line.id = new.line_id and installation.installed_on < lease.moved_out_on
-            order by installation.installed_on desc limit 1) life)
-        end
-        """,
-    ),
+    dropped_rules.deduction_is_for_life_left_or_held_taxed,
     db_rules.drop("deduction_is_for_life_left_or_held"),
-    // The next two rules pass over an installation from a lease's last 30 days. A final deduction
-    // has to fit the life that was held, and also the one that's on record, if any is. An older
-    // build would give a settled final letter the wrong life, so it mustn't start.
+    // A deduction is no more of its line's cost than the life that was left, passing over any
+    // installation from the lease's last 30 days. A final one has to fit the life that was held,
+    // and also the one that's on record, if any is. An older build would give a settled final
+    // letter the wrong life, so it mustn't start.
     db_rules.on_insert(
       "deduction_is_for_life_left_behind",
       "deduction",
@@ -523,6 +405,7 @@ pub Migrations is db.Schema {
         """,
     ).block_rollback(),
     db_rules.drop("deduction_is_for_life_left_or_held_taxed"),
+    // A hold records the life that was left, by the same installation as the rule above.
     db_rules.on_insert(
       "held_item_has_its_life_left_behind",
       "held_item",
