@@ -16,7 +16,7 @@ import ./leases
 import ./reports { Names }
 import ./rules/charges { Item }
 import ./rules/loose_ends { LooseEnd }
-import ./rules/statement { UnbilledEstimate }
+import ./rules/statement { OpenEstimate }
 
 pub fn add_routes(edit router: http.Router<Text>) { router.query("GET /deadlines", list_deadlines) }
 
@@ -33,7 +33,7 @@ data Reminder is Json {
   stage: Stage,
   deadline: Date,
   days_left: Int,  // Negative once the deadline has passed.
-  estimates_needing_bill: List<UnbilledEstimate>,
+  estimates_needing_bill: List<OpenEstimate>,
   unpriced_damage: List<Item>,
   loose_ends: List<LooseEnd>,
 }

@@ -9,7 +9,7 @@ import ./rules/holds { Hold, Limit }
 import ./rules/life { Life }
 import ./rules/repairs { RepairLine }
 import ./rules/sales_tax
-import ./rules/statement { Statement, Totals, UnbilledEstimate }
+import ./rules/statement { Statement, Totals, OpenEstimate }
 import ./rules/units { Usd }
 
 // `limits` is empty if there's no hold, or if it was placed before letters gave them.
@@ -227,7 +227,7 @@ fn held(statement: Statement, limits: [Limit]) -> List<Text> {
   lines
 }
 
-fn unbilled(estimates: [UnbilledEstimate], unpriced: [Item], is_settled: Bool) -> List<Text> {
+fn unbilled(estimates: [OpenEstimate], unpriced: [Item], is_settled: Bool) -> List<Text> {
   var lines: List<Text> = [
     if is_settled { "Waived for lack of a bill" } else { "Still needs a bill" },
   ]

@@ -170,20 +170,20 @@ pub fn find_final_loose_ends(
   // They're the ones that the rules find among the held items that can still be charged.
   claim if succeeds {
     last loose_ends.find(
-      final_statement.chargeable_items(first.report.statement.value, final.statement.value),
+      final_statement.held_items_not_past_life(first.report.statement.value, final.statement.value),
       _,
     ) returned found and result == found
   }
 
   lease = EndedLease { id: first.report.lease_id, moved_out_on: first.report.moved_out_on }
   unapproved = access.unapproved_lines(landlord, edit tx, lease)
-  earlier = final_statement.earlier_bills(first.report.statement.value)
+  earlier = final_statement.earlier_bills(first.report.statement.value).map(line => line.id)
   awaiting_approval = tx.all<Id<Items>>("""
     select distinct item_id from {unapproved} matched
     where kind = 'bill' and id not in (select unnest({earlier}::bigint[]))
     """)
   loose_ends.find(
-    final_statement.chargeable_items(first.report.statement.value, final.statement.value),
+    final_statement.held_items_not_past_life(first.report.statement.value, final.statement.value),
     awaiting_approval,
   )
 }

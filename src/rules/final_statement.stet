@@ -3,13 +3,11 @@
 import json { Json }
 import sql { Row }
 import time
-import server/row_ids { Id }
-import ../access { Lines }
 import ./charges { Assessment, Charge, Item, ItemHistory }
 import ./holds { Limit }
 import ./life { Life, Stay }
 import ./repairs { RepairLine }
-import ./statement { Statement, UnbilledEstimate }
+import ./statement { Statement, OpenEstimate }
 import ./units { Usd }
 
 pub data FinalTotals is Json, Row { held: Usd, deductions: Usd, refund: Usd, balance_owed: Usd }
@@ -27,14 +25,14 @@ pub fn FinalItem.is_past_life(self) -> Bool { @corrected_life?.days_left == 0 }
 pub data FinalStatement is Json {
   totals: FinalTotals,
   items: List<FinalItem>,
-  estimates_needing_bill: List<UnbilledEstimate>,
+  estimates_needing_bill: List<OpenEstimate>,
 }
 
 // The installations that are on record now, and the dates by which their ages are taken.
 pub data Ages { stay: Stay, histories: List<ItemHistory> }
 
 // Whether the records now show that the item had no life left on the move-out day.
-spec fn was_worn_out(item: Item, ages: Ages) -> Bool {
+spec fn is_past_life_on_record(item: Item, ages: Ages) -> Bool {
   ages.histories.first_where(each => each.item.id == item.id) is some(history)
     and life.left_behind(history.installations, ages.stay) is some(installation)
     and installation.worn_out_on() <= ages.stay.moved_out_on
@@ -47,7 +45,7 @@ spec fn is_new_bill(line: RepairLine, first: Statement) -> Bool {
 }
 
 // Whether the first statement's bills and the new ones come to no more than half of an estimate.
-spec fn needs_bill(open: UnbilledEstimate, first: Statement, lines: [RepairLine]) -> Bool {
+spec fn needs_bill(open: OpenEstimate, first: Statement, lines: [RepairLine]) -> Bool {
   earlier = first.items.flat_map(entry => entry.bills.map(charge => charge.line))
   bills = earlier + lines.filter(line => is_new_bill(line, first))
   2 * bills.sum(bill => statement.billed_toward(bill, open.estimate.line, open.item))
@@ -72,8 +70,9 @@ pub fn prepare(
 
   // Every dollar kept is some held item's, and `charge_item` says what holds of each of those.
   claim result.totals.deductions == result.items.sum(entry => entry.deduction)
+  spec unseen = lines.filter(line => is_new_bill(line, first))
   claim result.items == holds.held_items(first)
-    .map(entry => charge_item(entry, limit_of(entry.item, limits), ages, new_bills(first, lines)))
+    .map(entry => charge_item(entry, limit_of(entry.item, limits), ages, unseen))
 
   // No item costs the tenant more than the first statement told them that it could.
   claim every entry in result.items {
@@ -84,7 +83,7 @@ pub fn prepare(
 
   // Nor is one charged that the records show was past its useful life.
   claim every entry in result.items {
-    if was_worn_out(entry.item, ages) { entry.deduction == 0 }
+    if is_past_life_on_record(entry.item, ages) { entry.deduction == 0 }
   }
 
   // They don't pay for an estimate, for another item's bill, or for one that they've seen before.
@@ -97,11 +96,17 @@ pub fn prepare(
   }
 
   claim result.estimates_needing_bill == first.estimates_needing_bill.filter(
-    open => not is_ruled_out(open.item, result.items) and needs_bill(open, first, lines)
+    open => not is_past_life(open.item, result.items) and needs_bill(open, first, lines)
   )
 
-  bills = new_bills(first, lines)
-  all_bills = first.items.flat_map(entry => entry.bills.map(charge => charge.line)) + bills
+  earlier = earlier_bills(first)
+  prove every line in lines {
+    (line.kind == :bill and earlier.all(each => each.id != line.id)) == is_new_bill(line, first)
+  }
+
+  bills = new_bills(earlier, lines)
+  prove bills == unseen
+  all_bills = earlier + bills
   items = holds.held_items(first)
     .map(entry => charge_item(entry, limit_of(entry.item, limits), ages, bills))
   deductions = items.sum(entry => entry.deduction)
@@ -114,22 +119,22 @@ pub fn prepare(
     },
     items,
     estimates_needing_bill: first.estimates_needing_bill.filter(
-      open => not is_ruled_out(open.item, items)
-        and statement.is_unbilled(open.estimate.line, open.item, all_bills)
+      open => not is_past_life(open.item, items)
+        and statement.is_at_most_half_billed(open.estimate.line, open.item, all_bills)
     ),
   }
 }
 
-// The held items that a bill could still be charged for.
-pub fn chargeable_items(first: Statement, final: FinalStatement) -> List<Assessment> {
+// These are the held items that can still have a loose end.
+pub fn held_items_not_past_life(first: Statement, final: FinalStatement) -> List<Assessment> {
   claim result == holds.held_items(first).filter(entry => every each in final.items {
     each.item.id != entry.item.id or each.corrected_life?.days_left != 0
   })
 
-  holds.held_items(first).filter(entry => not is_ruled_out(entry.item, final.items))
+  holds.held_items(first).filter(entry => not is_past_life(entry.item, final.items))
 }
 
-fn is_ruled_out(item: Item, items: [FinalItem]) -> Bool {
+fn is_past_life(item: Item, items: [FinalItem]) -> Bool {
   claim result == any entry in items {
     entry.item.id == item.id and entry.corrected_life is some(left) and left.days_left == 0
   }
@@ -138,29 +143,26 @@ fn is_ruled_out(item: Item, items: [FinalItem]) -> Bool {
 }
 
 // These include the bills that cost the tenant nothing, which have no deduction on record.
-pub fn earlier_bills(first: Statement) -> List<Id<Lines>> {
+pub fn earlier_bills(first: Statement) -> List<RepairLine> {
   claim every entry in first.items {
-    every charge in entry.bills { result.has(charge.line.id) }
+    every charge in entry.bills { result.has(charge.line) }
   }
 
-  claim every id in result {
+  claim every line in result {
     any entry in first.items {
-      any charge in entry.bills { charge.line.id == id }
+      any charge in entry.bills { charge.line == line }
     }
   }
 
-  first.items.flat_map(entry => entry.bills.map(charge => charge.line.id))
+  first.items.flat_map(entry => entry.bills.map(charge => charge.line))
 }
 
-fn new_bills(first: Statement, lines: [RepairLine]) -> List<RepairLine> {
-  claim result == lines.filter(line => is_new_bill(line, first))
+fn new_bills(earlier: [RepairLine], lines: [RepairLine]) -> List<RepairLine> {
+  claim result
+    == lines.filter(line => line.kind == :bill and earlier.all(each => each.id != line.id))
 
-  earlier = Set.of(earlier_bills(first))
-  prove every line in lines {
-    (line.kind == :bill and not earlier.has(line.id)) == is_new_bill(line, first)
-  }
-
-  lines.filter(line => line.kind == :bill and not earlier.has(line.id))
+  shown = Set.of(earlier.map(line => line.id))
+  lines.filter(line => line.kind == :bill and not shown.has(line.id))
 }
 
 // The life that the records now give for the move-out day, or none if the item's age is unknown.
@@ -174,7 +176,7 @@ fn Ages.life_of(self, item: Item) -> Life? {
         == time.days_between(left.installation.installed_on, left.installation.worn_out_on())
   }
 
-  claim was_worn_out(item, self) == (result is some(left) and left.days_left == 0)
+  claim is_past_life_on_record(item, self) == (result is some(left) and left.days_left == 0)
 
   history = try @histories.first_where(each => each.item.id == item.id)
   (try life.left_behind(history.installations, @stay)).life_on(@stay.moved_out_on)
@@ -221,7 +223,7 @@ fn charge_item(entry: Assessment, saved: Limit, ages: Ages, bills: [RepairLine])
     every charge in result.bills { charges.is_for_life_left(charge, now) }
   }
 
-  claim if was_worn_out(entry.item, ages) { result.deduction == 0 }
+  claim if is_past_life_on_record(entry.item, ages) { result.deduction == 0 }
   claim if entry.verdict != :new_damage { result.deduction == 0 }
   claim every charge in result.bills {
     bills.has(charge.line) and charge.line.item_id == entry.item.id

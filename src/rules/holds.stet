@@ -5,7 +5,7 @@ import time { Date }
 import server/row_ids { Id }
 import ../access { Accounts, Items }
 import ./charges { Assessment, Item }
-import ./statement { Statement, UnbilledEstimate }
+import ./statement { Statement, OpenEstimate }
 import ./units { Usd }
 
 const days_to_final = 30
@@ -30,7 +30,7 @@ pub spec fn has_estimate(first: Statement, item: Item) -> Bool {
 }
 
 // The cents that the tenant would pay if that contractor did all that they've estimated.
-spec fn shares_from(contractor: Id<Accounts>, estimates: [UnbilledEstimate]) -> Int {
+spec fn shares_from(contractor: Id<Accounts>, estimates: [OpenEstimate]) -> Int {
   estimates.sum(open => if open.estimate.line.contractor_id == contractor {
     open.estimate.tenant_share.units
   } else {
@@ -62,7 +62,7 @@ pub fn limit_for(first: Statement, item: Item) -> Usd {
   prices.max() else 0
 }
 
-fn price_from(contractor: Id<Accounts>, estimates: [UnbilledEstimate]) -> Usd {
+fn price_from(contractor: Id<Accounts>, estimates: [OpenEstimate]) -> Usd {
   claim result.units == shares_from(contractor, estimates)
 
   estimates

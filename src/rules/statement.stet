@@ -10,12 +10,13 @@ import ./units { Amount, Usd }
 
 pub data Totals is Json, Row { deposit: Amount, deductions: Usd, refund: Usd, balance_owed: Usd }
 
-pub data UnbilledEstimate is Json { item: Item, estimate: Charge }
+// An estimate that still needs a bill, though a part of it may have been billed.
+pub data OpenEstimate is Json { item: Item, estimate: Charge }
 
 pub data Statement is Json {
   totals: Totals,
   items: List<Assessment>,
-  estimates_needing_bill: List<UnbilledEstimate>,
+  estimates_needing_bill: List<OpenEstimate>,
   unpriced_damage: List<Item>,  // New damage that has neither an estimate nor a bill.
 }
 
@@ -35,8 +36,8 @@ spec fn needs_bill(estimate: RepairLine, item: Item, lines: [RepairLine]) -> Boo
     and 2 * lines.sum(line => billed_toward(line, estimate, item)) <= estimate.amount.units
 }
 
-spec fn to_chase(entry: Assessment, lines: [RepairLine]) -> List<UnbilledEstimate> {
-  lines.filter(line => needs_bill(line, entry.item, lines)).map(line => UnbilledEstimate {
+spec fn to_chase(entry: Assessment, lines: [RepairLine]) -> List<OpenEstimate> {
+  lines.filter(line => needs_bill(line, entry.item, lines)).map(line => OpenEstimate {
     item: entry.item,
     estimate: charges.charge_for(line, entry.verdict, entry.life),
   })
@@ -99,38 +100,38 @@ pub fn prepare(deposit: Amount, histories: [ItemHistory], evidence: Evidence) ->
       balance_owed: max(deductions - deposit, 0),
     },
     items,
-    estimates_needing_bill: chargeable.flat_map(entry => unbilled_estimates(entry, evidence.lines)),
+    estimates_needing_bill: chargeable.flat_map(entry => open_estimates(entry, evidence.lines)),
     unpriced_damage: chargeable
       .filter(entry => not evidence.lines.any(line => line.item_id == entry.item.id))
       .map(entry => entry.item),
   }
 }
 
-fn unbilled_estimates(entry: Assessment, lines: [RepairLine]) -> List<UnbilledEstimate> {
+fn open_estimates(entry: Assessment, lines: [RepairLine]) -> List<OpenEstimate> {
   claim if has_own_bills(entry, lines) { result == to_chase(entry, lines) }
 
   // Whoever billed and when, the landlord is warned while most of an estimate is still to come.
   spec billed = entry.bills.sum(charge => charge.line.amount.units)
   claim every line in lines {
     if line.kind == :estimate and line.item_id == entry.item.id and 2 * billed < line.amount.units {
-      any open in result { open.estimate.line == line }
+      any listed in result { listed.estimate.line == line }
     }
   }
 
   bills = entry.bills.map(charge => charge.line)
-  unbilled = lines.filter(
+  open = lines.filter(
     line => line.item_id == entry.item.id
       and line.kind == :estimate
-      and is_unbilled(line, entry.item, bills)
+      and is_at_most_half_billed(line, entry.item, bills)
   )
-  unbilled.map(estimate => UnbilledEstimate {
+  open.map(estimate => OpenEstimate {
     item: entry.item,
     estimate: charges.charge_for(estimate, entry.verdict, entry.life),
   })
 }
 
 // A small bill, as for a call-out, isn't the job that was estimated.
-pub fn is_unbilled(estimate: RepairLine, item: Item, bills: [RepairLine]) -> Bool {
+pub fn is_at_most_half_billed(estimate: RepairLine, item: Item, bills: [RepairLine]) -> Bool {
   claim result
     == (2 * bills.sum(bill => billed_toward(bill, estimate, item)) <= estimate.amount.units)
 
