@@ -111,24 +111,7 @@ pub fn assess(history: ItemHistory, evidence: Evidence) -> Assessment {
   // Damage recorded at move-in is never charged.
   claim if has_damage(evidence.findings, history.item.id, :move_in) { result.deduction == 0 }
 
-  // Nor is an item that nobody found damaged at move-out.
-  claim if not has_damage(evidence.findings, history.item.id, :move_out) { result.deduction == 0 }
-
-  // Nor is one that nobody inspected at move-in.
-  claim if not has_record(evidence.findings, history.item.id, :move_in) { result.deduction == 0 }
-
-  // Nor is one that the landlord last called good or worn, whatever any other record says.
-  claim if damage.last_word(evidence.findings, history.item.id, :landlord)?.condition
-      is some(:good | :worn) {
-    result.deduction == 0
-  }
-
-  // Nor is one whose age is unknown.
-  claim if history.installations.all(each => life.is_replacement(each, evidence.stay)) {
-    result.deduction == 0
-  }
-
-  // Nor is one that was past its useful life.
+  // Nor is an item that was past its useful life.
   claim if life.left_behind(history.installations, evidence.stay) is some(installation)
       and installation.worn_out_on() <= evidence.stay.moved_out_on {
     result.deduction == 0
@@ -144,19 +127,7 @@ pub fn assess(history: ItemHistory, evidence: Evidence) -> Assessment {
   // Nobody pays for life that was already used, whether that's in the price or in the tax.
   claim every charge in result.bills { is_for_life_left(charge, result.life) }
 
-  // An item that was recorded as sound, that the landlord found damaged and that had life left is
-  // charged, in proportion to that life.
-  claim if damage.at_move_in(evidence.findings, history.item.id) is some(before)
-      and not before.condition.is_damage
-      and damage.at_move_out(evidence.findings, history.item.id, :landlord) is some(after)
-      and after.condition.is_damage
-      and life.left_behind(history.installations, evidence.stay) is some(installation)
-      and evidence.stay.moved_out_on < installation.worn_out_on() {
-    result.verdict == :new_damage
-      and result.life == installation.life_on(evidence.stay.moved_out_on)
-  }
-
-  // Whoever reported the damage, the share is by the life of the installation that was left behind.
+  // The share is by the life of the installation that was left behind.
   claim result.life == life.left_behind(history.installations, evidence.stay)
     .map(installation => installation.life_on(evidence.stay.moved_out_on))
   claim if result.verdict == :new_damage {
