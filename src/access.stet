@@ -1,5 +1,6 @@
 // Who is calling, and which rows they may reach. A SQL statement can only take a table from one of
 // these functions, so a handler can't forget the rule.
+part line_matching
 
 import json
 import keys
@@ -221,10 +222,8 @@ pub fn lines(user: User) -> sql.Writable<Lines, sql.Everyone> {
 
 pub fn all_lines(_: Landlord) -> sql.Writable<Lines, sql.Everyone> { Lines.rows() }
 
-pub data EndedLease { id: Id<Leases>, moved_out_on: Date }
-pub data MatchedLine is Row { line: RepairLine, is_approved: Bool }
-
-// These are all that a lease's tenant sees of any document.
+// These are all that a lease's tenant sees of any document. line_matching.stet says which lines
+// belong to a lease.
 pub fn approved_lines(user: User, edit tx: Tx, lease: EndedLease) -> sql.Rows<MatchedLine> {
   matched_lines(user, edit tx, lease).where("is_approved")
 }
@@ -235,60 +234,6 @@ pub fn unapproved_lines(
   lease: EndedLease,
 ) -> sql.Rows<MatchedLine> {
   matched_lines(as_user(landlord), edit tx, lease).where("not is_approved")
-}
-
-// An estimate from a lease's last days belongs to that lease. Any other line belongs to its
-// apartment's lease that had most recently ended on the day of the visit, unless the item had been
-// mended by then, or a settled statement has already charged the line.
-fn matched_lines(user: User, edit tx: Tx, lease: EndedLease) -> sql.Rows<MatchedLine> {
-  sound = found_sound(edit tx, lease)
-  sound_items = sound.map(found => found.item_id)
-  sound_days = sound.map(found => calendar.time_zone().to_local(found.recorded_at).date)
-  """
-    select line.id, line.item_id, document.kind, document.contractor_id, account.name as contractor,
-      document.reference, line.work, line.description, line.amount, line.tax, document.tax_percent,
-      line.visited_on, line.is_approved
-    from {visible_leases(user)}
-    join {Items.rows()} on item.apartment_id = lease.apartment_id
-    join {Lines.rows()} on line.item_id = item.id
-    join {Documents.rows()} on document.id = line.document_id
-    join {Accounts.rows()} on account.id = document.contractor_id
-    where lease.id = {lease.id} and line.visited_on >= lease.moved_out_on - 30
-      and lease.moved_out_on = coalesce(
-        (select min(ending.moved_out_on) from {Leases.rows()} ending
-          where document.kind = 'estimate' and ending.apartment_id = lease.apartment_id
-            and ending.moved_out_on between line.visited_on and line.visited_on + 30
-            and ending.starts_on <= line.visited_on),
-        (select max(ended.moved_out_on) from {Leases.rows()} ended
-          where ended.apartment_id = lease.apartment_id and ended.moved_out_on <= line.visited_on))
-      and line.id not in (
-        select work.id
-        from unnest({sound_items}::bigint[], {sound_days}::date[]) sound (item_id, day)
-        join {Lines.rows()} work on work.item_id = sound.item_id and work.visited_on > sound.day)
-      and not exists (select 1 from {Deductions.rows()} where deduction.line_id = line.id)
-    """
-}
-
-data SeenSound is Row { item_id: Id<Items>, recorded_at: Moment }
-
-// For each item, the first move-in record of a later lease since this one's move-out day that
-// showed it to be sound. What this tenant did to it was mended by then, unless the landlord's own
-// record on that lease says otherwise.
-fn found_sound(edit tx: Tx, lease: EndedLease) -> List<SeenSound> {
-  since = calendar.time_zone().start_of_day(lease.moved_out_on)
-  tx.all<SeenSound>("""
-    select item_id, min(recorded_at) as recorded_at from (
-      select finding.item_id, min(recorded_at) filter (
-          where condition in ('good', 'worn') and recorded_at >= {since}) as recorded_at
-      from {Leases.rows()} ended
-      join {Leases.rows()} later on later.apartment_id = ended.apartment_id
-        and later.starts_on >= ended.moved_out_on
-      join {Findings.rows()} on finding.lease_id = later.id and finding.stage = 'move_in'
-      where ended.id = {lease.id}
-      group by later.id, finding.item_id
-      having not bool_or(party = 'landlord' and condition in ('damaged', 'destroyed'))) by_lease
-    where recorded_at is not null group by item_id
-    """)
 }
 
 // ## Settlements
