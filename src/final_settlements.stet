@@ -14,7 +14,6 @@ import ./leases
 import ./letter
 import ./reports { FinalReport, HeldReport }
 import ./rules/final_statement { FinalTotals }
-import ./rules/holds { Limit }
 import ./settlements
 
 pub fn add_routes(edit router: http.Router<Text>) {
@@ -25,15 +24,23 @@ pub fn add_routes(edit router: http.Router<Text>) {
 
 pub fn find_held(user: User, edit tx: Tx, id: Id<Leases>) -> HeldReport {
   claim if succeeds {
-    last settlements.saved_report(_, _, id) returned some(saved)
-      and result.report == saved
-      and saved.hold == some(result.hold)
+    last settlements.find_settled(_, _, id) returned some(saved)
+      and result.report == saved.report
+      and saved.report.hold == some(result.hold)
+      and saved.limits?.items == some(result.limits)
   }
 
   lease = leases.find(user, edit tx, id)
-  if settlements.saved_report(user, edit tx, id) is some(report) and report.hold is some(hold) {
-    limits = tx.all<Limit>("select * from {access.visible_held_items(user)} where lease_id = {id}")
-    return HeldReport { lease, report, hold, limits }
+  if settlements.find_settled(user, edit tx, id) is some(first)
+      and first.report.hold is some(hold)
+      and first.limits is some(limits) {
+    return HeldReport {
+      lease,
+      report: first.report,
+      late_records: first.late_records,
+      hold,
+      limits: limits.items,
+    }
   }
 
   fail error.conflict("the deposit hasn't been settled with a hold", code: "no_hold")
@@ -48,9 +55,7 @@ fn show_letter(user: User, edit tx: Tx, id: Id<Leases>) -> http.Response {
   first = find_held(user, edit tx, id)
   final =
     saved_final(user, edit tx, id) else reports.draft_final(user, edit tx, first, calendar.today())
-  late_records =
-    settlements.saved_late_records(user, edit tx, id) else panic("a deposit with a hold is settled")
-  http.text(200, letter.write_final(final, first.report, late_records))
+  http.text(200, letter.write_final(final, first))
 }
 
 fn saved_final(user: User, edit tx: Tx, id: Id<Leases>) -> FinalReport? {

@@ -1,19 +1,19 @@
 // Writes a statement as plain text, for the landlord to print or send.
 import time { Date }
 import unicode
-import ./reports { FinalReport, Report }
+import ./reports { FinalReport, FullReport, HeldReport, Limits, Report }
 import ./rules/charges { Assessment, Charge, Item, Verdict }
-import ./rules/damage { Finding, LateRecord }
+import ./rules/damage { Comparison, Finding, LateRecord }
 import ./rules/final_statement { FinalItem, FinalTotals }
-import ./rules/holds { Hold, Limit }
+import ./rules/holds { Hold }
 import ./rules/life { Life }
 import ./rules/repairs { RepairLine }
 import ./rules/sales_tax
 import ./rules/statement { Statement, Totals, OpenEstimate }
 import ./rules/units { Usd }
 
-// `limits` is empty if there's no hold, or if it was placed before letters gave them.
-pub fn write(report: Report, late_records: [LateRecord], limits: [Limit]) -> Text {
+pub fn write(first: FullReport) -> Text {
+  report = first.report
   statement = report.statement.value
   var paragraphs: List<List<Text>> = [
     heading(
@@ -23,42 +23,48 @@ pub fn write(report: Report, late_records: [LateRecord], limits: [Limit]) -> Tex
     ),
     summary(statement.totals, report.hold),
   ]
-  for entry in statement.items { paragraphs.push(explain(entry, late_records)) }
-  (estimates, is_settled) = (statement.estimates_needing_bill, report.settled_on is not none)
-  if report.hold is not none {
-    paragraphs.push(held(statement, limits))
-    if not statement.unpriced_damage.is_empty() {
-      paragraphs.push(unbilled([], statement.unpriced_damage, is_settled))
-    }
-  } else if statement.awaits_bills() {
-    paragraphs.push(unbilled(estimates, statement.unpriced_damage, is_settled))
+  for entry in statement.items {
+    paragraphs.push(explain(entry, entered_late(entry, first.late_records)))
+  }
+
+  if first.limits is some(limits) { paragraphs.push(held(statement, limits)) }
+  if report.gives_up_bills() {
+    is_settled = report.settled_on is not none
+    paragraphs.push(missing_bills(report.unheld_estimates(), statement.unpriced_damage, is_settled))
   }
 
   page(paragraphs)
 }
 
-// `late_records` are those of the first statement.
-pub fn write_final(final: FinalReport, first: Report, late_records: [LateRecord]) -> Text {
+pub fn write_final(final: FinalReport, first: HeldReport) -> Text {
   statement = final.statement.value
+  earlier = first.report.statement.value
   var paragraphs: List<List<Text>> = [
     heading(
       "FINAL DEPOSIT STATEMENT",
-      first,
+      first.report,
       status(final.deadline, final.settled_on, final.is_late),
     ),
-    final_summary(statement.totals, first.statement.value.totals.balance_owed),
+    final_summary(statement.totals, earlier.totals.balance_owed),
   ]
   for entry in statement.items {
-    assessed = first.statement.value.items.first_where(each => each.item.id == entry.item.id)
+    assessed = earlier.items.first_where(each => each.item.id == entry.item.id)
       else panic("a held item is on the first statement")
-    paragraphs.push(explain_final(entry, assessed, late_records))
+    paragraphs.push(explain_final(entry, assessed, entered_late(assessed, first.late_records)))
   }
 
   if not statement.estimates_needing_bill.is_empty() {
-    paragraphs.push(unbilled(statement.estimates_needing_bill, [], final.settled_on is not none))
+    is_settled = final.settled_on is not none
+    paragraphs.push(missing_bills(statement.estimates_needing_bill, [], is_settled))
   }
 
   page(paragraphs)
+}
+
+// The day on which an item's move-in record was entered, if that was late.
+fn entered_late(entry: Assessment, late_records: [LateRecord]) -> Date? {
+  move_in = try entry.comparison.move_in
+  late_records.first_where(record => record.finding_id == move_in.id)?.entered_on
 }
 
 fn page(paragraphs: [List<Text>]) -> Text {
@@ -152,8 +158,10 @@ table reason(verdict: Verdict) -> Str {
   :past_useful_life   => "No charge: it was past its useful life."
 }
 
-fn explain(entry: Assessment, late_records: [LateRecord]) -> List<Text> {
-  var lines = grounds(entry, entry.deduction, late_records)
+fn explain(entry: Assessment, entered_on: Date?) -> List<Text> {
+  var lines: List<Text> = ["{title(entry.item)}: {dollars(entry.deduction)}"]
+  lines.append(records(entry.comparison, entered_on))
+  lines.append(grounds(entry.verdict, entry.life))
   for charge in entry.bills {
     lines.push("  {describe_line(charge.line)}")
     if entry.verdict == :new_damage and entry.life is some(life) {
@@ -164,10 +172,12 @@ fn explain(entry: Assessment, late_records: [LateRecord]) -> List<Text> {
   lines
 }
 
-fn explain_final(entry: FinalItem, assessed: Assessment, late_records: [LateRecord]) -> List<Text> {
+fn explain_final(entry: FinalItem, assessed: Assessment, entered_on: Date?) -> List<Text> {
   life = entry.corrected_life else assessed.life else panic("a held item had life left")
   verdict: Verdict = if entry.is_past_life() { :past_useful_life } else { assessed.verdict }
-  var lines = grounds(Assessment { ..assessed, life, verdict }, entry.deduction, late_records)
+  var lines: List<Text> = ["{title(entry.item)}: {dollars(entry.deduction)}"]
+  lines.append(records(assessed.comparison, entered_on))
+  lines.append(grounds(verdict, life))
   lines.push("  The first statement set a limit of {dollars(entry.limit)}.")
   for charge in entry.bills {
     lines.push("  {describe_line(charge.line)}")
@@ -185,49 +195,54 @@ fn explain_final(entry: FinalItem, assessed: Assessment, late_records: [LateReco
   lines
 }
 
-// What's deducted for an item, and the records and the age that decide whether it's charged.
-fn grounds(entry: Assessment, deduction: Usd, late_records: [LateRecord]) -> List<Text> {
-  var lines: List<Text> = ["{title(entry.item)}: {dollars(deduction)}"]
-  comparison = entry.comparison
+// The records that count for an item.
+fn records(comparison: Comparison, entered_on: Date?) -> List<Text> {
+  var lines = List<Text>()
   if comparison.move_in is some(finding) {
-    late = late_records.first_where(record => record.finding_id == finding.id)
-    lines.push("  Move-in: {describe_finding(finding, late?.entered_on)}")
+    lines.push("  Move-in: {describe_finding(finding, entered_on)}")
   }
 
   if comparison.move_out is some(finding) { lines.push("  Move-out: {describe_finding(finding)}") }
   if comparison.dispute is some(finding) { lines.push("  Disputed: {describe_finding(finding)}") }
-  lines.push("  {reason(entry.verdict)}")
-  if entry.verdict is :new_damage | :past_useful_life and entry.life is some(life) {
+  lines
+}
+
+// Why an item is charged or isn't, with its age if that matters.
+fn grounds(verdict: Verdict, remaining: Life?) -> List<Text> {
+  var lines: List<Text> = ["  {reason(verdict)}"]
+  if verdict is :new_damage | :past_useful_life and remaining is some(life) {
     lines.push("  {describe_life(life)}")
   }
 
   lines
 }
 
-fn held(statement: Statement, limits: [Limit]) -> List<Text> {
+fn held(statement: Statement, limits: Limits) -> List<Text> {
   var lines: List<Text> = ["Held until the bill comes"]
   for open in statement.estimates_needing_bill {
     lines.push("  {title(open.item)}: {describe_line(open.estimate.line)}")
     lines.push("    Tenant's share: {dollars(open.estimate.tenant_share)}")
   }
 
-  for entry in statement.items {
-    limit = limits.first_where(each => each.item_id == entry.item.id) else continue
-    lines.push("  {title(entry.item)} has a limit of {dollars(limit.charge_limit)}.")
-  }
+  match limits.wording {
+    :each_limit => {
+      for entry in statement.items {
+        limit = limits.items.first_where(each => each.item_id == entry.item.id) else continue
+        lines.push("  {title(entry.item)} has a limit of {dollars(limit.charge_limit)}.")
+      }
 
-  if limits.is_empty() {
-    lines.push("  An item's bills are charged up to the sum of its shares, out of what's held.")
-  } else {
-    lines.push("  A limit is the most that an item's shares from any one contractor add up to.")
-    lines.push("  An item's bills are charged up to its limit, out of what's held.")
+      lines.push("  A limit is the most that an item's shares from any one contractor add up to.")
+      lines.push("  An item's bills are charged up to its limit, out of what's held.")
+    }
+    :sum_of_shares =>
+      lines.push("  An item's bills are charged up to the sum of its shares, out of what's held.")
   }
 
   lines.push("  Anything left is then refunded, and any shortfall is owed.")
   lines
 }
 
-fn unbilled(estimates: [OpenEstimate], unpriced: [Item], is_settled: Bool) -> List<Text> {
+fn missing_bills(estimates: [OpenEstimate], unpriced: [Item], is_settled: Bool) -> List<Text> {
   var lines: List<Text> = [
     if is_settled { "Waived for lack of a bill" } else { "Still needs a bill" },
   ]

@@ -17,7 +17,7 @@ import ./rules/holds { Hold, Limit }
 import ./rules/life { Installation, Stay }
 import ./rules/loose_ends { LooseEnd }
 import ./rules/repairs { RepairLine }
-import ./rules/statement { Statement }
+import ./rules/statement { OpenEstimate, Statement }
 
 pub data Names is Json, Row { apartment: Text, tenant: Text }
 
@@ -86,11 +86,33 @@ pub fn draft(user: User, edit tx: Tx, lease: Lease, today: Date) -> Report {
   }
 }
 
+// The estimates that need a bill and have no money held for them. A hold covers all or none.
+pub fn Report.unheld_estimates(self) -> [OpenEstimate] {
+  if @hold is none { @statement.value.estimates_needing_bill } else { [] }
+}
+
+// Whether settling as this report stands gives up money that a bill could still justify.
+pub fn Report.gives_up_bills(self) -> Bool {
+  not (@unheld_estimates().is_empty() and @statement.value.unpriced_damage.is_empty())
+}
+
 pub fn Report.late_records(self) -> List<LateRecord> {
   @statement.value.items.filter_map(
     entry => damage.late_record(try entry.comparison.move_in, @starts_on, calendar.time_zone())
   )
 }
+
+// A first statement, with what's saved beside it because its JSON doesn't show it.
+pub data FullReport {
+  report: Report,
+  late_records: List<LateRecord>,  // Their days depend on the time zone.
+  limits: Limits? = none,          // It has these just when it has a hold.
+}
+
+pub data Limits { items: List<Limit>, wording: LimitWording }
+
+// Early letters only said that a limit was the sum of an item's shares, and they keep those words.
+pub type LimitWording = each_limit | sum_of_shares
 
 pub fn find_loose_ends(landlord: Landlord, edit tx: Tx, report: Report) -> List<LooseEnd> {
   // They're the ones that the rules find in this statement.
@@ -106,7 +128,13 @@ pub fn find_loose_ends(landlord: Landlord, edit tx: Tx, report: Report) -> List<
 }
 
 // A settled first statement, with its lease and the hold that it has.
-pub data HeldReport { lease: Lease, report: Report, hold: Hold, limits: List<Limit> }
+pub data HeldReport {
+  lease: Lease,
+  report: Report,
+  late_records: List<LateRecord>,
+  hold: Hold,
+  limits: List<Limit>,
+}
 
 // This is saved too. Its letter takes the names, records and uncorrected ages from the first one's.
 pub data FinalReport {

@@ -11,9 +11,9 @@ import server/row_ids { Id }
 import server/verbs { Verbs }
 import ./access { Items, Landlord, Leases, Lines, User }
 import ./calendar
-import ./leases
+import ./leases { Lease }
 import ./letter
-import ./reports { Report }
+import ./reports { FullReport, Limits, Report }
 import ./rules/charges { Charge }
 import ./rules/damage { LateRecord }
 import ./rules/holds { Hold, Limit }
@@ -32,26 +32,51 @@ fn show_statement(user: User, edit tx: Tx, id: Id<Leases>) -> Report {
 }
 
 fn show_letter(user: User, edit tx: Tx, id: Id<Leases>) -> http.Response {
-  report = show_statement(user, edit tx, id)
-  late_records = saved_late_records(user, edit tx, id) else report.late_records()
-  limits = tx.all<Limit>(
-    "select * from {access.visible_held_items(user)} where lease_id = {id} and is_in_letter"
-  )
-  http.text(200, letter.write(report, late_records, limits))
+  lease = leases.find(user, edit tx, id)
+  first = find_settled(user, edit tx, id) else full_draft(user, edit tx, lease)
+  http.text(200, letter.write(first))
 }
 
-pub fn saved_report(user: User, edit tx: Tx, id: Id<Leases>) -> Report? {
+fn full_draft(user: User, edit tx: Tx, lease: Lease) -> FullReport {
+  report = reports.draft(user, edit tx, lease, calendar.today())
+  late_records = report.late_records()
+  FullReport { report, late_records }
+}
+
+fn saved_report(user: User, edit tx: Tx, id: Id<Leases>) -> Report? {
   settlements = access.visible_settlements(user)
   tx.one<AsText<Report>>("select report from {settlements} where lease_id = {id}")?.value
 }
 
-// These are saved beside the report, since only the letter shows them, and their days depend on the
-// time zone.
-pub fn saved_late_records(user: User, edit tx: Tx, id: Id<Leases>) -> List<LateRecord>? {
+data SavedReport is Row { report: AsText<Report>, late_records: AsText<List<LateRecord>> }
+
+// Reads back all that `save` wrote for a letter or a final statement to use.
+pub fn find_settled(user: User, edit tx: Tx, id: Id<Leases>) -> FullReport? {
   settlements = access.visible_settlements(user)
-  tx.one<AsText<List<LateRecord>>>(
-    "select late_records from {settlements} where lease_id = {id}"
-  )?.value
+  saved =
+    try tx.one<SavedReport>("select report, late_records from {settlements} where lease_id = {id}")
+  limits = if saved.report.value.hold is none {
+    none
+  } else {
+    some(saved_limits(user, edit tx, id))
+  }
+
+  FullReport {
+    report: take saved.report.value,
+    late_records: take saved.late_records.value,
+    limits,
+  }
+}
+
+data SavedLimit is Row { limit: Limit, is_in_letter: Bool }
+
+// A hold's rows are saved together, so they agree on its letter.
+fn saved_limits(user: User, edit tx: Tx, id: Id<Leases>) -> Limits {
+  rows = tx.all<SavedLimit>("select * from {access.visible_held_items(user)} where lease_id = {id}")
+  Limits {
+    items: rows.map(row => row.limit),
+    wording: if rows.any(row => row.is_in_letter) { :each_limit } else { :sum_of_shares },
+  }
 }
 
 data Decision is Json {
