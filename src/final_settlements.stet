@@ -15,6 +15,7 @@ import ./letter
 import ./reports { FinalReport, HeldReport }
 import ./rules/final_statement { FinalTotals }
 import ./settlements
+import ./waivers { Waivers }
 
 pub fn add_routes(edit router: http.Router<Text>) {
   router.query("GET /leases/:id/final", show_final)
@@ -63,14 +64,13 @@ fn saved_final(user: User, edit tx: Tx, id: Id<Leases>) -> FinalReport? {
   tx.one<AsText<FinalReport>>("select report from {finals} where lease_id = {id}")?.value
 }
 
-data Decision is Json { waive_unbilled: Bool = false, waive_loose_ends: Bool = false }
 data FinalSettlement is Json, Row { lease_id: Id<Leases>, settled_on: Date, totals: FinalTotals }
 
 fn settle(
   landlord: Landlord,
   edit tx: Tx,
   id: Id<Leases>,
-  decision: Decision,
+  waivers: Waivers,
 ) -> Created<FinalSettlement> {
   // What's saved is the statement that was just worked out, with only the day of settling added.
   claim before save(_, _, saved, report, _) {
@@ -91,14 +91,13 @@ fn settle(
 
   // It isn't saved while an estimate needs a bill or there's a loose end, unless that's waived.
   claim before save(_, _, _, report, _) {
-    decision.waive_unbilled or report.statement.value.estimates_needing_bill.is_empty()
+    waivers.waive_unbilled or report.statement.value.estimates_needing_bill.is_empty()
   }
 
-  claim before save(_, _, _, _, _) {
-    decision.waive_loose_ends
+  claim before save(_, _, _, report, _) {
+    waivers.waive_loose_ends
       or (last find_held(_, _, id) returned found
-        and last reports.draft_final(_, _, found, _) returned worked_out
-        and last reports.find_final_loose_ends(_, _, found, worked_out) returned ends
+        and last reports.find_final_loose_ends(_, _, found, report) returned ends
         and ends.is_empty())
   }
 
@@ -113,21 +112,6 @@ fn settle(
   }
 
   draft = reports.draft_final(user, edit tx, first, today)
-  if not draft.statement.value.estimates_needing_bill.is_empty() and not decision.waive_unbilled {
-    fail error.conflict(
-      "a held estimate has no bill yet, so approve one or send waive_unbilled",
-      code: "awaiting_bills",
-    )
-  }
-
-  loose_ends = reports.find_final_loose_ends(landlord, edit tx, first, draft)
-  if not loose_ends.is_empty() and not decision.waive_loose_ends {
-    fail error.conflict(
-      "/deadlines lists loose ends, so tie them up or send waive_loose_ends",
-      code: "loose_ends",
-    )
-  }
-
   settlement = FinalSettlement {
     lease_id: id,
     settled_on: today,
@@ -135,6 +119,8 @@ fn settle(
   }
 
   report = FinalReport { ..draft, settled_on: today }
+  waivers.check_bills(report.gives_up_bills(), "a held estimate")
+  waivers.check_loose_ends(reports.find_final_loose_ends(landlord, edit tx, first, report))
   save(landlord, edit tx, settlement, report, first.report.moved_out_on)
   Created(settlement)
 }

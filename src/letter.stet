@@ -53,7 +53,7 @@ pub fn write_final(final: FinalReport, first: HeldReport) -> Text {
     paragraphs.push(explain_final(entry, assessed, entered_late(assessed, first.late_records)))
   }
 
-  if not statement.estimates_needing_bill.is_empty() {
+  if final.gives_up_bills() {
     is_settled = final.settled_on is not none
     paragraphs.push(missing_bills(statement.estimates_needing_bill, [], is_settled))
   }

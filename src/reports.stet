@@ -7,7 +7,7 @@ import time { Date }
 import server/db { Tx }
 import server/row
 import server/row_ids { Id }
-import ./access { EndedLease, Items, Landlord, Leases, User }
+import ./access { EndedLease, Items, Landlord, Leases, Lines, User }
 import ./calendar
 import ./leases { Lease }
 import ./rules/charges { Evidence, Item, ItemHistory }
@@ -86,6 +86,10 @@ pub fn draft(user: User, edit tx: Tx, lease: Lease, today: Date) -> Report {
   }
 }
 
+fn Report.ended_lease(self) -> EndedLease {
+  EndedLease { id: @lease_id, moved_out_on: @moved_out_on }
+}
+
 // The estimates that need a bill and have no money held for them. A hold covers all or none.
 pub fn Report.unheld_estimates(self) -> [OpenEstimate] {
   if @hold is none { @statement.value.estimates_needing_bill } else { [] }
@@ -120,11 +124,24 @@ pub fn find_loose_ends(landlord: Landlord, edit tx: Tx, report: Report) -> List<
     last loose_ends.find(report.statement.value.items, _) returned found and result == found
   }
 
-  lease = EndedLease { id: report.lease_id, moved_out_on: report.moved_out_on }
-  unapproved = access.unapproved_lines(landlord, edit tx, lease)
-  awaiting_approval =
-    tx.all<Id<Items>>("select distinct item_id from {unapproved} matched where kind = 'bill'")
-  loose_ends.find(report.statement.value.items, awaiting_approval)
+  loose_ends.find(
+    report.statement.value.items,
+    awaiting_approval(landlord, edit tx, report, except: []),
+  )
+}
+
+// The items with an unapproved bill line that belongs to the report's lease.
+fn awaiting_approval(
+  landlord: Landlord,
+  edit tx: Tx,
+  report: Report,
+  except: [Id<Lines>],
+) -> List<Id<Items>> {
+  unapproved = access.unapproved_lines(landlord, edit tx, report.ended_lease())
+  tx.all<Id<Items>>("""
+    select distinct item_id from {unapproved} matched
+    where kind = 'bill' and id not in (select unnest({except}::bigint[]))
+    """)
 }
 
 // A settled first statement, with its lease and the hold that it has.
@@ -146,6 +163,11 @@ pub data FinalReport {
 }
 
 pub FinalReport is Json { is_saved = true }
+
+// Nothing can be held a second time, and a final statement has no unpriced damage.
+pub fn FinalReport.gives_up_bills(self) -> Bool {
+  not @statement.value.estimates_needing_bill.is_empty()
+}
 
 // Returns the final statement as it would be if it were settled today.
 pub fn draft_final(user: User, edit tx: Tx, first: HeldReport, today: Date) -> FinalReport {
@@ -174,11 +196,10 @@ pub fn draft_final(user: User, edit tx: Tx, first: HeldReport, today: Date) -> F
     histories: item_histories(user, edit tx, first.lease),
   }
 
-  lease = EndedLease { id: first.report.lease_id, moved_out_on: first.report.moved_out_on }
-  approved = access.approved_lines(user, edit tx, lease)
+  approved = access.approved_lines(user, edit tx, first.report.ended_lease())
   bills = tx.all<RepairLine>("select * from {approved} matched where kind = 'bill' order by id")
   FinalReport {
-    lease_id: lease.id,
+    lease_id: first.report.lease_id,
     deadline: first.hold.final_due_by,
     is_late: today > first.hold.final_due_by,
     statement: Flat(
@@ -195,7 +216,7 @@ pub fn find_final_loose_ends(
   first: HeldReport,
   final: FinalReport,
 ) -> List<LooseEnd> {
-  // They're the ones that the rules find among the held items that can still be charged.
+  // They're the ones that the rules find among the held items that aren't past their life.
   claim if succeeds {
     last loose_ends.find(
       final_statement.held_items_not_past_life(first.report.statement.value, final.statement.value),
@@ -203,16 +224,10 @@ pub fn find_final_loose_ends(
     ) returned found and result == found
   }
 
-  lease = EndedLease { id: first.report.lease_id, moved_out_on: first.report.moved_out_on }
-  unapproved = access.unapproved_lines(landlord, edit tx, lease)
   earlier = final_statement.earlier_bills(first.report.statement.value).map(line => line.id)
-  awaiting_approval = tx.all<Id<Items>>("""
-    select distinct item_id from {unapproved} matched
-    where kind = 'bill' and id not in (select unnest({earlier}::bigint[]))
-    """)
   loose_ends.find(
     final_statement.held_items_not_past_life(first.report.statement.value, final.statement.value),
-    awaiting_approval,
+    awaiting_approval(landlord, edit tx, first.report, except: earlier),
   )
 }
 

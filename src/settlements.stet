@@ -19,6 +19,7 @@ import ./rules/damage { LateRecord }
 import ./rules/holds { Hold, Limit }
 import ./rules/statement { Statement, Totals }
 import ./rules/units { Amount, Usd }
+import ./waivers { Waivers }
 
 pub fn add_routes(edit router: http.Router<Text>) {
   router.query("GET /leases/:id/statement", show_statement)
@@ -79,10 +80,15 @@ fn saved_limits(user: User, edit tx: Tx, id: Id<Leases>) -> Limits {
   }
 }
 
+// With a Flat<Waivers> here, a 400 wouldn't always name the request's first bad field.
 data Decision is Json {
   waive_unbilled: Bool = false,
   waive_loose_ends: Bool = false,
   hold: Bool = false,
+}
+
+fn Decision.waivers(self) -> Waivers {
+  Waivers { waive_unbilled: @waive_unbilled, waive_loose_ends: @waive_loose_ends }
 }
 
 data Settlement is Json, Row { lease_id: Id<Leases>, settled_on: Date, totals: Totals }
@@ -121,11 +127,9 @@ fn settle(landlord: Landlord, edit tx: Tx, id: Id<Leases>, decision: Decision) -
   }
 
   // Nor is it saved while that statement has a loose end, unless those are waived.
-  claim before save(_, _, _, _) {
+  claim before save(_, _, _, report) {
     decision.waive_loose_ends
-      or (last reports.draft(_, _, _, _) returned worked_out
-        and last reports.find_loose_ends(_, _, worked_out) returned found
-        and found.is_empty())
+      or (last reports.find_loose_ends(_, _, report) returned found and found.is_empty())
   }
 
   claim if succeeds {
@@ -147,29 +151,12 @@ fn settle(landlord: Landlord, edit tx: Tx, id: Id<Leases>, decision: Decision) -
 
   statement = draft.statement.value
   hold = if decision.hold { holds.place(statement, today) } else { none }
-  gives_up_bills = if hold is none {
-    statement.awaits_bills()
-  } else {
-    not statement.unpriced_damage.is_empty()
-  }
-
-  if gives_up_bills and not decision.waive_unbilled {
-    fail error.conflict(
-      "some damage has no bill yet, so approve one or send waive_unbilled",
-      code: "awaiting_bills",
-    )
-  }
-
-  loose_ends = reports.find_loose_ends(landlord, edit tx, draft)
-  if not loose_ends.is_empty() and not decision.waive_loose_ends {
-    fail error.conflict(
-      "/deadlines lists loose ends, so tie them up or send waive_loose_ends",
-      code: "loose_ends",
-    )
-  }
-
   settlement = Settlement { lease_id: id, settled_on: today, totals: statement.totals }
-  save(landlord, edit tx, settlement, Report { ..draft, settled_on: today, hold })
+  report = Report { ..draft, settled_on: today, hold }
+  waivers = decision.waivers()
+  waivers.check_bills(report.gives_up_bills(), "some damage")
+  waivers.check_loose_ends(reports.find_loose_ends(landlord, edit tx, report))
+  save(landlord, edit tx, settlement, report)
   Created(Receipt { settlement: Flat(settlement), hold })
 }
 

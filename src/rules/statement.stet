@@ -147,7 +147,7 @@ fn answers(bill: RepairLine, estimate: RepairLine, item: Item) -> Bool {
     and bill.visited_on >= estimate.visited_on
 }
 
-// Whether settling now would give up money that a bill could still justify.
+// Whether any new damage is waiting for a bill. The claims on settling are worded by this.
 pub fn Statement.awaits_bills(self) -> Bool {
   claim result == (@estimates_needing_bill.size + @unpriced_damage.size > 0)
 
