@@ -30,7 +30,7 @@
 ### Bills, estimates and tax
 - A line belongs to the lease of its apartment that had most recently ended on its `visited_on` day, even if the next tenant has arrived. But an estimate's line belongs to a lease that ends on that day or in the next 30, if that lease had started. If two such leases fit, it's the one that ends first.
 - A line doesn't count if it's dated after the day on which a later lease's move-in record, made on or after the move-out day, showed the item as good or worn. If that record was wrong, the landlord records the damage on the later lease, and the line counts again.
-- An approved estimate's line for a chargeable item needs a bill until the same contractor's bills for that item add up to more than half of its amount, both before tax. Those are the lease's approved bills from that day or later, on either statement. Until then it's listed, held and waived with its whole share, and one for $0 needs a bill of at least a cent.
+- An approved estimate's line for a chargeable item needs a bill until the same contractor's bills for that item add up to more than half of its amount, both before tax. Those are the lease's approved bills from that day or later, on either statement. Until then it's listed, held and waived with its whole share, and one for $0 needs a bill of at least a cent. A chargeable item with neither an estimate nor a bill is unpriced damage, and needs a bill too.
 - A `tax_percent` is from 0 to 30, with up to three places. A document's total has to cover its lines plus the tax on their sum, and a line costs its amount plus its own tax. Each tax is to the nearest cent, and half a cent goes up. If the lines would then cost more than the total, the last ones that were rounded up are rounded down until they fit, and the letter says so. So two $10.10 lines at 5%, with a total of $21.21, get $0.51 and $0.50.
 - A line is shown with its `tax` just when its document has a `tax_percent`, even one of 0. Statements, letters and `/deadlines` give that percentage with it.
 - The landlord bears the part of a bill that's on no line, such as work on a hallway, with its tax. They also bear a bill that comes after settling, unless it goes on a final statement.
